@@ -1,0 +1,38 @@
+// Preloads press kits at regional offices, and withholds their sensitive spans until release.
+// README.md has the protocol.
+import cli
+import net
+import system
+import tasks
+import server/config
+import server/listener
+import server/saved_state
+import ./state { database }
+import ./talk
+
+// Serves press kits. EDITORS lists who may sign in, as name:token,name:token.
+data Options is cli.Cli {
+  listen: net.Address,  // where editors and offices connect
+  data: cli.File,       // the folder that holds the kits
+}
+
+fn run_listener(address: net.Address, server: talk.Server) {
+  has_listened = listener.serve(
+    address.host,
+    address.port,
+    talk.options,
+    port => Console.line("listening on {address.line_with_port(port)}"),
+    connection => talk.handle_connection(edit connection, server),
+    talk.send_goodbye,
+  )
+  if not has_listened { tasks.quit(1) }
+}
+
+fn main() {
+  system.private_file_modes()  // so that this machine's other users can't read the kits
+  options = cli.read<Options>("presskit")
+  server = talk.Server { editors: config.tokens_from_env("EDITORS") }
+  with saved_state.Store = database.open_in(options.data.path()) {
+    database.upkeep().run(() => run_listener(options.listen, server))
+  }
+}

@@ -1,0 +1,45 @@
+// Signing in, and what ends a connection.
+import server/scenarios { power_loss, start, write_bytes }
+import ./clients { ask, sign_in_editor, with_server }
+
+with scenarios
+
+fn expect_last_reply(connection: Str, text: Str, expected: Str) {
+  reply = write_bytes(connection, text, 1s)
+  expect reply.bytes().utf8_lossy() == expected
+  expect reply.is_closed()
+}
+
+test "a client has to sign in first" {
+  with_server(() => {
+    expect_last_reply("stranger", "CREATE launch\n", "ERR syntax\n")
+    expect_last_reply("guesser", "EDITOR guess\nCREATE launch\n", "ERR denied\n")
+
+    sign_in_editor("ann")
+    expect ask("ann", "CREATE launch") == "OK 0"
+  })
+}
+
+test "a line that isn't understood ends the connection, and what follows it isn't run" {
+  with_server(() => {
+    for i, line in ["", "HELLO", "CREATE", "CREATE ../x", "CREATE a b", "x".repeat(600)] {
+      sign_in_editor("client-{i}")
+      expect_last_reply("client-{i}", "{line}\nCREATE launch\n", "ERR syntax\n")
+    }
+
+    sign_in_editor("ann")
+    expect ask("ann", "CREATE launch") == "OK 0"
+  })
+}
+
+test "a kit's name stays taken after a power failure" {
+  with_server(() => {
+    sign_in_editor("ann")
+    expect ask("ann", "CREATE launch") == "OK 0"
+    power_loss()
+    start([])
+
+    sign_in_editor("bo")
+    expect ask("bo", "CREATE launch") == "ERR exists"
+  })
+}

@@ -1,0 +1,81 @@
+// Handles one connection: it signs the client in, and then takes the commands of that role.
+import error
+import net
+import server/auth_throttle
+import server/config
+import server/listener { EndReason }
+import ./editors
+import ./protocol { max_line_size }
+import ./rejection { Rejection }
+
+pub data Server { editors: config.Tokens }
+
+pub const options: listener.Options = listener.Options { idle_timeout: 10m, shutdown_timeout: 4s }
+
+type Client = editor
+
+// A reason to end the connection. After a line that isn't understood, what follows may be a file's
+// contents, so it mustn't be taken for commands.
+type Refusal = syntax | denied | busy
+
+pub fn handle_connection(edit connection: listener.Connection, server: Server) {
+  serve(edit connection, server) catch e {
+    match e {
+      EndReason(reason) => fail reason
+      Refusal(refusal) => connection.send("ERR {refusal.name}\n")
+      error.Error(failure) => {
+        Log.line("a request failed: {failure}")
+        connection.send("ERR down\n")
+      }
+    }
+  }
+}
+
+fn serve(edit connection: listener.Connection, server: Server) {
+  client = sign_in(edit connection, server)
+  connection.send("OK\n")
+  loop {
+    connection.mark_idle()
+    line = connection.read_line(max_line_size)
+    run_command(edit connection, client, line) catch Rejection(reason) {
+      connection.send("ERR {reason.name}\n")
+    }
+  }
+}
+
+fn sign_in(edit connection: listener.Connection, server: Server) -> Client {
+  connection.mark_idle()
+  line = connection.read_line(max_line_size).utf8() else fail Refusal.syntax
+  match line.words().list() {
+    ["EDITOR", token] => {
+      _ = owner_of(connection, token, server.editors)
+      :editor
+    }
+    else => fail Refusal.syntax
+  }
+}
+
+fn owner_of(connection: listener.Connection, token: Str, tokens: config.Tokens) -> Text {
+  match auth_throttle.verify_token_text(connection.socket, token, tokens) {
+    :valid(name) => name
+    :invalid => fail Refusal.denied
+    :try_later => fail Refusal.busy
+  }
+}
+
+fn run_command(edit connection: listener.Connection, client: Client, line: [u8]) {
+  match client {
+    :editor => {
+      command = protocol.parse_editor_command(line) else fail Refusal.syntax
+      editors.run(edit connection, command)
+    }
+  }
+}
+
+pub fn send_goodbye(socket: net.Conn, reason: EndReason) {
+  match reason {
+    :full => _ = Net.write(socket, "ERR busy\n")
+    :too_long => _ = Net.write(socket, "ERR syntax\n")
+    :draining | :idle | :stopped(_) | :closed | :aborted => {}
+  }
+}
