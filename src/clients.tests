@@ -23,3 +23,13 @@ pub fn ask(connection: Str, line: Str) -> Text { send(connection, "{line}\n").tr
 pub fn sign_in_editor(connection: Str) {
   expect ask(connection, "EDITOR ann-0123456789abcdef") == "OK"
 }
+
+// Runs a scene in which the editor on the connection "ann" has uploaded version 1 of "kit".
+pub fn with_draft(text: Str, scene: fn()) {
+  with_server(() => {
+    sign_in_editor("ann")
+    expect ask("ann", "CREATE kit") == "OK 0"
+    expect send("ann", "EDIT kit 0 0 0 {text.size}\n{text}") == "OK 1\n"
+    scene()
+  })
+}

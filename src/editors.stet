@@ -1,17 +1,50 @@
 // Carries out an editor's commands.
+import error
 import server/listener
 import server/rules
-import ./protocol { EditorCommand }
+import ./kit { Kit, Span }
+import ./protocol { EditorCommand, KitName }
+import ./rejection { Rejection }
 import ./state { database }
+import ./uploads { Uploads }
 
 // Sends the reply, once any change is on disk.
-pub fn run(edit connection: listener.Connection, command: EditorCommand) {
-  reply = match command {
+pub fn run(edit connection: listener.Connection, files: Uploads, command: EditorCommand) {
+  reply: Text = match command {
     :create(name) => {
       database.change(rules.no_caller(), (state, _) => state.create_kit(name))
       "OK 0"
     }
+    :replace(name, span, size) => "OK {replace_span(edit connection, files, name, span, size)}"
   }
 
   connection.send("{reply}\n")
+}
+
+fn replace_span(
+  edit connection: listener.Connection,
+  files: Uploads,
+  name: KitName,
+  span: Span,
+  size: Size,
+) -> Int {
+  added = files.receive(edit connection, size)
+  change_draft(name, kit => kit.replace(span, added)) catch e {
+    // After some failures the change may have been saved, and then its kit needs the file.
+    is_unused = match e {
+      Rejection(_) => true
+      error.Error(failure) => failure.had_no_effect()
+    }
+
+    if is_unused { files.remove([added.upload]) }
+    fail e
+  }
+}
+
+// Returns the draft's new version.
+fn change_draft(name: KitName, change: pure fn(edit Kit) fails Rejection uses nothing) -> Int {
+  database.change(rules.no_caller(), (state, _) => {
+    state.change_kit(name, change)
+    state.kit(name).version
+  })
 }

@@ -9,6 +9,7 @@ import server/listener
 import server/saved_state
 import ./state { database }
 import ./talk
+import ./uploads { Uploads }
 
 // Serves press kits. EDITORS lists who may sign in, as name:token,name:token.
 data Options is cli.Cli {
@@ -31,8 +32,11 @@ fn run_listener(address: net.Address, server: talk.Server) {
 fn main() {
   system.private_file_modes()  // so that this machine's other users can't read the kits
   options = cli.read<Options>("presskit")
-  server = talk.Server { editors: config.tokens_from_env("EDITORS") }
+  editors = config.tokens_from_env("EDITORS")
   with saved_state.Store = database.open_in(options.data.path()) {
-    database.upkeep().run(() => run_listener(options.listen, server))
+    // The open store keeps out a second server, which could otherwise be receiving an upload.
+    files = Uploads.open(options.data.path())
+    files.remove_all_except(database.state().uploads())
+    database.upkeep().run(() => run_listener(options.listen, talk.Server { editors, files }))
   }
 }

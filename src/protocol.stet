@@ -1,4 +1,5 @@
 // Parses the lines that clients send. README.md lists the commands.
+import ./kit { max_kit_bytes, Span }
 
 pub const max_line_size = 512
 
@@ -8,11 +9,28 @@ fn is_kit_name(text: Str) -> Bool {
   1 <= text.size <= 64 and text.bytes.all(c => c is 'a'..='z' | '0'..='9' | '-')
 }
 
-pub type EditorCommand = create(kit: KitName)
+pub type EditorCommand =
+  | create(name: KitName)
+  | replace(name: KitName, span: Span, size: Size)  // That many bytes follow the line.
 
 pub fn parse_editor_command(line: [u8]) -> EditorCommand? {
   match (try line.utf8()).words().list() {
-    ["CREATE", kit] => :create(try KitName.of(kit))
+    ["CREATE", name] => :create(try KitName.of(name))
+    ["EDIT", name, version, from, to, size] =>
+      :replace(try KitName.of(name), try parse_span(version, from, to), try parse_offset(size))
     else => none
   }
+}
+
+fn parse_span(version: Str, from: Str, to: Str) -> Span? {
+  Span {
+    version: try version.parse_digits(10),
+    from: try parse_offset(from),
+    to: try parse_offset(to),
+  }
+}
+
+fn parse_offset(word: Str) -> Size? {
+  number = try word.parse_digits(10)
+  if number <= max_kit_bytes { Size.of(number) } else { none }
 }

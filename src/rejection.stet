@@ -1,4 +1,7 @@
 // Why a request was rejected. The client gets "ERR" and the case's name.
 pub type Rejection =
-  | exists  // A kit already has that name.
-  | full    // The server or the kit has reached one of its limits.
+  | exists   // A kit already has that name.
+  | missing  // There's no such kit.
+  | stale    // The kit has changed since the version that the request names.
+  | range    // The span isn't inside the draft.
+  | full     // The server or the kit has reached one of its limits.

@@ -2,6 +2,7 @@
 import server/saved_state
 import server/store
 import ./kit { Kit }
+import ./pieces { UploadId }
 import ./protocol { KitName }
 import ./rejection { Rejection }
 
@@ -21,4 +22,16 @@ pub fn State.create_kit(edit self, name: KitName) {
   if @kits.has(name) { fail Rejection.exists }
   if @kits.size() >= max_kits { fail Rejection.full }
   @kits.insert(name, Kit())
+}
+
+pub fn State.kit(self, name: KitName) -> Kit { @kits.get(name) else fail Rejection.missing }
+
+pub fn State.change_kit(edit self, name: KitName, change: fn(edit Kit) fails Rejection) {
+  if not @kits.update(name, change) { fail Rejection.missing }
+}
+
+pub fn State.uploads(self) -> Set<UploadId> {
+  var used = Set<UploadId>()
+  for row in @kits.all() { used.add_all(row.value().uploads()) }
+  used
 }

@@ -1,5 +1,6 @@
 // Handles one connection: it signs the client in, and then takes the commands of that role.
 import error
+import io
 import net
 import server/auth_throttle
 import server/config
@@ -7,10 +8,16 @@ import server/listener { EndReason }
 import ./editors
 import ./protocol { max_line_size }
 import ./rejection { Rejection }
+import ./uploads { Uploads }
 
-pub data Server { editors: config.Tokens }
+pub data Server { editors: config.Tokens, files: Uploads }
 
-pub const options: listener.Options = listener.Options { idle_timeout: 10m, shutdown_timeout: 4s }
+pub const options: listener.Options = listener.Options {
+  idle_timeout: 10m,
+  read_timeout: 1m,
+  shutdown_timeout: 4s,
+  memory_per_connection: 4 * uploads.chunk_size,
+}
 
 type Client = editor
 
@@ -23,8 +30,8 @@ pub fn handle_connection(edit connection: listener.Connection, server: Server) {
     match e {
       EndReason(reason) => fail reason
       Refusal(refusal) => connection.send("ERR {refusal.name}\n")
-      error.Error(failure) => {
-        Log.line("a request failed: {failure}")
+      error.Error(_) | io.Error(_) => {
+        Log.line("a request failed: {e}")
         connection.send("ERR down\n")
       }
     }
@@ -37,7 +44,7 @@ fn serve(edit connection: listener.Connection, server: Server) {
   loop {
     connection.mark_idle()
     line = connection.read_line(max_line_size)
-    run_command(edit connection, client, line) catch Rejection(reason) {
+    run_command(edit connection, server, client, line) catch Rejection(reason) {
       connection.send("ERR {reason.name}\n")
     }
   }
@@ -63,11 +70,11 @@ fn owner_of(connection: listener.Connection, token: Str, tokens: config.Tokens) 
   }
 }
 
-fn run_command(edit connection: listener.Connection, client: Client, line: [u8]) {
+fn run_command(edit connection: listener.Connection, server: Server, client: Client, line: [u8]) {
   match client {
     :editor => {
       command = protocol.parse_editor_command(line) else fail Refusal.syntax
-      editors.run(edit connection, command)
+      editors.run(edit connection, server.files, command)
     }
   }
 }

@@ -1,0 +1,56 @@
+import tasks
+import server/scenarios { close, count_files_containing, kill, set_disk_fault, start, wait }
+import ./clients { ask, send, sign_in_editor, with_draft, with_server }
+
+with scenarios
+
+test "a rejected upload isn't kept, and its bytes aren't taken for commands" {
+  with_draft("kept text", () => {
+    expect send("ann", "EDIT kit 0 0 0 13\nCREATE other\n") == "ERR stale\n"
+    expect send("ann", "EDIT kit 1 0 10 13\nCREATE other\n") == "ERR range\n"
+    expect send("ann", "EDIT other 0 0 0 13\nCREATE other\n") == "ERR missing\n"
+    expect count_files_containing("kept text") == 1
+    expect count_files_containing("CREATE other") == 0
+  })
+}
+
+test "an upload that's cut off by the client or by a crash leaves nothing behind" {
+  with_draft("kept text", () => {
+    start_of_upload = "EDIT kit 1 0 0 999999\npartial{" ".repeat(uploads.chunk_size)}"
+    expect send("ann", start_of_upload) == ""
+    expect count_files_containing("partial") == 1
+    close("ann")
+    wait(1s)
+    expect count_files_containing("partial") == 0
+
+    sign_in_editor("bo")
+    expect send("bo", start_of_upload) == ""
+    kill()
+    start([])
+    expect count_files_containing("partial") == 0
+    expect count_files_containing("kept text") == 1
+  })
+}
+
+test "an upload that can't be saved ends the connection, and leaves the draft alone" {
+  with_draft("text", () => {
+    set_disk_fault(:full)
+    expect send("ann", "EDIT kit 1 0 0 13\nCREATE other\n") == "ERR down\n"
+    set_disk_fault(:ok)
+
+    sign_in_editor("bo")
+    expect send("bo", "EDIT kit 1 0 0 1\nx") == "OK 2\n"
+    expect ask("bo", "CREATE other") == "OK 0"
+  })
+}
+
+test "of two editors who change the same version at once, one is told that it's stale" {
+  with_draft("text", () => {
+    sign_in_editor("bo")
+    replies = simulate(
+      only: [],
+      () => tasks.map(["ann", "bo"], editor => send(editor, "EDIT kit 1 0 0 1\nx")),
+    )
+    expect replies.sorted() == ["ERR stale\n", "OK 2\n"]
+  })
+}

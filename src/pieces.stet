@@ -1,0 +1,60 @@
+// A kit is a list of pieces, each of which names some bytes of an upload. Editing it only cuts and
+// adds pieces, so it costs the same however large the kit is.
+
+pub type UploadId = distinct Int
+
+// Some bytes of an upload.
+pub data Extent { upload: UploadId, start: Size, size: Size }
+
+pub data Piece {
+  extent: Extent,
+  is_deleted: Bool = false,  // As with tracked changes, it stays in the list until that's approved.
+}
+
+pub fn Piece.draft_size(self) -> Size {
+  if @is_deleted { 0 } else { @extent.size }
+}
+
+pub fn draft_size(pieces: [Piece]) -> Int { pieces.sum(piece => piece.draft_size()) }
+
+fn Piece.part(self, from: Size, to: Size) -> Piece {
+  require from <= to <= @extent.size
+
+  Piece { ..self, extent: Extent { ..@extent, start: @extent.start + from, size: to - from } }
+}
+
+// A list of pieces, cut at both ends of a range of the draft. `inside` also has the deleted pieces
+// that touch the range.
+pub data Selection { before: List<Piece>, inside: List<Piece>, after: List<Piece> }
+
+pub fn select(pieces: [Piece], from: Size, to: Size) -> Selection {
+  require from <= to <= draft_size(pieces)
+
+  (front, after) = split(pieces, to, deleted_side: :left)
+  (before, inside) = split(front, from, deleted_side: :right)
+  Selection { before, inside, after }
+}
+
+type Side = left | right
+
+// Cuts the list at an offset in the draft. Deleted pieces at that offset go to `deleted_side`.
+fn split(pieces: [Piece], at: Size, deleted_side: Side = :left) -> (List<Piece>, List<Piece>) {
+  var remaining = at
+  for index, piece in pieces {
+    if remaining == 0 and (not piece.is_deleted or deleted_side is :right) {
+      return (copy pieces[..index], copy pieces[index..])
+    }
+
+    size = piece.draft_size()
+    if remaining < size {
+      var left = copy pieces[..index], right: List<Piece> = [piece.part(remaining, size)]
+      left.push(piece.part(0, remaining))
+      right.extend(pieces[index + 1..])
+      return (left, right)
+    }
+
+    remaining -= size
+  }
+
+  (copy pieces, [])
+}

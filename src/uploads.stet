@@ -1,0 +1,64 @@
+// The files that hold what editors have uploaded. A file is on disk before any saved kit names it,
+// and never changes after that.
+import io
+import server/listener
+import ./pieces { Extent, UploadId }
+
+pub const chunk_size = 256 << 10
+
+pub type Uploads { folder: Path }
+
+pub fn Uploads.open(data: Path) -> Uploads {
+  folder: Path = "{data}/uploads"
+  io.make_private_folders(folder)
+  Uploads { folder }
+}
+
+fn Uploads.path(self, id: UploadId) -> Path { "{@folder}/{Int(id)}" }
+
+// Saves the next `size` bytes that the client sends.
+pub fn Uploads.receive(self, edit connection: listener.Connection, size: Size) -> Extent {
+  upload = UploadId(Random.below(Int.max_value()))
+  if size > 0 {
+    file = io.create_new(@path(upload), none)
+    @fill(upload, file, edit connection, size) catch e {
+      @remove([upload])
+      fail e
+    }
+  }
+
+  Extent { upload, start: 0, size }
+}
+
+// This closes the file, so that removing it after a failure frees its space.
+fn Uploads.fill(
+  self,
+  id: UploadId,
+  take file: io.File,
+  edit connection: listener.Connection,
+  size: Size,
+) {
+  for at in 0..size by chunk_size {
+    file.write_at_yielding(at, connection.read_exact(min(chunk_size, size - at)))
+  }
+
+  file.sync()
+  io.sync_parent(@path(id))
+}
+
+// Removes files that no kit names. If that fails, the next start tries again.
+pub fn Uploads.remove(self, ids: [UploadId]) {
+  if ids.is_empty() { return }
+  {
+    for id in ids { io.remove(@path(id), durable: false) }
+    io.sync(@folder)
+  } catch e {
+    Log.line("can't remove an upload: {e}")
+  }
+}
+
+// Removes what a crash left behind. No upload may be under way.
+pub fn Uploads.remove_all_except(self, used: Set<UploadId>) {
+  ids = io.list_names(@folder).filter_map(name => UploadId(try name.parse_digits(10)))
+  @remove(ids.filter(id => not used.has(id)))
+}
