@@ -16,6 +16,10 @@ pub fn run(edit connection: listener.Connection, files: Uploads, command: Editor
       "OK 0"
     }
     :replace(name, span, size) => "OK {replace_span(edit connection, files, name, span, size)}"
+    :mark(name, span, release) =>
+      "OK {change_draft(name, (kit, now) => kit.mark(span, release, now))}"
+    :unmark(name, span) => "OK {change_draft(name, (kit, _) => kit.unmark(span))}"
+    :outline(name) => outline(database.state().kit(name))
   }
 
   connection.send("{reply}\n")
@@ -29,7 +33,7 @@ fn replace_span(
   size: Size,
 ) -> Int {
   added = files.receive(edit connection, size)
-  change_draft(name, kit => kit.replace(span, added)) catch e {
+  change_draft(name, (kit, _) => kit.replace(span, added)) catch e {
     // After some failures the change may have been saved, and then its kit needs the file.
     is_unused = match e {
       Rejection(_) => true
@@ -42,9 +46,21 @@ fn replace_span(
 }
 
 // Returns the draft's new version.
-fn change_draft(name: KitName, change: pure fn(edit Kit) fails Rejection uses nothing) -> Int {
-  database.change(rules.no_caller(), (state, _) => {
-    state.change_kit(name, change)
+fn change_draft(
+  name: KitName,
+  change: pure fn(edit Kit, Moment) fails Rejection uses nothing,
+) -> Int {
+  database.change(rules.no_caller(), (state, tx) => {
+    state.change_kit(name, kit => change(edit kit, tx.now))
     state.kit(name).version
   })
+}
+
+fn outline(kit: Kit) -> Text {
+  lines = kit.outline().map(section => match section {
+    :open(size) => "OPEN {size}"
+    :hole(release) => "HOLE {release}"
+  })
+
+  protocol.listing("OK {kit.version}", lines)
 }

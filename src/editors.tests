@@ -54,3 +54,20 @@ test "of two editors who change the same version at once, one is told that it's 
     expect replies.sorted() == ["ERR stale\n", "OK 2\n"]
   })
 }
+
+test "an outline shows where the markings are, and not how long" {
+  with_draft("We buy Acme for $5bn.", () => {
+    expect ask("ann", "MARK kit 1 7 11 2027-03-01T12:00:00+01:00") == "OK 2"
+    expect ask("ann", "MARK kit 2 15 20 2027-03-02T09:00:00Z") == "OK 3"
+    expect ask("ann", "UNMARK kit 3 15 16") == "OK 4"
+    expect ask("ann", "MARK kit 4 0 2 2026-03-02T09:00:00Z") == "ERR past"
+    expect ask("ann", "OUTLINE kit") == """
+      OK 4 5
+      OPEN 7
+      HOLE 2027-03-01T11:00:00.000Z
+      OPEN 5
+      HOLE 2027-03-02T09:00:00.000Z
+      OPEN 1
+      """
+  })
+}

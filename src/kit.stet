@@ -1,5 +1,6 @@
 // One press kit, and the rules for changing it.
 import server/store
+import ./outlines
 import ./pieces { Extent, Piece, Selection }
 import ./rejection { Rejection }
 
@@ -22,13 +23,31 @@ pub fn Kit.new() -> Kit { Kit {} }
 // version that the editor was looking at.
 pub data Span { version: Int, from: Size, to: Size }
 
-// Replaces a span with an upload's bytes. Either may be empty.
+// Replaces a span with an upload's bytes. Either may be empty. Bytes that are written in or beside
+// a secret are probably part of it, so they get its marking.
 pub fn Kit.replace(edit self, span: Span, added: Extent) {
-  Selection { before, inside, after } = @select(span)
-  var replacement = inside.map(piece => Piece { ..piece, is_deleted: true })
-  if added.size > 0 { replacement.push(Piece { extent: added }) }
+  selection = @select(span)
+  var replacement = selection.inside.map(piece => piece.delete())
+  if added.size > 0 {
+    replacement.push(Piece { extent: added, marked_until: selection.nearby_marking() })
+  }
 
-  @set_draft(before + replacement + after)
+  @set_draft(selection.before + replacement + selection.after)
+}
+
+pub fn Kit.mark(edit self, span: Span, release: Moment, now: Moment) {
+  Selection { before, inside, after } = @select(span)
+  if span.from == span.to { fail Rejection.range }
+
+  // A mistyped year would otherwise release the span as soon as it's approved.
+  if release <= now { fail Rejection.past }
+  @set_draft(before + inside.map(piece => piece.mark(release)) + after)
+}
+
+// Takes every marking off a span's bytes.
+pub fn Kit.unmark(edit self, span: Span) {
+  Selection { before, inside, after } = @select(span)
+  @set_draft(before + inside.map(piece => piece.unmark()) + after)
 }
 
 fn Kit.select(self, span: Span) -> Selection {
@@ -45,6 +64,8 @@ fn Kit.set_draft(edit self, take changed: List<Piece>) {
   @pieces = changed
   @version += 1
 }
+
+pub fn Kit.outline(self) -> List<outlines.Section> { outlines.outline(@pieces) }
 
 // Where the draft's bytes are stored, in order.
 pub fn Kit.draft_extents(self) -> List<Extent> {

@@ -1,7 +1,7 @@
 import ./pieces { UploadId }
 
 // In these tests, an upload's id is its position in `uploads`.
-type Desk { kit: Kit = Kit(), uploads: List<Text> = [] }
+type Desk { kit: Kit = Kit(), uploads: List<Text> = [], now: Moment = Moment.epoch() }
 
 fn Desk.span(self, from: Size, to: Size) -> Span { Span { version: @kit.version, from, to } }
 
@@ -9,6 +9,24 @@ fn Desk.write(edit self, from: Size, to: Size, text: Str) {
   added = Extent { upload: UploadId(@uploads.size), start: 0, size: text.size }
   @uploads.push(text)
   @kit.replace(@span(from, to), added)
+}
+
+fn hour(number: Int) -> Moment { Moment.epoch() + 1h * number }
+
+fn Desk.mark(edit self, from: Size, to: Size, until: Int) {
+  @kit.mark(@span(from, to), hour(until), @now)
+}
+
+fn Desk.unmark(edit self, from: Size, to: Size) { @kit.unmark(@span(from, to)) }
+
+// Shows an open part as its size, and a hole as its hour, as in "3 @5 2".
+fn Desk.outline(self) -> Text {
+  words = @kit.outline().map(section => match section {
+    :open(size) => "{size}"
+    :hole(release) => "@{release.seconds() / 3600}"
+  })
+
+  words.join(" ")
 }
 
 fn Desk.read(self, extents: [Extent]) -> Text {
@@ -54,4 +72,49 @@ test "a kit has limits on its bytes and its pieces" {
   kit = Kit { pieces: List.filled(max_pieces - 1, Piece { extent: byte }) }
   kit.replace(Span { version: 0, from: 0, to: 0 }, byte)
   expect kit.replace(Span { version: 1, from: 0, to: 0 }, byte) fails :full
+}
+
+test "where markings overlap, the later time governs, whichever was made first" {
+  var desk = desk_with("0123456789")
+  markings: [(Size, Size, Int)] = [(1, 5, 7), (3, 8, 2)]
+  for (from, to, until) in each(copy markings, markings.reversed()) { desk.mark(from, to, until) }
+  expect desk.outline() == "1 @7 @2 2"
+
+  desk.unmark(0, 4)
+  expect desk.outline() == "4 @7 @2 2"
+  desk.unmark(4, 5)
+  expect desk.outline() == "5 @2 2"
+}
+
+test "a marking needs some bytes, and a time in the future" {
+  var desk = desk_with("abc")
+  expect desk.mark(1, 1, 5) fails :range
+  expect desk.mark(1, 4, 5) fails :range
+  expect desk.mark(0, 1, 0) fails :past
+  expect desk.outline() == "3"
+}
+
+test "a marking moves with its bytes" {
+  var desk = desk_with("We buy Acme now")
+  desk.mark(7, 11, 5)
+  desk.write(3, 3, "will ")
+  expect desk.outline() == "12 @5 4"
+  desk.write(0, 8, "")
+  expect desk.outline() == "4 @5 4"
+}
+
+test "what's written in, over or beside a marked span is marked too" {
+  var desk = desk_with("We buy Acme now")
+  desk.mark(7, 11, 5)
+  span: (Size, Size) = each((7, 7), (9, 9), (11, 11), (7, 11), (8, 10))
+  desk.write(span.0, span.1, "Globex")
+  expect desk.outline() == "7 @5 4"
+}
+
+test "a secret that's deleted and then retyped is still marked" {
+  var desk = desk_with("We buy Acme now")
+  desk.mark(7, 11, 5)
+  desk.write(7, 11, "")
+  desk.write(7, 7, "Globex")
+  expect desk.outline() == "7 @5 4"
 }

@@ -9,6 +9,7 @@ pub data Extent { upload: UploadId, start: Size, size: Size }
 pub data Piece {
   extent: Extent,
   is_deleted: Bool = false,  // As with tracked changes, it stays in the list until that's approved.
+  marked_until: Moment? = none,  // The latest release time of the draft's markings on it.
 }
 
 pub fn Piece.draft_size(self) -> Size {
@@ -16,6 +17,14 @@ pub fn Piece.draft_size(self) -> Size {
 }
 
 pub fn draft_size(pieces: [Piece]) -> Int { pieces.sum(piece => piece.draft_size()) }
+
+pub fn Piece.mark(self, release: Moment) -> Piece {
+  Piece { ..self, marked_until: max(@marked_until else release, release) }
+}
+
+pub fn Piece.unmark(self) -> Piece { Piece { ..self, marked_until: none } }
+
+pub fn Piece.delete(self) -> Piece { Piece { ..self, is_deleted: true } }
 
 fn Piece.part(self, from: Size, to: Size) -> Piece {
   require from <= to <= @extent.size
@@ -33,6 +42,12 @@ pub fn select(pieces: [Piece], from: Size, to: Size) -> Selection {
   (front, after) = split(pieces, to, deleted_side: :left)
   (before, inside) = split(front, from, deleted_side: :right)
   Selection { before, inside, after }
+}
+
+// The latest release time that's marked in the range or on either side of it.
+pub fn Selection.nearby_marking(self) -> Moment? {
+  nearby = copy @before.last_items(1) + @inside + @after.first_items(1)
+  nearby.filter_map(piece => piece.marked_until).max()
 }
 
 type Side = left | right

@@ -1,4 +1,5 @@
 // Parses the lines that clients send. README.md lists the commands.
+import time
 import ./kit { max_kit_bytes, Span }
 
 pub const max_line_size = 512
@@ -12,12 +13,20 @@ fn is_kit_name(text: Str) -> Bool {
 pub type EditorCommand =
   | create(name: KitName)
   | replace(name: KitName, span: Span, size: Size)  // That many bytes follow the line.
+  | mark(name: KitName, span: Span, release: Moment)
+  | unmark(name: KitName, span: Span)
+  | outline(name: KitName)
 
 pub fn parse_editor_command(line: [u8]) -> EditorCommand? {
   match (try line.utf8()).words().list() {
     ["CREATE", name] => :create(try KitName.of(name))
     ["EDIT", name, version, from, to, size] =>
       :replace(try KitName.of(name), try parse_span(version, from, to), try parse_offset(size))
+    ["MARK", name, version, from, to, release] =>
+      :mark(try KitName.of(name), try parse_span(version, from, to), try time.parse(release))
+    ["UNMARK", name, version, from, to] =>
+      :unmark(try KitName.of(name), try parse_span(version, from, to))
+    ["OUTLINE", name] => :outline(try KitName.of(name))
     else => none
   }
 }
@@ -33,4 +42,11 @@ fn parse_span(version: Str, from: Str, to: Str) -> Span? {
 fn parse_offset(word: Str) -> Size? {
   number = try word.parse_digits(10)
   if number <= max_kit_bytes { Size.of(number) } else { none }
+}
+
+// A reply of several lines, whose first ends with the number of lines that follow it.
+pub fn listing(heading: Str, lines: [Text]) -> Text {
+  var reply = "{heading} {lines.size}"
+  for line in lines { reply.add("\n{line}") }
+  reply
 }

@@ -3,5 +3,6 @@ pub type Rejection =
   | exists   // A kit already has that name.
   | missing  // There's no such kit.
   | stale    // The kit has changed since the version that the request names.
-  | range    // The span isn't inside the draft.
+  | range    // The span isn't inside the draft, or a marking's is empty.
+  | past     // The release time isn't in the future.
   | full     // The server or the kit has reached one of its limits.
