@@ -1,4 +1,6 @@
 // Helpers for the scenes, which run the real main on a simulated network, disk and clock.
+import codec
+import sha256
 import server/scenarios { write_bytes }
 import ./main
 
@@ -23,6 +25,8 @@ pub fn ask(connection: Str, line: Str) -> Text { send(connection, "{line}\n").tr
 pub fn sign_in_editor(connection: Str) {
   expect ask(connection, "EDITOR ann-0123456789abcdef") == "OK"
 }
+
+pub fn digest(text: Str) -> Text { codec.hex(sha256.sha256(text)) }
 
 // Runs a scene in which the editor on the connection "ann" has uploaded version 1 of "kit".
 pub fn with_draft(text: Str, scene: fn()) {

@@ -1,8 +1,9 @@
 // Carries out an editor's commands.
 import error
+import io
 import server/listener
 import server/rules
-import ./kit { Kit, Span }
+import ./kit { Digest, Kit, Span }
 import ./protocol { EditorCommand, KitName }
 import ./rejection { Rejection }
 import ./state { database }
@@ -20,6 +21,7 @@ pub fn run(edit connection: listener.Connection, files: Uploads, command: Editor
       "OK {change_draft(name, (kit, now) => kit.mark(span, release, now))}"
     :unmark(name, span) => "OK {change_draft(name, (kit, _) => kit.unmark(span))}"
     :outline(name) => outline(database.state().kit(name))
+    :approve(name, version, digest) => approve(files, name, version, digest)
   }
 
   connection.send("{reply}\n")
@@ -54,6 +56,26 @@ fn change_draft(
     state.change_kit(name, kit => change(edit kit, tx.now))
     state.kit(name).version
   })
+}
+
+// The editor gives the checksum of their own copy, so a slip in an offset can't be approved.
+fn approve(files: Uploads, name: KitName, version: Int, digest: Digest) -> Text {
+  draft = database.state().kit(name)
+  draft.check_version(version)
+  actual = files.digest(draft.draft_extents()) catch io.Error(failure) {
+    // A later version may have been approved meanwhile, which removes the files it doesn't need.
+    database.state().kit(name).check_version(version)
+    fail failure
+  }
+
+  if actual != digest { fail Rejection.mismatch }
+  approved = database.change(rules.no_caller(), (state, tx) => {
+    state.change_kit(name, kit => kit.approve(version, digest, tx.now))
+    state.kit(name)
+  })
+
+  files.remove(draft.uploads().difference(approved.uploads()).keys())
+  "OK {approved.version} {approved.revision}"
 }
 
 fn outline(kit: Kit) -> Text {

@@ -1,6 +1,6 @@
 import tasks
 import server/scenarios { close, count_files_containing, kill, set_disk_fault, start, wait }
-import ./clients { ask, send, sign_in_editor, with_draft, with_server }
+import ./clients { ask, digest, send, sign_in_editor, with_draft, with_server }
 
 with scenarios
 
@@ -69,5 +69,37 @@ test "an outline shows where the markings are, and not how long" {
       HOLE 2027-03-02T09:00:00.000Z
       OPEN 1
       """
+  })
+}
+
+test "an approval needs the current version and its checksum" {
+  with_draft("We buy Acme.", () => {
+    expect send("ann", "EDIT kit 1 7 11 6\nGlobex") == "OK 2\n"
+    expect ask("ann", "APPROVE kit 1 {digest("We buy Acme.")}") == "ERR stale"
+    expect ask("ann", "APPROVE kit 2 {digest("We buy Acme.")}") == "ERR mismatch"
+    expect ask("ann", "APPROVE kit 2 {digest("We buy Globex.")}") == "OK 3 1"
+  })
+}
+
+test "an approval removes the uploads that are no longer part of the kit" {
+  with_draft("first try", () => {
+    expect send("ann", "EDIT kit 1 0 9 10\nsecond try") == "OK 2\n"
+    expect ask("ann", "APPROVE kit 2 {digest("second try")}") == "OK 3 1"
+    expect count_files_containing("first try") == 0
+    expect count_files_containing("second try") == 1
+  })
+}
+
+test "an edit that races with an approval is never approved unseen" {
+  with_draft("text", () => {
+    sign_in_editor("bo")
+    replies = simulate(
+      only: [],
+      () => tasks.all(
+        () => ask("ann", "APPROVE kit 1 {digest("text")}"),
+        () => send("bo", "EDIT kit 1 0 0 1\nx"),
+      ),
+    )
+    expect replies is ("OK 2 1", "ERR stale\n") | ("ERR stale", "OK 2\n")
   })
 }

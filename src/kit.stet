@@ -8,9 +8,16 @@ import ./rejection { Rejection }
 pub const max_kit_bytes = 1 << 40
 const max_pieces = 10_000
 
+pub type Digest = [u8; 32]  // SHA-256
+
+// The draft is the pieces that aren't deleted, and the approved edition is those that aren't
+// unapproved. They share one list, so that a marking or a release reaches the same bytes in both.
 pub type Kit {
-  pub readonly version: Int = 0,  // This counts the editors' changes.
+  pub readonly version: Int = 0,          // This counts the editors' changes.
+  pub readonly revision: Int = 0,         // This counts the changes that offices can see.
+  pub readonly published_size: Size = 0,  // The address that the next published byte gets.
   pieces: List<Piece> = [],
+  digest: Digest? = none,  // The approved edition's. It covers withheld bytes, so it's never sent.
 }
 
 pub Kit is store.Row
@@ -41,17 +48,25 @@ pub fn Kit.mark(edit self, span: Span, release: Moment, now: Moment) {
 
   // A mistyped year would otherwise release the span as soon as it's approved.
   if release <= now { fail Rejection.past }
+  if inside.any(piece => not piece.is_deleted and piece.status is :published(_)) {
+    fail Rejection.public
+  }
+
   @set_draft(before + inside.map(piece => piece.mark(release)) + after)
 }
 
-// Takes every marking off a span's bytes.
+// Takes every marking off a span's bytes. The approved edition keeps them until the next approval.
 pub fn Kit.unmark(edit self, span: Span) {
   Selection { before, inside, after } = @select(span)
   @set_draft(before + inside.map(piece => piece.unmark()) + after)
 }
 
+pub fn Kit.check_version(self, version: Int) {
+  if version != @version { fail Rejection.stale }
+}
+
 fn Kit.select(self, span: Span) -> Selection {
-  if span.version != @version { fail Rejection.stale }
+  @check_version(span.version)
   if not (span.from <= span.to <= pieces.draft_size(@pieces)) { fail Rejection.range }
   pieces.select(@pieces, span.from, span.to)
 }
@@ -70,6 +85,29 @@ pub fn Kit.outline(self) -> List<outlines.Section> { outlines.outline(@pieces) }
 // Where the draft's bytes are stored, in order.
 pub fn Kit.draft_extents(self) -> List<Extent> {
   @pieces.filter(piece => not piece.is_deleted).map(piece => piece.extent)
+}
+
+// ## The approved edition
+
+// Makes the draft the approved edition. `digest` has to be that of this version's bytes.
+pub fn Kit.approve(edit self, version: Int, digest: Digest, now: Moment) {
+  @check_version(version)
+  @pieces = @pieces.filter(piece => not piece.is_deleted).map(piece => piece.approve(now))
+  @digest = digest
+  @version += 1
+  @publish_due(now)
+}
+
+// This is the only way for bytes to become available to offices.
+fn Kit.publish_due(edit self, now: Moment) {
+  for edit piece in @pieces {
+    if piece.is_due(now) {
+      piece = piece.publish(@published_size)
+      @published_size += piece.extent.size
+    }
+  }
+
+  @revision += 1
 }
 
 pub fn Kit.uploads(self) -> Set<pieces.UploadId> {

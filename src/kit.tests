@@ -1,3 +1,4 @@
+import sha256
 import ./pieces { UploadId }
 
 // In these tests, an upload's id is its position in `uploads`.
@@ -18,6 +19,8 @@ fn Desk.mark(edit self, from: Size, to: Size, until: Int) {
 }
 
 fn Desk.unmark(edit self, from: Size, to: Size) { @kit.unmark(@span(from, to)) }
+
+fn Desk.approve(edit self) { @kit.approve(@kit.version, sha256.sha256(@draft()), @now) }
 
 // Shows an open part as its size, and a hole as its hour, as in "3 @5 2".
 fn Desk.outline(self) -> Text {
@@ -117,4 +120,27 @@ test "a secret that's deleted and then retyped is still marked" {
   desk.write(7, 11, "")
   desk.write(7, 7, "Globex")
   expect desk.outline() == "7 @5 4"
+}
+
+test "an approval publishes each unmarked byte once" {
+  var desk = desk_with("We buy Acme now")
+  desk.mark(7, 11, 5)
+  expect desk.kit.published_size == 0
+  desk.approve()
+  expect desk.kit.published_size == 11
+
+  desk.write(3, 3, "will ")
+  desk.approve()
+  expect desk.kit.published_size == 16
+}
+
+test "bytes that offices can already have can't be marked, though their replacement can" {
+  var desk = desk_with("We buy Acme now")
+  desk.mark(7, 9, 5)
+  desk.approve()
+  expect desk.mark(7, 11, 6) fails :public
+
+  desk.write(7, 11, "Acme")
+  desk.mark(7, 11, 6)
+  expect desk.outline() == "7 @6 4"
 }

@@ -6,10 +6,16 @@ pub type UploadId = distinct Int
 // Some bytes of an upload.
 pub data Extent { upload: UploadId, start: Size, size: Size }
 
+// What offices may know of a piece. Only a published one has an address, which counts the bytes
+// that its kit published before it. Offices know bytes by address alone, because an offset in the
+// edition or in an upload would give away the lengths of the holes in front of it.
+pub type Status = unapproved | withheld(until: Moment) | published(address: Size)
+
 pub data Piece {
   extent: Extent,
   is_deleted: Bool = false,  // As with tracked changes, it stays in the list until that's approved.
   marked_until: Moment? = none,  // The latest release time of the draft's markings on it.
+  status: Status = :unapproved,
 }
 
 pub fn Piece.draft_size(self) -> Size {
@@ -18,18 +24,39 @@ pub fn Piece.draft_size(self) -> Size {
 
 pub fn draft_size(pieces: [Piece]) -> Int { pieces.sum(piece => piece.draft_size()) }
 
+// A marking also delays the approved edition's release of these bytes, with no need for an
+// approval.
 pub fn Piece.mark(self, release: Moment) -> Piece {
-  Piece { ..self, marked_until: max(@marked_until else release, release) }
+  marked_until = max(@marked_until else release, release)
+  match @status {
+    :unapproved => Piece { ..self, marked_until }
+    :withheld(until) => Piece { ..self, marked_until, status: :withheld(max(until, release)) }
+    :published(_) => self
+  }
 }
 
 pub fn Piece.unmark(self) -> Piece { Piece { ..self, marked_until: none } }
 
 pub fn Piece.delete(self) -> Piece { Piece { ..self, is_deleted: true } }
 
+// A piece that has no marking falls due at once.
+pub fn Piece.approve(self, now: Moment) -> Piece {
+  if @status is :published(_) { return self }
+  Piece { ..self, status: :withheld(@marked_until else now) }
+}
+
+pub fn Piece.is_due(self, now: Moment) -> Bool { @status is :withheld(until) and until <= now }
+
+pub fn Piece.publish(self, address: Size) -> Piece {
+  Piece { ..self, marked_until: none, status: :published(address) }
+}
+
 fn Piece.part(self, from: Size, to: Size) -> Piece {
   require from <= to <= @extent.size
 
-  Piece { ..self, extent: Extent { ..@extent, start: @extent.start + from, size: to - from } }
+  extent = Extent { ..@extent, start: @extent.start + from, size: to - from }
+  status: Status = if @status is :published(address) { :published(address + from) } else { @status }
+  Piece { ..self, extent, status }
 }
 
 // A list of pieces, cut at both ends of a range of the draft. `inside` also has the deleted pieces

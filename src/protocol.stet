@@ -1,6 +1,8 @@
 // Parses the lines that clients send. README.md lists the commands.
+import arrays
+import codec
 import time
-import ./kit { max_kit_bytes, Span }
+import ./kit { Digest, max_kit_bytes, Span }
 
 pub const max_line_size = 512
 
@@ -16,6 +18,7 @@ pub type EditorCommand =
   | mark(name: KitName, span: Span, release: Moment)
   | unmark(name: KitName, span: Span)
   | outline(name: KitName)
+  | approve(name: KitName, version: Int, digest: Digest)
 
 pub fn parse_editor_command(line: [u8]) -> EditorCommand? {
   match (try line.utf8()).words().list() {
@@ -27,6 +30,8 @@ pub fn parse_editor_command(line: [u8]) -> EditorCommand? {
     ["UNMARK", name, version, from, to] =>
       :unmark(try KitName.of(name), try parse_span(version, from, to))
     ["OUTLINE", name] => :outline(try KitName.of(name))
+    ["APPROVE", name, version, digest] =>
+      :approve(try KitName.of(name), try version.parse_digits(10), try parse_digest(digest))
     else => none
   }
 }
@@ -42,6 +47,11 @@ fn parse_span(version: Str, from: Str, to: Str) -> Span? {
 fn parse_offset(word: Str) -> Size? {
   number = try word.parse_digits(10)
   if number <= max_kit_bytes { Size.of(number) } else { none }
+}
+
+fn parse_digest(word: Str) -> Digest? {
+  bytes = try codec.from_hex(word)
+  if bytes.size == 32 { arrays.filled_by(i => bytes[i]) } else { none }
 }
 
 // A reply of several lines, whose first ends with the number of lines that follow it.

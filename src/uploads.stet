@@ -1,6 +1,9 @@
 // The files that hold what editors have uploaded. A file is on disk before any saved kit names it,
 // and never changes after that.
+import error
 import io
+import sha256
+import tasks
 import server/listener
 import ./pieces { Extent, UploadId }
 
@@ -44,6 +47,24 @@ fn Uploads.fill(
 
   file.sync()
   io.sync_parent(@path(id))
+}
+
+fn read_from(file: io.File, start: Int, size: Int) -> List<u8> {
+  file.read_exact(start, size) else fail error.other("an upload's file has been cut short")
+}
+
+// Returns the SHA-256 of the extents' bytes, and lets other tasks run meanwhile.
+pub fn Uploads.digest(self, extents: [Extent]) -> [u8; 32] {
+  var hash = sha256.Sha256.new()
+  for extent in extents {
+    file = io.open(@path(extent.upload))
+    for at in 0..extent.size by chunk_size {
+      hash.add(read_from(file, extent.start + at, min(chunk_size, extent.size - at)))
+      if not tasks.yield_now() { fail listener.EndReason.aborted }
+    }
+  }
+
+  hash.digest()
 }
 
 // Removes files that no kit names. If that fails, the next start tries again.
