@@ -6,6 +6,7 @@ import ./main
 
 const settings: List<Str> = [
   "EDITORS=ann:ann-0123456789abcdef",
+  "OFFICES=oslo:oslo-0123456789abcdef,lima:lima-0123456789abcdef",
   "--listen",
   "0.0.0.0:8090",
   "--data",
@@ -19,6 +20,8 @@ pub fn send(connection: Str, text: Str) -> Text {
   write_bytes(connection, text, 1s).bytes().utf8_lossy()
 }
 
+pub fn receive(connection: Str) -> Text { send(connection, "") }
+
 // Sends one line, and returns the reply without its last newline.
 pub fn ask(connection: Str, line: Str) -> Text { send(connection, "{line}\n").trim_suffix("\n") }
 
@@ -26,7 +29,20 @@ pub fn sign_in_editor(connection: Str) {
   expect ask(connection, "EDITOR ann-0123456789abcdef") == "OK"
 }
 
+// The connection has the office's name, which may be followed by a space and anything else.
+pub fn sign_in_office(connection: Str) {
+  expect ask(connection, "OFFICE {connection.cut(' ').0}-0123456789abcdef") == "OK"
+}
+
 pub fn digest(text: Str) -> Text { codec.hex(sha256.sha256(text)) }
+
+pub fn frame(address: Int, text: Str) -> Text {
+  "DATA {address} {text.size} {digest(text)}\n{text}"
+}
+
+pub fn approve(version: Int, text: Str) {
+  expect ask("ann", "APPROVE kit {version} {digest(text)}").starts_with("OK {version + 1} ")
+}
 
 // Runs a scene in which the editor on the connection "ann" has uploaded version 1 of "kit".
 pub fn with_draft(text: Str, scene: fn()) {
@@ -34,6 +50,22 @@ pub fn with_draft(text: Str, scene: fn()) {
     sign_in_editor("ann")
     expect ask("ann", "CREATE kit") == "OK 0"
     expect send("ann", "EDIT kit 0 0 0 {text.size}\n{text}") == "OK 1\n"
+    scene()
+  })
+}
+
+// A scene begins just after 09:00 on this day.
+pub const ten_oclock: Str = "2027-03-01T10:00:00Z"
+pub const noon: Str = "2027-03-01T12:00:00Z"
+
+// Runs a scene in which "kit" is approved and at version 4, and the office "oslo" has signed in.
+// "Acme" is withheld until ten o'clock, and "$5bn" until noon.
+pub fn with_kit(scene: fn()) {
+  with_draft("We buy Acme for $5bn.", () => {
+    expect ask("ann", "MARK kit 1 7 11 {ten_oclock}") == "OK 2"
+    expect ask("ann", "MARK kit 2 16 20 {noon}") == "OK 3"
+    approve(3, "We buy Acme for $5bn.")
+    sign_in_office("oslo")
     scene()
   })
 }

@@ -3,6 +3,7 @@ import server/store
 import ./outlines
 import ./pieces { Extent, Piece, Selection }
 import ./rejection { Rejection }
+import ./shipping
 
 // Both limits count deleted pieces.
 pub const max_kit_bytes = 1 << 40
@@ -109,6 +110,23 @@ fn Kit.publish_due(edit self, now: Moment) {
 
   @revision += 1
 }
+
+// ## What offices see
+
+pub fn Kit.check_address(self, address: Size) {
+  if @revision == 0 { fail Rejection.missing }
+  if address > @published_size { fail Rejection.ahead }
+}
+
+pub fn Kit.instructions(self) -> List<shipping.Step> { shipping.instructions(@pieces) }
+
+pub fn Kit.next_parcels(self, from: Size, max_bytes: Size) -> List<shipping.Parcel> {
+  shipping.next_parcels(@pieces, from, max_bytes)
+}
+
+pub fn Kit.missing_size(self, from: Size) -> Int { shipping.missing_size(@pieces, from) }
+
+// ## Storage
 
 pub fn Kit.uploads(self) -> Set<pieces.UploadId> {
   Set.of(@pieces.map(piece => piece.extent.upload))

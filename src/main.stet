@@ -11,7 +11,7 @@ import ./state { database }
 import ./talk
 import ./uploads { Uploads }
 
-// Serves press kits. EDITORS lists who may sign in, as name:token,name:token.
+// Serves press kits. EDITORS and OFFICES list who may sign in, as name:token,name:token.
 data Options is cli.Cli {
   listen: net.Address,  // where editors and offices connect
   data: cli.File,       // the folder that holds the kits
@@ -33,10 +33,19 @@ fn main() {
   system.private_file_modes()  // so that this machine's other users can't read the kits
   options = cli.read<Options>("presskit")
   editors = config.tokens_from_env("EDITORS")
+  offices = config.tokens_from_env("OFFICES")
+  if editors.overlaps(offices) {
+    fail config.exit_error(
+      2,
+      "a token is in both EDITORS and OFFICES, so an office could unmark a span",
+    )
+  }
+
   with saved_state.Store = database.open_in(options.data.path()) {
     // The open store keeps out a second server, which could otherwise be receiving an upload.
     files = Uploads.open(options.data.path())
     files.remove_all_except(database.state().uploads())
-    database.upkeep().run(() => run_listener(options.listen, talk.Server { editors, files }))
+    server = talk.Server { editors, offices, files }
+    database.upkeep().run(() => run_listener(options.listen, server))
   }
 }

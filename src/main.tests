@@ -1,6 +1,6 @@
 // Signing in, and what ends a connection.
 import server/scenarios { power_loss, start, write_bytes }
-import ./clients { ask, sign_in_editor, with_server }
+import ./clients { ask, sign_in_editor, with_kit, with_server }
 
 with scenarios
 
@@ -41,5 +41,12 @@ test "a kit's name stays taken after a power failure" {
 
     sign_in_editor("bo")
     expect ask("bo", "CREATE launch") == "ERR exists"
+  })
+}
+
+test "an office can't act as an editor" {
+  with_kit(() => {
+    expect_last_reply("oslo", "UNMARK kit 4 0 21\n", "ERR syntax\n")
+    expect_last_reply("spy", "EDITOR oslo-0123456789abcdef\n", "ERR denied\n")
   })
 }

@@ -36,6 +36,18 @@ pub fn parse_editor_command(line: [u8]) -> EditorCommand? {
   }
 }
 
+pub type OfficeCommand = sync(name: KitName, address: Size, revision: Int)
+
+pub fn parse_office_command(line: [u8]) -> OfficeCommand? {
+  match (try line.utf8()).words().list() {
+    ["SYNC", name, address, revision] =>
+      :sync(try KitName.of(name), try parse_address(address), try revision.parse_digits(10))
+    else => none
+  }
+}
+
+fn parse_address(word: Str) -> Size? { Size.of(try word.parse_digits(10)) }
+
 fn parse_span(version: Str, from: Str, to: Str) -> Span? {
   Span {
     version: try version.parse_digits(10),

@@ -26,6 +26,13 @@ pub fn State.create_kit(edit self, name: KitName) {
 
 pub fn State.kit(self, name: KitName) -> Kit { @kits.get(name) else fail Rejection.missing }
 
+// Unlike `kit`, this doesn't copy it.
+pub fn State.read_kit<T: Owned>(self, name: KitName, look: fn(Kit) -> T fails Rejection) -> T {
+  @kits.read(name, look) else fail Rejection.missing
+}
+
+pub fn State.revision(self, name: KitName) -> Int? { @kits.read(name, kit => kit.revision) }
+
 pub fn State.change_kit(edit self, name: KitName, change: fn(edit Kit) fails Rejection) {
   if not @kits.update(name, change) { fail Rejection.missing }
 }

@@ -6,11 +6,12 @@ import server/auth_throttle
 import server/config
 import server/listener { EndReason }
 import ./editors
+import ./offices
 import ./protocol { max_line_size }
 import ./rejection { Rejection }
 import ./uploads { Uploads }
 
-pub data Server { editors: config.Tokens, files: Uploads }
+pub data Server { editors: config.Tokens, offices: config.Tokens, files: Uploads }
 
 pub const options: listener.Options = listener.Options {
   idle_timeout: 10m,
@@ -19,7 +20,7 @@ pub const options: listener.Options = listener.Options {
   memory_per_connection: 4 * uploads.chunk_size,
 }
 
-type Client = editor
+type Client = editor | office(name: Text)
 
 // A reason to end the connection. After a line that isn't understood, what follows may be a file's
 // contents, so it mustn't be taken for commands.
@@ -58,6 +59,7 @@ fn sign_in(edit connection: listener.Connection, server: Server) -> Client {
       _ = owner_of(connection, token, server.editors)
       :editor
     }
+    ["OFFICE", token] => :office(owner_of(connection, token, server.offices))
     else => fail Refusal.syntax
   }
 }
@@ -75,6 +77,10 @@ fn run_command(edit connection: listener.Connection, server: Server, client: Cli
     :editor => {
       command = protocol.parse_editor_command(line) else fail Refusal.syntax
       editors.run(edit connection, server.files, command)
+    }
+    :office(_) => {
+      command = protocol.parse_office_command(line) else fail Refusal.syntax
+      offices.run(edit connection, server.files, command)
     }
   }
 }

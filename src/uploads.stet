@@ -49,6 +49,10 @@ fn Uploads.fill(
   io.sync_parent(@path(id))
 }
 
+pub fn Uploads.read(self, extent: Extent) -> List<u8> {
+  read_from(io.open(@path(extent.upload)), extent.start, extent.size)
+}
+
 fn read_from(file: io.File, start: Int, size: Int) -> List<u8> {
   file.read_exact(start, size) else fail error.other("an upload's file has been cut short")
 }

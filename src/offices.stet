@@ -1,0 +1,86 @@
+// Carries out an office's commands.
+import codec
+import sha256
+import tasks
+import server/listener { Connection, EndReason }
+import ./protocol { KitName, OfficeCommand }
+import ./shipping { Parcel, Step }
+import ./state { database }
+import ./uploads { chunk_size, Uploads }
+
+const heartbeat_interval = 30s
+
+pub fn run(edit connection: Connection, files: Uploads, command: OfficeCommand) {
+  match command {
+    :sync(name, address, revision) => {
+      wait_for_news(edit connection, name, address, revision)
+      send_news(edit connection, files, name, address)
+    }
+  }
+}
+
+// Waits until the office is behind, or sends something.
+fn wait_for_news(edit connection: Connection, name: KitName, address: Size, revision: Int) {
+  lacks_bytes = database.state().read_kit(name, kit => {
+    kit.check_address(address)
+    kit.missing_size(address) > 0
+  })
+
+  if lacks_bytes { return }
+
+  while database.state().revision(name) == revision {
+    news = database.watch(state => state.revision(name) != revision)
+    connection.mark_idle()
+    match connection.wait_for_input_or(news.key, heartbeat_interval, () => news.is_due()) {
+      :condition_met => {}
+      :input => return
+      :timed_out => connection.send("WAITING\n")
+    }
+  }
+}
+
+// Sends the bytes that the office lacks, and then the instructions. It looks at the kit afresh for
+// each chunk, so a long download follows late edits, and ends with the edition that's approved
+// then.
+fn send_news(edit connection: Connection, files: Uploads, name: KitName, address: Size) {
+  var next = address
+  loop {
+    state = database.state()
+    parcels = state.read_kit(name, kit => kit.next_parcels(next, chunk_size))
+    last = parcels.last() else {
+      plan = state.read_kit(name, kit => plan_text(kit.revision, kit.instructions()))
+      return connection.send("{plan}\n")
+    }
+
+    next = last.address + last.extent.size
+    connection.send(data_frames(files, parcels))
+
+    // Sending to a fast office may never wait, and releases mustn't be held up by it.
+    if not tasks.yield_now() { fail EndReason.aborted }
+  }
+}
+
+// Parcels whose addresses run on share a frame, so frames don't show where the pieces are cut.
+fn data_frames(files: Uploads, parcels: [Parcel]) -> List<u8> {
+  var frames = List<u8>(), body = List<u8>()
+  for index, parcel in parcels {
+    body.append(files.read(parcel.extent))
+    end = parcel.address + parcel.extent.size
+    if parcels.get(index + 1)?.address != end {
+      frames.extend("DATA {end - body.size} {body.size} {codec.hex(sha256.sha256(body))}\n")
+      frames.extend(body)
+      body.clear()
+    }
+  }
+
+  frames
+}
+
+fn plan_text(revision: Int, steps: [Step]) -> Text {
+  lines = steps.map(step => match step {
+    :bytes(address, size) => "COPY {address} {size}"
+    :hole => "HOLE"
+  })
+
+  protocol.listing("PLAN {revision}", lines)
+}

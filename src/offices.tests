@@ -1,0 +1,81 @@
+import server/scenarios { checkpoint, send_sigterm, wait, write_bytes }
+import ./clients { approve, ask, frame, receive, send, sign_in_office, with_draft, with_kit }
+
+with scenarios
+
+test "an office preloads everything but the marked spans" {
+  with_kit(() => {
+    expect send("oslo", "SYNC kit 0 0\n") == frame(0, "We buy  for .") + """
+      PLAN 1 5
+      COPY 0 7
+      HOLE
+      COPY 7 5
+      HOLE
+      COPY 12 1
+
+      """
+  })
+}
+
+test "an office resumes from any address that it can have reached" {
+  with_kit(() => {
+    expect send("oslo", "SYNC kit 8 1\n").starts_with(frame(8, "for .") + "PLAN 1 5\n")
+    expect send("oslo", "SYNC kit 13 0\n").starts_with("PLAN 1 5\n")
+    expect ask("oslo", "SYNC kit 14 0") == "ERR ahead"
+  })
+}
+
+test "to an office, a kit that was never approved doesn't exist" {
+  with_draft("text", () => {
+    sign_in_office("oslo")
+    expect ask("oslo", "SYNC kit 0 0") == "ERR missing"
+    expect ask("oslo", "SYNC other 0 0") == "ERR missing"
+  })
+}
+
+test "a waiting office is sent only the new bytes of a late edit, once it's approved" {
+  with_kit(() => {
+    expect send("oslo", "SYNC kit 13 1\n") == ""
+    expect send("ann", "EDIT kit 4 0 2 6\nInitel") == "OK 5\n"
+    wait(30s)
+    expect receive("oslo") == "WAITING\n"
+
+    approve(5, "Initel buy Acme for $5bn.")
+    expect receive("oslo") == frame(13, "Initel") + """
+      PLAN 2 6
+      COPY 13 6
+      COPY 2 5
+      HOLE
+      COPY 7 5
+      HOLE
+      COPY 12 1
+
+      """
+  })
+}
+
+test "bytes that an approved edit removed are no longer sent, even in a download that has begun" {
+  filler = "x".repeat(2 * uploads.chunk_size)
+  with_draft("{filler}oops!", () => {
+    approve(1, "{filler}oops!")
+    sign_in_office("oslo")
+    expect write_bytes("oslo", "SYNC kit 0 0\n", 0s).bytes().is_empty()
+    wait(1s)
+
+    expect ask("ann", "EDIT kit 2 {filler.size} {filler.size + 4} 0") == "OK 3"
+    approve(3, "{filler}!")
+    end = filler.size + 4
+    expect receive("oslo")
+      .ends_with("x{frame(end, "!")}PLAN 2 2\nCOPY 0 {filler.size}\nCOPY {end} 1\n")
+  })
+}
+
+test "a shutdown doesn't wait for an office that's waiting" {
+  with_kit(() => {
+    expect send("oslo", "SYNC kit 13 1\n") == ""
+    since = checkpoint()
+    send_sigterm()
+    expect since.exit_codes() == [0]
+    expect checkpoint().at - since.at < 1000
+  })
+}
