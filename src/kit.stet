@@ -99,6 +99,14 @@ pub fn Kit.approve(edit self, version: Int, digest: Digest, now: Moment) {
   @publish_due(now)
 }
 
+pub fn Kit.next_release(self) -> Moment? {
+  @pieces.filter_map(piece => if piece.status is :withheld(until) { until } else { none }).min()
+}
+
+pub fn Kit.release(edit self, now: Moment) {
+  if @pieces.any(piece => piece.is_due(now)) { @publish_due(now) }
+}
+
 // This is the only way for bytes to become available to offices.
 fn Kit.publish_due(edit self, now: Moment) {
   for edit piece in @pieces {

@@ -22,6 +22,21 @@ fn Desk.unmark(edit self, from: Size, to: Size) { @kit.unmark(@span(from, to)) }
 
 fn Desk.approve(edit self) { @kit.approve(@kit.version, sha256.sha256(@draft()), @now) }
 
+fn Desk.go_to(edit self, number: Int) {
+  @now = hour(number)
+  @kit.release(@now)
+}
+
+// What a new office assembles, with _ for a hole.
+fn Desk.at_office(self) -> Text {
+  parts = @kit.instructions().map(step => match step {
+    :bytes(address, size) => @read(@kit.next_parcels(address, size).map(parcel => parcel.extent))
+    :hole => "_"
+  })
+
+  parts.join("")
+}
+
 // Shows an open part as its size, and a hole as its hour, as in "3 @5 2".
 fn Desk.outline(self) -> Text {
   words = @kit.outline().map(section => match section {
@@ -143,4 +158,30 @@ test "bytes that offices can already have can't be marked, though their replacem
   desk.write(7, 11, "Acme")
   desk.mark(7, 11, 6)
   expect desk.outline() == "7 @6 4"
+}
+
+test "overlapping markings are one hole, which shrinks at each release" {
+  var desk = desk_with("0123456789")
+  desk.mark(1, 9, 2)
+  desk.mark(3, 5, 7)
+  desk.mark(4, 7, 4)
+  desk.approve()
+  for (number, expected) in [(1, "0_9"), (2, "012_789"), (4, "012_56789"), (7, "0123456789")] {
+    desk.go_to(number)
+    expect desk.at_office() == expected
+  }
+}
+
+test "postponing a rewritten secret also postpones the wording that was approved" {
+  var desk = desk_with("We buy Acme now")
+  desk.mark(7, 11, 2)
+  desk.approve()
+  desk.write(7, 11, "Acme Ltd")
+  desk.mark(7, 15, 5)
+  desk.go_to(4)
+  expect desk.at_office() == "We buy _ now"
+  desk.go_to(5)
+  expect desk.at_office() == "We buy Acme now"
+  desk.approve()
+  expect desk.at_office() == "We buy Acme Ltd now"
 }

@@ -7,6 +7,7 @@ import tasks
 import server/config
 import server/listener
 import server/saved_state
+import ./releases
 import ./state { database }
 import ./talk
 import ./uploads { Uploads }
@@ -25,6 +26,7 @@ fn run_listener(address: net.Address, server: talk.Server) {
     port => Console.line("listening on {address.line_with_port(port)}"),
     connection => talk.handle_connection(edit connection, server),
     talk.send_goodbye,
+    background: releases.release_on_time,
   )
   if not has_listened { tasks.quit(1) }
 }

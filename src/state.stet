@@ -8,7 +8,17 @@ import ./rejection { Rejection }
 
 const max_kits = 10_000
 
-pub type State { kits: store.Table<KitName, Kit> = store.Table(max_rows: max_kits) }
+data KitIndexes { next_release: store.Index<Moment> }
+
+KitIndexes is store.Indexes<KitName, Kit> {
+  fn add_keys(edit self, _name: KitName, kit: Kit) {
+    if kit.next_release() is some(time) { @next_release.add(time) }
+  }
+}
+
+pub type State {
+  kits: store.Table<KitName, Kit, store.InMemory, KitIndexes> = store.Table(max_rows: max_kits),
+}
 
 pub State is store.Tables
 
@@ -35,6 +45,20 @@ pub fn State.revision(self, name: KitName) -> Int? { @kits.read(name, kit => kit
 
 pub fn State.change_kit(edit self, name: KitName, change: fn(edit Kit) fails Rejection) {
   if not @kits.update(name, change) { fail Rejection.missing }
+}
+
+fn State.first_to_release(self) -> KitName? {
+  @kits.all_by(it => it.next_release).limit(1).keys().first()
+}
+
+pub fn State.next_release(self) -> Moment? {
+  try @kits.read(try @first_to_release(), kit => kit.next_release())
+}
+
+// Releases what's due in one kit, so that a change stays small however many share a release time.
+pub fn State.release_next(edit self, now: Moment) {
+  name = @first_to_release() else return
+  _ = @kits.update(name, kit => kit.release(now))
 }
 
 pub fn State.uploads(self) -> Set<UploadId> {
