@@ -6,11 +6,16 @@ import server/rules
 import ./kit { Digest, Kit, Span }
 import ./protocol { EditorCommand, KitName }
 import ./rejection { Rejection }
-import ./state { database }
+import ./state { database, State }
 import ./uploads { Uploads }
 
 // Sends the reply, once any change is on disk.
-pub fn run(edit connection: listener.Connection, files: Uploads, command: EditorCommand) {
+pub fn run(
+  edit connection: listener.Connection,
+  files: Uploads,
+  offices: [Text],
+  command: EditorCommand,
+) {
   reply: Text = match command {
     :create(name) => {
       database.change(rules.no_caller(), (state, _) => state.create_kit(name))
@@ -22,6 +27,7 @@ pub fn run(edit connection: listener.Connection, files: Uploads, command: Editor
     :unmark(name, span) => "OK {change_draft(name, (kit, _) => kit.unmark(span))}"
     :outline(name) => outline(database.state().kit(name))
     :approve(name, version, digest) => approve(files, name, version, digest)
+    :status(name) => status(database.state(), name, offices)
   }
 
   connection.send("{reply}\n")
@@ -85,4 +91,17 @@ fn outline(kit: Kit) -> Text {
   })
 
   protocol.listing("OK {kit.version}", lines)
+}
+
+// Lists every office, including those that have never connected.
+fn status(state: State, name: KitName, offices: [Text]) -> Text {
+  kit = state.kit(name)
+  kit.check_approved()
+  lines = offices.map(office => match state.progress_of(name, office).standing(kit) {
+    :behind(missing_size) => "BEHIND {missing_size} {office}"
+    :ready => "READY 0 {office}"
+    :complete => "COMPLETE 0 {office}"
+  })
+
+  protocol.listing("OK {kit.revision}", lines)
 }

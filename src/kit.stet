@@ -121,9 +121,23 @@ fn Kit.publish_due(edit self, now: Moment) {
 
 // ## What offices see
 
-pub fn Kit.check_address(self, address: Size) {
+pub fn Kit.check_approved(self) {
   if @revision == 0 { fail Rejection.missing }
+}
+
+pub fn Kit.check_address(self, address: Size) {
+  @check_approved()
   if address > @published_size { fail Rejection.ahead }
+}
+
+// Accepts the checksum of what an office has assembled, if it's the approved edition's.
+pub fn Kit.check_assembled(self, revision: Int, digest: Digest) {
+  @check_approved()
+  if revision != @revision { fail Rejection.stale }
+
+  // This has to come before the comparison, or an office could try guesses at a secret.
+  if @pieces.any(piece => piece.status is :withheld(_)) { fail Rejection.withheld }
+  if @digest != digest { fail Rejection.mismatch }
 }
 
 pub fn Kit.instructions(self) -> List<shipping.Step> { shipping.instructions(@pieces) }

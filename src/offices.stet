@@ -3,20 +3,40 @@ import codec
 import sha256
 import tasks
 import server/listener { Connection, EndReason }
+import server/rules
+import ./kit { Kit }
+import ./progress { Progress }
 import ./protocol { KitName, OfficeCommand }
+import ./rejection { Rejection }
 import ./shipping { Parcel, Step }
 import ./state { database }
 import ./uploads { chunk_size, Uploads }
 
 const heartbeat_interval = 30s
 
-pub fn run(edit connection: Connection, files: Uploads, command: OfficeCommand) {
+pub fn run(edit connection: Connection, files: Uploads, office: Str, command: OfficeCommand) {
   match command {
     :sync(name, address, revision) => {
       wait_for_news(edit connection, name, address, revision)
       send_news(edit connection, files, name, address)
     }
+    :have(name, address) => {
+      record(name, office, (progress, kit) => progress.report_address(kit, address))
+      connection.send("OK\n")
+    }
+    :done(name, revision, digest) => {
+      record(name, office, (progress, kit) => progress.report_assembled(kit, revision, digest))
+      connection.send("OK\n")
+    }
   }
+}
+
+fn record(
+  name: KitName,
+  office: Str,
+  change: pure fn(edit Progress, Kit) fails Rejection uses nothing,
+) {
+  database.change(rules.no_caller(), (state, _) => state.change_progress(name, office, change))
 }
 
 // Waits until the office is behind, or sends something.

@@ -30,6 +30,8 @@ test "to an office, a kit that was never approved doesn't exist" {
     sign_in_office("oslo")
     expect ask("oslo", "SYNC kit 0 0") == "ERR missing"
     expect ask("oslo", "SYNC other 0 0") == "ERR missing"
+    expect ask("oslo", "HAVE kit 0") == "ERR missing"
+    expect ask("oslo", "DONE kit 0 {clients.digest("text")}") == "ERR missing"
   })
 }
 

@@ -19,6 +19,7 @@ pub type EditorCommand =
   | unmark(name: KitName, span: Span)
   | outline(name: KitName)
   | approve(name: KitName, version: Int, digest: Digest)
+  | status(name: KitName)
 
 pub fn parse_editor_command(line: [u8]) -> EditorCommand? {
   match (try line.utf8()).words().list() {
@@ -32,16 +33,23 @@ pub fn parse_editor_command(line: [u8]) -> EditorCommand? {
     ["OUTLINE", name] => :outline(try KitName.of(name))
     ["APPROVE", name, version, digest] =>
       :approve(try KitName.of(name), try version.parse_digits(10), try parse_digest(digest))
+    ["STATUS", name] => :status(try KitName.of(name))
     else => none
   }
 }
 
-pub type OfficeCommand = sync(name: KitName, address: Size, revision: Int)
+pub type OfficeCommand =
+  | sync(name: KitName, address: Size, revision: Int)
+  | have(name: KitName, address: Size)
+  | done(name: KitName, revision: Int, digest: Digest)
 
 pub fn parse_office_command(line: [u8]) -> OfficeCommand? {
   match (try line.utf8()).words().list() {
     ["SYNC", name, address, revision] =>
       :sync(try KitName.of(name), try parse_address(address), try revision.parse_digits(10))
+    ["HAVE", name, address] => :have(try KitName.of(name), try parse_address(address))
+    ["DONE", name, revision, digest] =>
+      :done(try KitName.of(name), try revision.parse_digits(10), try parse_digest(digest))
     else => none
   }
 }

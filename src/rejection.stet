@@ -1,11 +1,12 @@
 // Why a request was rejected. The client gets "ERR" and the case's name.
 pub type Rejection =
   | exists  // A kit already has that name.
-  | missing  // There's no such kit, or an office asked for one that was never approved.
-  | stale  // The kit has changed since the version that the request names.
+  | missing  // There's no such kit, or the request needs an edition and none was approved.
+  | stale  // The kit has changed since the version or revision that the request names.
   | range  // The span isn't inside the draft, or a marking's is empty.
   | past  // The release time isn't in the future.
   | public  // Some of the span is already available to offices.
   | mismatch  // The checksum isn't that of the kit.
   | ahead  // The kit hasn't reached that address, so the office's bytes came from somewhere else.
+  | withheld  // The edition still has holes.
   | full  // The server or the kit has reached one of its limits.

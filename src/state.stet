@@ -3,6 +3,7 @@ import server/saved_state
 import server/store
 import ./kit { Kit }
 import ./pieces { UploadId }
+import ./progress { Progress }
 import ./protocol { KitName }
 import ./rejection { Rejection }
 
@@ -18,6 +19,7 @@ KitIndexes is store.Indexes<KitName, Kit> {
 
 pub type State {
   kits: store.Table<KitName, Kit, store.InMemory, KitIndexes> = store.Table(max_rows: max_kits),
+  progress: store.Table<(KitName, Text), Progress> = store.Table(),  // By kit and office.
 }
 
 pub State is store.Tables
@@ -27,6 +29,8 @@ pub State is saved_state.Stored {
 }
 
 pub const database = saved_state.Database<State>.new()
+
+// ## Kits
 
 pub fn State.create_kit(edit self, name: KitName) {
   if @kits.has(name) { fail Rejection.exists }
@@ -47,6 +51,14 @@ pub fn State.change_kit(edit self, name: KitName, change: fn(edit Kit) fails Rej
   if not @kits.update(name, change) { fail Rejection.missing }
 }
 
+pub fn State.uploads(self) -> Set<UploadId> {
+  var used = Set<UploadId>()
+  for row in @kits.all() { used.add_all(row.value().uploads()) }
+  used
+}
+
+// ## Releases
+
 fn State.first_to_release(self) -> KitName? {
   @kits.all_by(it => it.next_release).limit(1).keys().first()
 }
@@ -61,8 +73,19 @@ pub fn State.release_next(edit self, now: Moment) {
   _ = @kits.update(name, kit => kit.release(now))
 }
 
-pub fn State.uploads(self) -> Set<UploadId> {
-  var used = Set<UploadId>()
-  for row in @kits.all() { used.add_all(row.value().uploads()) }
-  used
+// ## Offices
+
+pub fn State.progress_of(self, name: KitName, office: Str) -> Progress {
+  @progress.get((name, office)) else Progress()
+}
+
+pub fn State.change_progress(
+  edit self,
+  name: KitName,
+  office: Str,
+  change: fn(edit Progress, Kit) fails Rejection,
+) {
+  var changed = @progress_of(name, office)
+  @read_kit(name, kit => change(edit changed, kit))
+  @progress.put((name, office), changed)
 }

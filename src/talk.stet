@@ -76,11 +76,11 @@ fn run_command(edit connection: listener.Connection, server: Server, client: Cli
   match client {
     :editor => {
       command = protocol.parse_editor_command(line) else fail Refusal.syntax
-      editors.run(edit connection, server.files, command)
+      editors.run(edit connection, server.files, server.offices.names(), command)
     }
-    :office(_) => {
+    :office(name) => {
       command = protocol.parse_office_command(line) else fail Refusal.syntax
-      offices.run(edit connection, server.files, command)
+      offices.run(edit connection, server.files, name, command)
     }
   }
 }
