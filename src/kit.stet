@@ -18,7 +18,7 @@ pub type Kit {
   pub readonly revision: Int = 0,         // This counts the changes that offices can see.
   pub readonly published_size: Size = 0,  // The address that the next published byte gets.
   pieces: List<Piece> = [],
-  digest: Digest? = none,  // The approved edition's. It covers withheld bytes, so it's never sent.
+  digest: Digest? = none,  // The approved edition's. Read it only through `public_digest`.
 }
 
 pub Kit is store.Row
@@ -130,14 +130,17 @@ pub fn Kit.check_address(self, address: Size) {
   if address > @published_size { fail Rejection.ahead }
 }
 
+// The edition's checksum is a secret while it has holes, since it would confirm a guess at them.
+pub fn Kit.public_digest(self) -> Digest? {
+  if @pieces.any(piece => piece.status is :withheld(_)) { none } else { @digest }
+}
+
 // Accepts the checksum of what an office has assembled, if it's the approved edition's.
 pub fn Kit.check_assembled(self, revision: Int, digest: Digest) {
   @check_approved()
   if revision != @revision { fail Rejection.stale }
-
-  // This has to come before the comparison, or an office could try guesses at a secret.
-  if @pieces.any(piece => piece.status is :withheld(_)) { fail Rejection.withheld }
-  if @digest != digest { fail Rejection.mismatch }
+  expected = @public_digest() else fail Rejection.withheld
+  if digest != expected { fail Rejection.mismatch }
 }
 
 pub fn Kit.instructions(self) -> List<shipping.Step> { shipping.instructions(@pieces) }

@@ -8,7 +8,7 @@ import ./kit { Kit }
 import ./progress { Progress }
 import ./protocol { KitName, OfficeCommand }
 import ./rejection { Rejection }
-import ./shipping { Parcel, Step }
+import ./shipping { Parcel }
 import ./state { database }
 import ./uploads { chunk_size, Uploads }
 
@@ -68,7 +68,7 @@ fn send_news(edit connection: Connection, files: Uploads, name: KitName, address
     state = database.state()
     parcels = state.read_kit(name, kit => kit.next_parcels(next, chunk_size))
     last = parcels.last() else {
-      plan = state.read_kit(name, kit => plan_text(kit.revision, kit.instructions()))
+      plan = state.read_kit(name, kit => plan_text(kit))
       return connection.send("{plan}\n")
     }
 
@@ -96,11 +96,12 @@ fn data_frames(files: Uploads, parcels: [Parcel]) -> List<u8> {
   frames
 }
 
-fn plan_text(revision: Int, steps: [Step]) -> Text {
-  lines = steps.map(step => match step {
+fn plan_text(kit: Kit) -> Text {
+  var lines = kit.instructions().map(step => match step {
     :bytes(address, size) => "COPY {address} {size}"
     :hole => "HOLE"
   })
 
-  protocol.listing("PLAN {revision}", lines)
+  if kit.public_digest() is some(digest) { lines.push("SHA256 {codec.hex(digest)}") }
+  protocol.listing("PLAN {kit.revision}", lines)
 }

@@ -67,8 +67,15 @@ test "bytes that an approved edit removed are no longer sent, even in a download
     expect ask("ann", "EDIT kit 2 {filler.size} {filler.size + 4} 0") == "OK 3"
     approve(3, "{filler}!")
     end = filler.size + 4
-    expect receive("oslo")
-      .ends_with("x{frame(end, "!")}PLAN 2 2\nCOPY 0 {filler.size}\nCOPY {end} 1\n")
+    expect receive("oslo").ends_with(
+      "x" + frame(end, "!") + """
+        PLAN 2 3
+        COPY 0 {filler.size}
+        COPY {end} 1
+        SHA256 {clients.digest("{filler}!")}
+
+        """
+    )
   })
 }
 

@@ -28,8 +28,16 @@ test "at each release time and no sooner, every waiting office is sent just that
 
     expect send("oslo", "SYNC kit 17 2\n") == ""
     go_to(noon, 0s)
-    expect receive("oslo")
-      == frame(17, "$5bn") + "PLAN 3 5\nCOPY 0 7\nCOPY 13 4\nCOPY 7 5\nCOPY 17 4\nCOPY 12 1\n"
+    expect receive("oslo") == frame(17, "$5bn") + """
+      PLAN 3 6
+      COPY 0 7
+      COPY 13 4
+      COPY 7 5
+      COPY 17 4
+      COPY 12 1
+      SHA256 {clients.digest("We buy Acme for $5bn.")}
+
+      """
   })
 }
 
