@@ -3,6 +3,7 @@ import codec
 import sha256
 import server/scenarios { write_bytes }
 import ./main
+import ./office/main as office
 
 const settings: List<Str> = [
   "EDITORS=ann:ann-0123456789abcdef",
@@ -13,7 +14,9 @@ const settings: List<Str> = [
   "data",
 ]
 
-pub fn with_server(scene: fn()) { scenarios.run(main.main, settings: settings, scene) }
+pub fn with_server(scene: fn()) {
+  scenarios.run(main.main, settings: settings, other_programs: _ => office.main(), scene)
+}
 
 // Sends text on the named connection, which stays open, and returns what arrives within a second.
 pub fn send(connection: Str, text: Str) -> Text {

@@ -14,7 +14,6 @@ import ./uploads { Uploads }
 pub data Server { editors: config.Tokens, offices: config.Tokens, files: Uploads }
 
 pub const options: listener.Options = listener.Options {
-  idle_timeout: 10m,
   read_timeout: 1m,
   shutdown_timeout: 4s,
   memory_per_connection: 4 * uploads.chunk_size,
@@ -42,6 +41,9 @@ pub fn handle_connection(edit connection: listener.Connection, server: Server) {
 fn serve(edit connection: listener.Connection, server: Server) {
   client = sign_in(edit connection, server)
   connection.send("OK\n")
+
+  // An office may take a long time to assemble a kit. TCP keepalive drops a client that's gone.
+  connection.idle_timeout = forever
   loop {
     connection.mark_idle()
     line = connection.read_line(max_line_size)

@@ -1,0 +1,65 @@
+// The office's program against the real server, each on its own simulated machine.
+import server/scenarios { becomes_true, host, HostProcess, kill, move_clock, start, wait }
+import ./clients { approve, ask, send, sign_in_editor, with_draft, with_kit }
+
+with scenarios
+
+const edition: Str = "We buy Acme for $5bn."
+
+fn start_office(name: Str, token: Str = "0123456789abcdef") -> HostProcess {
+  arguments = "TOKEN={name}-{token} --server server:8090 --kit kit --cache cache --out kit.bin"
+  host(name).start_command(arguments, program: "office")
+}
+
+test "offices preload, follow a late edit and a restart, and are complete at release" {
+  with_kit(() => {
+    offices = ["oslo", "lima"].map(name => start_office(name))
+    wait(1s)
+    expect ask("ann", "STATUS kit") == "OK 1 2\nREADY 0 lima\nREADY 0 oslo"
+
+    expect send("ann", "EDIT kit 4 17 18 2\n12") == "OK 5\n"
+    expect send("ann", "EDIT kit 5 0 2 1\nI") == "OK 6\n"
+    approve(6, "I buy Acme for $12bn.")
+    kill()
+    start([])
+    move_clock(1h)
+    wait(10s)
+    for name in ["oslo", "lima"] {
+      expect host(name).read_file("cache/bytes") == "We buy  for .IAcme"
+      expect host(name).read_file("kit.bin") is none
+    }
+
+    move_clock(2h)
+    for office in offices { expect office.wait_for_exit(2s) == 0 }
+    for name in ["oslo", "lima"] {
+      expect host(name).read_file("kit.bin") == "I buy Acme for $12bn."
+    }
+
+    sign_in_editor("bo")
+    expect ask("bo", "STATUS kit") == "OK 4 2\nCOMPLETE 0 lima\nCOMPLETE 0 oslo"
+  })
+}
+
+test "an office waits for a first edition, which may be empty" {
+  with_draft("", () => {
+    office = start_office("oslo")
+    wait(10s)
+    approve(1, "")
+    expect office.wait_for_exit(5s) == 0
+    expect host("oslo").read_file("kit.bin") == ""
+  })
+}
+
+test "an office whose cache is damaged or from elsewhere downloads the kit again" {
+  with_kit(() => {
+    host("oslo").write_file("cache/address", each("13", "999"))
+    host("oslo").write_file("cache/bytes", each("", "They sell it."))
+    move_clock(4h)
+    expect start_office("oslo").wait_for_exit(10s) == 0
+    expect host("oslo").read_file("kit.bin") == edition
+  })
+}
+
+test "an office with the wrong token gives up" {
+  with_kit(() => { expect start_office("oslo", "guess").wait_for_exit(5s) == 1 })
+}

@@ -1,0 +1,54 @@
+// The program that an office runs. It preloads a kit, waits for its release, and assembles it.
+import backoff
+import cli
+import error
+import io
+import net
+import settings
+import server/config
+import server/listener { EndReason }
+import ./cache { Cache }
+import ./session { Setback }
+
+// Fetches a press kit, and exits once it's complete. TOKEN is the office's token.
+data Options is cli.Cli {
+  server: settings.Peer,  // the server's HOST:PORT
+  kit: Text,              // the kit's name
+  cache: cli.File,        // a folder for this kit's preloaded bytes
+  out: cli.File,          // where to put the finished kit
+}
+
+// The server sends something every 30 seconds.
+const silence_timeout = 90s
+
+fn main() {
+  options = cli.read<Options>("office")
+  token = settings.secret("TOKEN") else fail config.exit_error(2, "TOKEN isn't set")
+  var preloaded = Cache.open(options.cache.path())
+  var retries =
+    backoff.Backoff.new(max_attempts: Int.max_value(), first_delay: 200ms, max_delay: 3s)
+  loop {
+    {
+      socket = net.connect(options.server.host, options.server.port) catch _ {
+        fail Setback.unreachable
+      }
+
+      var connection = listener.wrap_outgoing(socket.id(), silence_timeout)
+      session.sign_in(edit connection, token)
+      return session.follow(edit connection, options.kit, edit preloaded, options.out.path())
+    } catch e {
+      match e {
+        Setback(setback) => Log.line("trying again, since {setback.message}")
+        EndReason(reason) => Log.line("trying again, since the connection ended: {reason}")
+        cache.Damaged(_) => {
+          Log.line("starting over, since the cache doesn't match the kit")
+          preloaded.start_over()
+        }
+        error.Error(failure) => fail failure
+        io.Error(failure) => fail failure
+      }
+    }
+
+    if not retries.wait() { fail error.other("canceled") }
+  }
+}
