@@ -9,6 +9,8 @@
   or find a draft's size by trying offsets.
 - **Does a marking wait for approval?** Whatever delays a release applies at once, to the approved
   edition too. Whatever brings one forward, and every edit, waits for the next approval.
+- **Late, or unrecorded?** A release is saved before it's sent, so a disk that takes no writes at all
+  delays it. The server logs that, and tries again every second.
 
 ## Rules that must always hold
 1. Before its release time, no withheld span's bytes, length or checksum leave the server.

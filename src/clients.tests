@@ -1,7 +1,7 @@
 // Helpers for the scenes, which run the real main on a simulated network, disk and clock.
 import codec
 import sha256
-import server/scenarios { write_bytes }
+import server/scenarios { host, HostProcess, write_bytes }
 import ./main
 import ./office/main as office
 
@@ -71,4 +71,10 @@ pub fn with_kit(scene: fn()) {
     sign_in_office("oslo")
     scene()
   })
+}
+
+// Runs the office's program on a machine that has the office's name.
+pub fn start_office(name: Str, token: Str = "0123456789abcdef") -> HostProcess {
+  arguments = "TOKEN={name}-{token} --server server:8090 --kit kit --cache cache --out kit.bin"
+  host(name).start_command(arguments, program: "office")
 }

@@ -1,15 +1,10 @@
 // The office's program against the real server, each on its own simulated machine.
-import server/scenarios { becomes_true, host, HostProcess, kill, move_clock, start, wait }
-import ./clients { approve, ask, send, sign_in_editor, with_draft, with_kit }
+import server/scenarios { host, kill, move_clock, start, wait }
+import ./clients { approve, ask, send, sign_in_editor, start_office, with_draft, with_kit }
 
 with scenarios
 
 const edition: Str = "We buy Acme for $5bn."
-
-fn start_office(name: Str, token: Str = "0123456789abcdef") -> HostProcess {
-  arguments = "TOKEN={name}-{token} --server server:8090 --kit kit --cache cache --out kit.bin"
-  host(name).start_command(arguments, program: "office")
-}
 
 test "offices preload, follow a late edit and a restart, and are complete at release" {
   with_kit(() => {

@@ -36,7 +36,10 @@ fn record(
   office: Str,
   change: pure fn(edit Progress, Kit) fails Rejection uses nothing,
 ) {
-  database.change(rules.no_caller(), (state, _) => state.change_progress(name, office, change))
+  database.change(rules.no_caller(), (state, tx) => {
+    tx.allow_when_full()
+    state.change_progress(name, office, change)
+  })
 }
 
 // Waits until the office is behind, or sends something.

@@ -1,0 +1,75 @@
+// Inside `simulate`, the server is killed, loses power or has its disk fail at each step in turn.
+import server/scenarios { host, move_clock, set_disk_fault, wait }
+import ./clients {
+  ask, digest, frame, noon, receive, send, sign_in_editor, sign_in_office, start_office, with_kit,
+}
+
+with scenarios
+
+test "whatever fails, a confirmed edit and its approval are kept, with their bytes" {
+  with_kit(() => {
+    edited = "I buy Acme for $5bn."
+    (edit_reply, approve_reply) = simulate(() => {
+      (send("ann", "EDIT kit 4 0 2 1\nI"), ask("ann", "APPROVE kit 5 {digest(edited)}"))
+    })
+
+    // Finish whatever wasn't confirmed. It's stale if it was saved after all.
+    sign_in_editor("bo")
+    if edit_reply != "OK 5\n" {
+      expect send("bo", "EDIT kit 4 0 2 1\nI") is "OK 5\n" | "ERR stale\n"
+    }
+
+    if approve_reply != "OK 6 2" {
+      expect ask("bo", "APPROVE kit 5 {digest(edited)}") is "OK 6 2" | "ERR stale"
+    }
+
+    sign_in_office("lima")
+    expect send("lima", "SYNC kit 0 0\n").starts_with(frame(2, " buy  for .I") + "PLAN 2 6\n")
+  })
+}
+
+test "whatever fails, a confirmed postponement is honored" {
+  with_kit(() => {
+    reply = simulate(() => ask("ann", "MARK kit 4 7 11 {noon}"))
+    move_clock(2h)
+    wait(2s)
+    sign_in_office("lima")
+    if reply == "OK 5" {
+      expect send("lima", "SYNC kit 13 0\n").starts_with("PLAN 1 5\n")
+    }
+  })
+}
+
+test "whatever fails during a release, the office ends up with the edition" {
+  with_kit(() => {
+    office = start_office("oslo")
+    wait(1s)
+    simulate(() => {
+      move_clock(4h)
+      wait(2s)
+    })
+
+    // The office's own machine may have failed, and then someone runs it again.
+    office.signal(:kill)
+    expect start_office("oslo").wait_for_exit(1m) == 0
+    expect host("oslo").read_file("kit.bin") == "We buy Acme for $5bn."
+    sign_in_editor("bo")
+    expect ask("bo", "STATUS kit").ends_with("COMPLETE 0 oslo")
+  })
+}
+
+// If it were sent first, a crash could give the same addresses to other bytes.
+test "a release that can't be saved waits until it can" {
+  with_kit(() => {
+    expect send("oslo", "SYNC kit 13 1\n") == ""
+    set_disk_fault(:full)
+    move_clock(4h)
+    wait(2s)
+    expect receive("oslo") == ""
+
+    set_disk_fault(:ok)
+    wait(2s)
+    expect receive("oslo").starts_with(frame(13, "Acme$5bn"))
+    expect ask("oslo", "DONE kit 2 {digest("We buy Acme for $5bn.")}") == "OK"
+  })
+}
