@@ -36,11 +36,11 @@ pub fn follow(edit connection: Connection, kit: Str, edit preloaded: Cache, out:
     if plan.digest is some(digest) {
       preloaded.assemble(plan.runs, digest, out)
       ask(edit connection, "DONE {kit} {revision} {codec.hex(digest)}")
-      return Console.line("revision {revision} is complete")
+      return Console.print("revision {revision} is complete")
     }
 
     ask(edit connection, "HAVE {kit} {preloaded.address}")
-    Console.line(
+    Console.print(
       "revision {revision} is preloaded, with {plan.hole_count.with_noun("hole", "holes")}"
     )
   }

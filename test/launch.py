@@ -1,0 +1,192 @@
+#!/usr/bin/env python3
+"""Runs a launch through the built programs, for what a simulation can't show: size and speed.
+
+KIT_MIB sets the size of the large kit, and SPANS the number of holes in the other, up to 5000.
+"""
+import concurrent.futures
+import datetime
+import hashlib
+import os
+import socket
+import subprocess
+import time
+
+PORT = int(os.environ["PORT"])
+KIT_MIB = int(os.environ.get("KIT_MIB", "256"))
+SPANS = int(os.environ.get("SPANS", "500"))
+MIB = 1 << 20
+OFFICES = [f"office{number}" for number in range(200)]
+
+
+def token(name):
+    return f"{name}-0123456789abcdef"
+
+
+class Client:
+    def __init__(self, role, name):
+        self.socket = socket.create_connection(("127.0.0.1", PORT), timeout=300)
+        self.input = self.socket.makefile("rb")
+        self.ask(f"{role} {token(name)}")
+
+    def send(self, line, body=b""):
+        self.socket.sendall(line.encode() + b"\n" + body)
+
+    def read_words(self):
+        return self.input.readline().decode().split()
+
+    def ask(self, line, body=b""):
+        self.send(line, body)
+        return self.read_ok()
+
+    def read_ok(self):
+        words = self.read_words()
+        assert words[:1] == ["OK"], words
+        return words[1:]
+
+    def status(self, kit):
+        _, count = self.ask(f"STATUS {kit}")
+        return {name: state for state, _, name in (self.read_words() for _ in range(int(count)))}
+
+    def read_news(self):
+        """Returns the frames that answer a SYNC, by address, and the lines of the plan."""
+        frames = {}
+        while (words := self.read_words())[0] != "PLAN":
+            if words[0] == "DATA":
+                frames[int(words[1])] = self.input.read(int(words[2]))
+        return frames, [self.read_words() for _ in range(int(words[2]))]
+
+
+def timestamp(seconds):
+    return datetime.datetime.fromtimestamp(seconds, datetime.timezone.utc).isoformat()
+
+
+def timed(label, work):
+    start = time.time()
+    result = work()
+    print(f"{label}: {time.time() - start:.2f} s", flush=True)
+    return result
+
+
+def wait_until(condition):
+    deadline = time.time() + 300
+    while not condition():
+        assert time.time() < deadline
+        time.sleep(0.05)
+
+
+def large_kit(editor, processes):
+    """Two offices preload a large kit, and the rest only wait for its release."""
+    filler = os.urandom(MIB - 8)
+
+    def blocks():
+        return (b"%08d" % number + filler for number in range(KIT_MIB))
+
+    def upload():
+        editor.send(f"EDIT large 0 0 0 {KIT_MIB * MIB}")
+        for block in blocks():
+            editor.socket.sendall(block)
+        editor.read_ok()
+
+    secret = b"We buy Acme for $5bn."
+    digest = hashlib.sha256()
+    for number, block in enumerate(blocks()):
+        digest.update(block[:100] + secret + block[100:] if number == 1 else block)
+    digest = digest.hexdigest()
+    span = f"{MIB + 100} {MIB + 100 + len(secret)}"
+
+    editor.ask("CREATE large")
+    timed(f"upload {KIT_MIB} MiB", upload)
+    editor.ask(f"EDIT large 1 {MIB + 100} {MIB + 100} {len(secret)}", secret)
+    editor.ask(f"MARK large 2 {span} 9999-01-01T00:00:00Z")
+    approval_start = time.time()
+    timed("approve", lambda: editor.ask(f"APPROVE large 3 {digest}"))
+    approval_time = time.time() - approval_start
+
+    real = OFFICES[:2]
+    offices = [
+        subprocess.Popen(
+            [f"{os.environ['BIN']}/office", "--server", f"127.0.0.1:{PORT}", "--kit", "large"]
+            + ["--cache", name, "--out", f"{name}.kit"],
+            env={"TOKEN": token(name)},
+        )
+        for name in real
+    ]
+    processes += offices
+    timed("preload", lambda: wait_until(lambda: all(editor.status("large")[n] == "READY" for n in real)))
+    assert all(os.path.getsize(f"{name}/bytes") == KIT_MIB * MIB for name in real)
+
+    release = time.time() + 3 + 2 * approval_time
+    editor.ask(f"UNMARK large 4 {span}")
+    editor.ask(f"MARK large 5 {span} {timestamp(release)}")
+    editor.ask(f"APPROVE large 6 {digest}")
+
+    def wait_for_release(name):
+        office = Client("OFFICE", name)
+        office.send(f"SYNC large {KIT_MIB * MIB} 2")
+        frames, plan = office.read_news()
+        assert frames == {KIT_MIB * MIB: secret} and plan[-1] == ["SHA256", digest]
+        return time.time() - release
+
+    with concurrent.futures.ThreadPoolExecutor(len(OFFICES)) as pool:
+        delays = list(pool.map(wait_for_release, OFFICES[2:]))
+    print(f"{len(delays)} offices got the release after {min(delays):.3f} to {max(delays):.3f} s")
+    assert min(delays) >= 0
+
+    assert timed("assemble", lambda: [office.wait(300) for office in offices]) == [0, 0]
+    for name in real:
+        with open(f"{name}.kit", "rb") as file:
+            assert hashlib.file_digest(file, "sha256").hexdigest() == digest
+    assert [name for name, state in editor.status("large").items() if state == "COMPLETE"] == real
+
+
+def many_spans(editor):
+    """Every other byte is withheld, and all the offices assemble the kit at once."""
+    text = os.urandom(2 * SPANS)
+    digest = hashlib.sha256(text).hexdigest()
+    editor.ask("CREATE spans")
+    editor.ask(f"EDIT spans 0 0 0 {len(text)}", text)
+    marks = [f"MARK spans {n + 1} {2 * n} {2 * n + 1} 9999-01-01T00:00:00Z" for n in range(SPANS)]
+    timed(f"mark {SPANS} spans", lambda: [editor.ask(mark) for mark in marks])
+    editor.ask(f"APPROVE spans {SPANS + 1} {digest}")
+
+    offices = [Client("OFFICE", name) for name in OFFICES]
+    for office in offices:
+        office.send("SYNC spans 0 0")
+        assert office.read_news()[0] == {0: text[1::2]}
+        office.send(f"SYNC spans {SPANS} 1")
+
+    def finish():
+        for office in offices:
+            frames, plan = office.read_news()
+            held = text[1::2] + frames[SPANS]
+            assert b"".join(held[int(at) :][: int(size)] for _, at, size in plan[:-1]) == text
+            office.ask(f"DONE spans 2 {digest}")
+
+    editor.ask(f"UNMARK spans {SPANS + 2} 0 {len(text)}")
+    editor.ask(f"APPROVE spans {SPANS + 3} {digest}")
+    timed("release and check", finish)
+    assert set(timed("status", lambda: editor.status("spans")).values()) == {"COMPLETE"}
+
+
+def main():
+    server = subprocess.Popen(
+        [os.environ["PROGRAM"], "--listen", f"127.0.0.1:{PORT}", "--data", "data"],
+        env={
+            "EDITORS": f"ann:{token('ann')}",
+            "OFFICES": ",".join(f"{name}:{token(name)}" for name in OFFICES),
+        },
+        stdout=subprocess.PIPE,
+    )
+    processes = [server]
+    try:
+        assert server.stdout.readline().startswith(b"listening")
+        large_kit(Client("EDITOR", "ann"), processes)
+        many_spans(Client("EDITOR", "ann"))
+        server.terminate()
+        assert server.wait(10) == 0
+    finally:
+        for process in processes:
+            process.kill()
+
+
+main()
