@@ -92,6 +92,23 @@ pub fn Kit.draft_extents(self) -> List<Extent> {
 
 // Makes the draft the approved edition. `digest` has to be that of this version's bytes.
 pub fn Kit.approve(edit self, version: Int, digest: Digest, now: Moment) {
+  claim succeeds == (version == old @version)
+
+  // The edition is the draft's pieces, in order, and each is withheld until its marked time.
+  spec draft = (old @pieces).filter(piece => not piece.is_deleted)
+  claim if succeeds { @pieces.size == draft.size }
+  claim if succeeds {
+    every i in 0..draft.size {
+      @pieces[i].extent == draft[i].extent
+        and not @pieces[i].is_deleted
+        and if draft[i].marked_until is some(time) and now < time {
+          @pieces[i].status == :withheld(time)
+        } else {
+          @pieces[i].status is :published(_)
+        }
+    }
+  }
+
   @check_version(version)
   @pieces = @pieces.filter(piece => not piece.is_deleted).map(piece => piece.approve(now))
   @digest = digest
@@ -104,11 +121,44 @@ pub fn Kit.next_release(self) -> Moment? {
 }
 
 pub fn Kit.release(edit self, now: Moment) {
+  // A release publishes exactly the pieces whose time has come, and moves none.
+  claim @pieces.size == old @pieces.size
+  claim every i in 0..@pieces.size { is_after_release(@pieces[i], (old @pieces)[i], now) }
+
+  // The harm: it never takes the marking off a piece, or publishes it, before the marked time.
+  claim every i in 0..@pieces.size {
+    if (old @pieces)[i].marked_until is some(time) and now < time {
+      @pieces[i].marked_until == time and @pieces[i].status is not :published(_)
+    }
+  }
+
   if @pieces.any(piece => piece.is_due(now)) { @publish_due(now) }
+}
+
+spec fn is_after_release(piece: Piece, before: Piece, now: Moment) -> Bool {
+  if before.status is :withheld(until) and until <= now {
+    piece.status is :published(_)
+      and piece.extent == before.extent
+      and piece.is_deleted == before.is_deleted
+  } else {
+    piece == before
+  }
 }
 
 // This is the only way for bytes to become available to offices.
 fn Kit.publish_due(edit self, now: Moment) {
+  claim @pieces.size == old @pieces.size
+  claim every i in 0..@pieces.size { is_after_release(@pieces[i], (old @pieces)[i], now) }
+
+  // Addresses count only published bytes, so they say nothing of the holes between them.
+  claim @published_size == old @published_size + due_size(old @pieces, now)
+  claim every i in 0..@pieces.size {
+    if (old @pieces)[i].is_due(now) {
+      @pieces[i].status is :published(address)
+        and address == old @published_size + due_size((old @pieces)[..i], now)
+    }
+  }
+
   for edit piece in @pieces {
     if piece.is_due(now) {
       piece = piece.publish(@published_size)
@@ -117,6 +167,10 @@ fn Kit.publish_due(edit self, now: Moment) {
   }
 
   @revision += 1
+}
+
+spec fn due_size(list: [Piece], now: Moment) -> Int {
+  list.sum(piece => if piece.is_due(now) { piece.extent.size } else { 0 })
 }
 
 // ## What offices see
@@ -132,11 +186,21 @@ pub fn Kit.check_address(self, address: Size) {
 
 // The edition's checksum is a secret while it has holes, since it would confirm a guess at them.
 pub fn Kit.public_digest(self) -> Digest? {
+  claim if result is not none {
+    every piece in @pieces { piece.status is not :withheld(_) }
+  }
+
   if @pieces.any(piece => piece.status is :withheld(_)) { none } else { @digest }
 }
 
 // Accepts the checksum of what an office has assembled, if it's the approved edition's.
 pub fn Kit.check_assembled(self, revision: Int, digest: Digest) {
+  spec is_whole = every piece in @pieces { piece.status is not :withheld(_) }
+  claim succeeds == (revision == @revision and revision != 0 and is_whole and @digest == digest)
+
+  // While there are holes, the answer says nothing about the checksum.
+  claim if not is_whole and revision == @revision and revision != 0 { fails :withheld }
+
   @check_approved()
   if revision != @revision { fail Rejection.stale }
   expected = @public_digest() else fail Rejection.withheld

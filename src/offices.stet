@@ -75,7 +75,7 @@ fn send_news(edit connection: Connection, files: Uploads, name: KitName, address
       return connection.send("{plan}\n")
     }
 
-    next = last.address + last.extent.size
+    next = last.end()
     connection.send(data_frames(files, parcels))
 
     // Sending to a fast office may never wait, and releases mustn't be held up by it.
@@ -88,7 +88,7 @@ fn data_frames(files: Uploads, parcels: [Parcel]) -> List<u8> {
   var frames = List<u8>(), body = List<u8>()
   for index, parcel in parcels {
     body.append(files.read(parcel.extent))
-    end = parcel.address + parcel.extent.size
+    end = parcel.end()
     if parcels.get(index + 1)?.address != end {
       frames.extend("DATA {end - body.size} {body.size} {codec.hex(sha256.sha256(body))}\n")
       frames.extend(body)

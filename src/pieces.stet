@@ -17,6 +17,17 @@ pub data Piece {
   marked_until: Moment? = none,  // The latest release time of the draft's markings on it.
   status: Status = :unapproved,
 }
+  // A marked piece is never available to offices, and doesn't fall due before its marked time.
+  where honors(status, marked_until)
+
+fn honors(status: Status, marked_until: Moment?) -> Bool {
+  marked = marked_until else return true
+  match status {
+    :unapproved => true
+    :withheld(until) => until >= marked
+    :published(_) => false
+  }
+}
 
 pub fn Piece.draft_size(self) -> Size {
   if @is_deleted { 0 } else { @extent.size }

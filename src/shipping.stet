@@ -28,27 +28,77 @@ pub fn instructions(pieces: [Piece]) -> List<Step> {
 // Some published bytes, and where they're stored.
 pub data Parcel { address: Size, extent: Extent }
 
+pub fn Parcel.end(self) -> Size { @address + @extent.size }
+
+// The part that has the addresses from `from` up to `to`.
+fn Parcel.clip(self, from: Size, to: Size) -> Parcel? {
+  (first, end) = (max(@address, from), min(@end(), to))
+  if first >= end { return none }
+
+  start = @extent.start + (first - @address)
+  Parcel { address: first, extent: Extent { ..@extent, start, size: end - first } }
+}
+
+fn parcel_of(piece: Piece) -> Parcel? {
+  :published(address) = piece.status else return none
+  Parcel { address, extent: piece.extent }
+}
+
 // Returns the published bytes that an office needs next, if it has those below `from`. They're in
 // the order of their addresses, and there are none only if it needs nothing.
 pub fn next_parcels(pieces: [Piece], from: Size, max_bytes: Size) -> List<Parcel> {
-  first =
-    pieces.filter_map(piece => parcel_of(piece, from, Size.largest())?.address).min() else return []
-  pieces
-    .filter_map(piece => parcel_of(piece, first, first + max_bytes))
-    .sorted_by(parcel => parcel.address)
+  // Every byte that's sent is in a published piece, and is sent under its own address.
+  claim every parcel in result {
+    any piece in pieces { is_part_of(parcel, piece) }
+  }
+
+  // Nothing is sent that the office has.
+  claim every parcel in result { parcel.address >= from }
+
+  next_window(pieces.filter_map(parcel_of), from, max_bytes)
+}
+
+spec fn is_part_of(parcel: Parcel, piece: Piece) -> Bool {
+  :published(address) = piece.status else return false
+  skipped = parcel.address - address
+  parcel.extent.upload == piece.extent.upload
+    and parcel.extent.start == piece.extent.start + skipped
+    and 0 <= skipped <= piece.extent.size - parcel.extent.size
+}
+
+fn next_window(parcels: [Parcel], from: Size, size: Size) -> List<Parcel> {
+  lacking = parcels.filter(parcel => parcel.end() > from)
+  first = max(from, lacking.map(parcel => parcel.address).min() else return [])
+  lacking.filter_map(parcel => parcel.clip(first, first + size)).sorted_by(parcel => parcel.address)
 }
 
 // How many published bytes an office lacks, if it has those below `from`.
 pub fn missing_size(pieces: [Piece], from: Size) -> Int {
-  pieces.sum(piece => parcel_of(piece, from, Size.largest())?.extent.size else 0)
+  pieces.filter_map(parcel_of).sum(parcel => max(0, parcel.end() - max(parcel.address, from)))
 }
 
-// The part of a piece that's published at the addresses from `from` up to `to`.
-fn parcel_of(piece: Piece, from: Size, to: Size) -> Parcel? {
-  :published(address) = piece.status else return none
-  (first, end) = (max(address, from), min(address + piece.extent.size, to))
-  if first >= end { return none }
+// Whether two lists differ only in their withheld pieces, which may have any bytes, sizes and
+// times.
+spec fn differ_only_in_secrets(a: [Piece], b: [Piece]) -> Bool {
+  a.size == b.size and every i in 0..a.size {
+    a[i] == b[i] or (a[i].status is :withheld(_) and b[i].status is :withheld(_))
+  }
+}
 
-  start = piece.extent.start + (first - address)
-  Parcel { address: first, extent: Extent { ..piece.extent, start, size: end - first } }
+pub proof fn secrets_make_no_difference(a: [Piece], b: [Piece], from: Size, max_bytes: Size) {
+  require differ_only_in_secrets(a, b)
+
+  claim instructions(a) == instructions(b)
+  claim next_parcels(a, from, max_bytes) == next_parcels(b, from, max_bytes)
+  claim missing_size(a, from) == missing_size(b, from)
+
+  same_parcels(a, b)
+}
+
+proof fn same_parcels(a: [Piece], b: [Piece]) {
+  require differ_only_in_secrets(a, b)
+
+  claim a.filter_map(parcel_of) == b.filter_map(parcel_of)
+
+  if a.size > 0 { same_parcels(a[..a.size - 1], b[..b.size - 1]) }
 }
