@@ -1,7 +1,7 @@
 // One press kit, and the rules for changing it.
 import server/store
 import ./outlines
-import ./pieces { Extent, Piece, Selection }
+import ./pieces { draft_bytes, DraftByte, edition_bytes, Extent, Piece, Selection }
 import ./rejection { Rejection }
 import ./shipping
 
@@ -34,32 +34,73 @@ pub data Span { version: Int, from: Size, to: Size }
 // Replaces a span with an upload's bytes. Either may be empty. Bytes that are written in or beside
 // a secret are probably part of it, so they get its marking.
 pub fn Kit.replace(edit self, span: Span, added: Extent) {
-  selection = @select(span)
-  var replacement = selection.inside.map(piece => piece.delete())
-  if added.size > 0 {
-    replacement.push(Piece { extent: added, marked_until: selection.nearby_marking() })
+  // Offices see nothing of an edit.
+  claim edition_bytes(@pieces) == edition_bytes(old @pieces)
+
+  claim if succeeds {
+    is_splice(draft_bytes(old @pieces), draft_bytes(@pieces), span, added)
   }
 
-  @set_draft(selection.before + replacement + selection.after)
+  selection = @select(span)
+  var replacement = selection.inside.map(piece => piece.delete())
+  proof pieces.same_edition(selection.inside, replacement)
+  proof pieces.all_deleted(replacement)
+  marking = selection.nearby_marking()
+  if added.size > 0 {
+    replacement.push(Piece { extent: added, marked_until: marking })
+  }
+
+  prove draft_bytes(replacement) == pieces.extent_bytes(added, marking)
+  prove edition_bytes(replacement) == edition_bytes(selection.inside)
+  @set_draft(selection.with_inside(replacement))
+}
+
+// The new bytes take the span's place, and the rest keep their markings. No byte in or beside the
+// span is marked until later than the new ones are.
+spec fn is_splice(before: [DraftByte], after: [DraftByte], span: Span, added: Extent) -> Bool {
+  if not (span.from <= span.to <= before.size) { return false }
+  marking = after.get(span.from)?.marked_until
+  nearby = before[max(span.from - 1, 0)..min(span.to + 1, before.size)]
+  after == before[..span.from] + pieces.extent_bytes(added, marking) + before[span.to..]
+    and (added.size == 0 or pieces.outlasts_all(marking, nearby))
 }
 
 pub fn Kit.mark(edit self, span: Span, release: Moment, now: Moment) {
-  Selection { before, inside, after } = @select(span)
+  // In the edition, a marking can only delay a release.
+  claim pieces.only_delays(edition_bytes(old @pieces), edition_bytes(@pieces))
+
+  // Each byte of the span gets the later of its old time and this one, and no other byte changes.
+  spec draft = draft_bytes(old @pieces)
+  claim if succeeds {
+    draft_bytes(@pieces)
+      == draft[..span.from]
+        + draft[span.from..span.to].map(byte => pieces.with_later(byte, release))
+        + draft[span.to..]
+  }
+
+  selection = @select(span)
   if span.from == span.to { fail Rejection.range }
 
   // A mistyped year would otherwise release the span as soon as it's approved.
   if release <= now { fail Rejection.past }
-  if inside.any(piece => not piece.is_deleted and piece.status is :published(_)) {
+  if selection.inside.any(piece => not piece.is_deleted and piece.status is :published(_)) {
     fail Rejection.public
   }
 
-  @set_draft(before + inside.map(piece => piece.mark(release)) + after)
+  marked = selection.inside.map(piece => piece.mark(release))
+  proof pieces.all_marked(selection.inside, marked, release)
+  proof pieces.all_delayed(selection.inside, marked)
+  @set_draft(selection.with_inside(marked))
 }
 
 // Takes every marking off a span's bytes. The approved edition keeps them until the next approval.
 pub fn Kit.unmark(edit self, span: Span) {
-  Selection { before, inside, after } = @select(span)
-  @set_draft(before + inside.map(piece => piece.unmark()) + after)
+  claim edition_bytes(@pieces) == edition_bytes(old @pieces)
+
+  selection = @select(span)
+  unmarked = selection.inside.map(piece => piece.unmark())
+  proof pieces.same_edition(selection.inside, unmarked)
+  @set_draft(selection.with_inside(unmarked))
 }
 
 pub fn Kit.check_version(self, version: Int) {

@@ -1,6 +1,8 @@
 // A kit is a list of pieces, each of which names some bytes of an upload. Editing it only cuts and
 // adds pieces, so it costs the same however large the kit is.
 
+part piece_bytes
+
 pub type UploadId = distinct Int
 
 // Some bytes of an upload.
@@ -16,10 +18,9 @@ pub data Piece {
   is_deleted: Bool = false,  // As with tracked changes, it stays in the list until that's approved.
   marked_until: Moment? = none,  // The latest release time of the draft's markings on it.
   status: Status = :unapproved,
-}
-  // A marked piece is never available to offices, and doesn't fall due before its marked time.
-  where honors(status, marked_until)
+} where extent.size > 0 and honors(status, marked_until)
 
+// A marked piece is never available to offices, and doesn't fall due before its marked time.
 fn honors(status: Status, marked_until: Moment?) -> Bool {
   marked = marked_until else return true
   match status {
@@ -33,7 +34,12 @@ pub fn Piece.draft_size(self) -> Size {
   if @is_deleted { 0 } else { @extent.size }
 }
 
-pub fn draft_size(pieces: [Piece]) -> Int { pieces.sum(piece => piece.draft_size()) }
+pub fn draft_size(pieces: [Piece]) -> Int {
+  claim result == draft_bytes(pieces).size
+
+  proof size_is_sum(pieces)
+  pieces.sum(piece => piece.draft_size())
+}
 
 // A marking also delays the approved edition's release of these bytes, with no need for an
 // approval.
@@ -63,7 +69,14 @@ pub fn Piece.publish(self, address: Size) -> Piece {
 }
 
 fn Piece.part(self, from: Size, to: Size) -> Piece {
-  require from <= to <= @extent.size
+  require from < to <= @extent.size
+
+  claim @is_deleted or result.draft_bytes() == @draft_bytes()[from..to]
+  claim if @status is :unapproved {
+    result.status is :unapproved
+  } else {
+    result.edition_bytes() == @edition_bytes()[from..to]
+  }
 
   extent = Extent { ..@extent, start: @extent.start + from, size: to - from }
   status: Status = if @status is :published(address) { :published(address + from) } else { @status }
@@ -75,35 +88,86 @@ fn Piece.part(self, from: Size, to: Size) -> Piece {
 pub data Selection { before: List<Piece>, inside: List<Piece>, after: List<Piece> }
 
 pub fn select(pieces: [Piece], from: Size, to: Size) -> Selection {
-  require from <= to <= draft_size(pieces)
+  proved require from <= to <= draft_bytes(pieces).size
+
+  claim not ends_deleted(result.before) and not starts_deleted(result.after)
+  claim draft_bytes(result.before) == draft_bytes(pieces)[..from]
+  claim draft_bytes(result.inside) == draft_bytes(pieces)[from..to]
+  claim draft_bytes(result.after) == draft_bytes(pieces)[to..]
+  claim edition_bytes(result.before) + edition_bytes(result.inside) + edition_bytes(result.after)
+    == edition_bytes(pieces)
 
   (front, after) = split(pieces, to, deleted_side: :left)
   (before, inside) = split(front, from, deleted_side: :right)
   Selection { before, inside, after }
 }
 
+pub fn Selection.with_inside(self, inside: List<Piece>) -> List<Piece> {
+  claim draft_bytes(result) == draft_bytes(@before) + draft_bytes(inside) + draft_bytes(@after)
+  claim edition_bytes(result)
+    == edition_bytes(@before) + edition_bytes(inside) + edition_bytes(@after)
+
+  proof joined(@before, inside)
+  proof joined(@before + inside, @after)
+  @before + inside + @after
+}
+
 // The latest release time that's marked in the range or on either side of it.
 pub fn Selection.nearby_marking(self) -> Moment? {
+  proved require not ends_deleted(@before) and not starts_deleted(@after)
+
+  claim outlasts_all(result, draft_bytes(@inside))
+  claim outlasts(result, draft_bytes(@before).last()?.marked_until)
+  claim outlasts(result, draft_bytes(@after).first()?.marked_until)
+
   nearby = copy @before.last_items(1) + @inside + @after.first_items(1)
-  nearby.filter_map(piece => piece.marked_until).max()
+  latest = nearby.filter_map(piece => piece.marked_until).max()
+  prove every piece in nearby { outlasts(latest, piece.marked_until) }
+  proof all_outlasted(latest, @inside)
+  prove outlasts(latest, draft_bytes(@after).first()?.marked_until) by {
+    if @after.size > 0 { around(@after, 0) }
+  }
+
+  latest
 }
 
 type Side = left | right
 
 // Cuts the list at an offset in the draft. Deleted pieces at that offset go to `deleted_side`.
 fn split(pieces: [Piece], at: Size, deleted_side: Side = :left) -> (List<Piece>, List<Piece>) {
+  proved require at <= draft_bytes(pieces).size
+
+  claim if deleted_side is :left {
+    not starts_deleted(result.1)
+  } else {
+    not ends_deleted(result.0)
+  }
+
+  claim draft_bytes(result.0).size == at
+  claim draft_bytes(result.0) + draft_bytes(result.1) == draft_bytes(pieces)
+  claim edition_bytes(result.0) + edition_bytes(result.1) == edition_bytes(pieces)
+
   var remaining = at
   for index, piece in pieces {
+    invariant deleted_side is :left or remaining > 0 or not ends_deleted(pieces[..index])
+    invariant remaining == at - draft_bytes(pieces[..index]).size
+
+    proof around(pieces, index)
+
     if remaining == 0 and (not piece.is_deleted or deleted_side is :right) {
       return (copy pieces[..index], copy pieces[index..])
     }
 
     size = piece.draft_size()
     if remaining < size {
-      var left = copy pieces[..index], right: List<Piece> = [piece.part(remaining, size)]
-      left.push(piece.part(0, remaining))
-      right.extend(pieces[index + 1..])
-      return (left, right)
+      (head, tail) = (piece.part(0, remaining), piece.part(remaining, size))
+      prove head.draft_bytes() + tail.draft_bytes() == piece.draft_bytes()
+      prove head.edition_bytes() + tail.edition_bytes() == piece.edition_bytes()
+      proof single(head)
+      proof single(tail)
+      proof joined(pieces[..index], [head])
+      proof joined([tail], pieces[index + 1..])
+      return (copy pieces[..index] + [head], [tail] + copy pieces[index + 1..])
     }
 
     remaining -= size
