@@ -16,6 +16,8 @@ pub type Standing =
   | complete  // It has assembled the approved edition.
 
 pub fn Progress.standing(self, kit: Kit) -> Standing {
+  claim if result is :complete { @assembled_revision == kit.revision }
+
   missing_size = kit.missing_size(@address)
   if missing_size > 0 { return :behind(missing_size) }
   if @assembled_revision == kit.revision { :complete } else { :ready }

@@ -2,27 +2,54 @@
 import ./pieces { Extent, Piece }
 
 // One step of the assembly instructions.
-pub type Step = bytes(address: Int, size: Int) | hole
+pub type Step = bytes(address: Size, size: Size) | hole
 
-// Neighbors are joined wherever they can be, so the steps don't show how the kit is cut into
-// pieces. Otherwise a hole would give away how many markings and edits it has.
 pub fn instructions(pieces: [Piece]) -> List<Step> {
-  var steps = List<Step>()
-  for piece in pieces {
-    match piece.status {
-      :unapproved => {}
-      :withheld(_) => if steps.last() is not some(:hole) { steps.push(:hole) }
-      :published(address) => {
-        if steps.last() is some(:bytes(start, size)) and start + size == address {
-          steps[steps.size - 1] = :bytes(start, size + piece.extent.size)
-        } else {
-          steps.push(:bytes(address, piece.extent.size))
-        }
-      }
+  // The steps name exactly the published bytes, in the edition's order.
+  claim result.flat_map(step_addresses) == pieces.flat_map(piece_addresses)
+  claim result.has(:hole) == pieces.any(piece => piece.status is :withheld(_))
+
+  proof steps_name_pieces(pieces)
+  join_neighbors(pieces.filter_map(step_of))
+}
+
+fn step_of(piece: Piece) -> Step? {
+  match piece.status {
+    :unapproved => none
+    :withheld(_) => :hole
+    :published(address) => :bytes(address, piece.extent.size)
+  }
+}
+
+// Joined steps don't show how the kit is cut into pieces. Otherwise a hole would give away how many
+// markings and edits it has.
+fn join_neighbors(steps: [Step]) -> List<Step> {
+  claim result.flat_map(step_addresses) == steps.flat_map(step_addresses)
+  claim result.has(:hole) == steps.has(:hole)
+
+  var joined = List<Step>()
+  for index, step in steps {
+    invariant joined.flat_map(step_addresses) == steps[..index].flat_map(step_addresses)
+    invariant joined.has(:hole) == steps[..index].has(:hole)
+
+    match (joined.last(), step) {
+      (some(:hole), :hole) => {}
+      (some(:bytes(start, size)), :bytes(address, more)) if start + size == address =>
+        joined[joined.size - 1] = :bytes(start, size + more)
+      else => joined.push(step)
     }
   }
 
-  steps
+  joined
+}
+
+spec fn step_addresses(step: Step) -> [Int] {
+  if step is :bytes(address, size) { range_list(address, address + size) } else { [] }
+}
+
+spec fn piece_addresses(piece: Piece) -> [Int] {
+  :published(address) = piece.status else return []
+  range_list(address, address + piece.extent.size)
 }
 
 // Some published bytes, and where they're stored.
@@ -54,6 +81,13 @@ pub fn next_parcels(pieces: [Piece], from: Size, max_bytes: Size) -> List<Parcel
 
   // Nothing is sent that the office has.
   claim every parcel in result { parcel.address >= from }
+
+  // The download doesn't end while the office lacks a published byte.
+  claim if result.is_empty() and max_bytes > 0 {
+    every piece in pieces {
+      if piece.status is :published(address) { address + piece.extent.size <= from }
+    }
+  }
 
   next_window(pieces.filter_map(parcel_of), from, max_bytes)
 }
@@ -92,13 +126,20 @@ pub proof fn secrets_make_no_difference(a: [Piece], b: [Piece], from: Size, max_
   claim next_parcels(a, from, max_bytes) == next_parcels(b, from, max_bytes)
   claim missing_size(a, from) == missing_size(b, from)
 
-  same_parcels(a, b)
+  same_view(a, b)
 }
 
-proof fn same_parcels(a: [Piece], b: [Piece]) {
+proof fn same_view(a: [Piece], b: [Piece]) {
   require differ_only_in_secrets(a, b)
 
   claim a.filter_map(parcel_of) == b.filter_map(parcel_of)
+  claim a.filter_map(step_of) == b.filter_map(step_of)
 
-  if a.size > 0 { same_parcels(a[..a.size - 1], b[..b.size - 1]) }
+  if a.size > 0 { same_view(a[..a.size - 1], b[..b.size - 1]) }
+}
+
+proof fn steps_name_pieces(pieces: [Piece]) {
+  claim pieces.filter_map(step_of).flat_map(step_addresses) == pieces.flat_map(piece_addresses)
+
+  if pieces.size > 0 { steps_name_pieces(pieces[..pieces.size - 1]) }
 }
