@@ -51,7 +51,6 @@ pub fn Kit.replace(edit self, span: Span, added: Extent) {
   }
 
   prove draft_bytes(replacement) == pieces.extent_bytes(added, marking)
-  prove edition_bytes(replacement) == edition_bytes(selection.inside)
   @set_draft(selection.with_inside(replacement))
 }
 

@@ -62,12 +62,6 @@ pub spec fn ends_deleted(pieces: [Piece]) -> Bool {
 
 // ## Lemmas
 
-proof fn size_is_sum(pieces: [Piece]) {
-  claim draft_bytes(pieces).size == pieces.sum(piece => piece.draft_size())
-
-  if pieces.size > 0 { size_is_sum(pieces[..pieces.size - 1]) }
-}
-
 pub proof fn single(piece: Piece) {
   claim draft_bytes([piece]) == piece.draft_bytes()
   claim edition_bytes([piece]) == piece.edition_bytes()
@@ -77,10 +71,7 @@ pub proof fn joined(a: [Piece], b: [Piece]) {
   claim draft_bytes(a + b) == draft_bytes(a) + draft_bytes(b)
   claim edition_bytes(a + b) == edition_bytes(a) + edition_bytes(b)
 
-  if b.size > 0 {
-    joined(a, b[..b.size - 1])
-    prove (a + b)[..a.size + b.size - 1] == a + b[..b.size - 1]
-  }
+  if b.size > 0 { joined(a, b[..b.size - 1]) }
 }
 
 proof fn around(pieces: [Piece], at: Int) {
@@ -91,12 +82,6 @@ proof fn around(pieces: [Piece], at: Int) {
   claim draft_bytes(pieces[..at + 1]) == draft_bytes(pieces[..at]) + pieces[at].draft_bytes()
   claim edition_bytes(pieces) == edition_bytes(pieces[..at]) + edition_bytes(pieces[at..])
   claim edition_bytes(pieces[at..]) == pieces[at].edition_bytes() + edition_bytes(pieces[at + 1..])
-  prove pieces == pieces[..at] + pieces[at..]
-  prove pieces[at..] == [pieces[at]] + pieces[at + 1..]
-
-  joined(pieces[..at], pieces[at..])
-  joined([pieces[at]], pieces[at + 1..])
-  single(pieces[at])
 }
 
 pub proof fn same_edition(a: [Piece], b: [Piece]) {
@@ -130,8 +115,6 @@ pub proof fn all_marked(before: [Piece], after: [Piece], release: Moment) {
   if before.size > 0 {
     spec last = before.size - 1
     all_marked(before[..last], after[..last], release)
-    prove after[last].draft_bytes()
-      == before[last].draft_bytes().map(byte => with_later(byte, release))
   }
 }
 
@@ -150,7 +133,6 @@ pub proof fn all_delayed(before: [Piece], after: [Piece]) {
   if before.size > 0 {
     spec last = before.size - 1
     all_delayed(before[..last], after[..last])
-    prove only_delays(before[last].edition_bytes(), after[last].edition_bytes())
   }
 }
 

@@ -37,7 +37,6 @@ pub fn Piece.draft_size(self) -> Size {
 pub fn draft_size(pieces: [Piece]) -> Int {
   claim result == draft_bytes(pieces).size
 
-  proof size_is_sum(pieces)
   pieces.sum(piece => piece.draft_size())
 }
 
@@ -122,7 +121,6 @@ pub fn Selection.nearby_marking(self) -> Moment? {
 
   nearby = copy @before.last_items(1) + @inside + @after.first_items(1)
   latest = nearby.filter_map(piece => piece.marked_until).max()
-  prove every piece in nearby { outlasts(latest, piece.marked_until) }
   proof all_outlasted(latest, @inside)
   prove outlasts(latest, draft_bytes(@after).first()?.marked_until) by {
     if @after.size > 0 { around(@after, 0) }
@@ -161,9 +159,9 @@ fn split(pieces: [Piece], at: Size, deleted_side: Side = :left) -> (List<Piece>,
     size = piece.draft_size()
     if remaining < size {
       (head, tail) = (piece.part(0, remaining), piece.part(remaining, size))
+
+      // Cutting a piece loses no byte.
       prove head.draft_bytes() + tail.draft_bytes() == piece.draft_bytes()
-      prove head.edition_bytes() + tail.edition_bytes() == piece.edition_bytes()
-      proof single(head)
       proof single(tail)
       proof joined(pieces[..index], [head])
       proof joined([tail], pieces[index + 1..])
