@@ -20,7 +20,7 @@ test "offices preload, follow a late edit and a restart, and are complete at rel
     move_clock(1h)
     wait(10s)
     for name in ["oslo", "lima"] {
-      expect host(name).read_file("cache/bytes") == "We buy  for .IAcme"
+      expect host(name).read_file("cache/kit/bytes") == "We buy  for .IAcme"
       expect host(name).read_file("kit.bin") is none
     }
 
@@ -47,8 +47,8 @@ test "an office waits for a first edition, which may be empty" {
 
 test "an office whose cache is damaged or from elsewhere downloads the kit again" {
   with_kit(() => {
-    host("oslo").write_file("cache/address", each("13", "999"))
-    host("oslo").write_file("cache/bytes", each("", "They sell it."))
+    host("oslo").write_file("cache/kit/address", each("13", "999"))
+    host("oslo").write_file("cache/kit/bytes", each("", "They sell it."))
     move_clock(4h)
     expect start_office("oslo").wait_for_exit(10s) == 0
     expect host("oslo").read_file("kit.bin") == edition

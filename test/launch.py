@@ -113,7 +113,7 @@ def large_kit(editor, processes):
     ]
     processes += offices
     timed("preload", lambda: wait_until(lambda: all(editor.status("large")[n] == "READY" for n in real)))
-    assert all(os.path.getsize(f"{name}/bytes") == KIT_MIB * MIB for name in real)
+    assert all(os.path.getsize(f"{name}/large/bytes") == KIT_MIB * MIB for name in real)
 
     release = time.time() + 3 + 2 * approval_time
     editor.ask(f"UNMARK large 4 {span}")

@@ -14,7 +14,7 @@ import ./session { Setback }
 data Options is cli.Cli {
   server: settings.Peer,  // the server's HOST:PORT
   kit: Text,              // the kit's name
-  cache: cli.File,        // a folder for this kit's preloaded bytes
+  cache: cli.File,        // a folder for preloaded bytes, which kits may share
   out: cli.File,          // where to put the finished kit
 }
 
@@ -24,7 +24,7 @@ const silence_timeout = 90s
 fn main() {
   options = cli.read<Options>("office")
   token = settings.secret("TOKEN") else fail config.exit_error(2, "TOKEN isn't set")
-  var preloaded = Cache.open(options.cache.path())
+  var preloaded = Cache.open("{options.cache.path()}/{options.kit}")
   var retries =
     backoff.Backoff.new(max_attempts: Int.max_value(), first_delay: 200ms, max_delay: 3s)
   loop {
