@@ -20,9 +20,19 @@ test "a client has to sign in first" {
   })
 }
 
+const bad_arguments: List<Text> = [
+  "EDIT launch 0 0 0 -1",
+  "EDIT launch 0 0 0 1099511627777",
+  "EDIT launch 99999999999999999999 0 0 0",
+  "MARK launch 0 0 1 tomorrow",
+  "MARK launch 0 0 1 2027-03-01T10:00:00",
+  "APPROVE launch 0 abcd",
+]
+
 test "a line that isn't understood ends the connection, and what follows it isn't run" {
   with_server(() => {
-    for i, line in ["", "HELLO", "CREATE", "CREATE ../x", "CREATE a b", "x".repeat(600)] {
+    for i, line in ["", "HELLO", "CREATE", "CREATE ../x", "CREATE a b", "x".repeat(600)]
+        + bad_arguments {
       sign_in_editor("client-{i}")
       expect_last_reply("client-{i}", "{line}\nCREATE launch\n", "ERR syntax\n")
     }

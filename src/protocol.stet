@@ -1,5 +1,4 @@
 // Parses the lines that clients send. README.md lists the commands.
-import arrays
 import codec
 import time
 import ./kit { Digest, max_kit_bytes, Span }
@@ -71,7 +70,10 @@ fn parse_offset(word: Str) -> Size? {
 
 fn parse_digest(word: Str) -> Digest? {
   bytes = try codec.from_hex(word)
-  if bytes.size == 32 { arrays.filled_by(i => bytes[i]) } else { none }
+  var digest: Digest = [0; 32]
+  if bytes.size != digest.size { return none }
+  for i, byte in bytes { digest[i] = byte }
+  digest
 }
 
 // A reply of several lines, whose first ends with the number of lines that follow it.
