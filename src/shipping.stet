@@ -55,10 +55,10 @@ spec fn piece_addresses(piece: Piece) -> [Int] {
 // Some published bytes, and where they're stored.
 pub data Parcel { address: Size, extent: Extent }
 
-pub fn Parcel.end(self) -> Size { @address + @extent.size }
+pub fn Parcel.end(self) -> Int { @address + @extent.size }
 
 // The part that has the addresses from `from` up to `to`.
-fn Parcel.clip(self, from: Size, to: Size) -> Parcel? {
+fn Parcel.clip(self, from: Size, to: Int) -> Parcel? {
   (first, end) = (max(@address, from), min(@end(), to))
   if first >= end { return none }
 
@@ -108,34 +108,75 @@ fn next_window(parcels: [Parcel], from: Size, size: Size) -> List<Parcel> {
 
 // How many published bytes an office lacks, if it has those below `from`.
 pub fn missing_size(pieces: [Piece], from: Size) -> Int {
+  claim result == size_from(pieces.filter_map(parcel_of), from)
+
   pieces.filter_map(parcel_of).sum(parcel => max(0, parcel.end() - max(parcel.address, from)))
 }
 
-// Whether two lists differ only in their withheld pieces, which may have any bytes, sizes and
-// times.
+spec fn size_from(parcels: [Parcel], from: Int) -> Int {
+  parcels.sum(parcel => (parcel.address + parcel.extent.size - from).clamp(0, parcel.extent.size))
+}
+
+// Whether two lists differ only in their secrets. Withheld pieces may have any bytes, sizes and
+// times. Published ones may be stored anywhere, since a longer secret moves what comes after it.
 spec fn differ_only_in_secrets(a: [Piece], b: [Piece]) -> Bool {
   a.size == b.size and every i in 0..a.size {
-    a[i] == b[i] or (a[i].status is :withheld(_) and b[i].status is :withheld(_))
+    if a[i].status is :withheld(_) {
+      b[i].status is :withheld(_)
+    } else {
+      a[i].status == b[i].status and a[i].extent.size == b[i].extent.size
+    }
   }
 }
 
-pub proof fn secrets_make_no_difference(a: [Piece], b: [Piece], from: Size, max_bytes: Size) {
+pub proof fn secrets_make_no_difference(a: [Piece], b: [Piece], from: Size) {
   require differ_only_in_secrets(a, b)
 
   claim instructions(a) == instructions(b)
-  claim next_parcels(a, from, max_bytes) == next_parcels(b, from, max_bytes)
   claim missing_size(a, from) == missing_size(b, from)
 
   same_view(a, b)
+  same_size_from(a.filter_map(parcel_of), b.filter_map(parcel_of), from)
+}
+
+pub proof fn parcels_ignore_withheld_pieces(a: [Piece], b: [Piece], from: Size, max_bytes: Size) {
+  require differ_only_in_secrets(a, b)
+  require every i in 0..a.size { a[i].status is :withheld(_) or a[i].extent == b[i].extent }
+
+  claim next_parcels(a, from, max_bytes) == next_parcels(b, from, max_bytes)
+
+  same_parcels(a, b)
+}
+
+spec fn same_addresses(a: [Parcel], b: [Parcel]) -> Bool {
+  a.size == b.size and every i in 0..a.size {
+    a[i].address == b[i].address and a[i].extent.size == b[i].extent.size
+  }
 }
 
 proof fn same_view(a: [Piece], b: [Piece]) {
   require differ_only_in_secrets(a, b)
 
-  claim a.filter_map(parcel_of) == b.filter_map(parcel_of)
+  claim same_addresses(a.filter_map(parcel_of), b.filter_map(parcel_of))
   claim a.filter_map(step_of) == b.filter_map(step_of)
 
   if a.size > 0 { same_view(a[..a.size - 1], b[..b.size - 1]) }
+}
+
+proof fn same_size_from(a: [Parcel], b: [Parcel], from: Int) {
+  require same_addresses(a, b)
+
+  claim size_from(a, from) == size_from(b, from)
+
+  if a.size > 0 { same_size_from(a[..a.size - 1], b[..b.size - 1], from) }
+}
+
+proof fn same_parcels(a: [Piece], b: [Piece]) {
+  require a.size == b.size, every i in 0..a.size { parcel_of(a[i]) == parcel_of(b[i]) }
+
+  claim a.filter_map(parcel_of) == b.filter_map(parcel_of)
+
+  if a.size > 0 { same_parcels(a[..a.size - 1], b[..b.size - 1]) }
 }
 
 proof fn steps_name_pieces(pieces: [Piece]) {
