@@ -163,7 +163,6 @@ fn split(pieces: [Piece], at: Size, deleted_side: Side = :left) -> (List<Piece>,
       // Cutting a piece loses no byte.
       prove head.draft_bytes() + tail.draft_bytes() == piece.draft_bytes()
       proof single(tail)
-      proof joined(pieces[..index], [head])
       proof joined([tail], pieces[index + 1..])
       return (copy pieces[..index] + [head], [tail] + copy pieces[index + 1..])
     }

@@ -136,7 +136,6 @@ pub proof fn secrets_make_no_difference(a: [Piece], b: [Piece], from: Size) {
   claim missing_size(a, from) == missing_size(b, from)
 
   same_view(a, b)
-  same_size_from(a.filter_map(parcel_of), b.filter_map(parcel_of), from)
 }
 
 pub proof fn parcels_ignore_withheld_pieces(a: [Piece], b: [Piece], from: Size, max_bytes: Size) {
@@ -161,14 +160,6 @@ proof fn same_view(a: [Piece], b: [Piece]) {
   claim a.filter_map(step_of) == b.filter_map(step_of)
 
   if a.size > 0 { same_view(a[..a.size - 1], b[..b.size - 1]) }
-}
-
-proof fn same_size_from(a: [Parcel], b: [Parcel], from: Int) {
-  require same_addresses(a, b)
-
-  claim size_from(a, from) == size_from(b, from)
-
-  if a.size > 0 { same_size_from(a[..a.size - 1], b[..b.size - 1], from) }
 }
 
 proof fn same_parcels(a: [Piece], b: [Piece]) {
