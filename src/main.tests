@@ -60,3 +60,11 @@ test "an office can't act as an editor" {
     expect_last_reply("spy", "EDITOR oslo-0123456789abcdef\n", "ERR denied\n")
   })
 }
+
+test "the server won't start if an office has an editor's token" {
+  scenarios.run(main, autostart: false, () => {
+    tokens = "EDITORS=ann:same-0123456789abcdef OFFICES=oslo:same-0123456789abcdef"
+    ended = scenarios.run_command("{tokens} --listen 127.0.0.1:8090 --data data")
+    expect ended.exit_code == 2 and ended.stderr.contains("both EDITORS and OFFICES")
+  })
+}
