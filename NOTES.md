@@ -21,3 +21,20 @@
 5. An office downloads each byte once, so all that's left for it at release is the withheld spans.
 6. An office is reported complete only if it has assembled the edition that's approved now.
 7. Whatever the server has confirmed survives a crash.
+
+## Other rules that a user would notice
+- A marking needs at least one byte and a time in the future. If its time passes before the draft is
+  approved, the approval releases it.
+- A byte keeps only its latest release time, so unmarking a span takes all of its markings off.
+- Text that's typed where a secret was deleted gets the secret's marking, until the next approval.
+  A copy of a secret that's put somewhere else has to be marked by hand.
+- Replacing a whole draft marks all of the new one, if any of the old was marked. Offices download
+  whatever was uploaded again, even if it's the same, so make late edits with small spans.
+- Marking a rewritten secret also delays the approved wording that it's meant to replace.
+- Holes that touch are shown to offices as one, with no release time. Offices can tell that an
+  edition was approved, even if only a secret changed.
+- After any approval, each office has to report again before it counts as complete.
+- An office's progress is what it last reported, so it doesn't move during a download.
+- Every editor may change every kit, and every office may fetch every approved one. A token that's
+  in both lists stops the server from starting.
+- A kit can't be removed. To free its space, delete all of its bytes and approve that.
