@@ -9,6 +9,9 @@
   or find a draft's size by trying offsets.
 - **Does a marking wait for approval?** Whatever delays a release applies at once, to the approved
   edition too. Whatever brings one forward, and every edit, waits for the next approval.
+- **Which approved wording does a marking on new text postpone?** The server can't tell where in a
+  rewritten passage each old secret went. So it postpones all that's withheld of the wording that the
+  edit replaced, since a leak can't be undone. The next approval goes by the draft's markings alone.
 - **Late, or unrecorded?** A release is saved before it's sent, so a disk that takes no writes at all
   delays it. The server logs that, and tries again every second.
 
@@ -30,7 +33,7 @@
   A copy of a secret that's put somewhere else has to be marked by hand.
 - Replacing a whole draft marks all of the new one, if any of the old was marked. Offices download
   whatever was uploaded again, even if it's the same, so make late edits with small spans.
-- Marking a rewritten secret also delays the approved wording that it's meant to replace.
+- A marking also covers deleted text that's in its span or touches it.
 - Holes that touch are shown to offices as one, with no release time. Offices can tell that an
   edition was approved, even if only a secret changed.
 - After any approval, each office has to report again before it counts as complete.

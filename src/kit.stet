@@ -89,7 +89,7 @@ pub fn Kit.mark(edit self, span: Span, release: Moment, now: Moment) {
   marked = selection.inside.map(piece => piece.mark(release))
   proof pieces.all_marked(selection.inside, marked, release)
   proof pieces.all_delayed(selection.inside, marked)
-  @set_draft(selection.with_inside(marked))
+  @set_draft(selection.postpone_replaced(release).with_inside(marked))
 }
 
 // Takes every marking off a span's bytes. The approved edition keeps them until the next approval.

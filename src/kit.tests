@@ -185,3 +185,33 @@ test "postponing a rewritten secret also postpones the wording that was approved
   desk.approve()
   expect desk.at_office() == "We buy Acme Ltd now"
 }
+
+test "a postponement reaches the approved wording from anywhere in the text that replaced it" {
+  var desk = desk_with("We buy Acme now")
+  desk.mark(7, 11, 2)
+  desk.approve()
+  if each(true, false) {
+    desk.write(0, 15, "We buy the Acme Ltd now")
+  } else {
+    desk.write(7, 11, "Acme Ltd")
+    desk.write(7, 7, "the ")
+  }
+
+  desk.mark(11, 19, 5)
+  desk.go_to(4)
+  expect desk.at_office() == "We buy _ now"
+  desk.go_to(5)
+  expect desk.at_office() == "We buy Acme now"
+}
+
+test "a postponement leaves alone the wording that another edit replaced" {
+  var desk = desk_with("Acme$5bn")
+  desk.mark(0, 8, 2)
+  desk.approve()
+  desk.write(0, 4, "Beta")
+  is_rewritten = each(true, false)
+  if is_rewritten { desk.write(4, 8, "$6bn") }
+  desk.mark(if is_rewritten { each(4, 5) } else { 4 }, 8, 5)
+  desk.go_to(2)
+  expect desk.at_office() == "Acme_"
+}

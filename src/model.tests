@@ -13,6 +13,7 @@ type Model {
   edition: List<Byte> = [],
   marks: Map<Byte, List<Int>> = Map(),      // The hours of every marking in the draft.
   embargoes: Map<Byte, List<Int>> = Map(),  // The same for the edition.
+  replaced: Map<Byte, List<Byte>> = Map(),  // What each byte was written over, however indirectly.
   public: Set<Byte> = Set(),
   hour: Int = 0,
 }
@@ -34,7 +35,11 @@ fn Model.write(edit self, from: Int, to: Int, added: List<Byte>) {
   draft = @draft()
   nearby = @covered(from, to) + draft[..from].last_items(1) + draft[to..].first_items(1)
   hours = Set.of(nearby.flat_map(byte => @marks.get(byte) else [])).keys()
-  for byte in added { @marks[byte] = hours }
+  replaced = Set.of(@covered(from, to).flat_map(byte => [byte] + (@replaced.get(byte) else [])))
+  for byte in added {
+    @marks[byte] = hours
+    @replaced[byte] = replaced.keys()
+  }
 
   at = if to < draft.size {
     @history.find(draft[to]) else panic("it's there")
@@ -55,12 +60,34 @@ fn Model.mark(edit self, from: Int, to: Int, until: Int) {
     @marks.get_or_insert(byte, []).push(until)
     @embargoes.get_or_insert(byte, []).push(until)
   }
+
+  for byte in @earlier_in_edit(@covered(from, to)[0]) {
+    if not @public.has(byte) { @embargoes.get_or_insert(byte, []).push(until) }
+  }
+
+  // The harm, whatever counts as an edit: the wording that these bytes replaced comes out sooner.
+  for byte in @draft()[from..to].flat_map(byte => @replaced.get(byte) else []) {
+    expect @public.has(byte) or (@embargoes.get(byte) else []).has(until)
+  }
+}
+
+fn Model.earlier_in_edit(self, byte: Byte) -> List<Byte> {
+  end = @history.find(byte) else panic("it's there")
+  var start = end
+  while start > 0 {
+    are_both_new = @history[start - 1..=start].all(it => not @edition.has(it))
+    if not (are_both_new or @deleted.has(@history[start - 1])) { break }
+    start -= 1
+  }
+
+  copy @history[start..end]
 }
 
 fn Model.approve(edit self) {
   @edition = @draft()
   @history = @edition
   @embargoes = @marks
+  @replaced.clear()
   @release()
 }
 

@@ -51,6 +51,12 @@ pub fn Piece.mark(self, release: Moment) -> Piece {
   }
 }
 
+// Delays the approved edition's release of these bytes, and leaves the draft alone.
+fn Piece.postpone(self, release: Moment) -> Piece {
+  :withheld(until) = @status else return self
+  Piece { ..self, status: :withheld(max(until, release)) }
+}
+
 pub fn Piece.unmark(self) -> Piece { Piece { ..self, marked_until: none } }
 
 pub fn Piece.delete(self) -> Piece { Piece { ..self, is_deleted: true } }
@@ -127,6 +133,33 @@ pub fn Selection.nearby_marking(self) -> Moment? {
   }
 
   latest
+}
+
+// An edit leaves the pieces that it deleted in front of those that it wrote. If the range starts
+// partway through an edit, any of the wording that it replaced may hold the same secret.
+pub fn Selection.postpone_replaced(self, release: Moment) -> Selection {
+  require not @inside.is_empty()
+
+  claim result.inside == @inside and result.after == @after
+  claim draft_bytes(result.before) == draft_bytes(@before)
+  claim only_delays(edition_bytes(@before), edition_bytes(result.before))
+
+  start = edit_start(@before, @inside[0])
+  before = copy @before[..start] + @before[start..].map(piece => piece.postpone(release))
+  proof same_draft(@before, before)
+  proof all_delayed(@before, before)
+  Selection { ..self, before }
+}
+
+// Where in `pieces` the edit starts that goes on into `next`.
+fn edit_start(pieces: [Piece], next: Piece) -> Size {
+  for index, piece in reverse pieces {
+    following = pieces.get(index + 1) else next
+    are_both_new = piece.status is :unapproved and following.status is :unapproved
+    if not (piece.is_deleted or are_both_new) { return index + 1 }
+  }
+
+  0
 }
 
 type Side = left | right
