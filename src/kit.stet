@@ -20,6 +20,10 @@ pub type Kit {
   pieces: List<Piece> = [],
   digest: Digest? = none,  // The approved edition's. Read it only through `public_digest`.
 }
+  // A rejected request changes nothing.
+  claim every pub method except [release] {
+    if fails { identical(self, old self) }
+  }
 
 pub Kit is store.Row
 
@@ -41,6 +45,9 @@ pub fn Kit.replace(edit self, span: Span, added: Extent) {
     is_splice(draft_bytes(old @pieces), draft_bytes(@pieces), span, added)
   }
 
+  claim if succeeds { (old self).has_span(span) and @version == old @version + 1 }
+  claim if (old self).has_span(span) and (old self).has_room(3, added.size) { succeeds }
+
   selection = @select(span)
   var replacement = selection.inside.map(piece => piece.delete())
   proof pieces.same_edition(selection.inside, replacement)
@@ -50,7 +57,7 @@ pub fn Kit.replace(edit self, span: Span, added: Extent) {
     replacement.push(Piece { extent: added, marked_until: marking })
   }
 
-  prove draft_bytes(replacement) == pieces.extent_bytes(added, marking)
+  prove draft_bytes(replacement) == pieces.extent_bytes(added, marking, is_public: false)
   @set_draft(selection.with_inside(replacement))
 }
 
@@ -60,7 +67,10 @@ spec fn is_splice(before: [DraftByte], after: [DraftByte], span: Span, added: Ex
   if not (span.from <= span.to <= before.size) { return false }
   marking = after.get(span.from)?.marked_until
   nearby = before[max(span.from - 1, 0)..min(span.to + 1, before.size)]
-  after == before[..span.from] + pieces.extent_bytes(added, marking) + before[span.to..]
+  after
+      == before[..span.from]
+        + pieces.extent_bytes(added, marking, is_public: false)
+        + before[span.to..]
     and (added.size == 0 or pieces.outlasts_all(marking, nearby))
 }
 
@@ -77,11 +87,19 @@ pub fn Kit.mark(edit self, span: Span, release: Moment, now: Moment) {
         + draft[span.to..]
   }
 
+  spec is_valid = (old self).has_span(span)
+    and span.from < span.to
+    and now < release
+    and not pieces.has_public(draft[span.from..span.to])
+  claim if succeeds { is_valid and @version == old @version + 1 }
+  claim if is_valid and (old self).has_room(2, 0) { succeeds }
+
   selection = @select(span)
   if span.from == span.to { fail Rejection.range }
 
   // A mistyped year would otherwise release the span as soon as it's approved.
   if release <= now { fail Rejection.past }
+  proof pieces.any_public(selection.inside)
   if selection.inside.any(piece => not piece.is_deleted and piece.status is :published(_)) {
     fail Rejection.public
   }
@@ -96,10 +114,32 @@ pub fn Kit.mark(edit self, span: Span, release: Moment, now: Moment) {
 pub fn Kit.unmark(edit self, span: Span) {
   claim edition_bytes(@pieces) == edition_bytes(old @pieces)
 
+  // Markings outside the span stay.
+  spec draft = draft_bytes(old @pieces)
+  claim if succeeds {
+    draft_bytes(@pieces)
+      == draft[..span.from]
+        + draft[span.from..span.to].map(byte => DraftByte { ..byte, marked_until: none })
+        + draft[span.to..]
+  }
+
+  claim if succeeds { (old self).has_span(span) and @version == old @version + 1 }
+  claim if (old self).has_span(span) and (old self).has_room(2, 0) { succeeds }
+
   selection = @select(span)
   unmarked = selection.inside.map(piece => piece.unmark())
+  proof pieces.all_unmarked(selection.inside, unmarked)
   proof pieces.same_edition(selection.inside, unmarked)
   @set_draft(selection.with_inside(unmarked))
+}
+
+spec fn Kit.has_span(self, span: Span) -> Bool {
+  span.version == @version and span.from <= span.to <= draft_bytes(@pieces).size
+}
+
+// These are the limits that README.md promises, so they don't come from the code's constants.
+spec fn Kit.has_room(self, more_pieces: Int, more_bytes: Int) -> Bool {
+  @pieces.size + more_pieces <= 10_000 and pieces.total_size(@pieces) + more_bytes <= 1 << 40
 }
 
 pub fn Kit.check_version(self, version: Int) {

@@ -1,16 +1,24 @@
 // What a list of pieces means, byte by byte. This is only for claims.
 part of pieces
 
-pub spec data DraftByte { upload: UploadId, offset: Int, marked_until: Moment? }
+pub spec data DraftByte { upload: UploadId, offset: Int, marked_until: Moment?, is_public: Bool }
 pub spec data EditionByte { upload: UploadId, offset: Int, withheld_until: Moment?, address: Int? }
 
-pub spec fn extent_bytes(extent: Extent, marked_until: Moment?) -> [DraftByte] {
-  range_list(0, extent.size)
-    .map(i => DraftByte { upload: extent.upload, offset: extent.start + i, marked_until })
+pub spec fn extent_bytes(extent: Extent, marked_until: Moment?, is_public: Bool) -> [DraftByte] {
+  range_list(0, extent.size).map(i => DraftByte {
+    upload: extent.upload,
+    offset: extent.start + i,
+    marked_until,
+    is_public,
+  })
 }
 
 pub spec fn Piece.draft_bytes(self) -> [DraftByte] {
-  if @is_deleted { [] } else { extent_bytes(@extent, @marked_until) }
+  if @is_deleted {
+    []
+  } else {
+    extent_bytes(@extent, @marked_until, @status is :published(_))
+  }
 }
 
 pub spec fn Piece.edition_bytes(self) -> [EditionByte] {
@@ -32,6 +40,10 @@ pub spec fn edition_bytes(pieces: [Piece]) -> [EditionByte] {
   last = pieces.last() else return []
   edition_bytes(pieces[..pieces.size - 1]) + last.edition_bytes()
 }
+
+pub spec fn total_size(pieces: [Piece]) -> Int { pieces.sum(piece => piece.extent.size) }
+
+pub spec fn has_public(bytes: [DraftByte]) -> Bool { bytes.any(byte => byte.is_public) }
 
 pub spec fn with_later(byte: DraftByte, release: Moment) -> DraftByte {
   if byte.marked_until is some(time) and time >= release { return byte }
@@ -114,6 +126,7 @@ pub proof fn all_marked(before: [Piece], after: [Piece], release: Moment) {
   require every i in 0..before.size {
     after[i].extent == before[i].extent
       and after[i].is_deleted == before[i].is_deleted
+      and (after[i].status is :published(_)) == (before[i].status is :published(_))
       and (before[i].is_deleted
         or after[i].marked_until == max(before[i].marked_until else release, release))
   }
@@ -123,6 +136,29 @@ pub proof fn all_marked(before: [Piece], after: [Piece], release: Moment) {
   if before.size > 0 {
     spec last = before.size - 1
     all_marked(before[..last], after[..last], release)
+  }
+}
+
+pub proof fn all_unmarked(before: [Piece], after: [Piece]) {
+  require before.size == after.size, every i in 0..before.size { after[i] == before[i].unmark() }
+
+  claim draft_bytes(after)
+    == draft_bytes(before).map(byte => DraftByte { ..byte, marked_until: none })
+
+  if before.size > 0 {
+    all_unmarked(before[..before.size - 1], after[..after.size - 1])
+  }
+}
+
+pub proof fn any_public(pieces: [Piece]) {
+  claim has_public(draft_bytes(pieces))
+    == pieces.any(piece => not piece.is_deleted and piece.status is :published(_))
+
+  if pieces.last() is some(last) {
+    spec front = pieces[..pieces.size - 1]
+    any_public(front)
+    prove last.is_deleted
+      or draft_bytes(pieces)[draft_bytes(front).size].is_public == (last.status is :published(_))
   }
 }
 

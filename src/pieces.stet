@@ -101,6 +101,9 @@ pub fn select(pieces: [Piece], from: Size, to: Size) -> Selection {
   claim draft_bytes(result.after) == draft_bytes(pieces)[to..]
   claim edition_bytes(result.before) + edition_bytes(result.inside) + edition_bytes(result.after)
     == edition_bytes(pieces)
+  claim result.before.size + result.inside.size + result.after.size <= pieces.size + 2
+  claim total_size(result.before) + total_size(result.inside) + total_size(result.after)
+    == total_size(pieces)
 
   (front, after) = split(pieces, to, deleted_side: :left)
   (before, inside) = split(front, from, deleted_side: :right)
@@ -111,6 +114,8 @@ pub fn Selection.with_inside(self, inside: List<Piece>) -> List<Piece> {
   claim draft_bytes(result) == draft_bytes(@before) + draft_bytes(inside) + draft_bytes(@after)
   claim edition_bytes(result)
     == edition_bytes(@before) + edition_bytes(inside) + edition_bytes(@after)
+  claim result.size == @before.size + inside.size + @after.size
+  claim total_size(result) == total_size(@before) + total_size(inside) + total_size(@after)
 
   proof joined(@before, inside)
   proof joined(@before + inside, @after)
@@ -141,6 +146,7 @@ pub fn Selection.postpone_replaced(self, release: Moment) -> Selection {
   require not @inside.is_empty()
 
   claim result.inside == @inside and result.after == @after
+  claim result.before.size == @before.size and total_size(result.before) == total_size(@before)
   claim draft_bytes(result.before) == draft_bytes(@before)
   claim only_delays(edition_bytes(@before), edition_bytes(result.before))
 
@@ -177,6 +183,8 @@ fn split(pieces: [Piece], at: Size, deleted_side: Side = :left) -> (List<Piece>,
   claim draft_bytes(result.0).size == at
   claim draft_bytes(result.0) + draft_bytes(result.1) == draft_bytes(pieces)
   claim edition_bytes(result.0) + edition_bytes(result.1) == edition_bytes(pieces)
+  claim result.0.size + result.1.size <= pieces.size + 1
+  claim total_size(result.0) + total_size(result.1) == total_size(pieces)
 
   var remaining = at
   for index, piece in pieces {
