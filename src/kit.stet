@@ -1,7 +1,9 @@
 // One press kit, and the rules for changing it.
 import server/store
 import ./outlines
-import ./pieces { draft_bytes, DraftByte, edition_bytes, Extent, Piece, Selection }
+import ./pieces {
+  draft_bytes, DraftByte, edition_bytes, Extent, Piece, Selection, tracked_bytes, TrackedByte,
+}
 import ./rejection { Rejection }
 import ./shipping
 
@@ -45,6 +47,16 @@ pub fn Kit.replace(edit self, span: Span, added: Extent) {
     is_splice(draft_bytes(old @pieces), draft_bytes(@pieces), span, added)
   }
 
+  claim if succeeds {
+    is_tracked_edit(
+      tracked_bytes(old @pieces),
+      tracked_bytes(@pieces),
+      span,
+      added.size,
+      draft_bytes(@pieces).get(span.from)?.marked_until,
+    )
+  }
+
   claim if succeeds { (old self).has_span(span) and @version == old @version + 1 }
   claim if (old self).has_span(span) and (old self).has_room(3, added.size) { succeeds }
 
@@ -52,6 +64,7 @@ pub fn Kit.replace(edit self, span: Span, added: Extent) {
   var replacement = selection.inside.map(piece => piece.delete())
   proof pieces.same_edition(selection.inside, replacement)
   proof pieces.all_deleted(replacement)
+  proof pieces.tracked_deleted(selection.inside, replacement)
   marking = selection.nearby_marking()
   if added.size > 0 {
     replacement.push(Piece { extent: added, marked_until: marking })
@@ -74,6 +87,27 @@ spec fn is_splice(before: [DraftByte], after: [DraftByte], span: Span, added: Ex
     and (added.size == 0 or pieces.outlasts_all(marking, nearby))
 }
 
+// Deleted bytes keep their place and their markings. So the new ones, whose marking is `marking`,
+// are also withheld as long as any secret that an earlier edit deleted here.
+spec fn is_tracked_edit(
+  before: [TrackedByte],
+  after: [TrackedByte],
+  span: Span,
+  size: Int,
+  marking: Moment?,
+) -> Bool {
+  (start, end) = (pieces.span_start(before, span.from), pieces.span_end(before, span.to))
+  new = TrackedByte { is_deleted: false, marked_until: marking, in_edition: none }
+  start <= end
+    and after
+      == before[..start]
+        + before[start..end].map(byte => byte.deleted())
+        + range_list(0, size).map(_ => new)
+        + before[end..]
+    and (size == 0
+      or every byte in before[start..end] { pieces.outlasts(marking, byte.marked_until) })
+}
+
 pub fn Kit.mark(edit self, span: Span, release: Moment, now: Moment) {
   // In the edition, a marking can only delay a release.
   claim pieces.only_delays(edition_bytes(old @pieces), edition_bytes(@pieces))
@@ -85,6 +119,10 @@ pub fn Kit.mark(edit self, span: Span, release: Moment, now: Moment) {
       == draft[..span.from]
         + draft[span.from..span.to].map(byte => pieces.with_later(byte, release))
         + draft[span.to..]
+  }
+
+  claim if succeeds {
+    is_tracked_marking(tracked_bytes(old @pieces), tracked_bytes(@pieces), span, release)
   }
 
   spec is_valid = (old self).has_span(span)
@@ -107,7 +145,26 @@ pub fn Kit.mark(edit self, span: Span, release: Moment, now: Moment) {
   marked = selection.inside.map(piece => piece.mark(release))
   proof pieces.all_marked(selection.inside, marked, release)
   proof pieces.all_delayed(selection.inside, marked)
+  proof pieces.tracked_marked(selection.inside, marked, release)
+  proof pieces.first_tracked(selection.inside)
   @set_draft(selection.postpone_replaced(release).with_inside(marked))
+}
+
+// A postponement reaches the approved edition at once. It covers the span, the deleted text that
+// touches it, and the wording that was replaced by an edit in which it starts. Nothing else
+// changes.
+spec fn is_tracked_marking(
+  before: [TrackedByte],
+  after: [TrackedByte],
+  span: Span,
+  release: Moment,
+) -> Bool {
+  (start, end) = (pieces.span_start(before, span.from), pieces.span_end(before, span.to))
+  start < end
+    and after
+      == pieces.with_rewrite_postponed(before[..start], before[start].in_edition is none, release)
+        + before[start..end].map(byte => byte.marked(release))
+        + before[end..]
 }
 
 // Takes every marking off a span's bytes. The approved edition keeps them until the next approval.
@@ -123,14 +180,26 @@ pub fn Kit.unmark(edit self, span: Span) {
         + draft[span.to..]
   }
 
+  claim if succeeds {
+    is_tracked_unmarking(tracked_bytes(old @pieces), tracked_bytes(@pieces), span)
+  }
+
   claim if succeeds { (old self).has_span(span) and @version == old @version + 1 }
   claim if (old self).has_span(span) and (old self).has_room(2, 0) { succeeds }
 
   selection = @select(span)
   unmarked = selection.inside.map(piece => piece.unmark())
   proof pieces.all_unmarked(selection.inside, unmarked)
+  proof pieces.tracked_unmarked(selection.inside, unmarked)
   proof pieces.same_edition(selection.inside, unmarked)
   @set_draft(selection.with_inside(unmarked))
+}
+
+// A deleted secret only loses its marking if the span touches it.
+spec fn is_tracked_unmarking(before: [TrackedByte], after: [TrackedByte], span: Span) -> Bool {
+  (start, end) = (pieces.span_start(before, span.from), pieces.span_end(before, span.to))
+  start <= end
+    and after == before[..start] + before[start..end].map(byte => byte.unmarked()) + before[end..]
 }
 
 spec fn Kit.has_span(self, span: Span) -> Bool {

@@ -1,7 +1,7 @@
 // A kit is a list of pieces, each of which names some bytes of an upload. Editing it only cuts and
 // adds pieces, so it costs the same however large the kit is.
 
-part piece_bytes
+part piece_bytes, tracked_bytes
 
 pub type UploadId = distinct Int
 
@@ -83,6 +83,8 @@ fn Piece.part(self, from: Size, to: Size) -> Piece {
     result.edition_bytes() == @edition_bytes()[from..to]
   }
 
+  claim result.tracked_bytes() == @tracked_bytes()[from..to]
+
   extent = Extent { ..@extent, start: @extent.start + from, size: to - from }
   status: Status = if @status is :published(address) { :published(address + from) } else { @status }
   Piece { ..self, extent, status }
@@ -105,8 +107,22 @@ pub fn select(pieces: [Piece], from: Size, to: Size) -> Selection {
   claim total_size(result.before) + total_size(result.inside) + total_size(result.after)
     == total_size(pieces)
 
+  spec tracked = tracked_bytes(pieces)
+  claim tracked_bytes(result.before) + tracked_bytes(result.inside) + tracked_bytes(result.after)
+    == tracked
+  claim span_start(tracked, from) == tracked_bytes(result.before).size
+  claim span_end(tracked, to) == tracked.size - tracked_bytes(result.after).size
+
   (front, after) = split(pieces, to, deleted_side: :left)
   (before, inside) = split(front, from, deleted_side: :right)
+  proof {
+    tracks_draft_and_edition(before)
+    tracks_draft_and_edition(front)
+    first_tracked(after)
+    span_starts_after(tracked_bytes(before), tracked_bytes(inside) + tracked_bytes(after))
+    span_ends_before(tracked_bytes(front), tracked_bytes(after))
+  }
+
   Selection { before, inside, after }
 }
 
@@ -114,11 +130,15 @@ pub fn Selection.with_inside(self, inside: List<Piece>) -> List<Piece> {
   claim draft_bytes(result) == draft_bytes(@before) + draft_bytes(inside) + draft_bytes(@after)
   claim edition_bytes(result)
     == edition_bytes(@before) + edition_bytes(inside) + edition_bytes(@after)
+  claim tracked_bytes(result)
+    == tracked_bytes(@before) + tracked_bytes(inside) + tracked_bytes(@after)
   claim result.size == @before.size + inside.size + @after.size
   claim total_size(result) == total_size(@before) + total_size(inside) + total_size(@after)
 
   proof joined(@before, inside)
   proof joined(@before + inside, @after)
+  proof tracked_joined(@before, inside)
+  proof tracked_joined(@before + inside, @after)
   @before + inside + @after
 }
 
@@ -127,12 +147,14 @@ pub fn Selection.nearby_marking(self) -> Moment? {
   proved require not ends_deleted(@before) and not starts_deleted(@after)
 
   claim outlasts_all(result, draft_bytes(@inside))
+  claim every byte in tracked_bytes(@inside) { outlasts(result, byte.marked_until) }
   claim outlasts(result, draft_bytes(@before).last()?.marked_until)
   claim outlasts(result, draft_bytes(@after).first()?.marked_until)
 
   nearby = copy @before.last_items(1) + @inside + @after.first_items(1)
   latest = nearby.filter_map(piece => piece.marked_until).max()
   proof all_outlasted(latest, @inside)
+  proof tracked_outlasted(latest, @inside)
   prove outlasts(latest, draft_bytes(@after).first()?.marked_until) by {
     if @after.size > 0 { around(@after, 0) }
   }
@@ -149,9 +171,15 @@ pub fn Selection.postpone_replaced(self, release: Moment) -> Selection {
   claim result.before.size == @before.size and total_size(result.before) == total_size(@before)
   claim draft_bytes(result.before) == draft_bytes(@before)
   claim only_delays(edition_bytes(@before), edition_bytes(result.before))
+  claim tracked_bytes(result.before)
+    == with_rewrite_postponed(tracked_bytes(@before), @inside[0].status is :unapproved, release)
 
   start = edit_start(@before, @inside[0])
-  before = copy @before[..start] + @before[start..].map(piece => piece.postpone(release))
+  postponed = @before[start..].map(piece => piece.postpone(release))
+  before = copy @before[..start] + postponed
+  proof tracked_postponed(@before[start..], before[start..], release)
+  proof tracked_joined(@before[..start], @before[start..])
+  proof tracked_joined(@before[..start], before[start..])
   proof same_draft(@before, before)
   proof all_delayed(@before, before)
   Selection { ..self, before }
@@ -159,10 +187,22 @@ pub fn Selection.postpone_replaced(self, release: Moment) -> Selection {
 
 // Where in `pieces` the edit starts that goes on into `next`.
 fn edit_start(pieces: [Piece], next: Piece) -> Size {
+  spec start = rewrite_start(tracked_bytes(pieces), next.status is :unapproved)
+  claim result <= pieces.size and tracked_bytes(pieces[..result]).size == start
+
+  var is_next_new = next.status is :unapproved
   for index, piece in reverse pieces {
-    following = pieces.get(index + 1) else next
-    are_both_new = piece.status is :unapproved and following.status is :unapproved
-    if not (piece.is_deleted or are_both_new) { return index + 1 }
+    invariant rewrite_start(tracked_bytes(pieces[..index]), is_next_new) == start
+
+    is_new = piece.status is :unapproved
+    if not (piece.is_deleted or (is_new and is_next_new)) { return index + 1 }
+    proof rewrite_spans_run(
+      tracked_bytes(pieces[..index]),
+      piece.tracked_bytes(),
+      is_new,
+      is_next_new,
+    )
+    is_next_new = is_new
   }
 
   0
@@ -183,6 +223,7 @@ fn split(pieces: [Piece], at: Size, deleted_side: Side = :left) -> (List<Piece>,
   claim draft_bytes(result.0).size == at
   claim draft_bytes(result.0) + draft_bytes(result.1) == draft_bytes(pieces)
   claim edition_bytes(result.0) + edition_bytes(result.1) == edition_bytes(pieces)
+  claim tracked_bytes(result.0) + tracked_bytes(result.1) == tracked_bytes(pieces)
   claim result.0.size + result.1.size <= pieces.size + 1
   claim total_size(result.0) + total_size(result.1) == total_size(pieces)
 
@@ -192,6 +233,7 @@ fn split(pieces: [Piece], at: Size, deleted_side: Side = :left) -> (List<Piece>,
     invariant remaining == at - draft_bytes(pieces[..index]).size
 
     proof around(pieces, index)
+    proof tracked_joined(pieces[..index], pieces[index..])
 
     if remaining == 0 and (not piece.is_deleted or deleted_side is :right) {
       return (copy pieces[..index], copy pieces[index..])
@@ -203,6 +245,7 @@ fn split(pieces: [Piece], at: Size, deleted_side: Side = :left) -> (List<Piece>,
 
       // Cutting a piece loses no byte.
       prove head.draft_bytes() + tail.draft_bytes() == piece.draft_bytes()
+      proof tracked_cut(pieces, index, head, tail)
       proof single(tail)
       proof joined([tail], pieces[index + 1..])
       return (copy pieces[..index] + [head], [tail] + copy pieces[index + 1..])
