@@ -1,8 +1,11 @@
 // One press kit, and the rules for changing it.
+part publishing
+
 import server/store
 import ./outlines
 import ./pieces {
-  draft_bytes, DraftByte, edition_bytes, Extent, Piece, Selection, tracked_bytes, TrackedByte,
+  draft_bytes, DraftByte, edition_bytes, EditionByte, Extent, has_unique_addresses, Piece,
+  Selection, tracked_bytes, TrackedByte,
 }
 import ./rejection { Rejection }
 import ./shipping
@@ -26,10 +29,20 @@ pub type Kit {
   claim every pub method except [release] {
     if fails { identical(self, old self) }
   }
+  // No address is used twice, either in one edition or from one to the next.
+  claim every pub method {
+    if (old self).is_valid() { @is_valid() }
+  }
+  claim every pub method { @keeps_addresses(old self) }
+  claim every pub method { @announces_changes(old self) }
 
 pub Kit is store.Row
 
-pub fn Kit.new() -> Kit { Kit {} }
+pub fn Kit.new() -> Kit {
+  claim result.is_valid() and result.edition() == [] and result.revision == 0
+
+  Kit {}
+}
 
 // ## The draft
 
@@ -148,6 +161,7 @@ pub fn Kit.mark(edit self, span: Span, release: Moment, now: Moment) {
   proof pieces.tracked_marked(selection.inside, marked, release)
   proof pieces.first_tracked(selection.inside)
   @set_draft(selection.postpone_replaced(release).with_inside(marked))
+  proof delays_keep_addresses(edition_bytes(old @pieces), @pieces)
 }
 
 // A postponement reaches the approved edition at once. It covers the span, the deleted text that
@@ -242,6 +256,11 @@ pub fn Kit.draft_extents(self) -> List<Extent> {
 // Makes the draft the approved edition. `digest` has to be that of this version's bytes.
 pub fn Kit.approve(edit self, version: Int, digest: Digest, now: Moment) {
   claim succeeds == (version == old @version)
+  claim if succeeds {
+    @digest == digest and @revision == old @revision + 1 and @version == version + 1
+  }
+
+  claim if succeeds { is_approval(draft_bytes(old @pieces), @edition(), now) }
 
   // The edition is the draft's pieces, in order, and each is withheld until its marked time.
   spec draft = (old @pieces).filter(piece => not piece.is_deleted)
@@ -259,6 +278,8 @@ pub fn Kit.approve(edit self, version: Int, digest: Digest, now: Moment) {
   }
 
   @check_version(version)
+  proof all_approved(@pieces, now)
+  proof approval_keeps_addresses(@pieces, now, @published_size)
   @pieces = @pieces.filter(piece => not piece.is_deleted).map(piece => piece.approve(now))
   @digest = digest
   @version += 1
@@ -266,6 +287,14 @@ pub fn Kit.approve(edit self, version: Int, digest: Digest, now: Moment) {
 }
 
 pub fn Kit.next_release(self) -> Moment? {
+  claim every piece in @pieces {
+    if piece.status is :withheld(until) { result is some(next) and next <= until }
+  }
+
+  claim if result is some(next) {
+    any piece in @pieces { piece.status == :withheld(next) }
+  }
+
   @pieces.filter_map(piece => if piece.status is :withheld(until) { until } else { none }).min()
 }
 
@@ -280,6 +309,16 @@ pub fn Kit.release(edit self, now: Moment) {
       @pieces[i].marked_until == time and @pieces[i].status is not :published(_)
     }
   }
+
+  // The revision goes up just when there's something to tell the offices.
+  claim if any piece in old @pieces { piece.status is :withheld(until) and until <= now } {
+    @revision == old @revision + 1
+      and is_release((old self).edition(), @edition(), now, old @published_size)
+  } else {
+    identical(self, old self)
+  }
+
+  claim @digest == old @digest and @version == old @version
 
   if @pieces.any(piece => piece.is_due(now)) { @publish_due(now) }
 }
@@ -308,6 +347,14 @@ fn Kit.publish_due(edit self, now: Moment) {
     }
   }
 
+  claim is_release((old self).edition(), @edition(), now, old @published_size)
+  claim if has_unique_addresses((old self).edition(), old @published_size) {
+    has_unique_addresses(@edition(), @published_size)
+  }
+
+  claim @revision == old @revision + 1 and @digest == old @digest and @version == old @version
+
+  spec before = self
   for edit piece in @pieces {
     if piece.is_due(now) {
       piece = piece.publish(@published_size)
@@ -315,6 +362,8 @@ fn Kit.publish_due(edit self, now: Moment) {
     }
   }
 
+  proof all_released(before.pieces, @pieces, now, before.published_size)
+  proof release_gives_new_addresses(before.edition(), @edition(), now, before.published_size)
   @revision += 1
 }
 
@@ -338,6 +387,8 @@ pub fn Kit.public_digest(self) -> Digest? {
   claim if result is not none {
     every piece in @pieces { piece.status is not :withheld(_) }
   }
+
+  claim if every piece in @pieces { piece.status is not :withheld(_) } { result == @digest }
 
   if @pieces.any(piece => piece.status is :withheld(_)) { none } else { @digest }
 }

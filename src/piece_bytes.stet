@@ -66,6 +66,14 @@ pub spec fn only_delays(before: [EditionByte], after: [EditionByte]) -> Bool {
   }
 }
 
+pub spec fn has_unique_addresses(bytes: [EditionByte], limit: Int) -> Bool {
+  every j in 0..bytes.size {
+    if bytes[j].address is some(address) {
+      0 <= address < limit and every i in 0..j { bytes[i].address != address }
+    }
+  }
+}
+
 pub spec fn starts_deleted(pieces: [Piece]) -> Bool { pieces.size > 0 and pieces[0].is_deleted }
 
 pub spec fn ends_deleted(pieces: [Piece]) -> Bool {
@@ -94,6 +102,14 @@ proof fn around(pieces: [Piece], at: Int) {
   claim draft_bytes(pieces[..at + 1]) == draft_bytes(pieces[..at]) + pieces[at].draft_bytes()
   claim edition_bytes(pieces) == edition_bytes(pieces[..at]) + edition_bytes(pieces[at..])
   claim edition_bytes(pieces[at..]) == pieces[at].edition_bytes() + edition_bytes(pieces[at + 1..])
+}
+
+pub proof fn withheld_or_published(pieces: [Piece]) {
+  claim every byte in edition_bytes(pieces) {
+    (byte.address is none) != (byte.withheld_until is none)
+  }
+
+  if pieces.size > 0 { withheld_or_published(pieces[..pieces.size - 1]) }
 }
 
 pub proof fn same_edition(a: [Piece], b: [Piece]) {
