@@ -7,6 +7,7 @@ import tasks
 import server/config
 import server/listener
 import server/saved_state
+import ./downloads
 import ./releases
 import ./state { database }
 import ./talk

@@ -1,5 +1,5 @@
 // What offices are sent. It's all worked out from the published pieces and the order of the rest.
-import ./pieces { Extent, Piece }
+import ./pieces { edition_bytes, EditionByte, Extent, has_unique_addresses, Piece }
 
 // One step of the assembly instructions.
 pub type Step = bytes(address: Size, size: Size) | hole
@@ -57,6 +57,13 @@ pub data Parcel { address: Size, extent: Extent }
 
 pub fn Parcel.end(self) -> Int { @address + @extent.size }
 
+pub spec fn Parcel.has(self, address: Int) -> Bool { @address <= address < @address + @extent.size }
+
+pub spec fn Parcel.byte_at(self, address: Int) -> EditionByte {
+  offset = @extent.start + address - @address
+  EditionByte { upload: @extent.upload, offset, withheld_until: none, address }
+}
+
 // The part that has the addresses from `from` up to `to`.
 fn Parcel.clip(self, from: Size, to: Int) -> Parcel? {
   (first, end) = (max(@address, from), min(@end(), to))
@@ -89,7 +96,57 @@ pub fn next_parcels(pieces: [Piece], from: Size, max_bytes: Size) -> List<Parcel
     }
   }
 
-  next_window(pieces.filter_map(parcel_of), from, max_bytes)
+  // The same holds of the edition's bytes, and no parcel takes an office past one that it lacks.
+  spec edition = edition_bytes(pieces)
+  claim every parcel in result { is_in_edition(parcel, edition) }
+  claim every byte in edition {
+    if byte.address is some(address) and address >= from and max_bytes > 0 {
+      never_skips(result, address)
+    }
+  }
+
+  // No byte is sent twice.
+  claim if has_unique_addresses(edition, Size.largest()) {
+    are_apart(result) and is_ascending(result)
+  }
+
+  parcels = next_window(pieces.filter_map(parcel_of), from, max_bytes)
+  prove every parcel in parcels { is_in_edition(parcel, edition) } by {
+    part_is_in_edition(parcel, pieces)
+  }
+
+  proof parcels_cover_edition(pieces)
+  proof parcels_are_apart(pieces, Size.largest())
+  parcels
+}
+
+spec fn is_in_edition(parcel: Parcel, edition: [EditionByte]) -> Bool {
+  parcel.extent.size > 0 and every address in parcel.address..parcel.address + parcel.extent.size {
+    edition.has(parcel.byte_at(address))
+  }
+}
+
+// The download goes on, and each parcel that ends after this address comes with it or after it.
+spec fn never_skips(parcels: [Parcel], address: Int) -> Bool {
+  parcels.size > 0 and every last, parcel in parcels {
+    if address < parcel.address + parcel.extent.size {
+      any i in 0..=last { parcels[i].has(address) }
+    }
+  }
+}
+
+spec fn are_apart(parcels: [Parcel]) -> Bool {
+  every j, b in parcels {
+    every i, a in parcels {
+      i == j or a.address + a.extent.size <= b.address or b.address + b.extent.size <= a.address
+    }
+  }
+}
+
+spec fn is_ascending(parcels: [Parcel]) -> Bool {
+  every j in 0..parcels.size {
+    every i in 0..j { parcels[i].address <= parcels[j].address }
+  }
 }
 
 spec fn is_part_of(parcel: Parcel, piece: Piece) -> Bool {
@@ -101,6 +158,17 @@ spec fn is_part_of(parcel: Parcel, piece: Piece) -> Bool {
 }
 
 fn next_window(parcels: [Parcel], from: Size, size: Size) -> List<Parcel> {
+  proved require every parcel in parcels { parcel.extent.size > 0 }
+
+  claim every parcel in result { parcel.extent.size > 0 }
+  claim is_ascending(result)
+  claim if are_apart(parcels) { are_apart(result) }
+  claim every parcel in parcels {
+    every address in max(from, parcel.address)..parcel.address + parcel.extent.size {
+      size == 0 or never_skips(result, address)
+    }
+  }
+
   lacking = parcels.filter(parcel => parcel.end() > from)
   first = max(from, lacking.map(parcel => parcel.address).min() else return [])
   lacking.filter_map(parcel => parcel.clip(first, first + size)).sorted_by(parcel => parcel.address)
@@ -174,4 +242,55 @@ proof fn steps_name_pieces(pieces: [Piece]) {
   claim pieces.filter_map(step_of).flat_map(step_addresses) == pieces.flat_map(piece_addresses)
 
   if pieces.size > 0 { steps_name_pieces(pieces[..pieces.size - 1]) }
+}
+
+proof fn part_is_in_edition(parcel: Parcel, pieces: [Piece]) {
+  require parcel.extent.size > 0, any piece in pieces { is_part_of(parcel, piece) }
+
+  claim is_in_edition(parcel, edition_bytes(pieces))
+
+  spec (front, last) = (pieces[..pieces.size - 1], pieces[pieces.size - 1])
+  if is_part_of(parcel, last) and last.status is :published(first) {
+    prove every address in parcel.address..parcel.address + parcel.extent.size {
+      edition_bytes(pieces).has(parcel.byte_at(address))
+    } by {
+      prove edition_bytes(pieces)[edition_bytes(front).size + address - first]
+        == parcel.byte_at(address)
+    }
+  } else {
+    part_is_in_edition(parcel, front)
+  }
+}
+
+proof fn parcels_cover_edition(pieces: [Piece]) {
+  claim every byte in edition_bytes(pieces) {
+    if byte.address is some(address) {
+      any parcel in pieces.filter_map(parcel_of) { parcel.has(address) }
+    }
+  }
+
+  if pieces.size > 0 { parcels_cover_edition(pieces[..pieces.size - 1]) }
+}
+
+proof fn parcels_are_apart(pieces: [Piece], limit: Int) {
+  claim if has_unique_addresses(edition_bytes(pieces), limit) {
+    are_apart(pieces.filter_map(parcel_of))
+  }
+
+  if pieces.size > 0 and has_unique_addresses(edition_bytes(pieces), limit) {
+    spec front = pieces[..pieces.size - 1]
+    parcels_are_apart(front, limit)
+    if parcel_of(pieces[front.size]) is some(b) {
+      // Two parcels that overlap would both have the later one's first address.
+      prove every a in front.filter_map(parcel_of) {
+        a.address + a.extent.size <= b.address or b.address + b.extent.size <= a.address
+      } by {
+        part_is_in_edition(a, front)
+        spec address = max(a.address, b.address)
+        prove edition_bytes(front).has(a.byte_at(address))
+        prove edition_bytes(pieces)[edition_bytes(front).size + address - b.address].address
+          == address
+      }
+    }
+  }
 }

@@ -1,0 +1,85 @@
+// Proves that a download leaves an office with the right byte at each address, whatever the editors
+// do meanwhile. An office is modeled by the parcels that it has received, in order.
+import ./kit { Kit }
+import ./pieces { EditionByte }
+import ./shipping { Parcel }
+
+// What the office gives in its next SYNC.
+pub spec fn next_address(received: [Parcel]) -> Int {
+  if received.last() is some(last) { last.address + last.extent.size } else { 0 }
+}
+
+pub spec fn stored_at(received: [Parcel], address: Int) -> EditionByte? {
+  last = try received.last()
+  if last.has(address) {
+    last.byte_at(address)
+  } else {
+    stored_at(received[..received.size - 1], address)
+  }
+}
+
+// The office has each of the edition's bytes whose address it has passed.
+pub spec fn is_in_step(received: [Parcel], kit: Kit) -> Bool {
+  next_address(received) <= kit.published_size and every byte in kit.edition() {
+    if byte.address is some(address) and address < next_address(received) {
+      stored_at(received, address) == byte
+    }
+  }
+}
+
+pub proof fn new_office_is_in_step(kit: Kit) {
+  require kit.is_valid()
+
+  claim is_in_step([], kit)
+}
+
+pub proof fn changes_keep_office_in_step(received: [Parcel], earlier: Kit, later: Kit) {
+  require is_in_step(received, earlier), later.keeps_addresses(earlier)
+
+  claim is_in_step(received, later)
+}
+
+// A download may be cut off after any of its parcels.
+pub proof fn downloads_keep_office_in_step(
+  received: [Parcel],
+  kit: Kit,
+  from: Size,
+  max_bytes: Size,
+  arrived: [Parcel],
+) {
+  require kit.is_valid(), is_in_step(received, kit), from == next_address(received)
+  require arrived.is_prefix_of(kit.next_parcels(from, max_bytes))
+
+  claim is_in_step(received + arrived, kit)
+
+  if arrived.last() is some(last) {
+    prove last.has(last.address + last.extent.size - 1)
+    prove every byte in kit.edition() {
+      if byte.address is some(address) and address < next_address(arrived) {
+        stored_at(received + arrived, address) == byte
+      }
+    } by {
+      if byte.address is some(address) {
+        prove every parcel in arrived {
+          if parcel.has(address) { parcel.byte_at(address) == byte }
+        }
+
+        stores_arrivals(received, arrived, address, byte)
+      }
+    }
+  }
+}
+
+proof fn stores_arrivals(received: [Parcel], arrived: [Parcel], address: Int, byte: EditionByte) {
+  require every parcel in arrived {
+    if parcel.has(address) { parcel.byte_at(address) == byte }
+  }
+
+  claim if stored_at(received, address) == byte or any parcel in arrived { parcel.has(address) } {
+    stored_at(received + arrived, address) == byte
+  }
+
+  if arrived.size > 0 {
+    stores_arrivals(received, arrived[..arrived.size - 1], address, byte)
+  }
+}
