@@ -1,6 +1,8 @@
-// Proves that a download leaves an office with the right byte at each address, whatever the editors
-// do meanwhile. An office is modeled by the parcels that it has received, in order.
+// Proves that an office that follows its instructions ends up with exactly the approved edition. It
+// starts in step, stays so through every download and late edit, and then assembles the right
+// bytes. An office is modeled by the parcels that it has received, in order.
 import ./kit { Kit }
+import ./layouts { join_holes, layout }
 import ./pieces { EditionByte }
 import ./shipping { Parcel }
 
@@ -67,6 +69,50 @@ pub proof fn downloads_keep_office_in_step(
         stores_arrivals(received, arrived, address, byte)
       }
     }
+  }
+}
+
+spec fn assembled(received: [Parcel], slots: [Int?]) -> [EditionByte?] {
+  slots.map(slot => if slot is some(address) { stored_at(received, address) } else { none })
+}
+
+spec fn without_secrets(edition: [EditionByte]) -> [EditionByte?] {
+  join_holes(edition.map(byte => if byte.address is none { none } else { some(byte) }))
+}
+
+pub proof fn office_assembles_the_edition(
+  received: [Parcel],
+  kit: Kit,
+  from: Size,
+  max_bytes: Size,
+) {
+  require is_in_step(received, kit), from == next_address(received)
+  require max_bytes > 0, kit.next_parcels(from, max_bytes).is_empty()
+
+  claim if kit.instructions() returns steps {
+    at_office = assembled(received, steps.flat_map(shipping.slots))
+    at_office == without_secrets(kit.edition())
+      and (kit.has_holes() or at_office == kit.edition().map(byte => some(byte)))
+  }
+
+  assembles_stored_bytes(received, kit.edition())
+}
+
+// ## Lemmas
+
+proof fn assembles_stored_bytes(received: [Parcel], edition: [EditionByte]) {
+  require every byte in edition {
+    if byte.address is some(address) { stored_at(received, address) == byte }
+  }
+
+  claim assembled(received, layout(edition)) == without_secrets(edition)
+  claim layouts.ends_in_hole(layout(edition)) == layouts.ends_in_hole(without_secrets(edition))
+  claim if every byte in edition { byte.address is not none } {
+    without_secrets(edition) == edition.map(byte => some(byte))
+  }
+
+  if edition.size > 0 {
+    assembles_stored_bytes(received, edition[..edition.size - 1])
   }
 }
 

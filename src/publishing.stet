@@ -56,7 +56,30 @@ spec fn is_release(before: [EditionByte], after: [EditionByte], now: Moment, fir
   }
 }
 
+pub spec fn Kit.has_holes(self) -> Bool { @edition().any(byte => byte.address is none) }
+
+pub spec fn Kit.approved_digest(self) -> Digest? { @digest }
+
+pub proof fn Kit.digest_is_public_when_whole(self) {
+  claim @public_digest() == if @has_holes() { none } else { @approved_digest() }
+
+  any_withheld(@pieces)
+}
+
 // ## Lemmas
+
+proof fn any_withheld(list: [Piece]) {
+  claim edition_bytes(list).any(byte => byte.address is none)
+    == list.any(piece => piece.status is :withheld(_))
+
+  if list.last() is some(last) {
+    spec front = list[..list.size - 1]
+    any_withheld(front)
+    prove if last.status is :withheld(_) {
+      edition_bytes(list)[edition_bytes(front).size].address is none
+    }
+  }
+}
 
 proof fn delays_keep_addresses(before: [EditionByte], after: [Piece]) {
   require pieces.only_delays(before, edition_bytes(after))

@@ -1,6 +1,7 @@
 // What offices are sent. It's all worked out from the published pieces and the order of the rest.
 part shipping_lemmas
 
+import ./layouts { join_holes, layout }
 import ./pieces { edition_bytes, EditionByte, Extent, has_unique_addresses, Piece }
 
 // One step of the assembly instructions.
@@ -11,7 +12,12 @@ pub fn instructions(pieces: [Piece]) -> List<Step> {
   claim result.flat_map(step_addresses) == pieces.flat_map(piece_addresses)
   claim result.has(:hole) == pieces.any(piece => piece.status is :withheld(_))
 
+  // A hole stands just where the edition has a run of withheld bytes.
+  claim result.flat_map(slots) == layout(edition_bytes(pieces))
+  claim is_fully_joined(result)
+
   proof steps_name_pieces(pieces)
+  proof steps_have_layout(pieces)
   join_neighbors(pieces.filter_map(step_of))
 }
 
@@ -26,6 +32,10 @@ fn step_of(piece: Piece) -> Step? {
 // Joined steps don't show how the kit is cut into pieces. Otherwise a hole would give away how many
 // markings and edits it has.
 fn join_neighbors(steps: [Step]) -> List<Step> {
+  proved require every step in steps { step is not :bytes(_, 0) }
+
+  claim result.flat_map(slots) == join_holes(steps.flat_map(slots))
+  claim is_fully_joined(result)
   claim result.flat_map(step_addresses) == steps.flat_map(step_addresses)
   claim result.has(:hole) == steps.has(:hole)
 
@@ -33,7 +43,11 @@ fn join_neighbors(steps: [Step]) -> List<Step> {
   for index, step in steps {
     invariant joined.flat_map(step_addresses) == steps[..index].flat_map(step_addresses)
     invariant joined.has(:hole) == steps[..index].has(:hole)
+    invariant joined.flat_map(slots) == join_holes(steps[..index].flat_map(slots))
+    invariant is_fully_joined(joined)
 
+    proof step_added(steps[..index].flat_map(slots), step)
+    proof last_slot(joined)
     match (joined.last(), step) {
       (some(:hole), :hole) => {}
       (some(:bytes(start, size)), :bytes(address, more)) if start + size == address =>
@@ -43,6 +57,26 @@ fn join_neighbors(steps: [Step]) -> List<Step> {
   }
 
   joined
+}
+
+// What a step stands for in a layout.
+pub spec fn slots(step: Step) -> [Int?] {
+  :bytes(address, size) = step else return [none]
+  range_list(address, address + size).map(each => some(each))
+}
+
+// No step is empty, and no two could be one. A layout can be written like that in only one way.
+pub spec fn is_fully_joined(steps: [Step]) -> Bool {
+  every i, step in steps {
+    step is not :bytes(_, 0) and (i == 0 or not runs_on(steps[i - 1], step))
+  }
+}
+
+spec fn runs_on(first: Step, second: Step) -> Bool {
+  match first {
+    :hole => second is :hole
+    :bytes(start, size) => second is :bytes(address, _) and address == start + size
+  }
 }
 
 spec fn step_addresses(step: Step) -> [Int] {
@@ -179,7 +213,10 @@ fn next_window(parcels: [Parcel], from: Size, size: Size) -> List<Parcel> {
 // How many published bytes an office lacks, if it has those below `from`.
 pub fn missing_size(pieces: [Piece], from: Size) -> Int {
   claim result == size_from(pieces.filter_map(parcel_of), from)
+  claim result == layouts.count_from(layout(edition_bytes(pieces)), from)
 
+  proof sizes_count_bytes(pieces, from)
+  proof layouts.joining_keeps_addresses(edition_bytes(pieces).map(byte => byte.address), from)
   pieces.filter_map(parcel_of).sum(parcel => max(0, parcel.end() - max(parcel.address, from)))
 }
 

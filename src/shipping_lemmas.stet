@@ -80,3 +80,70 @@ proof fn parcels_are_apart(pieces: [Piece], limit: Int) {
     }
   }
 }
+
+proof fn step_added(front: [Int?], step: Step) {
+  spec joined = join_holes(front)
+  claim join_holes(front + slots(step))
+    == if step is :hole and layouts.ends_in_hole(joined) { joined } else { joined + slots(step) }
+
+  if step is :hole {
+    layouts.hole_added(front, slots(step))
+  } else {
+    layouts.bytes_added(front, slots(step))
+  }
+}
+
+proof fn last_slot(steps: [Step]) {
+  require is_fully_joined(steps)
+
+  spec all = steps.flat_map(slots)
+  claim match steps.last() {
+    none => all.size == 0
+    some(:hole) => layouts.ends_in_hole(all)
+    some(:bytes(address, size)) => all.size > 0 and all[all.size - 1] == address + size - 1
+  }
+
+  if steps.last() is some(last) {
+    prove all == steps[..steps.size - 1].flat_map(slots) + slots(last)
+  }
+}
+
+proof fn steps_have_layout(pieces: [Piece]) {
+  claim join_holes(pieces.filter_map(step_of).flat_map(slots)) == layout(edition_bytes(pieces))
+
+  if pieces.last() is some(last) {
+    spec front = pieces[..pieces.size - 1]
+    spec earlier = edition_bytes(front).map(byte => byte.address)
+    spec added = last.edition_bytes().map(byte => byte.address)
+    steps_have_layout(front)
+    prove edition_bytes(pieces).map(byte => byte.address) == earlier + added
+    if step_of(last) is some(step) {
+      step_added(front.filter_map(step_of).flat_map(slots), step)
+      if step is :hole {
+        layouts.hole_added(earlier, added)
+      } else {
+        layouts.bytes_added(earlier, added)
+      }
+    }
+  }
+}
+
+proof fn sizes_count_bytes(pieces: [Piece], from: Int) {
+  claim size_from(pieces.filter_map(parcel_of), from)
+    == layouts.count_from(edition_bytes(pieces).map(byte => byte.address), from)
+
+  if pieces.last() is some(last) {
+    sizes_count_bytes(pieces[..pieces.size - 1], from)
+    if last.status is :published(first) {
+      run_counted(last.edition_bytes().map(byte => byte.address), first, from)
+    }
+  }
+}
+
+proof fn run_counted(run: [Int?], first: Int, from: Int) {
+  require every i, slot in run { slot == first + i }
+
+  claim layouts.count_from(run, from) == (first + run.size - from).clamp(0, run.size)
+
+  if run.size > 0 { run_counted(run[..run.size - 1], first, from) }
+}

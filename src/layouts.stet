@@ -1,0 +1,47 @@
+// All that offices may know of an edition's shape. This is only for claims.
+import ./pieces { EditionByte }
+
+// Each published byte's address, in the edition's order, with one none for each run of withheld
+// ones.
+pub spec fn layout(edition: [EditionByte]) -> [Int?] {
+  join_holes(edition.map(byte => byte.address))
+}
+
+pub spec fn join_holes<T: Exact>(items: [T?]) -> [T?] {
+  if items.size == 0 { return [] }
+  (front, last) = (join_holes(items[..items.size - 1]), items[items.size - 1])
+  if last is none and ends_in_hole(front) { front } else { front + [last] }
+}
+
+pub spec fn ends_in_hole<T: Exact>(items: [T?]) -> Bool {
+  items.size > 0 and items[items.size - 1] is none
+}
+
+pub spec fn count_from(addresses: [Int?], from: Int) -> Int {
+  addresses.count(slot => slot is some(address) and address >= from)
+}
+
+// ## Lemmas
+
+pub proof fn bytes_added(front: [Int?], added: [Int?]) {
+  require every slot in added { slot is not none }
+
+  claim join_holes(front + added) == join_holes(front) + added
+
+  if added.size > 0 { bytes_added(front, added[..added.size - 1]) }
+}
+
+pub proof fn hole_added(front: [Int?], added: [Int?]) {
+  require added.size > 0, every slot in added { slot is none }
+
+  spec joined = join_holes(front)
+  claim join_holes(front + added) == if ends_in_hole(joined) { joined } else { joined + added[..1] }
+
+  if added.size > 1 { hole_added(front, added[..added.size - 1]) }
+}
+
+pub proof fn joining_keeps_addresses(slots: [Int?], from: Int) {
+  claim count_from(join_holes(slots), from) == count_from(slots, from)
+
+  if slots.size > 0 { joining_keeps_addresses(slots[..slots.size - 1], from) }
+}
