@@ -6,6 +6,7 @@ import server/rules
 import ./kit { Digest, Kit, Span }
 import ./protocol { EditorCommand, KitName }
 import ./rejection { Rejection }
+import ./replies
 import ./state { database, State }
 import ./uploads { Uploads }
 
@@ -25,7 +26,7 @@ pub fn run(
     :mark(name, span, release) =>
       "OK {change_draft(name, (kit, now) => kit.mark(span, release, now))}"
     :unmark(name, span) => "OK {change_draft(name, (kit, _) => kit.unmark(span))}"
-    :outline(name) => outline(database.state().kit(name))
+    :outline(name) => replies.outline(database.state().kit(name))
     :approve(name, version, digest) => approve(files, name, version, digest)
     :status(name) => status(database.state(), name, offices)
   }
@@ -84,24 +85,12 @@ fn approve(files: Uploads, name: KitName, version: Int, digest: Digest) -> Text 
   "OK {approved.version} {approved.revision}"
 }
 
-fn outline(kit: Kit) -> Text {
-  lines = kit.outline().map(section => match section {
-    :open(size) => "OPEN {size}"
-    :hole(release) => "HOLE {release}"
-  })
-
-  protocol.listing("OK {kit.version}", lines)
-}
-
 // Lists every office, including those that have never connected.
 fn status(state: State, name: KitName, offices: [Text]) -> Text {
   kit = state.kit(name)
   kit.check_approved()
-  lines = offices.map(office => match state.progress_of(name, office).standing(kit) {
-    :behind(missing_size) => "BEHIND {missing_size} {office}"
-    :ready => "READY 0 {office}"
-    :complete => "COMPLETE 0 {office}"
-  })
-
-  protocol.listing("OK {kit.revision}", lines)
+  lines = offices.map(
+    office => replies.status_line(office, state.progress_of(name, office).standing(kit))
+  )
+  replies.listing("OK {kit.revision}", lines)
 }

@@ -1,6 +1,4 @@
 // Carries out an office's commands.
-import codec
-import sha256
 import tasks
 import server/listener { Connection, EndReason }
 import server/rules
@@ -8,6 +6,7 @@ import ./kit { Kit }
 import ./progress { Progress }
 import ./protocol { KitName, OfficeCommand }
 import ./rejection { Rejection }
+import ./replies
 import ./shipping { Parcel }
 import ./state { database }
 import ./uploads { chunk_size, Uploads }
@@ -71,40 +70,20 @@ fn send_news(edit connection: Connection, files: Uploads, name: KitName, address
     state = database.state()
     parcels = state.read_kit(name, kit => kit.next_parcels(next, chunk_size))
     last = parcels.last() else {
-      plan = state.read_kit(name, kit => plan_text(kit))
+      plan = state.read_kit(name, kit => replies.plan(kit))
       return connection.send("{plan}\n")
     }
 
     next = last.end()
-    connection.send(data_frames(files, parcels))
+    connection.send(replies.frames(shipping.runs(parcels), read_parcels(files, parcels)))
 
     // Sending to a fast office may never wait, and releases mustn't be held up by it.
     if not tasks.yield_now() { fail EndReason.aborted }
   }
 }
 
-// Parcels whose addresses run on share a frame, so frames don't show where the pieces are cut.
-fn data_frames(files: Uploads, parcels: [Parcel]) -> List<u8> {
-  var frames = List<u8>(), body = List<u8>()
-  for index, parcel in parcels {
-    body.append(files.read(parcel.extent))
-    end = parcel.end()
-    if parcels.get(index + 1)?.address != end {
-      frames.extend("DATA {end - body.size} {body.size} {codec.hex(sha256.sha256(body))}\n")
-      frames.extend(body)
-      body.clear()
-    }
-  }
-
-  frames
-}
-
-fn plan_text(kit: Kit) -> Text {
-  var lines = kit.instructions().map(step => match step {
-    :bytes(address, size) => "COPY {address} {size}"
-    :hole => "HOLE"
-  })
-
-  if kit.public_digest() is some(digest) { lines.push("SHA256 {codec.hex(digest)}") }
-  protocol.listing("PLAN {kit.revision}", lines)
+fn read_parcels(files: Uploads, parcels: [Parcel]) -> List<u8> {
+  var body = List<u8>()
+  for parcel in parcels { body.append(files.read(parcel.extent)) }
+  body
 }

@@ -75,10 +75,3 @@ fn parse_digest(word: Str) -> Digest? {
   for i, byte in bytes { digest[i] = byte }
   digest
 }
-
-// A reply of several lines, whose first ends with the number of lines that follow it.
-pub fn listing(heading: Str, lines: [Text]) -> Text {
-  var reply = "{heading} {lines.size}"
-  for line in lines { reply.add("\n{line}") }
-  reply
-}

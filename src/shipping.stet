@@ -210,6 +210,15 @@ fn next_window(parcels: [Parcel], from: Size, size: Size) -> List<Parcel> {
   lacking.filter_map(parcel => parcel.clip(first, first + size)).sorted_by(parcel => parcel.address)
 }
 
+// Parcels whose addresses run on share a frame, so frames don't show where the pieces are cut.
+pub fn runs(parcels: [Parcel]) -> List<Step> {
+  proved require every parcel in parcels { parcel.extent.size > 0 }
+
+  join_neighbors(parcels.map(run_of))
+}
+
+fn run_of(parcel: Parcel) -> Step { :bytes(parcel.address, parcel.extent.size) }
+
 // How many published bytes an office lacks, if it has those below `from`.
 pub fn missing_size(pieces: [Piece], from: Size) -> Int {
   claim result == size_from(pieces.filter_map(parcel_of), from)

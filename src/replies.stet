@@ -1,0 +1,54 @@
+// The replies that describe a kit. The caller adds the newline that ends a text.
+import codec
+import sha256
+import ./kit { Kit }
+import ./progress { Standing }
+import ./shipping { Step }
+
+// One frame for each run of addresses. `body` has all of their bytes, in order.
+pub fn frames(runs: [Step], body: [u8]) -> List<u8> {
+  var reply = List<u8>(), start = 0
+  for run in runs {
+    :bytes(address, size) = run else panic("a download has no holes")
+    bytes = body[start..start + size]
+    reply.extend("DATA {address} {size} {codec.hex(sha256.sha256(bytes))}\n")
+    reply.extend(bytes)
+    start += size
+  }
+
+  reply
+}
+
+pub fn plan(kit: Kit) -> Text {
+  var lines = kit.instructions().map(step => match step {
+    :bytes(address, size) => "COPY {address} {size}"
+    :hole => "HOLE"
+  })
+
+  if kit.public_digest() is some(digest) { lines.push("SHA256 {codec.hex(digest)}") }
+  listing("PLAN {kit.revision}", lines)
+}
+
+pub fn outline(kit: Kit) -> Text {
+  lines = kit.outline().map(section => match section {
+    :open(size) => "OPEN {size}"
+    :hole(release) => "HOLE {release}"
+  })
+
+  listing("OK {kit.version}", lines)
+}
+
+pub fn status_line(office: Str, standing: Standing) -> Text {
+  match standing {
+    :behind(missing_size) => "BEHIND {missing_size} {office}"
+    :ready => "READY 0 {office}"
+    :complete => "COMPLETE 0 {office}"
+  }
+}
+
+// A reply of several lines, whose first ends with the number of lines that follow it.
+pub fn listing(heading: Str, lines: [Text]) -> Text {
+  var reply = "{heading} {lines.size}"
+  for line in lines { reply.add("\n{line}") }
+  reply
+}
