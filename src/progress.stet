@@ -1,6 +1,7 @@
 // How far one office has got with one kit.
 import server/store
 import ./kit { Digest, Kit }
+import ./layouts
 
 // Addresses are never reused, so an office that has all of an edition's bytes below some address
 // has all of every later edition's too. Late edits therefore leave this record true.
@@ -8,7 +9,11 @@ pub type Progress { address: Size = 0, assembled_revision: Int? = none }
 
 pub Progress is store.Row
 
-pub fn Progress.new() -> Progress { Progress {} }
+pub fn Progress.new() -> Progress {
+  claim result.address == 0 and result.assembled_revision is none
+
+  Progress {}
+}
 
 pub type Standing =
   | behind(missing_size: Int)
@@ -16,14 +21,34 @@ pub type Standing =
   | complete  // It has assembled the approved edition.
 
 pub fn Progress.standing(self, kit: Kit) -> Standing {
-  claim if result is :complete { @assembled_revision == kit.revision }
+  claim (result is :complete) == @is_complete(kit)
+  claim if result is :behind(size) {
+    size > 0 and size == @lacking(kit)
+  } else {
+    @lacking(kit) == 0
+  }
 
   missing_size = kit.missing_size(@address)
   if missing_size > 0 { return :behind(missing_size) }
   if @assembled_revision == kit.revision { :complete } else { :ready }
 }
 
+spec fn Progress.lacking(self, kit: Kit) -> Int {
+  layouts.count_from(layouts.layout(kit.edition()), @address)
+}
+
+spec fn Progress.is_complete(self, kit: Kit) -> Bool {
+  @assembled_revision == kit.revision and @lacking(kit) == 0
+}
+
 pub fn Progress.report_address(edit self, kit: Kit, address: Size) {
+  claim succeeds == (kit.revision != 0 and address <= kit.published_size)
+  claim if succeeds { @address == address } else { self == old self }
+
+  // Having the bytes doesn't make an office complete.
+  claim @assembled_revision
+    == if succeeds and @lacking(kit) > 0 { none } else { old @assembled_revision }
+
   kit.check_address(address)
   @address = address
 
@@ -32,6 +57,16 @@ pub fn Progress.report_address(edit self, kit: Kit, address: Size) {
 }
 
 pub fn Progress.report_assembled(edit self, kit: Kit, revision: Int, digest: Digest) {
+  claim succeeds
+    == (revision == kit.revision
+      and revision != 0
+      and not kit.has_holes()
+      and kit.approved_digest() == digest)
+  claim if succeeds and kit.is_valid() { @is_complete(kit) }
+  claim if fails { self == old self }
+
+  proof kit.digest_is_public_when_whole()
+  proof layouts.joining_keeps_addresses(kit.edition().map(byte => byte.address), kit.published_size)
   kit.check_assembled(revision, digest)
   @address = kit.published_size
   @assembled_revision = revision
