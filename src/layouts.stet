@@ -21,6 +21,25 @@ pub spec fn count_from(addresses: [Int?], from: Int) -> Int {
   addresses.count(slot => slot is some(address) and address >= from)
 }
 
+// The addresses that an office gets next: those within `size` of the lowest that it lacks.
+pub spec fn window(slots: [Int?], from: Int, size: Int) -> [Int] {
+  lacking = slots.filter_map(slot => slot).filter(address => address >= from)
+  first = lowest(lacking) else return []
+  range_list(first, first + size).filter(address => lacking.has(address))
+}
+
+// This is `min` for numbers of any size.
+pub spec fn lowest(numbers: [Int]) -> Int? {
+  claim if result is some(least) {
+    numbers.has(least) and every number in numbers { least <= number }
+  } else {
+    numbers.size == 0
+  }
+
+  last = try numbers.last()
+  if lowest(numbers[..numbers.size - 1]) is some(least) and least < last { least } else { last }
+}
+
 // ## Lemmas
 
 pub proof fn bytes_added(front: [Int?], added: [Int?]) {
@@ -42,6 +61,7 @@ pub proof fn hole_added(front: [Int?], added: [Int?]) {
 
 pub proof fn joining_keeps_addresses(slots: [Int?], from: Int) {
   claim count_from(join_holes(slots), from) == count_from(slots, from)
+  claim join_holes(slots).filter_map(slot => slot) == slots.filter_map(slot => slot)
 
   if slots.size > 0 { joining_keeps_addresses(slots[..slots.size - 1], from) }
 }

@@ -9,6 +9,7 @@ import server/listener
 import server/saved_state
 import ./downloads
 import ./releases
+import ./secrecy
 import ./state { database }
 import ./talk
 import ./uploads { Uploads }

@@ -1,7 +1,7 @@
 // The replies that describe a kit. The caller adds the newline that ends a text.
 import codec
 import sha256
-import ./kit { Kit }
+import ./kit { Digest, Kit }
 import ./progress { Standing }
 import ./shipping { Step }
 
@@ -20,13 +20,17 @@ pub fn frames(runs: [Step], body: [u8]) -> List<u8> {
 }
 
 pub fn plan(kit: Kit) -> Text {
-  var lines = kit.instructions().map(step => match step {
+  plan_text(kit.revision, kit.instructions(), kit.public_digest())
+}
+
+fn plan_text(revision: Int, steps: [Step], checksum: Digest?) -> Text {
+  var lines = steps.map(step => match step {
     :bytes(address, size) => "COPY {address} {size}"
     :hole => "HOLE"
   })
 
-  if kit.public_digest() is some(digest) { lines.push("SHA256 {codec.hex(digest)}") }
-  listing("PLAN {kit.revision}", lines)
+  if checksum is some(digest) { lines.push("SHA256 {codec.hex(digest)}") }
+  listing("PLAN {revision}", lines)
 }
 
 pub fn outline(kit: Kit) -> Text {

@@ -146,6 +146,11 @@ pub fn next_parcels(pieces: [Piece], from: Size, max_bytes: Size) -> List<Parcel
     are_apart(result) and is_ascending(result)
   }
 
+  // Which addresses are sent together depends only on the layout.
+  claim if has_unique_addresses(edition, Size.largest()) {
+    result.flat_map(addresses_in) == layouts.window(layout(edition), from, max_bytes)
+  }
+
   parcels = next_window(pieces.filter_map(parcel_of), from, max_bytes)
   prove every parcel in parcels { is_in_edition(parcel, edition) } by {
     part_is_in_edition(parcel, pieces)
@@ -153,6 +158,10 @@ pub fn next_parcels(pieces: [Piece], from: Size, max_bytes: Size) -> List<Parcel
 
   proof parcels_cover_edition(pieces)
   proof parcels_are_apart(pieces, Size.largest())
+  proof if has_unique_addresses(edition, Size.largest()) {
+    parcels_fill_window(parcels, edition, from, max_bytes)
+  }
+
   parcels
 }
 
@@ -179,6 +188,18 @@ spec fn are_apart(parcels: [Parcel]) -> Bool {
   }
 }
 
+spec fn has_if_near(parcels: [Parcel], address: Int, size: Int) -> Bool {
+  parcels.size == 0
+    or address >= parcels[0].address + size
+    or any parcel in parcels { parcel.has(address) }
+}
+
+spec fn fit_in(parcels: [Parcel], size: Int) -> Bool {
+  every parcel in parcels {
+    parcel.address + parcel.extent.size <= parcels[0].address + size
+  }
+}
+
 spec fn is_ascending(parcels: [Parcel]) -> Bool {
   every j in 0..parcels.size {
     every i in 0..j { parcels[i].address <= parcels[j].address }
@@ -197,11 +218,17 @@ fn next_window(parcels: [Parcel], from: Size, size: Size) -> List<Parcel> {
   proved require every parcel in parcels { parcel.extent.size > 0 }
 
   claim every parcel in result { parcel.extent.size > 0 }
-  claim is_ascending(result)
+  claim is_ascending(result) and fit_in(result, size)
   claim if are_apart(parcels) { are_apart(result) }
   claim every parcel in parcels {
     every address in max(from, parcel.address)..parcel.address + parcel.extent.size {
       size == 0 or never_skips(result, address)
+    }
+  }
+
+  claim every parcel in parcels {
+    every address in max(from, parcel.address)..parcel.address + parcel.extent.size {
+      has_if_near(result, address, size)
     }
   }
 
@@ -214,7 +241,15 @@ fn next_window(parcels: [Parcel], from: Size, size: Size) -> List<Parcel> {
 pub fn runs(parcels: [Parcel]) -> List<Step> {
   proved require every parcel in parcels { parcel.extent.size > 0 }
 
+  claim result.flat_map(slots) == parcels.flat_map(addresses_in).map(address => some(address))
+  claim is_fully_joined(result)
+
+  proof runs_have_no_holes(parcels)
   join_neighbors(parcels.map(run_of))
+}
+
+spec fn addresses_in(parcel: Parcel) -> [Int] {
+  range_list(parcel.address, parcel.address + parcel.extent.size)
 }
 
 fn run_of(parcel: Parcel) -> Step { :bytes(parcel.address, parcel.extent.size) }

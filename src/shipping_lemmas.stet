@@ -147,3 +147,114 @@ proof fn run_counted(run: [Int?], first: Int, from: Int) {
 
   if run.size > 0 { run_counted(run[..run.size - 1], first, from) }
 }
+
+pub proof fn layout_decides_steps(a: [Step], b: [Step]) {
+  require is_fully_joined(a), is_fully_joined(b), a.flat_map(slots) == b.flat_map(slots)
+
+  about is_fully_joined(a), is_fully_joined(b)
+  claim a == b
+
+  last_slot(a)
+  last_slot(b)
+  if a.size > 0 {
+    last_step_is_longest(a, b)
+    last_step_is_longest(b, a)
+    prove a[a.size - 1] == b[b.size - 1]
+    prove a.flat_map(slots) == a[..a.size - 1].flat_map(slots) + slots(a[a.size - 1])
+    prove b.flat_map(slots) == b[..b.size - 1].flat_map(slots) + slots(b[b.size - 1])
+    layout_decides_steps(a[..a.size - 1], b[..b.size - 1])
+  }
+}
+
+// Otherwise the step before it would run on into it.
+proof fn last_step_is_longest(a: [Step], b: [Step]) {
+  require a.size > 0, b.size > 0, is_fully_joined(a), a.flat_map(slots) == b.flat_map(slots)
+
+  spec own = slots(a[a.size - 1])
+  spec other = slots(b[b.size - 1])
+  claim own.size >= other.size
+
+  spec front = a[..a.size - 1].flat_map(slots)
+  prove front + own == b[..b.size - 1].flat_map(slots) + other
+  last_slot(a[..a.size - 1])
+  if own.size < other.size {
+    prove front[front.size - 1] == other[other.size - own.size - 1]
+    prove own[0] == other[other.size - own.size]
+  }
+}
+
+proof fn runs_have_no_holes(parcels: [Parcel]) {
+  claim join_holes(parcels.map(run_of).flat_map(slots))
+    == parcels.flat_map(addresses_in).map(address => some(address))
+
+  if parcels.last() is some(last) {
+    spec front = parcels[..parcels.size - 1]
+    runs_have_no_holes(front)
+    step_added(front.map(run_of).flat_map(slots), run_of(last))
+  }
+}
+
+proof fn addresses_ascend(parcels: [Parcel]) {
+  require are_apart(parcels),
+    is_ascending(parcels),
+    every parcel in parcels { parcel.extent.size > 0 }
+
+  spec sent = parcels.flat_map(addresses_in)
+  claim sent.strictly_sorted((a, b) => a < b)
+  claim every address in sent {
+    any parcel in parcels { parcel.has(address) }
+  }
+
+  claim every parcel in parcels {
+    every address in parcel.address..parcel.address + parcel.extent.size { sent.has(address) }
+  }
+
+  if parcels.last() is some(last) {
+    spec front = parcels[..parcels.size - 1]
+    addresses_ascend(front)
+    prove sent == front.flat_map(addresses_in) + addresses_in(last)
+    prove every address in last.address..last.address + last.extent.size { sent.has(address) } by {
+      prove sent[front.flat_map(addresses_in).size + address - last.address] == address
+    }
+  }
+}
+
+proof fn parcels_fill_window(parcels: [Parcel], edition: [EditionByte], from: Int, size: Size) {
+  require are_apart(parcels), is_ascending(parcels), fit_in(parcels, size)
+  require every parcel in parcels { parcel.address >= from and is_in_edition(parcel, edition) }
+  require every byte in edition {
+    if byte.address is some(address) and address >= from and size > 0 {
+      parcels.size > 0 and has_if_near(parcels, address, size)
+    }
+  }
+
+  spec sent = parcels.flat_map(addresses_in)
+  spec window = layouts.window(layout(edition), from, size)
+  claim sent == window
+
+  layouts.joining_keeps_addresses(edition.map(byte => byte.address), from)
+  spec lacking = layout(edition).filter_map(slot => slot).filter(address => address >= from)
+  prove every address in lacking {
+    size == 0 or (parcels.size > 0 and has_if_near(parcels, address, size))
+  }
+
+  addresses_ascend(parcels)
+  prove every address in sent { lacking.has(address) } by {
+    if parcels.first_where(parcel => parcel.has(address)) is some(parcel) {
+      prove edition.has(parcel.byte_at(address))
+    }
+  }
+
+  if parcels.size > 0 {
+    prove sent.has(parcels[0].address)
+    prove layouts.lowest(lacking) == parcels[0].address
+    prove every address in window { sent.has(address) }
+    prove every address in sent { window.has(address) } by {
+      spec first = parcels[0].address
+      prove first <= address < first + size
+      prove range_list(first, first + size)[address - first] == address
+    }
+
+    same_members_sorted(sent, window, (a, b) => a < b)
+  }
+}
