@@ -1,12 +1,17 @@
 // How a draft looks to its editors: how long each open part is, and when each hole is released.
-import ./pieces { Piece }
+import ./pieces { draft_bytes, DraftByte, Piece }
 
 pub type Section = open(size: Int) | hole(release: Moment)
 
 pub fn outline(pieces: [Piece]) -> List<Section> {
+  claim result.map(as_stretch) == stretches(draft_bytes(pieces))
+
   var sections = List<Section>()
-  for piece in pieces {
+  for index, piece in pieces {
+    invariant sections.map(as_stretch) == stretches(draft_bytes(pieces[..index]))
+
     if piece.is_deleted { continue }
+    proof run_added(draft_bytes(pieces[..index]), piece.draft_bytes(), piece.marked_until)
     if piece.marked_until is some(release) {
       if sections.last() != Section.hole(release) { sections.push(:hole(release)) }
     } else if sections.last() is some(:open(size)) {
@@ -17,4 +22,57 @@ pub fn outline(pieces: [Piece]) -> List<Section> {
   }
 
   sections
+}
+
+// A section whose size has no limit, for claims.
+pub spec type Stretch = open(size: Int) | hole(release: Moment)
+
+pub spec fn as_stretch(section: Section) -> Stretch {
+  match section {
+    :open(size) => :open(size)
+    :hole(release) => :hole(release)
+  }
+}
+
+pub spec fn stretches(draft: [DraftByte]) -> [Stretch] {
+  last = draft.last() else return []
+  extended(stretches(draft[..draft.size - 1]), last.marked_until, 1)
+}
+
+spec fn extended(front: [Stretch], marking: Moment?, size: Int) -> [Stretch] {
+  if marking is some(release) {
+    if front.last() == Stretch.hole(release) { front } else { front + [Stretch.hole(release)] }
+  } else if front.last() is some(:open(earlier)) {
+    front[..front.size - 1] + [Stretch.open(earlier + size)]
+  } else {
+    front + [Stretch.open(size)]
+  }
+}
+
+pub spec fn is_run(bytes: [DraftByte], marking: Moment?) -> Bool {
+  bytes.size > 0 and every byte in bytes { byte.marked_until == marking }
+}
+
+pub spec fn same_markings(a: [DraftByte], b: [DraftByte]) -> Bool {
+  a.size == b.size and every i in 0..a.size { a[i].marked_until == b[i].marked_until }
+}
+
+// ## Lemmas
+
+pub proof fn run_added(front: [DraftByte], run: [DraftByte], marking: Moment?) {
+  require is_run(run, marking)
+
+  claim stretches(front + run) == extended(stretches(front), marking, run.size)
+
+  if run.size > 1 { run_added(front, run[..run.size - 1], marking) }
+}
+
+pub proof fn same_ending(a: [DraftByte], b: [DraftByte], a_end: [DraftByte], b_end: [DraftByte]) {
+  require stretches(a) == stretches(b), same_markings(a_end, b_end)
+
+  claim stretches(a + a_end) == stretches(b + b_end)
+
+  if a_end.size > 0 {
+    same_ending(a, b, a_end[..a_end.size - 1], b_end[..b_end.size - 1])
+  }
 }

@@ -1,6 +1,8 @@
 // What approvals and releases do to the edition, byte by byte. This is only for claims.
 part of kit
 
+pub spec fn Kit.draft(self) -> [DraftByte] { draft_bytes(@pieces) }
+
 pub spec fn Kit.edition(self) -> [EditionByte] { edition_bytes(@pieces) }
 
 // This is true of a new kit, and every change keeps it so. As a claim on the type, it would be

@@ -2,6 +2,7 @@
 import codec
 import sha256
 import ./kit { Digest, Kit }
+import ./outlines { Section }
 import ./progress { Standing }
 import ./shipping { Step }
 
@@ -33,13 +34,15 @@ fn plan_text(revision: Int, steps: [Step], checksum: Digest?) -> Text {
   listing("PLAN {revision}", lines)
 }
 
-pub fn outline(kit: Kit) -> Text {
-  lines = kit.outline().map(section => match section {
+pub fn outline(kit: Kit) -> Text { outline_text(kit.version, kit.outline()) }
+
+fn outline_text(version: Int, sections: [Section]) -> Text {
+  lines = sections.map(section => match section {
     :open(size) => "OPEN {size}"
     :hole(release) => "HOLE {release}"
   })
 
-  listing("OK {kit.version}", lines)
+  listing("OK {version}", lines)
 }
 
 pub fn status_line(office: Str, standing: Standing) -> Text {

@@ -1,6 +1,8 @@
 // Proves that no reply about a kit depends on its secrets. Nothing calls this code.
 import ./kit { Kit }
 import ./layouts { layout }
+import ./outlines { is_run, same_markings }
+import ./pieces { DraftByte }
 import ./progress { Progress }
 import ./protocol { OfficeCommand }
 import ./rejection { Rejection }
@@ -69,4 +71,30 @@ fn outcome(kit: Kit, take progress: Progress, command: OfficeCommand) -> Outcome
   }
 
   :accepted(progress)
+}
+
+pub spec data SplitDraft { front: List<DraftByte>, secret: List<DraftByte>, back: List<DraftByte> }
+
+// Any marked span of a draft could have other bytes and another length, and its editors would be
+// sent the same outline.
+pub proof fn outlines_keep_secrets(
+  a: Kit,
+  b: Kit,
+  in_a: SplitDraft,
+  in_b: SplitDraft,
+  release: Moment,
+) {
+  require a.version == b.version
+  require a.draft() == in_a.front + in_a.secret + in_a.back, is_run(in_a.secret, release)
+  require b.draft() == in_b.front + in_b.secret + in_b.back, is_run(in_b.secret, release)
+  require same_markings(in_a.front, in_b.front), same_markings(in_a.back, in_b.back)
+
+  claim if replies.outline(a) returns first {
+    if replies.outline(b) returns second { first == second }
+  }
+
+  outlines.same_ending([], [], in_a.front, in_b.front)
+  outlines.run_added(in_a.front, in_a.secret, release)
+  outlines.run_added(in_b.front, in_b.secret, release)
+  outlines.same_ending(in_a.front + in_a.secret, in_b.front + in_b.secret, in_a.back, in_b.back)
 }
