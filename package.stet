@@ -5,6 +5,7 @@ limits src/main.stet
   may listen on $--listen
   may read $BACKUP_SENT
   may edit $--data
+  nobody may use saved_state.Tx.skip_proof
 
 limits src/office/main.stet
   may connect to $--server

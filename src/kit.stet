@@ -124,6 +124,7 @@ spec fn is_tracked_edit(
 pub fn Kit.mark(edit self, span: Span, release: Moment, now: Moment) {
   // In the edition, a marking can only delay a release.
   claim pieces.only_delays(edition_bytes(old @pieces), edition_bytes(@pieces))
+  claim @keeps_embargoes(old self, now)
 
   // Each byte of the span gets the later of its old time and this one, and no other byte changes.
   spec draft = draft_bytes(old @pieces)
@@ -145,6 +146,7 @@ pub fn Kit.mark(edit self, span: Span, release: Moment, now: Moment) {
   claim if succeeds { is_valid and @version == old @version + 1 }
   claim if is_valid and (old self).has_room(2, 0) { succeeds }
 
+  proof pieces.withheld_or_published(@pieces)
   selection = @select(span)
   if span.from == span.to { fail Rejection.range }
 
@@ -319,7 +321,9 @@ pub fn Kit.release(edit self, now: Moment) {
   }
 
   claim @digest == old @digest and @version == old @version
+  claim @keeps_embargoes(old self, now)
 
+  proof pieces.withheld_or_published(@pieces)
   if @pieces.any(piece => piece.is_due(now)) { @publish_due(now) }
 }
 

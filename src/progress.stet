@@ -5,7 +5,7 @@ import ./layouts
 
 // Addresses are never reused, so an office that has all of an edition's bytes below some address
 // has all of every later edition's too. Late edits therefore leave this record true.
-pub type Progress { address: Size = 0, assembled_revision: Int? = none }
+pub type Progress { address: Size = 0, pub readonly assembled_revision: Int? = none }
 
 pub Progress is store.Row
 

@@ -27,6 +27,24 @@ pub spec fn Kit.announces_changes(self, earlier: Kit) -> Bool {
       and pieces.only_delays(earlier.edition(), @edition()))
 }
 
+// Only an approval changes the edition's bytes or its checksum, or brings a release forward.
+pub spec fn Kit.keeps_embargoes(self, earlier: Kit, now: Moment) -> Bool {
+  is_approval(earlier.draft(), @edition(), now)
+    or (@digest == earlier.digest and releases_nothing_early(earlier.edition(), @edition(), now))
+}
+
+spec fn releases_nothing_early(before: [EditionByte], after: [EditionByte], now: Moment) -> Bool {
+  after.size == before.size and every i, byte in after {
+    byte.upload == before[i].upload
+      and byte.offset == before[i].offset
+      and if before[i].withheld_until is some(until) and now < until {
+        byte.address == before[i].address and pieces.outlasts(byte.withheld_until, until)
+      } else {
+        true
+      }
+  }
+}
+
 // The edition is the draft's bytes. Those that are marked until after `now` are withheld until
 // then, and the rest are published.
 spec fn is_approval(draft: [DraftByte], edition: [EditionByte], now: Moment) -> Bool {

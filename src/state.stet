@@ -25,7 +25,58 @@ pub type State {
 pub State is store.Tables
 
 pub State is saved_state.Stored {
-  fn rules(_before: State, _after: State, edit _tx: saved_state.Tx) {}
+  fn rules(before: State, after: State, edit tx: saved_state.Tx) {
+    // A kit that was removed and made again would give old addresses and revisions a new meaning.
+    kits_move_on = after.kits.all_changes(before.kits, (_, earlier, later) => {
+      old_kit = earlier else return true
+      later is some(kit)
+        and kit.version >= old_kit.version
+        and kit.revision >= old_kit.revision
+        and kit.published_size >= old_kit.published_size
+    })
+
+    kept_kits_move_on = tx.keeps_rule("a kit's counters never go back", kits_move_on)
+    proved require kept_kits_move_on
+
+    only_whole_editions = after.progress.all_changes(before.progress, (key, earlier, later) => {
+      revision = later?.assembled_revision else return true
+      earlier?.assembled_revision == revision
+        or after.kits.read(
+          key.0,
+          kit => kit.revision == revision and kit.public_digest() is not none,
+        ) == true
+    })
+
+    kept_only_whole_editions = tx.keeps_rule(
+      "an office only completes the current edition, once it has no holes",
+      only_whole_editions,
+    )
+    proved require kept_only_whole_editions
+
+    // These are about each byte, so they're proved and never run.
+    if not tx.skips_proof {
+      proved require if before.is_valid() { after.is_valid() }
+      proved require every name: KitName {
+        is_fair_change(before.kits.row(name), after.kits.row(name), tx.now)
+      }
+    }
+  }
+}
+
+spec fn State.is_valid(self) -> Bool {
+  every name: KitName {
+    if @kits.row(name) is some(kit) { kit.is_valid() }
+  }
+}
+
+pub proof fn new_state_is_valid() { claim State {}.is_valid() }
+
+spec fn is_fair_change(before: Kit?, after: Kit?, now: Moment) -> Bool {
+  kit = after else return before is none
+  earlier = before else return kit.edition() == [] and kit.revision == 0
+  kit.keeps_embargoes(earlier, now)
+    and kit.keeps_addresses(earlier)
+    and kit.announces_changes(earlier)
 }
 
 pub const database = saved_state.Database<State>.new()
