@@ -67,6 +67,17 @@ fn change_draft(
 
 // The editor gives the checksum of their own copy, so a slip in an offset can't be approved.
 fn approve(files: Uploads, name: KitName, version: Int, digest: Digest) -> Text {
+  claim before Kit.approve(_, approved_version, kept_digest, _) {
+    approved_version == version
+      and kept_digest == digest
+      and any Uploads.digest(_, extents) returned actual {
+        actual == digest
+          and any Kit.draft_extents(hashed) returned listed {
+            hashed.version == version and listed == extents
+          }
+      }
+  }
+
   draft = database.state().kit(name)
   draft.check_version(version)
   actual = files.digest(draft.draft_extents()) catch io.Error(failure) {

@@ -8,11 +8,22 @@ import server/config
 import server/listener
 import server/saved_state
 import ./downloads
+import ./editors
+import ./kit
+import ./offices
 import ./releases
 import ./secrecy
 import ./state { database }
 import ./talk
 import ./uploads { Uploads }
+
+// An upload is only read to send its published bytes, or to check the checksum of an approval.
+claim never uses Uploads.read except [offices.read_parcels]
+claim never uses offices.read_parcels except [offices.send_news]
+claim never uses Uploads.digest except [editors.approve]
+
+// `State.rules` lets an approval bring a release forward, so nothing else may make one.
+claim never uses kit.Kit.approve except [editors.approve]
 
 // Serves press kits. EDITORS and OFFICES list who may sign in, as name:token,name:token.
 data Options is cli.Cli {

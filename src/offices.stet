@@ -2,18 +2,30 @@
 import tasks
 import server/listener { Connection, EndReason }
 import server/rules
+import server/saved_state
+import ./downloads
 import ./kit { Kit }
 import ./progress { Progress }
 import ./protocol { KitName, OfficeCommand }
 import ./rejection { Rejection }
 import ./replies
 import ./shipping { Parcel }
-import ./state { database }
+import ./state { database, State }
 import ./uploads { chunk_size, Uploads }
 
 const heartbeat_interval = 30s
 
 pub fn run(edit connection: Connection, files: Uploads, office: Str, command: OfficeCommand) {
+  claim never uses files except [read_parcels, saved_state.Store]
+
+  // An office is sent nothing that secrecy.stet doesn't cover.
+  claim before Connection.send(_, bytes) {
+    bytes == "OK\n"
+      or bytes == "WAITING\n"
+      or (last replies.frames returned frames and bytes == frames)
+      or (last replies.plan returned plan and bytes == plan.bytes + ['\n'])
+  }
+
   match command {
     :sync(name, address, revision) => {
       wait_for_news(edit connection, name, address, revision)
@@ -65,6 +77,34 @@ fn wait_for_news(edit connection: Connection, name: KitName, address: Size, revi
 // each chunk, so a long download follows late edits, and ends with the edition that's approved
 // then.
 fn send_news(edit connection: Connection, files: Uploads, name: KitName, address: Size) {
+  // It only sends from the kit as it was last saved, which `State.rules` has passed.
+  claim before Kit.next_parcels(kit, _, _) {
+    last saved_state.Database<State>.state returned saved and saved.has_kit(name, kit)
+  }
+
+  // Each chunk starts where the last one ended, as downloads.stet supposes.
+  claim before Kit.next_parcels(_, from, max_bytes) {
+    max_bytes > 0
+      and ((Kit.next_parcels never called and from == address)
+        or (last Kit.next_parcels returned parcels and from == downloads.next_address(parcels)))
+  }
+
+  // Frames are made from what was read for the parcels that the kit picked.
+  claim before replies.frames(runs, body) {
+    last Kit.next_parcels returned parcels
+      and last shipping.runs(parcels) returned made
+      and made == runs
+      and last read_parcels(_, parcels) returned bytes
+      and bytes == body
+  }
+
+  // The plan is for the very edition of which the office lacks nothing.
+  claim before replies.plan(kit) {
+    last Kit.next_parcels(asked, _, _) returned parcels
+      and parcels.is_empty()
+      and identical(asked, kit)
+  }
+
   var next = address
   loop {
     state = database.state()
@@ -83,6 +123,9 @@ fn send_news(edit connection: Connection, files: Uploads, name: KitName, address
 }
 
 fn read_parcels(files: Uploads, parcels: [Parcel]) -> List<u8> {
+  claim before Uploads.read(_, extent) { parcels.any(parcel => parcel.extent == extent) }
+  claim never uses files except [Uploads.read]
+
   var body = List<u8>()
   for parcel in parcels { body.append(files.read(parcel.extent)) }
   body

@@ -96,6 +96,10 @@ pub fn State.read_kit<T: Owned>(self, name: KitName, look: fn(Kit) -> T fails Re
   @kits.read(name, look) else fail Rejection.missing
 }
 
+pub spec fn State.has_kit(self, name: KitName, kit: Kit) -> Bool {
+  @kits.row(name) is some(saved) and identical(saved, kit)
+}
+
 pub fn State.revision(self, name: KitName) -> Int? { @kits.read(name, kit => kit.revision) }
 
 pub fn State.change_kit(edit self, name: KitName, change: fn(edit Kit) fails Rejection) {
