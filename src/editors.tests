@@ -103,3 +103,14 @@ test "an edit that races with an approval is never approved unseen" {
     expect replies is ("OK 2 1", "ERR stale\n") | ("ERR stale", "OK 2\n")
   })
 }
+
+test "a restart keeps an upload that only the approved edition still needs" {
+  with_draft("first try", () => {
+    clients.approve(1, "first try")
+    expect send("ann", "EDIT kit 2 0 9 10\nsecond try") == "OK 3\n"
+    kill()
+    start([])
+    clients.sign_in_office("oslo")
+    expect ask("oslo", "SYNC kit 0 0").starts_with(clients.frame(0, "first try"))
+  })
+}

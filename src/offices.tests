@@ -88,3 +88,10 @@ test "a shutdown doesn't wait for an office that's waiting" {
     expect checkpoint().at - since.at < 1000
   })
 }
+
+test "another request ends a SYNC's wait, and both are answered in order" {
+  with_kit(() => {
+    expect send("oslo", "SYNC kit 13 1\n") == ""
+    expect ask("oslo", "HAVE kit 13") == "PLAN 1 5\nCOPY 0 7\nHOLE\nCOPY 7 5\nHOLE\nCOPY 12 1\nOK"
+  })
+}

@@ -95,3 +95,34 @@ test "a postponement that races with the release is either refused or honored" {
     expect (reply, receive("oslo").contains("Acme")) is ("OK 5", false) | ("ERR public", true)
   })
 }
+
+test "a release time may fall between two milliseconds" {
+  with_kit(() => {
+    expect ask("ann", "MARK kit 4 7 11 2027-03-01T10:00:00.000500Z") == "OK 5"
+    expect send("oslo", "SYNC kit 13 1\n") == ""
+    go_to(ten_oclock, -3s)
+    wait(3s)
+    expect receive("oslo") == frame(13, "Acme") + with_one_hole
+  })
+}
+
+test "each kit is released at its own time, whichever was approved first" {
+  with_kit(() => {
+    kits: [(Str, Str)] = [("tied", ten_oclock), ("sooner", "2027-03-01T09:30:00Z")]
+    for (name, release) in kits {
+      expect ask("ann", "CREATE {name}") == "OK 0"
+      expect send("ann", "EDIT {name} 0 0 0 4\nnews") == "OK 1\n"
+      expect ask("ann", "MARK {name} 1 0 4 {release}") == "OK 2"
+      expect ask("ann", "APPROVE {name} 2 {clients.digest("news")}") == "OK 3 1"
+    }
+
+    go_to(ten_oclock, -30m)
+    expect ask("oslo", "SYNC sooner 0 0").starts_with(frame(0, "news"))
+    expect ask("oslo", "SYNC tied 0 0") == "PLAN 1 1\nHOLE"
+    expect ask("oslo", "SYNC kit 13 0").starts_with("PLAN 1 5\n")
+
+    go_to(ten_oclock, 0s)
+    expect ask("oslo", "SYNC tied 0 0").starts_with(frame(0, "news"))
+    expect ask("oslo", "SYNC kit 13 0").starts_with(frame(13, "Acme"))
+  })
+}
