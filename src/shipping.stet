@@ -234,7 +234,15 @@ fn next_window(parcels: [Parcel], from: Size, size: Size) -> List<Parcel> {
 
   lacking = parcels.filter(parcel => parcel.end() > from)
   first = max(from, lacking.map(parcel => parcel.address).min() else return [])
-  lacking.filter_map(parcel => parcel.clip(first, first + size)).sorted_by(parcel => parcel.address)
+  clipped = lacking.filter_map(parcel => parcel.clip(first, first + size))
+
+  // Filtering, clipping and sorting each keep parcels apart.
+  prove if are_apart(parcels) { are_apart(lacking) }
+  prove if are_apart(lacking) { are_apart(clipped) }
+  spec unsorted = clipped
+  in_order = clipped.sorted_by(parcel => parcel.address)
+  proof order_keeps_parcels_apart(unsorted, in_order)
+  in_order
 }
 
 // Parcels whose addresses run on share a frame, so frames don't show where the pieces are cut.

@@ -258,3 +258,17 @@ proof fn parcels_fill_window(parcels: [Parcel], edition: [EditionByte], from: In
     same_members_sorted(sent, window, (a, b) => a < b)
   }
 }
+
+proof fn order_keeps_parcels_apart(before: [Parcel], after: [Parcel]) {
+  require is_permutation(before, after)
+
+  claim if are_apart(before) { are_apart(after) }
+
+  if are_apart(before) {
+    permutation_all_pairs(
+      before,
+      after,
+      (a, b) => a.address + a.extent.size <= b.address or b.address + b.extent.size <= a.address,
+    )
+  }
+}
