@@ -55,7 +55,11 @@ pub proof fn downloads_keep_office_in_step(
   claim is_in_step(received + arrived, kit)
 
   if arrived.last() is some(last) {
-    prove last.has(last.address + last.extent.size - 1)
+    // The office's new address follows a published byte, so the kit has reached it.
+    prove next_address(received + arrived) <= kit.published_size by {
+      prove kit.edition().has(last.byte_at(last.address + last.extent.size - 1))
+    }
+
     prove every byte in kit.edition() {
       if byte.address is some(address) and address < next_address(arrived) {
         stored_at(received + arrived, address) == byte

@@ -323,7 +323,6 @@ pub fn Kit.release(edit self, now: Moment) {
   claim @digest == old @digest and @version == old @version
   claim @keeps_embargoes(old self, now)
 
-  proof pieces.withheld_or_published(@pieces)
   if @pieces.any(piece => piece.is_due(now)) { @publish_due(now) }
 }
 

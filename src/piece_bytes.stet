@@ -173,8 +173,6 @@ pub proof fn any_public(pieces: [Piece]) {
   if pieces.last() is some(last) {
     spec front = pieces[..pieces.size - 1]
     any_public(front)
-    prove last.is_deleted
-      or draft_bytes(pieces)[draft_bytes(front).size].is_public == (last.status is :published(_))
   }
 }
 

@@ -137,7 +137,6 @@ pub fn Selection.with_inside(self, inside: List<Piece>) -> List<Piece> {
 
   proof joined(@before, inside)
   proof joined(@before + inside, @after)
-  proof tracked_joined(@before, inside)
   proof tracked_joined(@before + inside, @after)
   @before + inside + @after
 }

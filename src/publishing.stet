@@ -82,31 +82,14 @@ pub spec fn Kit.approved_digest(self) -> Digest? { @digest }
 
 pub proof fn Kit.digest_is_public_when_whole(self) {
   claim @public_digest() == if @has_holes() { none } else { @approved_digest() }
-
-  any_withheld(@pieces)
 }
 
 // ## Lemmas
-
-proof fn any_withheld(list: [Piece]) {
-  claim edition_bytes(list).any(byte => byte.address is none)
-    == list.any(piece => piece.status is :withheld(_))
-
-  if list.last() is some(last) {
-    spec front = list[..list.size - 1]
-    any_withheld(front)
-    prove if last.status is :withheld(_) {
-      edition_bytes(list)[edition_bytes(front).size].address is none
-    }
-  }
-}
 
 proof fn delays_keep_addresses(before: [EditionByte], after: [Piece]) {
   require pieces.only_delays(before, edition_bytes(after))
 
   claim every byte in edition_bytes(after) { byte.address is none or before.has(byte) }
-
-  pieces.withheld_or_published(after)
 }
 
 proof fn all_released(before: [Piece], after: [Piece], now: Moment, first: Int) {
@@ -161,14 +144,6 @@ proof fn release_gives_new_addresses(
 
   claim if has_unique_addresses(before, first) {
     has_unique_addresses(after, first + before.count(byte => is_due(byte, now)))
-  }
-
-  prove every j in 0..=before.size {
-    every i in 0..j {
-      if is_due(before[i], now) {
-        before[..i].count(byte => is_due(byte, now)) < before[..j].count(byte => is_due(byte, now))
-      }
-    }
   }
 }
 

@@ -27,6 +27,7 @@ pub proof fn plans_keep_secrets(a: Kit, b: Kit) {
     if replies.plan(b) returns second { first == second }
   }
 
+  // Neither kit gives out its checksum.
   a.digest_is_public_when_whole()
   b.digest_is_public_when_whole()
 }
@@ -53,6 +54,7 @@ pub proof fn rejections_keep_secrets(a: Kit, b: Kit, progress: Progress, command
 
   claim outcome(a, progress, command) == outcome(b, progress, command)
 
+  // Neither kit gives out its checksum.
   a.digest_is_public_when_whole()
   b.digest_is_public_when_whole()
 }
@@ -93,6 +95,8 @@ pub proof fn outlines_keep_secrets(
     if replies.outline(b) returns second { first == second }
   }
 
+  // The outlines agree up to the secrets, each of which adds one hole, and so they agree after
+  // them.
   outlines.same_ending([], [], in_a.front, in_b.front)
   outlines.run_added(in_a.front, in_a.secret, release)
   outlines.run_added(in_b.front, in_b.secret, release)

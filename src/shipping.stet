@@ -152,10 +152,7 @@ pub fn next_parcels(pieces: [Piece], from: Size, max_bytes: Size) -> List<Parcel
   }
 
   parcels = next_window(pieces.filter_map(parcel_of), from, max_bytes)
-  prove every parcel in parcels { is_in_edition(parcel, edition) } by {
-    part_is_in_edition(parcel, pieces)
-  }
-
+  proof parts_are_in_edition(parcels, pieces)
   proof parcels_cover_edition(pieces)
   proof parcels_are_apart(pieces, Size.largest())
   proof if has_unique_addresses(edition, Size.largest()) {

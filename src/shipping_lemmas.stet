@@ -48,6 +48,16 @@ proof fn part_is_in_edition(parcel: Parcel, pieces: [Piece]) {
   }
 }
 
+proof fn parts_are_in_edition(parcels: [Parcel], pieces: [Piece]) {
+  require every parcel in parcels {
+    parcel.extent.size > 0 and any piece in pieces { is_part_of(parcel, piece) }
+  }
+
+  claim every parcel in parcels { is_in_edition(parcel, edition_bytes(pieces)) } by {
+    part_is_in_edition(parcel, pieces)
+  }
+}
+
 proof fn parcels_cover_edition(pieces: [Piece]) {
   claim every byte in edition_bytes(pieces) {
     if byte.address is some(address) {
@@ -86,11 +96,7 @@ proof fn step_added(front: [Int?], step: Step) {
   claim join_holes(front + slots(step))
     == if step is :hole and layouts.ends_in_hole(joined) { joined } else { joined + slots(step) }
 
-  if step is :hole {
-    layouts.hole_added(front, slots(step))
-  } else {
-    layouts.bytes_added(front, slots(step))
-  }
+  if step is not :hole { layouts.bytes_added(front, slots(step)) }
 }
 
 proof fn last_slot(steps: [Step]) {
@@ -101,10 +107,6 @@ proof fn last_slot(steps: [Step]) {
     none => all.size == 0
     some(:hole) => layouts.ends_in_hole(all)
     some(:bytes(address, size)) => all.size > 0 and all[all.size - 1] == address + size - 1
-  }
-
-  if steps.last() is some(last) {
-    prove all == steps[..steps.size - 1].flat_map(slots) + slots(last)
   }
 }
 
@@ -154,14 +156,11 @@ pub proof fn layout_decides_steps(a: [Step], b: [Step]) {
   about is_fully_joined(a), is_fully_joined(b)
   claim a == b
 
-  last_slot(a)
   last_slot(b)
   if a.size > 0 {
-    last_step_is_longest(a, b)
+    // The last steps are equally long, and so they're equal.
     last_step_is_longest(b, a)
-    prove a[a.size - 1] == b[b.size - 1]
-    prove a.flat_map(slots) == a[..a.size - 1].flat_map(slots) + slots(a[a.size - 1])
-    prove b.flat_map(slots) == b[..b.size - 1].flat_map(slots) + slots(b[b.size - 1])
+    last_step_is_longest(a, b)
     layout_decides_steps(a[..a.size - 1], b[..b.size - 1])
   }
 }
@@ -212,7 +211,6 @@ proof fn addresses_ascend(parcels: [Parcel]) {
   if parcels.last() is some(last) {
     spec front = parcels[..parcels.size - 1]
     addresses_ascend(front)
-    prove sent == front.flat_map(addresses_in) + addresses_in(last)
     prove every address in last.address..last.address + last.extent.size { sent.has(address) } by {
       prove sent[front.flat_map(addresses_in).size + address - last.address] == address
     }
@@ -251,7 +249,6 @@ proof fn parcels_fill_window(parcels: [Parcel], edition: [EditionByte], from: In
     prove every address in window { sent.has(address) }
     prove every address in sent { window.has(address) } by {
       spec first = parcels[0].address
-      prove first <= address < first + size
       prove range_list(first, first + size)[address - first] == address
     }
 
@@ -263,12 +260,4 @@ proof fn order_keeps_parcels_apart(before: [Parcel], after: [Parcel]) {
   require is_permutation(before, after)
 
   claim if are_apart(before) { are_apart(after) }
-
-  if are_apart(before) {
-    permutation_all_pairs(
-      before,
-      after,
-      (a, b) => a.address + a.extent.size <= b.address or b.address + b.extent.size <= a.address,
-    )
-  }
 }

@@ -86,20 +86,6 @@ pub proof fn tracks_draft_and_edition(pieces: [Piece]) {
 proof fn tracks_piece(piece: Piece) {
   claim draft_count(piece.tracked_bytes()) == piece.draft_bytes().size
   claim piece.tracked_bytes().filter_map(byte => byte.in_edition) == piece.edition_bytes()
-
-  if piece.status is not :unapproved {
-    all_in_edition(piece.tracked_bytes(), piece.edition_bytes())
-  }
-}
-
-proof fn all_in_edition(bytes: [TrackedByte], edition: [EditionByte]) {
-  require bytes.size == edition.size, every i in 0..bytes.size { bytes[i].in_edition == edition[i] }
-
-  claim bytes.filter_map(byte => byte.in_edition) == edition
-
-  if bytes.size > 0 {
-    all_in_edition(bytes[..bytes.size - 1], edition[..bytes.size - 1])
-  }
 }
 
 pub proof fn tracked_joined(a: [Piece], b: [Piece]) {
@@ -114,10 +100,6 @@ proof fn tracked_cut(pieces: [Piece], at: Int, head: Piece, tail: Piece) {
 
   claim tracked_bytes(pieces[..at] + [head]) + tracked_bytes([tail] + pieces[at + 1..])
     == tracked_bytes(pieces)
-
-  tracked_joined(pieces[..at + 1], pieces[at + 1..])
-  tracked_joined([tail], pieces[at + 1..])
-  prove tracked_bytes([tail]) == tail.tracked_bytes()
 }
 
 proof fn span_starts_after(before: [TrackedByte], rest: [TrackedByte]) {
