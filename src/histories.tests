@@ -185,6 +185,7 @@ test "that holds through a late edit, an unmarking, a release and further approv
     :change_and_approve(:unmark(2, 2)),
     :pass_an_hour,
     :pass_an_hour,
+    :change_and_approve(:reword_secret(0, true)),  // By now, nothing beside it is marked.
     :change(:add_secret(0)),
     :change_and_approve(:delete(3, 2)),
   ])
