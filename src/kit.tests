@@ -215,3 +215,16 @@ test "a postponement leaves alone the wording that another edit replaced" {
   desk.go_to(2)
   expect desk.at_office() == "Acme_"
 }
+
+test "a postponement reaches approved wording that was deleted after the new wording was typed" {
+  var desk = desk_with("We buy Acme now")
+  desk.mark(7, 11, 2)
+  desk.approve()
+  desk.write(7, 7, "Acme Ltd")
+  desk.write(15, 19, "")
+  desk.mark(7, 11, 5)
+  desk.go_to(4)
+  expect desk.at_office() == "We buy _ now"
+  desk.go_to(5)
+  expect desk.at_office() == "We buy Acme now"
+}
