@@ -228,3 +228,47 @@ test "a postponement reaches approved wording that was deleted after the new wor
   desk.go_to(5)
   expect desk.at_office() == "We buy Acme now"
 }
+
+data Pick { at: u8, length: u8 }
+
+// Chooses a span of the draft that has only wanted bytes.
+fn Desk.pick(self, pick: Pick, is_wanted: fn(u8) -> Bool) -> (Int, Int)? {
+  draft = @draft()
+  offsets = List.filled_by(draft.size, i => i).filter(i => is_wanted(draft[i]))
+  if offsets.is_empty() { return none }
+
+  from = offsets[Int(pick.at) % offsets.size]
+  longest = draft.bytes[from..].find_where(byte => not is_wanted(byte)) else (draft.size - from)
+  (from, from + 1 + Int(pick.length) % longest)
+}
+
+// The old wording is in capitals, and the new in digits.
+test "however a secret is retyped, postponing any of the new wording holds back all of the old" (
+  deleted_first: List<Pick>,
+  typed_at: u8,
+  postponed: Pick,
+) {
+  var desk = desk_with("we buy ACME for $")
+  desk.mark(7, 11, 2)
+  desk.mark(16, 17, 2)
+  desk.approve()
+  desk.write(16, 17, "#")  // This secret is rewritten too, but isn't postponed.
+
+  for pick in deleted_first {
+    (from, to) = desk.pick(pick, byte => byte is 'A'..='Z') else break
+    desk.write(from, to, "")
+  }
+
+  at = 7 + Int(typed_at) % (desk.draft().bytes.count(byte => byte is 'A'..='Z') + 1)
+  desk.write(at, at, "123")
+  while desk.draft().bytes.find_where(byte => byte is 'A'..='Z') is some(from) {
+    desk.write(from, from + 1, "")
+  }
+
+  (from, to) = desk.pick(postponed, byte => byte.is_digit()) else panic("it was typed")
+  desk.mark(from, to, 5)
+  desk.go_to(4)
+  expect desk.at_office() == "we buy _ for $"
+  desk.go_to(5)
+  expect desk.at_office() == "we buy ACME for $"
+}
