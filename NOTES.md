@@ -11,7 +11,12 @@
   edition too. Whatever brings one forward, and every edit, waits for the next approval.
 - **Which approved wording does a marking on new text postpone?** The server can't tell where in a
   rewritten passage each old secret went. So it postpones all that's withheld of the wording that the
-  edit replaced, since a leak can't be undone. The next approval goes by the draft's markings alone.
+  edit replaced, since a leak can't be undone. That's whatever was deleted on either side of the new
+  text, so it may hold back a neighboring secret. The next approval goes by the draft's markings alone.
+- **Should postponing a secret that was moved hold back its approved copy?** It doesn't, since the
+  server can't tell that text is the same as some that another edit deleted. That copy goes out at its
+  old time unless the draft is approved first. The alternative is for every marking to postpone all of
+  a kit's deleted secrets, which would let any unfinished draft delay an approved release.
 - **Late, or unrecorded?** A release is saved before it's sent, so a disk that takes no writes at all
   delays it. The server logs that, and tries again every second.
 

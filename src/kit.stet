@@ -167,8 +167,8 @@ pub fn Kit.mark(edit self, span: Span, release: Moment, now: Moment) {
 }
 
 // A postponement reaches the approved edition at once. It covers the span, the deleted text that
-// touches it, and the wording that was replaced by an edit in which it starts. Nothing else
-// changes.
+// touches it, and the wording that was replaced by an edit in which it starts or ends. Nothing
+// else changes.
 spec fn is_tracked_marking(
   before: [TrackedByte],
   after: [TrackedByte],
@@ -178,9 +178,9 @@ spec fn is_tracked_marking(
   (start, end) = (pieces.span_start(before, span.from), pieces.span_end(before, span.to))
   start < end
     and after
-      == pieces.with_rewrite_postponed(before[..start], before[start].in_edition is none, release)
+      == pieces.with_end_postponed(before[..start], before[start].in_edition is none, release)
         + before[start..end].map(byte => byte.marked(release))
-        + before[end..]
+        + pieces.with_start_postponed(before[end..], before[end - 1].in_edition is none, release)
 }
 
 // Takes every marking off a span's bytes. The approved edition keeps them until the next approval.

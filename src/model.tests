@@ -61,7 +61,9 @@ fn Model.mark(edit self, from: Int, to: Int, until: Int) {
     @embargoes.get_or_insert(byte, []).push(until)
   }
 
-  for byte in @earlier_in_edit(@covered(from, to)[0]) {
+  covered = @covered(from, to)
+  earlier = @rest_of_edit(@history.reversed(), covered[0])
+  for byte in earlier + @rest_of_edit(@history, covered[covered.size - 1]) {
     if not @public.has(byte) { @embargoes.get_or_insert(byte, []).push(until) }
   }
 
@@ -71,16 +73,17 @@ fn Model.mark(edit self, from: Int, to: Int, until: Int) {
   }
 }
 
-fn Model.earlier_in_edit(self, byte: Byte) -> List<Byte> {
-  end = @history.find(byte) else panic("it's there")
-  var start = end
-  while start > 0 {
-    are_both_new = @history[start - 1..=start].all(it => not @edition.has(it))
-    if not (are_both_new or @deleted.has(@history[start - 1])) { break }
-    start -= 1
+// What follows `byte` in the same edit. `history` may be in either order.
+fn Model.rest_of_edit(self, history: [Byte], byte: Byte) -> List<Byte> {
+  start = 1 + (history.find(byte) else panic("it's there"))
+  var end = start
+  while end < history.size {
+    are_both_new = history[end - 1..=end].all(it => not @edition.has(it))
+    if not (are_both_new or @deleted.has(history[end])) { break }
+    end += 1
   }
 
-  copy @history[start..end]
+  copy history[start..end]
 }
 
 fn Model.approve(edit self) {

@@ -161,27 +161,50 @@ pub fn Selection.nearby_marking(self) -> Moment? {
   latest
 }
 
-// An edit leaves the pieces that it deleted in front of those that it wrote. If the range starts
-// partway through an edit, any of the wording that it replaced may hold the same secret.
+// New text may have been typed before or after the wording that it replaces was deleted, so that
+// wording can be on either side of it. If the range has any of the new text, all of that wording
+// may hold the same secret.
 pub fn Selection.postpone_replaced(self, release: Moment) -> Selection {
   require not @inside.is_empty()
 
-  claim result.inside == @inside and result.after == @after
-  claim result.before.size == @before.size and total_size(result.before) == total_size(@before)
-  claim draft_bytes(result.before) == draft_bytes(@before)
-  claim only_delays(edition_bytes(@before), edition_bytes(result.before))
+  claim result.inside == @inside
+  claim only_postpones(@before, result.before) and only_postpones(@after, result.after)
   claim tracked_bytes(result.before)
-    == with_rewrite_postponed(tracked_bytes(@before), @inside[0].status is :unapproved, release)
+    == with_end_postponed(tracked_bytes(@before), @inside[0].status is :unapproved, release)
+  claim tracked_bytes(result.after) == with_start_postponed(
+    tracked_bytes(@after),
+    @inside[@inside.size - 1].status is :unapproved,
+    release,
+  )
 
   start = edit_start(@before, @inside[0])
-  postponed = @before[start..].map(piece => piece.postpone(release))
-  before = copy @before[..start] + postponed
-  proof tracked_postponed(@before[start..], before[start..], release)
-  proof tracked_joined(@before[..start], @before[start..])
-  proof tracked_joined(@before[..start], before[start..])
-  proof same_draft(@before, before)
-  proof all_delayed(@before, before)
-  Selection { ..self, before }
+  before = copy @before[..start] + @before[start..].map(piece => piece.postpone(release))
+  proof {
+    tracked_postponed(@before[start..], before[start..], release)
+    tracked_joined(@before[..start], @before[start..])
+    tracked_joined(@before[..start], before[start..])
+    same_draft(@before, before)
+    all_delayed(@before, before)
+  }
+
+  end = edit_end(@inside[@inside.size - 1], @after)
+  after = @after[..end].map(piece => piece.postpone(release)) + copy @after[end..]
+  proof {
+    tracked_postponed(@after[..end], after[..end], release)
+    tracked_joined(@after[..end], @after[end..])
+    tracked_joined(after[..end], @after[end..])
+    same_draft(@after, after)
+    all_delayed(@after, after)
+  }
+
+  Selection { ..self, before, after }
+}
+
+pub spec fn only_postpones(before: [Piece], after: [Piece]) -> Bool {
+  after.size == before.size
+    and total_size(after) == total_size(before)
+    and draft_bytes(after) == draft_bytes(before)
+    and only_delays(edition_bytes(before), edition_bytes(after))
 }
 
 // Where in `pieces` the edit starts that goes on into `next`.
@@ -195,7 +218,7 @@ fn edit_start(pieces: [Piece], next: Piece) -> Size {
 
     is_new = piece.status is :unapproved
     if not (piece.is_deleted or (is_new and is_next_new)) { return index + 1 }
-    proof rewrite_spans_run(
+    proof rewrite_starts_before_run(
       tracked_bytes(pieces[..index]),
       piece.tracked_bytes(),
       is_new,
@@ -205,6 +228,32 @@ fn edit_start(pieces: [Piece], next: Piece) -> Size {
   }
 
   0
+}
+
+// Where in `pieces` the edit ends that goes on from `previous`.
+fn edit_end(previous: Piece, pieces: [Piece]) -> Size {
+  spec end = rewrite_end(tracked_bytes(pieces), previous.status is :unapproved)
+  claim result <= pieces.size and tracked_bytes(pieces[..result]).size == end
+
+  var is_previous_new = previous.status is :unapproved
+  for index, piece in pieces {
+    invariant tracked_bytes(pieces[..index]).size
+        + rewrite_end(tracked_bytes(pieces[index..]), is_previous_new)
+      == end
+
+    proof tracked_joined([piece], pieces[index + 1..])
+    is_new = piece.status is :unapproved
+    if not (piece.is_deleted or (is_new and is_previous_new)) { return index }
+    proof rewrite_ends_after_run(
+      piece.tracked_bytes(),
+      tracked_bytes(pieces[index + 1..]),
+      is_new,
+      is_previous_new,
+    )
+    is_previous_new = is_new
+  }
+
+  pieces.size
 }
 
 type Side = left | right

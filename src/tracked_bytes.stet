@@ -62,13 +62,32 @@ pub spec fn rewrite_start(bytes: [TrackedByte], is_next_new: Bool) -> Int {
   rewrite_start(bytes[..bytes.size - 1], is_new)
 }
 
-pub spec fn with_rewrite_postponed(
+// Where the edit ends that goes on into the start of `bytes`, from new text if `is_previous_new`.
+pub spec fn rewrite_end(bytes: [TrackedByte], is_previous_new: Bool) -> Int {
+  claim 0 <= result <= bytes.size
+
+  first = bytes.first() else return 0
+  is_new = first.in_edition is none
+  if not (first.is_deleted or (is_new and is_previous_new)) { return 0 }
+  1 + rewrite_end(bytes[1..], is_new)
+}
+
+pub spec fn with_end_postponed(
   bytes: [TrackedByte],
   is_next_new: Bool,
   release: Moment,
 ) -> [TrackedByte] {
   start = rewrite_start(bytes, is_next_new)
   bytes[..start] + bytes[start..].map(byte => byte.postponed(release))
+}
+
+pub spec fn with_start_postponed(
+  bytes: [TrackedByte],
+  is_previous_new: Bool,
+  release: Moment,
+) -> [TrackedByte] {
+  end = rewrite_end(bytes, is_previous_new)
+  bytes[..end].map(byte => byte.postponed(release)) + bytes[end..]
 }
 
 // ## Lemmas
@@ -175,7 +194,7 @@ proof fn tracked_outlasted(marking: Moment?, pieces: [Piece]) {
 }
 
 // An edit has all of a piece's bytes, or none of them.
-proof fn rewrite_spans_run(
+proof fn rewrite_starts_before_run(
   front: [TrackedByte],
   run: [TrackedByte],
   is_new: Bool,
@@ -189,6 +208,22 @@ proof fn rewrite_spans_run(
   claim rewrite_start(front + run, is_next_new) == rewrite_start(front, is_new)
 
   if run.size > 1 {
-    rewrite_spans_run(front, run[..run.size - 1], is_new, is_new)
+    rewrite_starts_before_run(front, run[..run.size - 1], is_new, is_new)
   }
+}
+
+proof fn rewrite_ends_after_run(
+  run: [TrackedByte],
+  back: [TrackedByte],
+  is_new: Bool,
+  is_previous_new: Bool,
+) {
+  require run.size > 0
+  require every byte in run {
+    (byte.in_edition is none) == is_new and (byte.is_deleted or (is_new and is_previous_new))
+  }
+
+  claim rewrite_end(run + back, is_previous_new) == run.size + rewrite_end(back, is_new)
+
+  if run.size > 1 { rewrite_ends_after_run(run[1..], back, is_new, is_new) }
 }
