@@ -272,3 +272,14 @@ test "however a secret is retyped, postponing any of the new wording holds back 
   desk.go_to(5)
   expect desk.at_office() == "we buy ACME for $"
 }
+
+test "a secret that's retyped is still marked after the text beside it was unmarked" {
+  var desk = desk_with("We buy Acme now")
+  desk.mark(7, 11, 5)
+  desk.write(3, 7, "acquire ")  // This gets the marking, since it's beside the secret.
+  desk.write(11, 15, "")
+  desk.unmark(3, 11)
+  desk.write(11, 11, "Globex")
+  desk.approve()
+  expect desk.at_office() == "We acquire _ now"
+}
