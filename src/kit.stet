@@ -35,6 +35,12 @@ pub type Kit {
   }
   claim every pub method { @keeps_addresses(old self) }
   claim every pub method { @announces_changes(old self) }
+  // A deleted secret stays marked, for the sake of whatever is typed in its place.
+  claim every pub method except [approve, release] {
+    every time: Moment {
+      @deleted_secret_size(time) >= (old self).deleted_secret_size(time)
+    }
+  }
 
 pub Kit is store.Row
 
@@ -164,6 +170,7 @@ pub fn Kit.mark(edit self, span: Span, release: Moment, now: Moment) {
   proof pieces.first_tracked(selection.inside)
   @set_draft(selection.postpone_replaced(release).with_inside(marked))
   proof delays_keep_addresses(edition_bytes(old @pieces), @pieces)
+  proof pieces.deleted_secrets_kept(tracked_bytes(old @pieces), tracked_bytes(@pieces))
 }
 
 // A postponement reaches the approved edition at once. It covers the span, the deleted text that
@@ -216,6 +223,10 @@ spec fn is_tracked_unmarking(before: [TrackedByte], after: [TrackedByte], span: 
   (start, end) = (pieces.span_start(before, span.from), pieces.span_end(before, span.to))
   start <= end
     and after == before[..start] + before[start..end].map(byte => byte.unmarked()) + before[end..]
+}
+
+spec fn Kit.deleted_secret_size(self, time: Moment) -> Int {
+  pieces.deleted_secret_size(tracked_bytes(@pieces), time)
 }
 
 spec fn Kit.has_span(self, span: Span) -> Bool {

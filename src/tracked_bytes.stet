@@ -36,6 +36,11 @@ pub spec fn TrackedByte.marked(self, release: Moment) -> TrackedByte {
 
 spec fn draft_count(bytes: [TrackedByte]) -> Int { bytes.count(byte => not byte.is_deleted) }
 
+// How many deleted bytes are marked until `time` or later.
+pub spec fn deleted_secret_size(bytes: [TrackedByte], time: Moment) -> Int {
+  bytes.count(byte => byte.is_deleted and outlasts(byte.marked_until, time))
+}
+
 // A span covers the deleted bytes that touch it. So it starts after the shortest prefix that has
 // `from` of the draft's bytes, and ends after the longest that has `to` of them.
 pub spec fn span_start(bytes: [TrackedByte], from: Int) -> Int {
@@ -147,6 +152,10 @@ pub proof fn tracked_deleted(before: [Piece], after: [Piece]) {
   require before.size == after.size, every i in 0..before.size { after[i] == before[i].delete() }
 
   claim tracked_bytes(after) == tracked_bytes(before).map(byte => byte.deleted())
+  claim every time: Moment {
+    deleted_secret_size(tracked_bytes(after), time)
+      >= deleted_secret_size(tracked_bytes(before), time)
+  }
 
   if before.size > 0 {
     tracked_deleted(before[..before.size - 1], after[..after.size - 1])
@@ -226,4 +235,19 @@ proof fn rewrite_ends_after_run(
   claim rewrite_end(run + back, is_previous_new) == run.size + rewrite_end(back, is_new)
 
   if run.size > 1 { rewrite_ends_after_run(run[1..], back, is_new, is_new) }
+}
+
+pub proof fn deleted_secrets_kept(before: [TrackedByte], after: [TrackedByte]) {
+  require before.size == after.size
+  require every i, byte in before {
+    after[i].is_deleted == byte.is_deleted and outlasts(after[i].marked_until, byte.marked_until)
+  }
+
+  claim every time: Moment {
+    deleted_secret_size(after, time) >= deleted_secret_size(before, time)
+  }
+
+  if before.size > 0 {
+    deleted_secrets_kept(before[..before.size - 1], after[..after.size - 1])
+  }
 }
