@@ -216,9 +216,10 @@ pub fn Kit.unmark(edit self, span: Span) {
   proof pieces.tracked_unmarked(selection.inside, unmarked)
   proof pieces.same_edition(selection.inside, unmarked)
   @set_draft(selection.with_inside(unmarked))
+  proof pieces.deleted_secrets_kept(tracked_bytes(old @pieces), tracked_bytes(@pieces))
 }
 
-// A deleted secret only loses its marking if the span touches it.
+// A deleted secret keeps its marking, even inside the span.
 spec fn is_tracked_unmarking(before: [TrackedByte], after: [TrackedByte], span: Span) -> Bool {
   (start, end) = (pieces.span_start(before, span.from), pieces.span_end(before, span.to))
   start <= end

@@ -185,7 +185,7 @@ fn act(edit kit: Kit, edit model: Model, edit office: Office, action: Action) {
     :unmark(at, length) => {
       span = span_of(kit, model, at, length)
       kit.unmark(span)
-      for byte in model.covered(span.from, span.to) { model.marks[byte] = [] }
+      for byte in model.draft()[span.from..span.to] { model.marks[byte] = [] }
     }
     :approve => {
       kit.approve(kit.version, [0; 32], hour(model.hour))

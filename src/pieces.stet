@@ -57,7 +57,9 @@ fn Piece.postpone(self, release: Moment) -> Piece {
   Piece { ..self, status: :withheld(max(until, release)) }
 }
 
-pub fn Piece.unmark(self) -> Piece { Piece { ..self, marked_until: none } }
+pub fn Piece.unmark(self) -> Piece {
+  if @is_deleted { self } else { Piece { ..self, marked_until: none } }
+}
 
 pub fn Piece.delete(self) -> Piece { Piece { ..self, is_deleted: true } }
 

@@ -19,7 +19,9 @@ pub spec fn tracked_bytes(pieces: [Piece]) -> [TrackedByte] {
 
 pub spec fn TrackedByte.deleted(self) -> TrackedByte { TrackedByte { ..self, is_deleted: true } }
 
-pub spec fn TrackedByte.unmarked(self) -> TrackedByte { TrackedByte { ..self, marked_until: none } }
+pub spec fn TrackedByte.unmarked(self) -> TrackedByte {
+  if @is_deleted { self } else { TrackedByte { ..self, marked_until: none } }
+}
 
 pub spec fn TrackedByte.postponed(self, release: Moment) -> TrackedByte {
   if @in_edition is some(byte) and byte.withheld_until is some(until) and until < release {
@@ -240,7 +242,8 @@ proof fn rewrite_ends_after_run(
 pub proof fn deleted_secrets_kept(before: [TrackedByte], after: [TrackedByte]) {
   require before.size == after.size
   require every i, byte in before {
-    after[i].is_deleted == byte.is_deleted and outlasts(after[i].marked_until, byte.marked_until)
+    after[i].is_deleted == byte.is_deleted
+      and (not byte.is_deleted or outlasts(after[i].marked_until, byte.marked_until))
   }
 
   claim every time: Moment {
