@@ -114,3 +114,20 @@ test "a restart keeps an upload that only the approved edition still needs" {
     expect ask("oslo", "SYNC kit 0 0").starts_with(clients.frame(0, "first try"))
   })
 }
+
+test "an outline doesn't measure a span that's unmarked but still withheld" {
+  clients.with_kit(() => {
+    expect ask("ann", "UNMARK kit 4 7 11") == "OK 5"
+    expect ask("ann", "OUTLINE kit") == """
+      OK 5 5
+      OPEN 7
+      UNMARKED
+      OPEN 5
+      HOLE 2027-03-01T12:00:00.000Z
+      OPEN 1
+      """
+
+    clients.approve(5, "We buy Acme for $5bn.")
+    expect ask("ann", "OUTLINE kit").starts_with("OK 6 3\nOPEN 16\n")
+  })
+}
