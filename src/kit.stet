@@ -89,7 +89,7 @@ pub fn Kit.replace(edit self, span: Span, added: Extent) {
     replacement.push(Piece { extent: added, marked_until: marking })
   }
 
-  prove draft_bytes(replacement) == pieces.extent_bytes(added, marking, is_public: false)
+  prove draft_bytes(replacement) == pieces.extent_bytes(added, marking, :unapproved)
   @set_draft(selection.with_inside(replacement))
 }
 
@@ -100,9 +100,7 @@ spec fn is_splice(before: [DraftByte], after: [DraftByte], span: Span, added: Ex
   marking = after.get(span.from)?.marked_until
   nearby = before[max(span.from - 1, 0)..min(span.to + 1, before.size)]
   after
-      == before[..span.from]
-        + pieces.extent_bytes(added, marking, is_public: false)
-        + before[span.to..]
+      == before[..span.from] + pieces.extent_bytes(added, marking, :unapproved) + before[span.to..]
     and (added.size == 0 or pieces.outlasts_all(marking, nearby))
 }
 

@@ -53,8 +53,18 @@ pub spec fn is_run(bytes: [DraftByte], marking: Moment?) -> Bool {
   bytes.size > 0 and every byte in bytes { byte.marked_until == marking }
 }
 
+// A span that's marked in the draft, or withheld from the approved edition.
+pub spec fn is_secret(bytes: [DraftByte], marking: Moment?) -> Bool {
+  bytes.size > 0 and every byte in bytes {
+    byte.marked_until == marking and (marking is not none or byte.is_withheld)
+  }
+}
+
 pub spec fn same_markings(a: [DraftByte], b: [DraftByte]) -> Bool {
-  a.size == b.size and every i in 0..a.size { a[i].marked_until == b[i].marked_until }
+  a.size == b.size and every i in 0..a.size {
+    a[i].marked_until == b[i].marked_until
+      and (a[i].marked_until is not none or a[i].is_withheld == b[i].is_withheld)
+  }
 }
 
 // ## Lemmas

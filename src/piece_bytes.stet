@@ -1,24 +1,28 @@
 // What a list of pieces means, byte by byte. This is only for claims.
 part of pieces
 
-pub spec data DraftByte { upload: UploadId, offset: Int, marked_until: Moment?, is_public: Bool }
+pub spec data DraftByte {
+  upload: UploadId,
+  offset: Int,
+  marked_until: Moment?,
+  is_public: Bool,
+  is_withheld: Bool,
+}
+
 pub spec data EditionByte { upload: UploadId, offset: Int, withheld_until: Moment?, address: Int? }
 
-pub spec fn extent_bytes(extent: Extent, marked_until: Moment?, is_public: Bool) -> [DraftByte] {
+pub spec fn extent_bytes(extent: Extent, marked_until: Moment?, status: Status) -> [DraftByte] {
   range_list(0, extent.size).map(i => DraftByte {
     upload: extent.upload,
     offset: extent.start + i,
     marked_until,
-    is_public,
+    is_public: status is :published(_),
+    is_withheld: status is :withheld(_),
   })
 }
 
 pub spec fn Piece.draft_bytes(self) -> [DraftByte] {
-  if @is_deleted {
-    []
-  } else {
-    extent_bytes(@extent, @marked_until, @status is :published(_))
-  }
+  if @is_deleted { [] } else { extent_bytes(@extent, @marked_until, @status) }
 }
 
 pub spec fn Piece.edition_bytes(self) -> [EditionByte] {
@@ -143,6 +147,7 @@ pub proof fn all_marked(before: [Piece], after: [Piece], release: Moment) {
     after[i].extent == before[i].extent
       and after[i].is_deleted == before[i].is_deleted
       and (after[i].status is :published(_)) == (before[i].status is :published(_))
+      and (after[i].status is :withheld(_)) == (before[i].status is :withheld(_))
       and (before[i].is_deleted
         or after[i].marked_until == max(before[i].marked_until else release, release))
   }

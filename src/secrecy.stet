@@ -1,7 +1,7 @@
 // Proves that no reply about a kit depends on its secrets. Nothing calls this code.
 import ./kit { Kit }
 import ./layouts { layout }
-import ./outlines { is_run, same_markings }
+import ./outlines { is_secret, same_markings }
 import ./pieces { DraftByte }
 import ./progress { Progress }
 import ./protocol { OfficeCommand }
@@ -77,18 +77,18 @@ fn outcome(kit: Kit, take progress: Progress, command: OfficeCommand) -> Outcome
 
 pub spec data SplitDraft { front: List<DraftByte>, secret: List<DraftByte>, back: List<DraftByte> }
 
-// Any marked span of a draft could have other bytes and another length, and its editors would be
-// sent the same outline.
+// Any marked or withheld span of a draft could have other bytes and another length, and its editors
+// would be sent the same outline.
 pub proof fn outlines_keep_secrets(
   a: Kit,
   b: Kit,
   in_a: SplitDraft,
   in_b: SplitDraft,
-  release: Moment,
+  marking: Moment?,
 ) {
   require a.version == b.version
-  require a.draft() == in_a.front + in_a.secret + in_a.back, is_run(in_a.secret, release)
-  require b.draft() == in_b.front + in_b.secret + in_b.back, is_run(in_b.secret, release)
+  require a.draft() == in_a.front + in_a.secret + in_a.back, is_secret(in_a.secret, marking)
+  require b.draft() == in_b.front + in_b.secret + in_b.back, is_secret(in_b.secret, marking)
   require same_markings(in_a.front, in_b.front), same_markings(in_a.back, in_b.back)
 
   claim if replies.outline(a) returns first {
@@ -98,7 +98,7 @@ pub proof fn outlines_keep_secrets(
   // The outlines agree up to the secrets, each of which adds one hole, and so they agree after
   // them.
   outlines.same_ending([], [], in_a.front, in_b.front)
-  outlines.run_added(in_a.front, in_a.secret, release)
-  outlines.run_added(in_b.front, in_b.secret, release)
+  outlines.run_added(in_a.front, in_a.secret, marking)
+  outlines.run_added(in_b.front, in_b.secret, marking)
   outlines.same_ending(in_a.front + in_a.secret, in_b.front + in_b.secret, in_a.back, in_b.back)
 }
