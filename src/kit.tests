@@ -42,6 +42,7 @@ fn Desk.outline(self) -> Text {
   words = @kit.outline().map(section => match section {
     :open(size) => "{size}"
     :hole(release) => "@{release.seconds() / 3600}"
+    :unmarked => "unmarked"
   })
 
   words.join(" ")

@@ -40,6 +40,7 @@ fn outline_text(version: Int, sections: [Section]) -> Text {
   lines = sections.map(section => match section {
     :open(size) => "OPEN {size}"
     :hole(release) => "HOLE {release}"
+    :unmarked => "UNMARKED"
   })
 
   listing("OK {version}", lines)

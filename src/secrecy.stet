@@ -98,7 +98,7 @@ pub proof fn outlines_keep_secrets(
   // The outlines agree up to the secrets, each of which adds one hole, and so they agree after
   // them.
   outlines.same_ending([], [], in_a.front, in_b.front)
-  outlines.run_added(in_a.front, in_a.secret, marking)
-  outlines.run_added(in_b.front, in_b.secret, marking)
+  outlines.run_added(in_a.front, in_a.secret)
+  outlines.run_added(in_b.front, in_b.secret)
   outlines.same_ending(in_a.front + in_a.secret, in_b.front + in_b.secret, in_a.back, in_b.back)
 }
