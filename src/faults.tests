@@ -73,3 +73,27 @@ test "a release that can't be saved waits until it can" {
     expect ask("oslo", "DONE kit 2 {digest("We buy Acme for $5bn.")}") == "OK"
   })
 }
+
+const store_files: List<Text> = ["data/state.0", "data/state.1", "data/state.repeats"]
+
+// The server is started too soon, as in the middle of a restore, and may or may not agree to run.
+fn expect_kit_survives_start_without(paths: [Text]) {
+  with_kit(() => {
+    scenarios.send_sigterm()
+    backup = store_files.map(path => scenarios.read_file_bytes(path) else panic("it was saved"))
+    for path in paths { scenarios.remove_file(path) }
+    server = scenarios.start_command("--listen 0.0.0.0:8090 --data data")
+    wait(5s)
+    server.signal(:kill)
+    wait(1s)
+
+    for i, path in store_files { scenarios.write_file(path, backup[i]) }
+    scenarios.start([])
+    sign_in_office("lima")
+    expect ask("lima", "SYNC kit 0 0").starts_with(frame(0, "We buy  for ."))
+  })
+}
+
+test "a start without the store keeps the uploads" {
+  expect_kit_survives_start_without(store_files)
+}
