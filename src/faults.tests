@@ -97,3 +97,12 @@ fn expect_kit_survives_start_without(paths: [Text]) {
 test "a start without the store keeps the uploads" {
   expect_kit_survives_start_without(store_files)
 }
+
+test "whichever of the store's files are missing at a start, a kit is whole once they're back" {
+  var missing = List<Text>()
+  for path in store_files {
+    if each(false, true) { missing.push(path) }
+  }
+
+  expect_kit_survives_start_without(missing)
+}
