@@ -57,9 +57,11 @@ fn main() {
   }
 
   with saved_state.Store = database.open_in(options.data.path()) {
-    // The open store keeps out a second server, which could otherwise be receiving an upload.
     files = Uploads.open(options.data.path())
-    files.remove_all_except(database.state().uploads())
+
+    // The open store keeps out a second server, which could otherwise be receiving an upload. An
+    // empty store may be standing in for one that's yet to be restored, whose kits need the files.
+    if database.state().has_kits() { files.remove_all_except(database.state().uploads()) }
     server = talk.Server { editors, offices, files }
     database.upkeep().run(() => run_listener(options.listen, server))
   }

@@ -89,6 +89,8 @@ pub fn State.create_kit(edit self, name: KitName) {
   @kits.insert(name, Kit())
 }
 
+pub fn State.has_kits(self) -> Bool { @kits.size() > 0 }
+
 pub fn State.kit(self, name: KitName) -> Kit { @kits.get(name) else fail Rejection.missing }
 
 // Unlike `kit`, this doesn't copy it.
