@@ -4,6 +4,7 @@
 KIT_MIB sets the size of the large kit, and SPANS the number of holes in the other, up to 5000.
 """
 import concurrent.futures
+import contextlib
 import datetime
 import hashlib
 import os
@@ -22,11 +23,24 @@ def token(name):
     return f"{name}-0123456789abcdef"
 
 
+class Busy(Exception):
+    pass
+
+
 class Client:
     def __init__(self, role, name):
         self.socket = socket.create_connection(("127.0.0.1", PORT), timeout=300)
         self.input = self.socket.makefile("rb")
-        self.ask(f"{role} {token(name)}")
+        self.send(f"{role} {token(name)}")
+        words = self.read_words()
+        if words == ["ERR", "busy"]:
+            self.close()
+            raise Busy(name)
+        assert words == ["OK"], words
+
+    def close(self):
+        self.input.close()
+        self.socket.close()
 
     def send(self, line, body=b""):
         self.socket.sendall(line.encode() + b"\n" + body)
@@ -168,25 +182,58 @@ def many_spans(editor):
     assert set(timed("status", lambda: editor.status("spans")).values()) == {"COMPLETE"}
 
 
-def main():
+def connect_until_busy(name, use):
+    connections = []
+    with contextlib.suppress(Busy):
+        while True:
+            assert len(connections) < 100
+            connections.append(Client("OFFICE", name))
+            use(connections[-1])
+    return connections
+
+
+def greedy_office(editor):
+    """One office opens all the connections that it can, and others still get in."""
+    editor.ask("CREATE small")
+    editor.ask("EDIT small 0 0 0 4", b"news")
+    editor.ask("MARK small 1 0 4 9998-01-01T00:00:00Z")
+    editor.ask(f"APPROVE small 2 {hashlib.sha256(b'news').hexdigest()}")
+
+    held = connect_until_busy(OFFICES[0], lambda office: office.send("SYNC small 0 1"))
+    Client("EDITOR", "ann").ask("MARK small 3 0 4 9999-01-01T00:00:00Z")
+    assert held
+
+
+@contextlib.contextmanager
+def running_server(**settings):
+    """Gives a list of processes, which are all ended with the server."""
     server = subprocess.Popen(
         [os.environ["PROGRAM"], "--listen", f"127.0.0.1:{PORT}", "--data", "data"],
         env={
             "EDITORS": f"ann:{token('ann')}",
             "OFFICES": ",".join(f"{name}:{token(name)}" for name in OFFICES),
+            **settings,
         },
         stdout=subprocess.PIPE,
     )
     processes = [server]
     try:
         assert server.stdout.readline().startswith(b"listening")
-        large_kit(Client("EDITOR", "ann"), processes)
-        many_spans(Client("EDITOR", "ann"))
+        yield processes
         server.terminate()
         assert server.wait(10) == 0
     finally:
         for process in processes:
             process.kill()
+
+
+def main():
+    with running_server() as processes:
+        large_kit(Client("EDITOR", "ann"), processes)
+        many_spans(Client("EDITOR", "ann"))
+
+    with running_server(STET_MEMORY="128M"):  # This has room for 64 connections.
+        greedy_office(Client("EDITOR", "ann"))
 
 
 main()
