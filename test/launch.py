@@ -17,6 +17,7 @@ KIT_MIB = int(os.environ.get("KIT_MIB", "256"))
 SPANS = int(os.environ.get("SPANS", "500"))
 MIB = 1 << 20
 OFFICES = [f"office{number}" for number in range(200)]
+SMALL_SERVER_MEMORY, SMALL_SERVER_CONNECTIONS = "128M", 64
 
 
 def token(name):
@@ -183,25 +184,39 @@ def many_spans(editor):
 
 
 def connect_until_busy(name, use):
+    """An office is owed half of the server's connections, once its old ones are seen to close."""
     connections = []
-    with contextlib.suppress(Busy):
-        while True:
-            assert len(connections) < 100
-            connections.append(Client("OFFICE", name))
-            use(connections[-1])
+
+    def has_its_share():
+        with contextlib.suppress(Busy):
+            for _ in range(SMALL_SERVER_CONNECTIONS):
+                connections.append(Client("OFFICE", name))
+                use(connections[-1])
+        return len(connections) >= SMALL_SERVER_CONNECTIONS // 2
+
+    wait_until(has_its_share)
     return connections
 
 
 def greedy_office(editor):
-    """One office opens all the connections that it can, and others still get in."""
+    """Whatever one office does with all the connections that it can open, others still get in."""
     editor.ask("CREATE small")
     editor.ask("EDIT small 0 0 0 4", b"news")
     editor.ask("MARK small 1 0 4 9998-01-01T00:00:00Z")
     editor.ask(f"APPROVE small 2 {hashlib.sha256(b'news').hexdigest()}")
 
-    held = connect_until_busy(OFFICES[0], lambda office: office.send("SYNC small 0 1"))
-    Client("EDITOR", "ann").ask("MARK small 3 0 4 9999-01-01T00:00:00Z")
-    assert held
+    uses = [
+        lambda office: office.send("SYNC small 0 1"),  # It waits for news.
+        lambda office: office.send("SYNC large 0 0"),  # It never reads the download.
+        lambda office: office.socket.sendall(b"SYNC"),  # It never ends the line.
+        lambda office: None,
+    ]
+    for version, use in enumerate(uses, start=3):
+        held = connect_until_busy(OFFICES[0], use)
+        others = [Client("EDITOR", "ann")] + [Client("OFFICE", name) for name in OFFICES[1:20]]
+        others[0].ask(f"MARK small {version} 0 4 9999-01-01T00:00:00Z")
+        for client in others + held:
+            client.close()
 
 
 @contextlib.contextmanager
@@ -232,7 +247,7 @@ def main():
         large_kit(Client("EDITOR", "ann"), processes)
         many_spans(Client("EDITOR", "ann"))
 
-    with running_server(STET_MEMORY="128M"):  # This has room for 64 connections.
+    with running_server(STET_MEMORY=SMALL_SERVER_MEMORY):
         greedy_office(Client("EDITOR", "ann"))
 
 
