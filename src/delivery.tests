@@ -58,3 +58,24 @@ test "an office whose cache is damaged or from elsewhere downloads the kit again
 test "an office with the wrong token gives up" {
   with_kit(() => { expect start_office("oslo", "guess").wait_for_exit(5s) == 1 })
 }
+
+// An office preloads the kit and is stopped, and it's run again once `damage` has been done.
+fn expect_preload_is_repaired(damage: fn()) {
+  with_kit(() => {
+    first_run = start_office("oslo")
+    wait(1s)
+    first_run.signal(:kill)
+    damage()
+
+    _ = start_office("oslo")
+    wait(5s)
+    expect ask("ann", "STATUS kit").ends_with("READY 0 oslo")
+    expect host("oslo").read_file("cache/kit/bytes") == "We buy  for ."
+  })
+}
+
+test "an office whose bytes were deleted preloads them again before the release" {
+  expect_preload_is_repaired(() => {
+    host("oslo").edit_disk(disk => _ = disk.files.swap_remove("cache/kit/bytes"))
+  })
+}
