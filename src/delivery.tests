@@ -79,3 +79,9 @@ test "an office whose bytes were deleted preloads them again before the release"
     host("oslo").edit_disk(disk => _ = disk.files.swap_remove("cache/kit/bytes"))
   })
 }
+
+test "wherever an office's bytes are cut short, it has them all when it reports ready" {
+  expect_preload_is_repaired(() => {
+    host("oslo").write_file("cache/kit/bytes", "We buy  for ."[..each(0..=13)])
+  })
+}
