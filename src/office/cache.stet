@@ -23,7 +23,11 @@ pub fn Cache.open(folder: Path) -> Cache {
   text = io.read_text(address_path) catch io.Error { reason: :missing, .. } { "0" }
   address = parse_size(text) else fail error.other("the cache's address file is damaged")
   file = io.open_to_write("{folder}/bytes")
-  Cache { address, saved_address: address, address_path, file, lock }
+  var cache = Cache { address, saved_address: address, address_path, file, lock }
+
+  // There's no checksum until the release, which is too late to find that the bytes are gone.
+  if cache.file.size() < address { cache.start_over() }
+  cache
 }
 
 pub fn parse_size(text: Str) -> Size? { Size.of(try text.parse_digits(10)) }
