@@ -85,3 +85,12 @@ test "wherever an office's bytes are cut short, it has them all when it reports 
     host("oslo").write_file("cache/kit/bytes", "We buy  for ."[..each(0..=13)])
   })
 }
+
+fn expect_office_gives_up_early(out: Str) {
+  expect start_office("oslo", out: out).wait_for_exit(5s) == 1
+  expect ask("ann", "STATUS kit").ends_with("BEHIND 13 oslo")
+}
+
+test "an office whose output has no folder says so before the release" {
+  with_kit(() => expect_office_gives_up_early("typo/kit.bin"))
+}
