@@ -94,3 +94,19 @@ fn expect_office_gives_up_early(out: Str) {
 test "an office whose output has no folder says so before the release" {
   with_kit(() => expect_office_gives_up_early("typo/kit.bin"))
 }
+
+test "an office only reports ready if it can write its output, which it leaves alone until then" {
+  with_kit(() => {
+    for path in ["folder/file", "locked/file"] { host("oslo").write_file(path, "earlier kit") }
+    host("oslo").edit_disk(disk => disk.denied.push("locked"))
+    expect_office_gives_up_early(each("folder", "folder/file/kit.bin", "locked/kit.bin"))
+
+    office = start_office("oslo", out: "folder/file")
+    wait(1s)
+    expect ask("ann", "STATUS kit").ends_with("READY 0 oslo")
+    expect host("oslo").read_file("folder/file") == "earlier kit"
+    move_clock(4h)
+    expect office.wait_for_exit(5s) == 0
+    expect host("oslo").read_file("folder/file") == edition
+  })
+}
