@@ -74,7 +74,11 @@ pub fn with_kit(scene: fn()) {
 }
 
 // Runs the office's program on a machine that has the office's name.
-pub fn start_office(name: Str, token: Str = "0123456789abcdef", out: Str = "kit.bin") -> HostProcess {
+pub fn start_office(
+  name: Str,
+  token: Str = "0123456789abcdef",
+  out: Str = "kit.bin",
+) -> HostProcess {
   arguments = "TOKEN={name}-{token} --server server:8090 --kit kit --cache cache --out {out}"
   host(name).start_command(arguments, program: "office")
 }

@@ -21,10 +21,18 @@ data Options is cli.Cli {
 // The server sends something every 30 seconds.
 const silence_timeout = 90s
 
+data Rehearsed {}
+
+// Begins a save and abandons it, so that a bad path shows now and not at the release.
+fn check_writable(path: Path) {
+  io.save_with(path, _ => fail Rehearsed {}) catch Rehearsed(_) {}
+}
+
 fn main() {
   options = cli.read<Options>("office")
   token = settings.secret("TOKEN") else fail config.exit_error(2, "TOKEN isn't set")
   var preloaded = Cache.open("{options.cache.path()}/{options.kit}")
+  check_writable(options.out.path())
   var retries =
     backoff.Backoff.new(max_attempts: Int.max_value(), first_delay: 200ms, max_delay: 3s)
   loop {
