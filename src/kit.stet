@@ -35,6 +35,10 @@ pub type Kit {
   }
   claim every pub method { @keeps_addresses(old self) }
   claim every pub method { @announces_changes(old self) }
+  // Apart from approvals and releases, all that can happen to the edition is a postponement.
+  claim every pub method except [approve, release] {
+    pieces.only_delays((old self).edition(), @edition())
+  }
   // A deleted secret stays marked, for the sake of whatever is typed in its place.
   claim every pub method except [approve, release] {
     every time: Moment {
@@ -260,6 +264,9 @@ pub fn Kit.outline(self) -> List<outlines.Section> { outlines.outline(@pieces) }
 
 // Where the draft's bytes are stored, in order.
 pub fn Kit.draft_extents(self) -> List<Extent> {
+  claim result.flat_map(pieces.places) == @draft().map(byte => (byte.upload, byte.offset))
+
+  proof pieces.extents_hold_draft(@pieces)
   @pieces.filter(piece => not piece.is_deleted).map(piece => piece.extent)
 }
 

@@ -21,6 +21,10 @@ pub spec fn extent_bytes(extent: Extent, marked_until: Moment?, status: Status) 
   })
 }
 
+pub spec fn places(extent: Extent) -> [(UploadId, Int)] {
+  range_list(0, extent.size).map(i => (extent.upload, extent.start + i))
+}
+
 pub spec fn Piece.draft_bytes(self) -> [DraftByte] {
   if @is_deleted { [] } else { extent_bytes(@extent, @marked_until, @status) }
 }
@@ -131,6 +135,13 @@ proof fn same_draft(a: [Piece], b: [Piece]) {
   claim draft_bytes(a) == draft_bytes(b)
 
   if a.size > 0 { same_draft(a[..a.size - 1], b[..b.size - 1]) }
+}
+
+pub proof fn extents_hold_draft(pieces: [Piece]) {
+  claim pieces.filter(piece => not piece.is_deleted).map(piece => piece.extent).flat_map(places)
+    == draft_bytes(pieces).map(byte => (byte.upload, byte.offset))
+
+  if pieces.size > 0 { extents_hold_draft(pieces[..pieces.size - 1]) }
 }
 
 pub proof fn all_deleted(pieces: [Piece]) {
