@@ -4,6 +4,9 @@
 - **What if an editor marks bytes that offices can already download?** The promise can't be kept for
   those, so the marking is refused. To pull them back, replace them, mark the replacement and
   approve. An office that has downloaded them keeps what it has.
+- **Must a span that was pulled back hide its length too?** It doesn't. The old bytes leave a gap in
+  the plan's addresses, so even an office that never got them can tell how many there were. Hiding that
+  would make every office download the whole kit again. For now, only a new kit does it.
 - **Does "leave the server" cover editors?** We take it that it does: no reply to an editor has a
   withheld span's bytes, length or checksum either. But editors are trusted. They can unmark a span,
   or find a draft's size by trying offsets.
@@ -17,6 +20,10 @@
   server can't tell that text is the same as some that another edit deleted. That copy goes out at its
   old time unless the draft is approved first. The alternative is for every marking to postpone all of
   a kit's deleted secrets, which would let any unfinished draft delay an approved release.
+- **Should the server check an office's reports?** It takes them on trust. The plan has the checksum,
+  so an office could send `DONE` without the kit. And a cache that's corrupted, or left from a server
+  that was wiped or restored, can pass for `READY`. That office finds out at the release, and downloads
+  everything then. The alternative is to add a checksum of the published bytes to `HAVE`.
 - **Late, or unrecorded?** A release is saved before it's sent, so a disk that takes no writes at all
   delays it. The server logs that, and tries again every second.
 
@@ -27,7 +34,7 @@
 4. A late edit never uncovers a secret: markings move with their bytes, and what's written in or
    beside a marked span is marked too.
 5. An office downloads each byte once, so all that's left for it at release is the withheld spans.
-6. An office is reported complete only if it has assembled the edition that's approved now.
+6. An office is reported complete only if it has given the checksum of the edition that's approved now.
 7. Whatever the server has confirmed survives a crash.
 
 ## Other rules that a user would notice
@@ -43,6 +50,8 @@
   edition was approved, even if only a secret changed.
 - After any approval, each office has to report again before it counts as complete.
 - An office's progress is what it last reported, so it doesn't move during a download.
+- The office's program exits at its start if it can't write its output. It doesn't check for space,
+  and needs room for both the cache and the kit.
 - Every editor may change every kit, and every office may fetch every approved one. A token that's
   in both lists stops the server from starting.
 - A kit can't be removed. To free its space, delete all of its bytes and approve that.
