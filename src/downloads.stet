@@ -66,6 +66,7 @@ pub proof fn downloads_keep_office_in_step(
       }
     } by {
       if byte.address is some(address) {
+        // Addresses are unique, so any parcel that has this one has this byte.
         prove every parcel in arrived {
           if parcel.has(address) { parcel.byte_at(address) == byte }
         }

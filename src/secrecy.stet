@@ -95,10 +95,11 @@ pub proof fn outlines_keep_secrets(
     if replies.outline(b) returns second { first == second }
   }
 
-  // The outlines agree up to the secrets, each of which adds one hole, and so they agree after
-  // them.
+  // The outlines agree up to the secrets.
   outlines.same_ending([], [], in_a.front, in_b.front)
   outlines.run_added(in_a.front, in_a.secret)
+
+  // The second secret adds the same line as the first, and so they agree after them too.
   outlines.run_added(in_b.front, in_b.secret)
   outlines.same_ending(in_a.front + in_a.secret, in_b.front + in_b.secret, in_a.back, in_b.back)
 }

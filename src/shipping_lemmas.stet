@@ -156,7 +156,6 @@ pub proof fn layout_decides_steps(a: [Step], b: [Step]) {
   about is_fully_joined(a), is_fully_joined(b)
   claim a == b
 
-  last_slot(b)
   if a.size > 0 {
     // The last steps are equally long, and so they're equal.
     last_step_is_longest(b, a)
