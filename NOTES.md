@@ -17,9 +17,10 @@
   edit replaced, since a leak can't be undone. That's whatever was deleted on either side of the new
   text, so it may hold back a neighboring secret. The next approval goes by the draft's markings alone.
 - **Should postponing a secret that was moved hold back its approved copy?** It doesn't, since the
-  server can't tell that text is the same as some that another edit deleted. That copy goes out at its
-  old time unless the draft is approved first. The alternative is for every marking to postpone all of
-  a kit's deleted secrets, which would let any unfinished draft delay an approved release.
+  server can't tell that text is the same as some that another edit deleted, even in the same sentence.
+  That copy goes out at its old time unless the draft is approved first. The alternative is for every
+  marking to postpone all of a kit's deleted secrets, which would let any unfinished draft delay an
+  approved release.
 - **Should the server check an office's reports?** It takes them on trust. The plan has the checksum,
   so an office could send `DONE` without the kit. And a cache that's corrupted, or left from a server
   that was wiped or restored, can pass for `READY`. That office finds out at the release, and downloads
