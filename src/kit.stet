@@ -134,6 +134,9 @@ pub fn Kit.mark(edit self, span: Span, release: Moment, now: Moment) {
   claim pieces.only_delays(edition_bytes(old @pieces), edition_bytes(@pieces))
   claim @keeps_embargoes(old self, now)
 
+  // The harm: a secret that the editor can no longer see or mark comes out before this time.
+  claim if succeeds { @holds_deleted_secrets(release) }
+
   // Each byte of the span gets the later of its old time and this one, and no other byte changes.
   spec draft = draft_bytes(old @pieces)
   claim if succeeds {
@@ -226,6 +229,12 @@ spec fn is_tracked_unmarking(before: [TrackedByte], after: [TrackedByte], span: 
   (start, end) = (pieces.span_start(before, span.from), pieces.span_end(before, span.to))
   start <= end
     and after == before[..start] + before[start..end].map(byte => byte.unmarked()) + before[end..]
+}
+
+spec fn Kit.holds_deleted_secrets(self, time: Moment) -> Bool {
+  every piece in @pieces {
+    if piece.is_deleted and piece.status is :withheld(until) { until >= time }
+  }
 }
 
 spec fn Kit.deleted_secret_size(self, time: Moment) -> Int {

@@ -13,7 +13,7 @@ type Model {
   edition: List<Byte> = [],
   marks: Map<Byte, List<Int>> = Map(),      // The hours of every marking in the draft.
   embargoes: Map<Byte, List<Int>> = Map(),  // The same for the edition.
-  replaced: Map<Byte, List<Byte>> = Map(),  // What each byte was written over, however indirectly.
+  recent_marks: List<Int> = [],             // The same for those made since the last approval.
   public: Set<Byte> = Set(),
   hour: Int = 0,
 }
@@ -35,11 +35,7 @@ fn Model.write(edit self, from: Int, to: Int, added: List<Byte>) {
   draft = @draft()
   nearby = @covered(from, to) + draft[..from].last_items(1) + draft[to..].first_items(1)
   hours = Set.of(nearby.flat_map(byte => @marks.get(byte) else [])).keys()
-  replaced = Set.of(@covered(from, to).flat_map(byte => [byte] + (@replaced.get(byte) else [])))
-  for byte in added {
-    @marks[byte] = hours
-    @replaced[byte] = replaced.keys()
-  }
+  for byte in added { @marks[byte] = hours }
 
   at = if to < draft.size {
     @history.find(draft[to]) else panic("it's there")
@@ -61,42 +57,22 @@ fn Model.mark(edit self, from: Int, to: Int, until: Int) {
     @embargoes.get_or_insert(byte, []).push(until)
   }
 
-  covered = @covered(from, to)
-  earlier = @rest_of_edit(@history.reversed(), covered[0])
-  for byte in earlier + @rest_of_edit(@history, covered[covered.size - 1]) {
-    if not @public.has(byte) { @embargoes.get_or_insert(byte, []).push(until) }
-  }
-
-  // The harm, whatever counts as an edit: the wording that these bytes replaced comes out sooner.
-  for byte in @draft()[from..to].flat_map(byte => @replaced.get(byte) else []) {
-    expect @public.has(byte) or (@embargoes.get(byte) else []).has(until)
-  }
-}
-
-// What follows `byte` in the same edit. `history` may be in either order.
-fn Model.rest_of_edit(self, history: [Byte], byte: Byte) -> List<Byte> {
-  start = 1 + (history.find(byte) else panic("it's there"))
-  var end = start
-  while end < history.size {
-    are_both_new = history[end - 1..=end].all(it => not @edition.has(it))
-    if not (are_both_new or @deleted.has(history[end])) { break }
-    end += 1
-  }
-
-  copy history[start..end]
+  @recent_marks.push(until)
 }
 
 fn Model.approve(edit self) {
   @edition = @draft()
   @history = @edition
   @embargoes = @marks
-  @replaced.clear()
+  @recent_marks.clear()
   @release()
 }
 
-// A byte is public once every marking on it has run out.
+// A byte is public once every marking on it has run out. A deleted one also waits for every marking
+// that was made since the last approval.
 fn Model.release(edit self) {
   for byte in copy @edition {
+    if @deleted.has(byte) and @recent_marks.any(until => until > @hour) { continue }
     if (@embargoes.get(byte) else []).all(until => until <= @hour) {
       @public.add(byte)
       @marks[byte] = []
@@ -215,9 +191,7 @@ fn expect_agreement(kit: Kit, model: Model, office: Office) {
   expect caught_up.assemble(kit) == model.at_office()
 }
 
-test "an office gets each public byte once, no other, and in the end the approved edition" (
-  actions: Actions,
-) {
+fn run_actions(actions: List<Action>) {
   var kit = Kit(), model = Model {}, office = Office {}
   opening: List<Action> = [:write(0, 0, 7), :write(7, 0, 7), :mark(2, 6, 2), :mark(5, 6, 4)]
   for action in opening + actions + List.filled(8, Action.pass_an_hour) {
@@ -227,4 +201,16 @@ test "an office gets each public byte once, no other, and in the end the approve
 
   while office.download(kit, model) {}
   expect office.assemble(kit) == model.edition.map(byte => some(byte))
+}
+
+test "an office gets each public byte once, no other, and in the end the approved edition" (
+  actions: Actions,
+) {
+  run_actions(actions)
+}
+
+test "that holds however far a draft gets from the edition whose secrets are falling due" (
+  actions: Actions,
+) {
+  run_actions([Action.approve] + actions.filter(action => action is not :approve))
 }
