@@ -12,15 +12,6 @@
   or find a draft's size by trying offsets.
 - **Does a marking wait for approval?** Whatever delays a release applies at once, to the approved
   edition too. Whatever brings one forward, and every edit, waits for the next approval.
-- **Which approved wording does a marking on new text postpone?** The server can't tell where in a
-  rewritten passage each old secret went. So it postpones all that's withheld of the wording that the
-  edit replaced, since a leak can't be undone. That's whatever was deleted on either side of the new
-  text, so it may hold back a neighboring secret. The next approval goes by the draft's markings alone.
-- **Should postponing a secret that was moved hold back its approved copy?** It doesn't, since the
-  server can't tell that text is the same as some that another edit deleted, even in the same sentence.
-  That copy goes out at its old time unless the draft is approved first. The alternative is for every
-  marking to postpone all of a kit's deleted secrets, which would let any unfinished draft delay an
-  approved release.
 - **Should the server check an office's reports?** It takes them on trust. The plan has the checksum,
   so an office could send `DONE` without the kit. And a cache that's corrupted, or left from a server
   that was wiped or restored, can pass for `READY`. That office finds out at the release, and downloads
@@ -37,6 +28,8 @@
 5. An office downloads each byte once, so all that's left for it at release is the withheld spans.
 6. An office is reported complete only if it has given the checksum of the edition that's approved now.
 7. Whatever the server has confirmed survives a crash.
+8. A secret that the draft has deleted never goes out before the time of any marking made on its kit
+   since the last approval, even across a crash.
 
 ## Other rules that a user would notice
 - A marking needs at least one byte and a time in the future. If its time passes before the draft is

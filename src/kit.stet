@@ -23,8 +23,12 @@ pub type Kit {
   pub readonly revision: Int = 0,         // This counts the changes that offices can see.
   pub readonly published_size: Size = 0,  // The address that the next published byte gets.
   pieces: List<Piece> = [],
-  digest: Digest? = none,  // The approved edition's. Read it only through `public_digest`.
+  digest: Digest? = none,          // The approved edition's. Read it only through `public_digest`.
+  latest_marking: Moment? = none,  // The latest time of any marking made since the last approval.
 }
+  // A deleted secret may have been moved anywhere, so any marking may be meant for it.
+  claim pieces.holds_deleted(@pieces, @latest_marking)
+  claim every pub method except [mark, approve] { @latest_marking == old @latest_marking }
   // A rejected request changes nothing.
   claim every pub method except [release] {
     if fails { identical(self, old self) }
@@ -50,6 +54,7 @@ pub Kit is store.Row
 
 pub fn Kit.new() -> Kit {
   claim result.is_valid() and result.edition() == [] and result.revision == 0
+  claim result.latest_marking is none
 
   Kit {}
 }
@@ -63,8 +68,9 @@ pub data Span { version: Int, from: Size, to: Size }
 // Replaces a span with an upload's bytes. Either may be empty. Bytes that are written in or beside
 // a secret are probably part of it, so they get its marking.
 pub fn Kit.replace(edit self, span: Span, added: Extent) {
-  // Offices see nothing of an edit.
-  claim edition_bytes(@pieces) == edition_bytes(old @pieces)
+  // Offices see nothing of an edit, and without a marking it delays nothing.
+  claim pieces.only_delays(edition_bytes(old @pieces), edition_bytes(@pieces))
+  claim if @latest_marking is none { edition_bytes(@pieces) == edition_bytes(old @pieces) }
 
   claim if succeeds {
     is_splice(draft_bytes(old @pieces), draft_bytes(@pieces), span, added)
@@ -77,6 +83,7 @@ pub fn Kit.replace(edit self, span: Span, added: Extent) {
       span,
       added.size,
       draft_bytes(@pieces).get(span.from)?.marked_until,
+      @latest_marking,
     )
   }
 
@@ -84,10 +91,12 @@ pub fn Kit.replace(edit self, span: Span, added: Extent) {
   claim if (old self).has_span(span) and (old self).has_room(3, added.size) { succeeds }
 
   selection = @select(span)
-  var replacement = selection.inside.map(piece => piece.delete())
-  proof pieces.same_edition(selection.inside, replacement)
-  proof pieces.all_deleted(replacement)
-  proof pieces.tracked_deleted(selection.inside, replacement)
+  deleted = selection.inside.map(piece => piece.delete())
+  proof pieces.same_edition(selection.inside, deleted)
+  proof pieces.all_deleted(deleted)
+  proof pieces.tracked_deleted(selection.inside, deleted)
+  var replacement = pieces.hold_deleted(deleted, @latest_marking)
+  proof pieces.deleted_secrets_kept(tracked_bytes(deleted), tracked_bytes(replacement))
   marking = selection.nearby_marking()
   if added.size > 0 {
     replacement.push(Piece { extent: added, marked_until: marking })
@@ -95,6 +104,7 @@ pub fn Kit.replace(edit self, span: Span, added: Extent) {
 
   prove draft_bytes(replacement) == pieces.extent_bytes(added, marking, :unapproved)
   @set_draft(selection.with_inside(replacement))
+  proof delays_keep_addresses(edition_bytes(old @pieces), @pieces)
 }
 
 // The new bytes take the span's place, and the rest keep their markings. No byte in or beside the
@@ -116,13 +126,14 @@ spec fn is_tracked_edit(
   span: Span,
   size: Int,
   marking: Moment?,
+  latest_marking: Moment?,
 ) -> Bool {
   (start, end) = (pieces.span_start(before, span.from), pieces.span_end(before, span.to))
   new = TrackedByte { is_deleted: false, marked_until: marking, in_edition: none }
   start <= end
     and after
       == before[..start]
-        + before[start..end].map(byte => byte.deleted())
+        + before[start..end].map(byte => byte.deleted().held_if_deleted(latest_marking))
         + range_list(0, size).map(_ => new)
         + before[end..]
     and (size == 0
@@ -135,7 +146,10 @@ pub fn Kit.mark(edit self, span: Span, release: Moment, now: Moment) {
   claim @keeps_embargoes(old self, now)
 
   // The harm: a secret that the editor can no longer see or mark comes out before this time.
-  claim if succeeds { @holds_deleted_secrets(release) }
+  claim if succeeds { pieces.holds_deleted(@pieces, release) }
+  claim if succeeds {
+    @latest_marking == max((old @latest_marking) else release, release)
+  }
 
   // Each byte of the span gets the later of its old time and this one, and no other byte changes.
   spec draft = draft_bytes(old @pieces)
@@ -172,15 +186,14 @@ pub fn Kit.mark(edit self, span: Span, release: Moment, now: Moment) {
   proof pieces.all_marked(selection.inside, marked, release)
   proof pieces.all_delayed(selection.inside, marked)
   proof pieces.tracked_marked(selection.inside, marked, release)
-  proof pieces.first_tracked(selection.inside)
-  @set_draft(selection.postpone_replaced(release).with_inside(marked))
+  @set_draft(pieces.hold_deleted(selection.with_inside(marked), release))
+  @latest_marking = max(@latest_marking else release, release)
   proof delays_keep_addresses(edition_bytes(old @pieces), @pieces)
   proof pieces.deleted_secrets_kept(tracked_bytes(old @pieces), tracked_bytes(@pieces))
 }
 
-// A postponement reaches the approved edition at once. It covers the span, the deleted text that
-// touches it, and the wording that was replaced by an edit in which it starts or ends. Nothing
-// else changes.
+// A postponement reaches the approved edition at once. It marks the span and the deleted text that
+// touches it, and holds back all other deleted text. Nothing else changes.
 spec fn is_tracked_marking(
   before: [TrackedByte],
   after: [TrackedByte],
@@ -188,11 +201,9 @@ spec fn is_tracked_marking(
   release: Moment,
 ) -> Bool {
   (start, end) = (pieces.span_start(before, span.from), pieces.span_end(before, span.to))
-  start < end
-    and after
-      == pieces.with_end_postponed(before[..start], before[start].in_edition is none, release)
-        + before[start..end].map(byte => byte.marked(release))
-        + pieces.with_start_postponed(before[end..], before[end - 1].in_edition is none, release)
+  if start >= end { return false }
+  marked = before[..start] + before[start..end].map(byte => byte.marked(release)) + before[end..]
+  after == marked.map(byte => byte.held_if_deleted(release))
 }
 
 // Takes every marking off a span's bytes. The approved edition keeps them until the next approval.
@@ -231,12 +242,6 @@ spec fn is_tracked_unmarking(before: [TrackedByte], after: [TrackedByte], span: 
     and after == before[..start] + before[start..end].map(byte => byte.unmarked()) + before[end..]
 }
 
-spec fn Kit.holds_deleted_secrets(self, time: Moment) -> Bool {
-  every piece in @pieces {
-    if piece.is_deleted and piece.status is :withheld(until) { until >= time }
-  }
-}
-
 spec fn Kit.deleted_secret_size(self, time: Moment) -> Int {
   pieces.deleted_secret_size(tracked_bytes(@pieces), time)
 }
@@ -261,6 +266,8 @@ fn Kit.select(self, span: Span) -> Selection {
 }
 
 fn Kit.set_draft(edit self, take changed: List<Piece>) {
+  proved require pieces.holds_deleted(changed, @latest_marking)
+
   if changed.size > max_pieces or changed.sum(piece => piece.extent.size) > max_kit_bytes {
     fail Rejection.full
   }
@@ -289,6 +296,7 @@ pub fn Kit.approve(edit self, version: Int, digest: Digest, now: Moment) {
   }
 
   claim if succeeds { is_approval(draft_bytes(old @pieces), @edition(), now) }
+  claim if succeeds { @latest_marking is none }
 
   // The edition is the draft's pieces, in order, and each is withheld until its marked time.
   spec draft = (old @pieces).filter(piece => not piece.is_deleted)
@@ -310,6 +318,7 @@ pub fn Kit.approve(edit self, version: Int, digest: Digest, now: Moment) {
   proof approval_keeps_addresses(@pieces, now, @published_size)
   @pieces = @pieces.filter(piece => not piece.is_deleted).map(piece => piece.approve(now))
   @digest = digest
+  @latest_marking = none
   @version += 1
   @publish_due(now)
 }

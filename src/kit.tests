@@ -205,7 +205,7 @@ test "a postponement reaches the approved wording from anywhere in the text that
   expect desk.at_office() == "We buy Acme now"
 }
 
-test "a postponement leaves alone the wording that another edit replaced" {
+test "a postponement holds back the wording that another edit replaced" {
   var desk = desk_with("Acme$5bn")
   desk.mark(0, 8, 2)
   desk.approve()
@@ -213,8 +213,35 @@ test "a postponement leaves alone the wording that another edit replaced" {
   is_rewritten = each(true, false)
   if is_rewritten { desk.write(4, 8, "$6bn") }
   desk.mark(if is_rewritten { each(4, 5) } else { 4 }, 8, 5)
+  desk.go_to(4)
+  expect desk.at_office() == "_"
+  desk.go_to(5)
+  expect desk.at_office() == "Acme$5bn"
+}
+
+test "a deleted secret waits for the latest marking, even one that's been taken off" {
+  var desk = desk_with("We buy Acme for $5m")
+  for (from, to) in [(7, 11), (16, 19)] { desk.mark(from, to, 2) }
+  desk.approve()
+  for until in [5, 3] { desk.mark(16, 19, until) }
+  desk.unmark(16, 19)
+  desk.write(7, 11, "")
+  desk.go_to(4)
+  expect desk.at_office() == "We buy _ for _"
+  desk.go_to(5)
+  expect desk.at_office() == "We buy Acme for $5m"
+}
+
+test "holding back a deleted secret doesn't delay what's typed in its place" {
+  var desk = desk_with("We buy Acme for $5m")
+  for (from, to) in [(7, 11), (16, 19)] { desk.mark(from, to, 2) }
+  desk.approve()
+  desk.write(7, 11, "")
+  desk.mark(12, 15, 5)
+  desk.write(7, 7, "Beta")
+  desk.approve()
   desk.go_to(2)
-  expect desk.at_office() == "Acme_"
+  expect desk.at_office() == "We buy Beta for _"
 }
 
 test "a postponement reaches approved wording that was deleted after the new wording was typed" {
@@ -253,7 +280,7 @@ test "however a secret is retyped, postponing any of the new wording holds back 
   desk.mark(7, 11, 2)
   desk.mark(16, 17, 2)
   desk.approve()
-  desk.write(16, 17, "#")  // This secret is rewritten too, but isn't postponed.
+  desk.write(16, 17, "#")  // This secret is rewritten too, so it's held back as well.
 
   for pick in deleted_first {
     (from, to) = desk.pick(pick, byte => byte is 'A'..='Z') else break
@@ -269,7 +296,7 @@ test "however a secret is retyped, postponing any of the new wording holds back 
   (from, to) = desk.pick(postponed, byte => byte.is_digit()) else panic("it was typed")
   desk.mark(from, to, 5)
   desk.go_to(4)
-  expect desk.at_office() == "we buy _ for $"
+  expect desk.at_office() == "we buy _ for _"
   desk.go_to(5)
   expect desk.at_office() == "we buy ACME for $"
 }

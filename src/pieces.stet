@@ -51,10 +51,14 @@ pub fn Piece.mark(self, release: Moment) -> Piece {
   }
 }
 
-// Delays the approved edition's release of these bytes, and leaves the draft alone.
-fn Piece.postpone(self, release: Moment) -> Piece {
-  :withheld(until) = @status else return self
-  Piece { ..self, status: :withheld(max(until, release)) }
+// Delays the approved edition's release of a deleted secret. Its marking stays as it is, since
+// that passes to whatever is typed in its place.
+fn Piece.hold_if_deleted(self, time: Moment?) -> Piece {
+  if @is_deleted and @status is :withheld(until) and time is some(release) {
+    Piece { ..self, status: :withheld(max(until, release)) }
+  } else {
+    self
+  }
 }
 
 pub fn Piece.unmark(self) -> Piece {
@@ -108,6 +112,13 @@ pub fn select(pieces: [Piece], from: Size, to: Size) -> Selection {
   claim result.before.size + result.inside.size + result.after.size <= pieces.size + 2
   claim total_size(result.before) + total_size(result.inside) + total_size(result.after)
     == total_size(pieces)
+  claim every time: Moment? {
+    if holds_deleted(pieces, time) {
+      holds_deleted(result.before, time)
+        and holds_deleted(result.inside, time)
+        and holds_deleted(result.after, time)
+    }
+  }
 
   spec tracked = tracked_bytes(pieces)
   claim tracked_bytes(result.before) + tracked_bytes(result.inside) + tracked_bytes(result.after)
@@ -136,6 +147,13 @@ pub fn Selection.with_inside(self, inside: List<Piece>) -> List<Piece> {
     == tracked_bytes(@before) + tracked_bytes(inside) + tracked_bytes(@after)
   claim result.size == @before.size + inside.size + @after.size
   claim total_size(result) == total_size(@before) + total_size(inside) + total_size(@after)
+  claim every time: Moment? {
+    if holds_deleted(@before, time)
+        and holds_deleted(inside, time)
+        and holds_deleted(@after, time) {
+      holds_deleted(result, time)
+    }
+  }
 
   proof joined(@before, inside)
   proof joined(@before + inside, @after)
@@ -163,99 +181,25 @@ pub fn Selection.nearby_marking(self) -> Moment? {
   latest
 }
 
-// New text may have been typed before or after the wording that it replaces was deleted, so that
-// wording can be on either side of it. If the range has any of the new text, all of that wording
-// may hold the same secret.
-pub fn Selection.postpone_replaced(self, release: Moment) -> Selection {
-  require not @inside.is_empty()
+pub fn hold_deleted(pieces: [Piece], time: Moment?) -> List<Piece> {
+  claim tracked_bytes(result) == tracked_bytes(pieces).map(byte => byte.held_if_deleted(time))
+  claim holds_deleted(result, time)
+  claim if time is none { result == pieces }
+  claim result.size == pieces.size and total_size(result) == total_size(pieces)
+  claim draft_bytes(result) == draft_bytes(pieces)
+  claim only_delays(edition_bytes(pieces), edition_bytes(result))
 
-  claim result.inside == @inside
-  claim only_postpones(@before, result.before) and only_postpones(@after, result.after)
-  claim tracked_bytes(result.before)
-    == with_end_postponed(tracked_bytes(@before), @inside[0].status is :unapproved, release)
-  claim tracked_bytes(result.after) == with_start_postponed(
-    tracked_bytes(@after),
-    @inside[@inside.size - 1].status is :unapproved,
-    release,
-  )
-
-  start = edit_start(@before, @inside[0])
-  before = copy @before[..start] + @before[start..].map(piece => piece.postpone(release))
-  proof {
-    tracked_postponed(@before[start..], before[start..], release)
-    tracked_joined(@before[..start], @before[start..])
-    tracked_joined(@before[..start], before[start..])
-    same_draft(@before, before)
-    all_delayed(@before, before)
-  }
-
-  end = edit_end(@inside[@inside.size - 1], @after)
-  after = @after[..end].map(piece => piece.postpone(release)) + copy @after[end..]
-  proof {
-    tracked_postponed(@after[..end], after[..end], release)
-    tracked_joined(@after[..end], @after[end..])
-    tracked_joined(after[..end], @after[end..])
-    same_draft(@after, after)
-    all_delayed(@after, after)
-  }
-
-  Selection { ..self, before, after }
+  held = pieces.map(piece => piece.hold_if_deleted(time))
+  proof tracked_held(pieces, held, time)
+  proof same_draft(pieces, held)
+  proof all_delayed(pieces, held)
+  held
 }
 
-pub spec fn only_postpones(before: [Piece], after: [Piece]) -> Bool {
-  after.size == before.size
-    and total_size(after) == total_size(before)
-    and draft_bytes(after) == draft_bytes(before)
-    and only_delays(edition_bytes(before), edition_bytes(after))
-}
-
-// Where in `pieces` the edit starts that goes on into `next`.
-fn edit_start(pieces: [Piece], next: Piece) -> Size {
-  spec start = rewrite_start(tracked_bytes(pieces), next.status is :unapproved)
-  claim result <= pieces.size and tracked_bytes(pieces[..result]).size == start
-
-  var is_next_new = next.status is :unapproved
-  for index, piece in reverse pieces {
-    invariant rewrite_start(tracked_bytes(pieces[..index]), is_next_new) == start
-
-    is_new = piece.status is :unapproved
-    if not (piece.is_deleted or (is_new and is_next_new)) { return index + 1 }
-    proof rewrite_starts_before_run(
-      tracked_bytes(pieces[..index]),
-      piece.tracked_bytes(),
-      is_new,
-      is_next_new,
-    )
-    is_next_new = is_new
-  }
-
-  0
-}
-
-// Where in `pieces` the edit ends that goes on from `previous`.
-fn edit_end(previous: Piece, pieces: [Piece]) -> Size {
-  spec end = rewrite_end(tracked_bytes(pieces), previous.status is :unapproved)
-  claim result <= pieces.size and tracked_bytes(pieces[..result]).size == end
-
-  var is_previous_new = previous.status is :unapproved
-  for index, piece in pieces {
-    invariant tracked_bytes(pieces[..index]).size
-        + rewrite_end(tracked_bytes(pieces[index..]), is_previous_new)
-      == end
-
-    proof tracked_joined([piece], pieces[index + 1..])
-    is_new = piece.status is :unapproved
-    if not (piece.is_deleted or (is_new and is_previous_new)) { return index }
-    proof rewrite_ends_after_run(
-      piece.tracked_bytes(),
-      tracked_bytes(pieces[index + 1..]),
-      is_new,
-      is_previous_new,
-    )
-    is_previous_new = is_new
-  }
-
-  pieces.size
+// Whether no deleted secret falls due before that time.
+pub fn holds_deleted(pieces: [Piece], time: Moment?) -> Bool {
+  release = time else return true
+  not pieces.any(piece => piece.is_deleted and piece.status is :withheld(until) and until < release)
 }
 
 type Side = left | right
@@ -276,6 +220,11 @@ fn split(pieces: [Piece], at: Size, deleted_side: Side = :left) -> (List<Piece>,
   claim tracked_bytes(result.0) + tracked_bytes(result.1) == tracked_bytes(pieces)
   claim result.0.size + result.1.size <= pieces.size + 1
   claim total_size(result.0) + total_size(result.1) == total_size(pieces)
+  claim every time: Moment? {
+    if holds_deleted(pieces, time) {
+      holds_deleted(result.0, time) and holds_deleted(result.1, time)
+    }
+  }
 
   var remaining = at
   for index, piece in pieces {

@@ -31,6 +31,10 @@ pub spec fn TrackedByte.postponed(self, release: Moment) -> TrackedByte {
   }
 }
 
+pub spec fn TrackedByte.held_if_deleted(self, time: Moment?) -> TrackedByte {
+  if @is_deleted and time is some(release) { @postponed(release) } else { self }
+}
+
 pub spec fn TrackedByte.marked(self, release: Moment) -> TrackedByte {
   if @in_edition?.address is not none { return self }
   TrackedByte { ..@postponed(release), marked_until: max(@marked_until else release, release) }
@@ -57,44 +61,6 @@ pub spec fn span_end(bytes: [TrackedByte], to: Int) -> Int {
 
   if bytes.size == 0 or draft_count(bytes) <= to { return bytes.size }
   span_end(bytes[..bytes.size - 1], to)
-}
-
-// Where the edit starts that goes on from the end of `bytes`, into new text if `is_next_new`.
-pub spec fn rewrite_start(bytes: [TrackedByte], is_next_new: Bool) -> Int {
-  claim 0 <= result <= bytes.size
-
-  last = bytes.last() else return 0
-  is_new = last.in_edition is none
-  if not (last.is_deleted or (is_new and is_next_new)) { return bytes.size }
-  rewrite_start(bytes[..bytes.size - 1], is_new)
-}
-
-// Where the edit ends that goes on into the start of `bytes`, from new text if `is_previous_new`.
-pub spec fn rewrite_end(bytes: [TrackedByte], is_previous_new: Bool) -> Int {
-  claim 0 <= result <= bytes.size
-
-  first = bytes.first() else return 0
-  is_new = first.in_edition is none
-  if not (first.is_deleted or (is_new and is_previous_new)) { return 0 }
-  1 + rewrite_end(bytes[1..], is_new)
-}
-
-pub spec fn with_end_postponed(
-  bytes: [TrackedByte],
-  is_next_new: Bool,
-  release: Moment,
-) -> [TrackedByte] {
-  start = rewrite_start(bytes, is_next_new)
-  bytes[..start] + bytes[start..].map(byte => byte.postponed(release))
-}
-
-pub spec fn with_start_postponed(
-  bytes: [TrackedByte],
-  is_previous_new: Bool,
-  release: Moment,
-) -> [TrackedByte] {
-  end = rewrite_end(bytes, is_previous_new)
-  bytes[..end].map(byte => byte.postponed(release)) + bytes[end..]
 }
 
 // ## Lemmas
@@ -144,7 +110,7 @@ proof fn span_ends_before(front: [TrackedByte], after: [TrackedByte]) {
   if after.size > 0 { span_ends_before(front, after[..after.size - 1]) }
 }
 
-pub proof fn first_tracked(pieces: [Piece]) {
+proof fn first_tracked(pieces: [Piece]) {
   claim tracked_bytes(pieces).first() == pieces.first()?.tracked_bytes().first()
 
   if pieces.size > 0 { first_tracked(pieces[..pieces.size - 1]) }
@@ -185,14 +151,14 @@ pub proof fn tracked_marked(before: [Piece], after: [Piece], release: Moment) {
   }
 }
 
-proof fn tracked_postponed(before: [Piece], after: [Piece], release: Moment) {
+proof fn tracked_held(before: [Piece], after: [Piece], time: Moment?) {
   require before.size == after.size
-  require every i in 0..before.size { after[i] == before[i].postpone(release) }
+  require every i in 0..before.size { after[i] == before[i].hold_if_deleted(time) }
 
-  claim tracked_bytes(after) == tracked_bytes(before).map(byte => byte.postponed(release))
+  claim tracked_bytes(after) == tracked_bytes(before).map(byte => byte.held_if_deleted(time))
 
   if before.size > 0 {
-    tracked_postponed(before[..before.size - 1], after[..after.size - 1], release)
+    tracked_held(before[..before.size - 1], after[..after.size - 1], time)
   }
 }
 
@@ -202,41 +168,6 @@ proof fn tracked_outlasted(marking: Moment?, pieces: [Piece]) {
   claim every byte in tracked_bytes(pieces) { outlasts(marking, byte.marked_until) }
 
   if pieces.size > 0 { tracked_outlasted(marking, pieces[..pieces.size - 1]) }
-}
-
-// An edit has all of a piece's bytes, or none of them.
-proof fn rewrite_starts_before_run(
-  front: [TrackedByte],
-  run: [TrackedByte],
-  is_new: Bool,
-  is_next_new: Bool,
-) {
-  require run.size > 0
-  require every byte in run {
-    (byte.in_edition is none) == is_new and (byte.is_deleted or (is_new and is_next_new))
-  }
-
-  claim rewrite_start(front + run, is_next_new) == rewrite_start(front, is_new)
-
-  if run.size > 1 {
-    rewrite_starts_before_run(front, run[..run.size - 1], is_new, is_new)
-  }
-}
-
-proof fn rewrite_ends_after_run(
-  run: [TrackedByte],
-  back: [TrackedByte],
-  is_new: Bool,
-  is_previous_new: Bool,
-) {
-  require run.size > 0
-  require every byte in run {
-    (byte.in_edition is none) == is_new and (byte.is_deleted or (is_new and is_previous_new))
-  }
-
-  claim rewrite_end(run + back, is_previous_new) == run.size + rewrite_end(back, is_new)
-
-  if run.size > 1 { rewrite_ends_after_run(run[1..], back, is_new, is_new) }
 }
 
 pub proof fn deleted_secrets_kept(before: [TrackedByte], after: [TrackedByte]) {
