@@ -1,6 +1,10 @@
 # Notes
 
 ## Open questions about the spec
+- **Which markings in an older data folder came after the last approval?** Builds before the rule on
+  deleted secrets didn't save that. If a kit's draft has edits, all of its markings count, so a deleted
+  secret may be late. Otherwise none does. Nor does one that was taken off new text. After upgrading,
+  repeat any such postponement that's still unapproved, if it should cover what's deleted.
 - **What if an editor marks bytes that offices can already download?** The promise can't be kept for
   those, so the marking is refused. To pull them back, replace them, mark the replacement and
   approve. An office that has downloaded them keeps what it has.

@@ -50,7 +50,38 @@ pub type Kit {
     }
   }
 
-pub Kit is store.Row
+pub Kit is store.Row {
+  version = 2
+
+  // Version 1 doesn't say when a marking was made. In a draft with edits, any of them may be new.
+  fn upgrade(take old: KitV1) -> Kit {
+    is_edited = old.pieces.any(piece => piece.is_deleted or piece.status is :unapproved)
+    latest_marking = if is_edited {
+      old.pieces.filter_map(piece => piece.held_until()).max()
+    } else {
+      none
+    }
+
+    Kit {
+      version: old.version,
+      revision: old.revision,
+      published_size: old.published_size,
+      pieces: pieces.hold_deleted(old.pieces, latest_marking),
+      digest: old.digest,
+      latest_marking,
+    }
+  }
+}
+
+type KitV1 {
+  version: Int = 0,
+  revision: Int = 0,
+  published_size: Size = 0,
+  pieces: List<Piece> = [],
+  digest: Digest? = none,
+}
+
+pub KitV1 is store.Row
 
 pub fn Kit.new() -> Kit {
   claim result.is_valid() and result.edition() == [] and result.revision == 0

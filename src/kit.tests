@@ -311,3 +311,30 @@ test "a secret that's retyped is still marked after the text beside it was unmar
   desk.approve()
   expect desk.at_office() == "We acquire _ now"
 }
+
+// Saves the kit as version 1 did, and reads it back.
+fn Desk.upgrade(edit self) {
+  @kit = Kit.upgrade(KitV1 {
+    version: @kit.version,
+    revision: @kit.revision,
+    published_size: @kit.published_size,
+    pieces: @kit.pieces,
+    digest: @kit.digest,
+  })
+}
+
+test "the markings of a kit from version 1 count as new if its draft has edits" {
+  var desk = desk_with("We buy Acme for $5m")
+  desk.mark(7, 11, 2)
+  desk.mark(16, 19, 5)
+  desk.approve()
+  is_edited = each(false, true)
+  if is_edited { desk.write(0, 2, "we") }
+  desk.upgrade()
+
+  desk.write(7, 11, "")
+  desk.go_to(4)
+  expect desk.at_office() == if is_edited { "We buy _ for _" } else { "We buy Acme for _" }
+  desk.go_to(5)
+  expect desk.at_office() == "We buy Acme for $5m"
+}

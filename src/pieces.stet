@@ -73,6 +73,11 @@ pub fn Piece.approve(self, now: Moment) -> Piece {
   Piece { ..self, status: :withheld(@marked_until else now) }
 }
 
+// The latest time that it has, in the draft or the edition.
+pub fn Piece.held_until(self) -> Moment? {
+  if @status is :withheld(until) { until } else { @marked_until }
+}
+
 pub fn Piece.is_due(self, now: Moment) -> Bool { @status is :withheld(until) and until <= now }
 
 pub fn Piece.publish(self, address: Size) -> Piece {
