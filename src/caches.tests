@@ -1,0 +1,102 @@
+// The office's program, when its cache may not hold the kit's bytes.
+import server/scenarios { host, HostProcess, kill, main_host, move_clock, start, wait }
+import ./clients { approve, ask, send, sign_in_editor, start_office, ten_oclock, with_server }
+
+with scenarios
+
+const rehearsal: Str = "Test 1 XXXX test"
+const launch: Str = "We buy Acme today."
+
+// Leaves "kit" approved and at version 3, with bytes 7 to 11 withheld until ten o'clock.
+fn make_kit(text: Str) {
+  sign_in_editor("ann")
+  expect ask("ann", "CREATE kit") == "OK 0"
+  expect send("ann", "EDIT kit 0 0 0 {text.size}\n{text}") == "OK 1\n"
+  expect ask("ann", "MARK kit 1 7 11 {ten_oclock}") == "OK 2"
+  approve(2, text)
+}
+
+fn preload() -> HostProcess {
+  office = start_office("oslo")
+  expect_ready_soon()
+  office
+}
+
+fn expect_ready_soon() {
+  wait(10s)
+  expect ask("ann", "STATUS kit").ends_with("READY 0 oslo")
+}
+
+fn wipe_server() {
+  scenarios.close("ann")
+  kill()
+  for path in main_host().edit_disk(disk => disk.files.keys()) { scenarios.remove_file(path) }
+  start([])
+}
+
+// What all the programs send while `steps` runs, with one text for each write.
+fn traffic_during(steps: fn()) -> List<Text> {
+  earlier = Net.write.calls.size
+  steps()
+  Net.write.calls[earlier..].map(call => call.args.bytes.utf8_lossy())
+}
+
+// The bytes of the kit that are sent while `steps` runs.
+fn downloaded_during(steps: fn()) -> Text {
+  frames = traffic_during(steps).join("").split_text("DATA ").list()[1..].map(frame => {
+    (heading, rest) = frame.cut('\n')
+    copy (rest else "")[..number_at(heading, 1)]
+  })
+
+  frames.join("")
+}
+
+fn number_at(line: Str, word: Int) -> Int {
+  line.words().get(word)?.to_int() else panic("it's a number")
+}
+
+fn expect_release_sends_only_the_secret(office: HostProcess, edition: Str) {
+  downloaded = downloaded_during(() => {
+    move_clock(1h)
+    expect office.wait_for_exit(10s) == 0
+  })
+
+  expect downloaded == "Acme"
+  expect host("oslo").read_file("kit.bin") == edition
+}
+
+test "an office replaces a rehearsal's bytes before the release, even if it kept running" {
+  with_server(() => {
+    make_kit(rehearsal)
+    var office = preload()
+    is_stopped = each(true, false)
+    if is_stopped { office.signal(:kill) }
+    wipe_server()
+    make_kit(launch)
+    if is_stopped { office = start_office("oslo") }
+
+    expect_ready_soon()
+    expect_release_sends_only_the_secret(office, launch)
+  })
+}
+
+test "an office mends a changed byte before the release" {
+  with_server(() => {
+    make_kit(launch)
+    preload().signal(:kill)
+    host("oslo").write_file("cache/kit/bytes", "We bux  today.")
+
+    office = preload()
+    expect host("oslo").read_file("cache/kit/bytes") == "We buy  today."
+    expect_release_sends_only_the_secret(office, launch)
+  })
+}
+
+test "a sound cache isn't downloaded again" {
+  with_server(() => {
+    make_kit(launch)
+    expect downloaded_during(() => preload().signal(:kill)) == "We buy  today."
+    expect downloaded_during(() => preload().signal(:kill)) == ""
+    expect_release_sends_only_the_secret(preload(), launch)
+  })
+}
