@@ -100,3 +100,51 @@ test "a sound cache isn't downloaded again" {
     expect_release_sends_only_the_secret(preload(), launch)
   })
 }
+
+// An office that has reported an address must never turn out to need a byte below it.
+fn expect_reports_were_true(traffic: [Text]) {
+  var reported = 0
+  for text in traffic {
+    if text.starts_with("HAVE ") { reported = max(reported, number_at(text, 2)) }
+    if text.starts_with("DATA ") { expect number_at(text, 1) >= reported }
+  }
+}
+
+type Address = Int where 0 <= it <= 20
+
+type Damage = change(at: Address, to: u8) | cut(size: Address) | shift | claim_address(Address)
+type Damages = List<Damage> where it.size <= 3
+
+fn damage_cache(damage: Damage) {
+  var bytes = host("oslo").read_file_bytes("cache/kit/bytes") else panic("it was preloaded")
+  match damage {
+    :change(at, to) => if at < bytes.size { bytes[at] = to }
+    :cut(size) => bytes.truncate(size)
+    :shift => bytes.insert(0, 'x')
+    :claim_address(address) => host("oslo").write_file("cache/kit/address", "{address}")
+  }
+
+  host("oslo").write_file("cache/kit/bytes", bytes)
+}
+
+test "whatever an office's cache holds, it only reports right bytes, and has them by the release" (
+  damages: Damages,
+  is_edited: Bool,
+) {
+  with_server(() => {
+    make_kit(launch)
+    preload().signal(:kill)
+    for damage in damages { damage_cache(damage) }
+
+    // This leaves a gap in the addresses, and adds some that the office hasn't reached.
+    edition: Str = if is_edited { "We sell Acme today." } else { launch }
+    if is_edited {
+      expect send("ann", "EDIT kit 3 3 6 4\nsell") == "OK 4\n"
+      approve(4, edition)
+    }
+
+    expect_reports_were_true(
+      traffic_during(() => expect_release_sends_only_the_secret(preload(), edition))
+    )
+  })
+}
