@@ -110,6 +110,9 @@ fn Twin.transcript(self, editor: Str, office: Str, guess: Str) -> List<Text> {
     replies.push("{heading} {oslo}")
     revision = heading.words().get(1) else panic("it has a revision")
     replies.push(ask(office, "DONE {@name} {revision} {digest(guess)}"))
+    for request in ["CHECK", "FETCH"] {
+      replies.push(ask(office, "{request} {@name} {revision} {address / 3} {address}"))
+    }
   }
 
   replies

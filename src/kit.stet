@@ -482,6 +482,24 @@ pub fn Kit.next_parcels(self, from: Size, max_bytes: Size) -> List<shipping.Parc
   shipping.next_parcels(@pieces, from, max_bytes)
 }
 
+// The bytes that a revision has from the address `from` up to but not including `to`.
+pub data Addresses { revision: Int, from: Size, to: Size }
+
+// Returns the first of those bytes, or nothing if there are none.
+pub fn Kit.parcels_in(self, range: Addresses, max_bytes: Size) -> List<shipping.Parcel> {
+  // They're all published, and are given their own addresses.
+  claim every parcel in result { shipping.is_in_edition(parcel, @edition()) }
+
+  first = @next_parcels(range.from, 1).first() else return []
+  if first.address >= range.to { return [] }
+  @next_parcels(range.from, min(max_bytes, range.to - first.address))
+}
+
+pub fn Kit.check_addresses(self, range: Addresses) {
+  @check_address(range.to)
+  if range.revision != @revision { fail Rejection.stale }
+}
+
 pub fn Kit.missing_size(self, from: Size) -> Int { shipping.missing_size(@pieces, from) }
 
 // ## Storage

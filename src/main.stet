@@ -17,9 +17,9 @@ import ./state { database }
 import ./talk
 import ./uploads { Uploads }
 
-// An upload is only read to send its published bytes, or to check the checksum of an approval.
+// An upload is only read to send its published bytes or their checksums, or to check an approval.
 claim never uses Uploads.read except [offices.read_parcels]
-claim never uses offices.read_parcels except [offices.send_news]
+claim never uses offices.read_parcels except [offices.send_news, offices.send_range]
 claim never uses Uploads.digest except [editors.approve]
 
 // `State.rules` lets an approval bring a release forward, so nothing else may make one.

@@ -4,7 +4,7 @@ import server/listener { Connection, EndReason }
 import server/rules
 import server/saved_state
 import ./downloads
-import ./kit { Kit }
+import ./kit { Addresses, Kit }
 import ./progress { Progress }
 import ./protocol { KitName, OfficeCommand }
 import ./rejection { Rejection }
@@ -31,6 +31,8 @@ pub fn run(edit connection: Connection, files: Uploads, office: Str, command: Of
       wait_for_news(edit connection, name, address, revision)
       send_news(edit connection, files, name, address)
     }
+    :check(name, range) => send_range(edit connection, files, name, range, :checksum)
+    :fetch(name, range) => send_range(edit connection, files, name, range, :bytes)
     :have(name, address) => {
       record(name, office, (progress, kit) => progress.report_address(kit, address))
       connection.send("OK\n")
@@ -90,7 +92,7 @@ fn send_news(edit connection: Connection, files: Uploads, name: KitName, address
   }
 
   // Frames are made from what was read for the parcels that the kit picked.
-  claim before replies.frames(runs, body) {
+  claim before replies.frames(runs, body, _) {
     last Kit.next_parcels returned parcels
       and last shipping.runs(parcels) returned made
       and made == runs
@@ -118,6 +120,42 @@ fn send_news(edit connection: Connection, files: Uploads, name: KitName, address
     connection.send(replies.frames(shipping.runs(parcels), read_parcels(files, parcels)))
 
     // Sending to a fast office may never wait, and releases mustn't be held up by it.
+    if not tasks.yield_now() { fail EndReason.aborted }
+  }
+}
+
+// Sends frames for the published bytes in a range. It gives up as soon as the revision changes, so
+// that the office can turn to the release.
+fn send_range(
+  edit connection: Connection,
+  files: Uploads,
+  name: KitName,
+  range: Addresses,
+  detail: replies.Detail,
+) {
+  // As in a download, frames are made from the parcels that the last saved kit picked.
+  claim before Kit.parcels_in(kit, _, _) {
+    last saved_state.Database<State>.state returned saved and saved.has_kit(name, kit)
+  }
+
+  claim before replies.frames(runs, body, _) {
+    last Kit.parcels_in returned parcels
+      and last shipping.runs(parcels) returned made
+      and made == runs
+      and last read_parcels(_, parcels) returned bytes
+      and bytes == body
+  }
+
+  var rest = range
+  loop {
+    parcels = database.state().read_kit(name, kit => {
+      kit.check_addresses(rest)
+      kit.parcels_in(rest, chunk_size)
+    })
+
+    last = parcels.last() else return connection.send("OK\n")
+    rest.from = last.end()
+    connection.send(replies.frames(shipping.runs(parcels), read_parcels(files, parcels), detail))
     if not tasks.yield_now() { fail EndReason.aborted }
   }
 }

@@ -31,6 +31,8 @@ test "to an office, a kit that was never approved doesn't exist" {
     expect ask("oslo", "SYNC kit 0 0") == "ERR missing"
     expect ask("oslo", "SYNC other 0 0") == "ERR missing"
     expect ask("oslo", "HAVE kit 0") == "ERR missing"
+    expect ask("oslo", "CHECK kit 0 0 4") == "ERR missing"
+    expect ask("oslo", "FETCH kit 0 0 4") == "ERR missing"
     expect ask("oslo", "DONE kit 0 {clients.digest("text")}") == "ERR missing"
   })
 }
@@ -93,5 +95,30 @@ test "another request ends a SYNC's wait, and both are answered in order" {
   with_kit(() => {
     expect send("oslo", "SYNC kit 13 1\n") == ""
     expect ask("oslo", "HAVE kit 13") == "PLAN 1 5\nCOPY 0 7\nHOLE\nCOPY 7 5\nHOLE\nCOPY 12 1\nOK"
+  })
+}
+
+fn expect_range(range: Str, runs: [(Int, Str)]) {
+  sums = runs.map(((address, text)) => "SUM {address} {text.size} {clients.digest(text)}\n")
+  frames = runs.map(((address, text)) => frame(address, text))
+  expect ask("oslo", "CHECK kit {range}") == sums.join("") + "OK"
+  expect ask("oslo", "FETCH kit {range}") == frames.join("") + "OK"
+}
+
+test "an office can check or fetch just the edition's bytes in a range of addresses" {
+  with_kit(() => {
+    expect_range("1 0 13", [(0, "We buy  for .")])
+    expect_range("1 3 6", [(3, "buy")])
+    for empty in ["1 3 3", "1 6 3", "1 99 13"] { expect_range(empty, []) }
+
+    expect send("ann", "EDIT kit 4 3 6 4\nsell") == "OK 5\n"
+    approve(5, "We sell Acme for $5bn.")
+    expect_range("2 0 17", [(0, "We "), (6, "  for .sell")])
+    expect_range("2 4 9", [(6, "  f")])
+    expect_range("2 3 6", [])
+    for request in ["CHECK", "FETCH"] {
+      expect ask("oslo", "{request} kit 1 0 13") == "ERR stale"
+      expect ask("oslo", "{request} kit 2 0 18") == "ERR ahead"
+    }
   })
 }

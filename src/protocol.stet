@@ -1,7 +1,7 @@
 // Parses the lines that clients send. README.md lists the commands.
 import codec
 import time
-import ./kit { Digest, max_kit_bytes, Span }
+import ./kit { Addresses, Digest, max_kit_bytes, Span }
 
 pub const max_line_size = 512
 
@@ -39,6 +39,8 @@ pub fn parse_editor_command(line: [u8]) -> EditorCommand? {
 
 pub type OfficeCommand =
   | sync(name: KitName, address: Size, revision: Int)
+  | check(name: KitName, range: Addresses)
+  | fetch(name: KitName, range: Addresses)
   | have(name: KitName, address: Size)
   | done(name: KitName, revision: Int, digest: Digest)
 
@@ -46,6 +48,10 @@ pub fn parse_office_command(line: [u8]) -> OfficeCommand? {
   match (try line.utf8()).words().list() {
     ["SYNC", name, address, revision] =>
       :sync(try KitName.of(name), try parse_address(address), try revision.parse_digits(10))
+    ["CHECK", name, revision, from, to] =>
+      :check(try KitName.of(name), try parse_addresses(revision, from, to))
+    ["FETCH", name, revision, from, to] =>
+      :fetch(try KitName.of(name), try parse_addresses(revision, from, to))
     ["HAVE", name, address] => :have(try KitName.of(name), try parse_address(address))
     ["DONE", name, revision, digest] =>
       :done(try KitName.of(name), try revision.parse_digits(10), try parse_digest(digest))
@@ -54,6 +60,14 @@ pub fn parse_office_command(line: [u8]) -> OfficeCommand? {
 }
 
 fn parse_address(word: Str) -> Size? { Size.of(try word.parse_digits(10)) }
+
+fn parse_addresses(revision: Str, from: Str, to: Str) -> Addresses? {
+  Addresses {
+    revision: try revision.parse_digits(10),
+    from: try parse_address(from),
+    to: try parse_address(to),
+  }
+}
 
 fn parse_span(version: Str, from: Str, to: Str) -> Span? {
   Span {

@@ -6,14 +6,20 @@ import ./outlines { Section }
 import ./progress { Standing }
 import ./shipping { Step }
 
+// How much a frame gives of its bytes.
+pub table Detail | word: Str {
+  bytes          | "DATA"
+  checksum       | "SUM"
+}
+
 // One frame for each run of addresses. `body` has all of their bytes, in order.
-pub fn frames(runs: [Step], body: [u8]) -> List<u8> {
+pub fn frames(runs: [Step], body: [u8], detail: Detail = :bytes) -> List<u8> {
   var reply = List<u8>(), start = 0
   for run in runs {
     :bytes(address, size) = run else panic("a download has no holes")
     bytes = body[start..start + size]
-    reply.extend("DATA {address} {size} {codec.hex(sha256.sha256(bytes))}\n")
-    reply.extend(bytes)
+    reply.extend("{detail.word} {address} {size} {codec.hex(sha256.sha256(bytes))}\n")
+    if detail is :bytes { reply.extend(bytes) }
     start += size
   }
 

@@ -1,5 +1,5 @@
 // Proves that no reply about a kit depends on its secrets. Nothing calls this code.
-import ./kit { Kit }
+import ./kit { Addresses, Kit }
 import ./layouts { layout }
 import ./outlines { is_secret, same_markings }
 import ./pieces { DraftByte }
@@ -42,6 +42,16 @@ pub proof fn frames_keep_secrets(a: Kit, b: Kit, from: Size, max_bytes: Size) {
   }
 }
 
+// The same goes for the frames of `offices.send_range`.
+pub proof fn ranges_keep_secrets(a: Kit, b: Kit, range: Addresses, max_bytes: Size) {
+  require look_alike(a, b), a.is_valid(), b.is_valid()
+
+  spec (from_a, from_b) = (a.parcels_in(range, max_bytes), b.parcels_in(range, max_bytes))
+  claim if shipping.runs(from_a) returns first {
+    if shipping.runs(from_b) returns second { first == second }
+  }
+}
+
 pub proof fn status_keeps_secrets(a: Kit, b: Kit, progress: Progress) {
   require look_alike(a, b)
 
@@ -65,6 +75,7 @@ fn outcome(kit: Kit, take progress: Progress, command: OfficeCommand) -> Outcome
   {
     match command {
       :sync(_, address, _) => kit.check_address(address)
+      :check(_, range) | :fetch(_, range) => kit.check_addresses(range)
       :have(_, address) => progress.report_address(kit, address)
       :done(_, revision, digest) => progress.report_assembled(kit, revision, digest)
     }

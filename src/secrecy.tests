@@ -33,6 +33,9 @@ fn transcript(name: Str) -> List<Text> {
     replies.push(ask("oslo", "SYNC {name} {address} 0"))
     replies.push(ask("oslo", "HAVE {name} {address}"))
     replies.push(ask("ann", "STATUS {name}"))
+    for revision in 1..=2 {
+      replies.push(ask("oslo", "CHECK {name} {revision} 1 {address}"))
+    }
   }
 
   for revision in 1..=2 {

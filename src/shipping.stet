@@ -162,7 +162,7 @@ pub fn next_parcels(pieces: [Piece], from: Size, max_bytes: Size) -> List<Parcel
   parcels
 }
 
-spec fn is_in_edition(parcel: Parcel, edition: [EditionByte]) -> Bool {
+pub spec fn is_in_edition(parcel: Parcel, edition: [EditionByte]) -> Bool {
   parcel.extent.size > 0 and every address in parcel.address..parcel.address + parcel.extent.size {
     edition.has(parcel.byte_at(address))
   }
