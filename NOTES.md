@@ -17,9 +17,7 @@
 - **Does a marking wait for approval?** Whatever delays a release applies at once, to the approved
   edition too. Whatever brings one forward, and every edit, waits for the next approval.
 - **Should the server check an office's reports?** It takes them on trust. The plan has the checksum,
-  so an office could send `DONE` without the kit. And a cache that's corrupted, or left from a server
-  that was wiped or restored, can pass for `READY`. That office finds out at the release, and downloads
-  everything then. The alternative is to add a checksum of the published bytes to `HAVE`.
+  so an office could send `DONE` without the kit.
 - **Late, or unrecorded?** A release is saved before it's sent, so a disk that takes no writes at all
   delays it. The server logs that, and tries again every second.
 
@@ -34,6 +32,8 @@
 7. Whatever the server has confirmed survives a crash.
 8. A secret that the draft has deleted never goes out before the time of any marking made on its kit
    since the last approval, even across a crash.
+9. The office's program reports that it's ready or complete only for bytes that it has checked. Nothing
+   that's sent or answered for that check depends on a withheld span's bytes, length or checksum.
 
 ## Other rules that a user would notice
 - A marking needs at least one byte and a time in the future. If its time passes before the draft is
@@ -47,7 +47,9 @@
 - Holes that touch are shown to offices as one, with no release time. Offices can tell that an
   edition was approved, even if only a secret changed.
 - After any approval, each office has to report again before it counts as complete.
-- An office's progress is what it last reported, so it doesn't move during a download.
+- An office's progress is what it last reported, so it doesn't move during a download. If its program
+  finds a wrong byte, it reports only what comes before that, until it has fetched the right one.
+- Damage to a cache while its program stays connected is only found, and mended, at the last release.
 - The office's program exits at its start if it can't write its output. It doesn't check for space,
   and needs room for both the cache and the kit.
 - Every editor may change every kit, and every office may fetch every approved one. A token that's

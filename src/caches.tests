@@ -1,6 +1,7 @@
 // The office's program, when its cache may not hold the kit's bytes.
 import server/scenarios { host, HostProcess, kill, main_host, move_clock, start, wait }
 import ./clients { approve, ask, send, sign_in_editor, start_office, ten_oclock, with_server }
+import ./uploads
 
 with scenarios
 
@@ -146,5 +147,89 @@ test "whatever an office's cache holds, it only reports right bytes, and has the
     expect_reports_were_true(
       traffic_during(() => expect_release_sends_only_the_secret(preload(), edition))
     )
+  })
+}
+
+test "an office takes back its earlier report before it fetches the right bytes" {
+  with_server(() => {
+    make_kit(launch)
+    preload().signal(:kill)
+    damage_cache(:shift)
+    requests = traffic_during(() => _ = preload()).filter(text => text.contains(" kit "))
+    expect requests.join("") == """
+      SYNC kit 14 0
+      CHECK kit 1 0 14
+      HAVE kit 0
+      FETCH kit 1 0 14
+      HAVE kit 14
+      SYNC kit 14 1
+
+      """
+  })
+}
+
+test "an office only fetches the part of a large cache that's wrong" {
+  with_server(() => {
+    filler = "x".repeat(uploads.chunk_size)
+    make_kit("{launch}{filler}")
+    preload().signal(:kill)
+    host("oslo").write_file("cache/kit/bytes", "We buy  today.{filler[1..]}?")
+    expect downloaded_during(() => preload().signal(:kill)) == "x".repeat(14)
+    expect_release_sends_only_the_secret(preload(), "{launch}{filler}")
+  })
+}
+
+test "damage while the office's program runs is mended at the release" {
+  with_server(() => {
+    make_kit(launch)
+    office = preload()
+    damage_cache(:shift)
+    move_clock(1h)
+    expect office.wait_for_exit(5s) == 0
+    expect host("oslo").read_file("kit.bin") == launch
+  })
+}
+
+// The office's disk is slow, so that `steps` runs after it has got a plan, and before its check.
+fn interrupt_check(steps: fn()) -> HostProcess {
+  host("oslo").write_file("cache/kit/address", "13")
+  host("oslo").set_disk_fault(:slow(5s))
+  earlier = Net.write.calls.size
+  office = start_office("oslo")
+  expect scenarios.becomes_true(
+    1m,
+    () => Net.write.calls[earlier..].any(call => call.args.bytes.starts_with("PLAN")),
+  )
+  steps()
+  host("oslo").set_disk_fault(:ok)
+  office
+}
+
+test "a release doesn't wait for the check" {
+  with_server(() => {
+    make_kit(launch)
+    preload().signal(:kill)
+    traffic = traffic_during(() => {
+      expect interrupt_check(() => move_clock(1h)).wait_for_exit(10s) == 0
+    })
+
+    expect traffic.has("ERR stale\n") and not traffic.any(text => text.starts_with("SUM"))
+    expect host("oslo").read_file("kit.bin") == launch
+  })
+}
+
+test "a check that an approval interrupts is still finished" {
+  with_server(() => {
+    make_kit(launch)
+    preload().signal(:kill)
+    damage_cache(:change(5, 'x'))
+    traffic = traffic_during(() => {
+      office = interrupt_check(() => approve(3, launch))
+      expect_ready_soon()
+      expect_release_sends_only_the_secret(office, launch)
+    })
+
+    expect traffic.has("ERR stale\n")
+    expect_reports_were_true(traffic)
   })
 }

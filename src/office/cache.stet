@@ -9,7 +9,8 @@ const chunk_size = 1 << 20
 const save_interval = 64 << 20
 
 pub unique type Cache {
-  pub readonly address: Size,  // It has every byte below this that the edition needs.
+  pub readonly address: Size,   // It has every byte below this that the edition needs.
+  pub readonly unchecked: Run,  // But these may be the wrong bytes.
   saved_address: Size,
   address_path: Path,
   file: io.File,
@@ -23,11 +24,8 @@ pub fn Cache.open(folder: Path) -> Cache {
   text = io.read_text(address_path) catch io.Error { reason: :missing, .. } { "0" }
   address = parse_size(text) else fail error.other("the cache's address file is damaged")
   file = io.open_to_write("{folder}/bytes")
-  var cache = Cache { address, saved_address: address, address_path, file, lock }
-
-  // There's no checksum until the release, which is too late to find that the bytes are gone.
-  if cache.file.size() < address { cache.start_over() }
-  cache
+  unchecked = Run { address: 0, size: address }
+  Cache { address, unchecked, saved_address: address, address_path, file, lock }
 }
 
 pub fn parse_size(text: Str) -> Size? { Size.of(try text.parse_digits(10)) }
@@ -48,10 +46,35 @@ pub fn Cache.save(edit self) {
 
 pub fn Cache.start_over(edit self) {
   @address = 0
+  @distrust()
   @save()
 }
 
 pub data Run { address: Size, size: Size }
+
+pub fn Run.end(self) -> Int { @address + @size }
+
+pub fn Cache.distrust(edit self) { @unchecked = Run { address: 0, size: @address } }
+
+pub fn Cache.trust_below(edit self, address: Size) {
+  require @unchecked.address <= address <= @unchecked.end()
+
+  @unchecked = Run { address, size: @unchecked.end() - address }
+}
+
+// This is as far as the office may say that it has got.
+pub fn Cache.checked_address(self) -> Size {
+  if @unchecked.size > 0 { @unchecked.address } else { @address }
+}
+
+pub fn Cache.matches(self, run: Run, digest: [u8]) -> Bool {
+  @file.read_exact(run.address, run.size) is some(bytes) and sha256.sha256(bytes) == digest
+}
+
+// Replaces bytes that were wrong. They may be lost in a crash, until the next `sync`.
+pub fn Cache.mend(self, address: Size, bytes: [u8]) { @file.write_at(address, bytes) }
+
+pub fn Cache.sync(self) { @file.sync() }
 
 // The cache doesn't hold this kit's bytes.
 pub data Damaged {}

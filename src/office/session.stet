@@ -9,6 +9,9 @@ import ./cache { Cache, Damaged, Run }
 const max_line_size = 512
 const max_frame_size = 1 << 20
 
+// The office may have this much of its cache left to read before it hears of a release.
+const check_size = 16 << 20
+
 // A reason to connect again.
 pub table Setback | message: LogLine {
   unapproved      | "the kit has no approved edition yet"
@@ -27,22 +30,98 @@ pub fn sign_in(edit connection: Connection, token: settings.Secret) {
 
 // Returns once the approved edition is in `out`, and the server knows that.
 pub fn follow(edit connection: Connection, kit: Str, edit preloaded: Cache, out: Path) {
+  // Since the last connection, the server may have been wiped or restored.
+  preloaded.distrust()
+
   var revision = 0
   loop {
     connection.send("SYNC {kit} {preloaded.address} {revision}\n")
     plan = receive_news(edit connection, edit preloaded)
     preloaded.save()
     revision = plan.revision
-    if plan.digest is some(digest) {
-      preloaded.assemble(plan.runs, digest, out)
-      ask(edit connection, "DONE {kit} {revision} {codec.hex(digest)}")
-      return Console.print("revision {revision} is complete")
+    {
+      if plan.digest is some(digest) {
+        return complete(edit connection, kit, edit preloaded, plan, digest, out)
+      }
+
+      check_cache(edit connection, kit, revision, edit preloaded)
+      report_progress(edit connection, kit, preloaded)
+      Console.print(
+        "revision {revision} is preloaded, with {plan.hole_count.with_noun("hole", "holes")}"
+      )
+    } catch Setback.changed {}  // The news comes first, and then the check carries on.
+  }
+}
+
+// The edition's checksum covers every byte, so a sound cache needs no other check.
+fn complete(
+  edit connection: Connection,
+  kit: Str,
+  edit preloaded: Cache,
+  plan: Plan,
+  digest: [u8],
+  out: Path,
+) {
+  preloaded.assemble(plan.runs, digest, out) catch Damaged(_) {
+    preloaded.distrust()
+    check_cache(edit connection, kit, plan.revision, edit preloaded)
+    preloaded.assemble(plan.runs, digest, out)
+  }
+
+  ask(edit connection, "DONE {kit} {plan.revision} {codec.hex(digest)}")
+  Console.print("revision {plan.revision} is complete")
+}
+
+fn report_progress(edit connection: Connection, kit: Str, preloaded: Cache) {
+  ask(edit connection, "HAVE {kit} {preloaded.checked_address()}")
+}
+
+// Compares the unchecked bytes with the server's, and fetches those that are wrong.
+fn check_cache(edit connection: Connection, kit: Str, revision: Size, edit preloaded: Cache) {
+  while preloaded.unchecked.size > 0 {
+    from = preloaded.unchecked.address
+    to = min(from + check_size, preloaded.unchecked.end())
+    connection.send("CHECK {kit} {revision} {from} {to}\n")
+    if find_wrong_bytes(edit connection, preloaded) is some(wrong) {
+      Log.line("fetching {wrong.size} bytes again, since the cache doesn't match the kit")
+
+      // An earlier run may have reported these bytes.
+      preloaded.trust_below(wrong.address)
+      report_progress(edit connection, kit, preloaded)
+
+      connection.send("FETCH {kit} {revision} {wrong.address} {wrong.end()}\n")
+      receive_repairs(edit connection, preloaded)
     }
 
-    ask(edit connection, "HAVE {kit} {preloaded.address}")
-    Console.print(
-      "revision {revision} is preloaded, with {plan.hole_count.with_noun("hole", "holes")}"
-    )
+    preloaded.trust_below(to)
+  }
+}
+
+// Reads the reply to CHECK, and returns one run that covers all the checksums that don't match.
+fn find_wrong_bytes(edit connection: Connection, preloaded: Cache) -> Run? {
+  var wrong: Run? = none
+  loop {
+    match read_reply(edit connection).words().list() {
+      ["SUM", address, size, digest] => {
+        run = Run { address: number(address), size: frame_size(size) }
+        if preloaded.matches(run, checksum(digest)) { continue }
+        start = wrong?.address else run.address
+        wrong = Run { address: start, size: run.end() - start }
+      }
+      ["OK"] => return wrong
+      else => fail Setback.garbled
+    }
+  }
+}
+
+fn receive_repairs(edit connection: Connection, preloaded: Cache) {
+  loop {
+    match read_reply(edit connection).words().list() {
+      ["DATA", address, size, digest] =>
+        preloaded.mend(number(address), read_frame(edit connection, size, digest))
+      ["OK"] => return preloaded.sync()
+      else => fail Setback.garbled
+    }
   }
 }
 
@@ -50,17 +129,19 @@ fn receive_news(edit connection: Connection, edit preloaded: Cache) -> Plan {
   loop {
     match read_reply(edit connection).words().list() {
       ["WAITING"] => {}
-      ["DATA", address, size, digest] => {
-        if number(size) > max_frame_size { fail Setback.garbled }
-        bytes = connection.read_exact(number(size))
-        if codec.hex(sha256.sha256(bytes)) != digest { fail Setback.garbled }
-        preloaded.add(number(address), bytes)
-      }
+      ["DATA", address, size, digest] =>
+        preloaded.add(number(address), read_frame(edit connection, size, digest))
       ["PLAN", revision, line_count] =>
         return read_plan(edit connection, number(revision), number(line_count))
       else => fail Setback.garbled
     }
   }
+}
+
+fn read_frame(edit connection: Connection, size: Str, digest: Str) -> List<u8> {
+  bytes = connection.read_exact(frame_size(size))
+  if codec.hex(sha256.sha256(bytes)) != digest { fail Setback.garbled }
+  bytes
 }
 
 fn read_plan(edit connection: Connection, revision: Size, line_count: Size) -> Plan {
@@ -70,7 +151,7 @@ fn read_plan(edit connection: Connection, revision: Size, line_count: Size) -> P
       ["COPY", address, size] =>
         plan.runs.push(Run { address: number(address), size: number(size) })
       ["HOLE"] => plan.hole_count += 1
-      ["SHA256", digest] => plan.digest = codec.from_hex(digest) else fail Setback.garbled
+      ["SHA256", digest] => plan.digest = checksum(digest)
       else => fail Setback.garbled
     }
   }
@@ -95,3 +176,11 @@ fn read_reply(edit connection: Connection) -> Text {
 }
 
 fn number(word: Str) -> Size { cache.parse_size(word) else fail Setback.garbled }
+
+fn frame_size(word: Str) -> Size {
+  size = number(word)
+  if size > max_frame_size { fail Setback.garbled }
+  size
+}
+
+fn checksum(word: Str) -> List<u8> { codec.from_hex(word) else fail Setback.garbled }
