@@ -3,6 +3,7 @@ import tasks
 import server/listener { Connection, EndReason }
 import server/rules
 import server/saved_state
+import server/slots
 import ./downloads
 import ./kit { Addresses, Kit }
 import ./progress { Progress }
@@ -148,6 +149,7 @@ fn send_range(
 
   var rest = range
   loop {
+    wait_for_turn()
     parcels = database.state().read_kit(name, kit => {
       kit.check_addresses(rest)
       kit.parcels_in(rest, chunk_size)
@@ -156,8 +158,14 @@ fn send_range(
     last = parcels.last() else return connection.send("OK\n")
     rest.from = last.end()
     connection.send(replies.frames(shipping.runs(parcels), read_parcels(files, parcels), detail))
-    if not tasks.yield_now() { fail EndReason.aborted }
   }
+}
+
+// After a restart, every office checks its cache at once. They pass here one at a time, so that a
+// release waits for one chunk to be read, and not for one per office.
+fn wait_for_turn() {
+  turn = slots.run_when_free("checks", () => 1, forever, () => tasks.sleep(0s))
+  if turn is not some(:woke) { fail EndReason.aborted }
 }
 
 fn read_parcels(files: Uploads, parcels: [Parcel]) -> List<u8> {

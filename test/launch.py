@@ -6,6 +6,7 @@ KIT_MIB sets the size of the large kit, and SPANS the number of holes in the oth
 import concurrent.futures
 import contextlib
 import datetime
+import filecmp
 import hashlib
 import os
 import socket
@@ -62,6 +63,13 @@ class Client:
         _, count = self.ask(f"STATUS {kit}")
         return {name: state for state, _, name in (self.read_words() for _ in range(int(count)))}
 
+    def check(self, arguments):
+        """Returns the last line of the reply to a CHECK."""
+        self.send(f"CHECK {arguments}")
+        while (words := self.read_words())[0] == "SUM":
+            pass
+        return words
+
     def read_news(self):
         """Returns the frames that answer a SYNC, by address, and the lines of the plan."""
         frames = {}
@@ -89,8 +97,24 @@ def wait_until(condition):
         time.sleep(0.05)
 
 
+def start_office(name):
+    return subprocess.Popen(
+        [f"{os.environ['BIN']}/office", "--server", f"127.0.0.1:{PORT}", "--kit", "large"]
+        + ["--cache", name, "--out", f"{name}.kit"],
+        env={"TOKEN": token(name)},
+        stdout=subprocess.PIPE,
+    )
+
+
+def flip_bytes(path, offsets):
+    with open(path, "r+b") as file:
+        for offset in offsets:
+            [byte] = os.pread(file.fileno(), 1, offset)
+            os.pwrite(file.fileno(), bytes([byte ^ 1]), offset)
+
+
 def large_kit(editor, processes):
-    """Two offices preload a large kit, and the rest only wait for its release."""
+    """Two offices preload a large kit, and the rest keep checking it until its release."""
     filler = os.urandom(MIB - 8)
 
     def blocks():
@@ -118,17 +142,19 @@ def large_kit(editor, processes):
     approval_time = time.time() - approval_start
 
     real = OFFICES[:2]
-    offices = [
-        subprocess.Popen(
-            [f"{os.environ['BIN']}/office", "--server", f"127.0.0.1:{PORT}", "--kit", "large"]
-            + ["--cache", name, "--out", f"{name}.kit"],
-            env={"TOKEN": token(name)},
-        )
-        for name in real
-    ]
+    offices = [start_office(name) for name in real]
     processes += offices
     timed("preload", lambda: wait_until(lambda: all(editor.status("large")[n] == "READY" for n in real)))
     assert all(os.path.getsize(f"{name}/large/bytes") == KIT_MIB * MIB for name in real)
+
+    offices[0].kill()
+    offices[0].wait()
+    caches = [f"{name}/large/bytes" for name in real]
+    flip_bytes(caches[0], [0, KIT_MIB * MIB // 2 - 1, KIT_MIB * MIB // 2, KIT_MIB * MIB - 1])
+    offices[0] = start_office(real[0])
+    processes.append(offices[0])
+    assert b"is preloaded" in timed("check and mend a cache", offices[0].stdout.readline)
+    assert filecmp.cmp(*caches, shallow=False)
 
     release = time.time() + 3 + 2 * approval_time
     editor.ask(f"UNMARK large 4 {span}")
@@ -137,6 +163,9 @@ def large_kit(editor, processes):
 
     def wait_for_release(name):
         office = Client("OFFICE", name)
+        while (end := office.check(f"large 2 0 {KIT_MIB * MIB}")) == ["OK"]:
+            pass
+        assert end == ["ERR", "stale"], end
         office.send(f"SYNC large {KIT_MIB * MIB} 2")
         frames, plan = office.read_news()
         assert frames == {KIT_MIB * MIB: secret} and plan[-1] == ["SHA256", digest]
@@ -145,7 +174,7 @@ def large_kit(editor, processes):
     with concurrent.futures.ThreadPoolExecutor(len(OFFICES)) as pool:
         delays = list(pool.map(wait_for_release, OFFICES[2:]))
     print(f"{len(delays)} offices got the release after {min(delays):.3f} to {max(delays):.3f} s")
-    assert min(delays) >= 0
+    assert 0 <= min(delays) and max(delays) < 10  # Finishing the checks would take far longer.
 
     assert timed("assemble", lambda: [office.wait(300) for office in offices]) == [0, 0]
     for name in real:
