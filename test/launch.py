@@ -9,6 +9,7 @@ import datetime
 import filecmp
 import hashlib
 import os
+import resource
 import socket
 import subprocess
 import time
@@ -248,16 +249,49 @@ def greedy_office(editor):
             client.close()
 
 
+def connect_until_refused(name):
+    connections = []
+    with contextlib.suppress(Busy):
+        while True:
+            connections.append(Client("OFFICE", name))
+    return connections
+
+
+def postpone(editor):
+    version, count = editor.ask("OUTLINE small")
+    for _ in range(int(count)):
+        editor.read_words()
+    editor.ask(f"MARK small {version} 0 4 9999-01-01T00:00:00Z")
+
+
+def expect_others_get_in(greedy, modest):
+    """The greedy offices take all that they can, one after another, and keep it."""
+    held = [client for name in greedy for client in connect_until_refused(name)]
+    held.append(Client("EDITOR", "ann"))
+    postpone(held[-1])
+    for name in modest:
+        held.append(Client("OFFICE", name))
+        held[-1].send("SYNC small 0 0")
+        assert held[-1].read_news() == ({}, [["HOLE"]])
+    for client in held:
+        client.close()
+
+
 @contextlib.contextmanager
-def running_server(**settings):
+def running_server(offices=OFFICES, max_files=None, **settings):
     """Gives a list of processes, which are all ended with the server."""
+
+    def limit_files():
+        resource.setrlimit(resource.RLIMIT_NOFILE, (max_files, max_files))
+
     server = subprocess.Popen(
         [os.environ["PROGRAM"], "--listen", f"127.0.0.1:{PORT}", "--data", "data"],
         env={
             "EDITORS": f"ann:{token('ann')}",
-            "OFFICES": ",".join(f"{name}:{token(name)}" for name in OFFICES),
+            "OFFICES": ",".join(f"{name}:{token(name)}" for name in offices),
             **settings,
         },
+        preexec_fn=limit_files if max_files else None,
         stdout=subprocess.PIPE,
     )
     processes = [server]
@@ -278,6 +312,9 @@ def main():
 
     with running_server(STET_MEMORY=SMALL_SERVER_MEMORY):
         greedy_office(Client("EDITOR", "ann"))
+
+    with running_server(["oslo", "lima", "pune"], max_files=1024):
+        expect_others_get_in(greedy=["oslo", "lima"], modest=["pune"])
 
 
 main()
