@@ -305,6 +305,16 @@ def running_server(offices=OFFICES, max_files=None, **settings):
             process.kill()
 
 
+def any_number_of_greedy_offices():
+    """An editor always gets in, and so does each office if there's room for them all beside it."""
+    room = SMALL_SERVER_CONNECTIONS
+    for count in [2, 3, 10, room // 2, room - 10, room - 1, room, 200]:
+        for greedy_count in {1, 2, count // 2, count - 1, count}:
+            with running_server(OFFICES[:count], STET_MEMORY=SMALL_SERVER_MEMORY):
+                modest = OFFICES[greedy_count:count] if count < room else []
+                expect_others_get_in(OFFICES[:greedy_count], modest)
+
+
 def main():
     with running_server() as processes:
         large_kit(Client("EDITOR", "ann"), processes)
@@ -315,6 +325,8 @@ def main():
 
     with running_server(["oslo", "lima", "pune"], max_files=1024):
         expect_others_get_in(greedy=["oslo", "lima"], modest=["pune"])
+
+    any_number_of_greedy_offices()
 
 
 main()
