@@ -34,6 +34,8 @@
    since the last approval, even across a crash.
 9. The office's program reports that it's ready or complete only for bytes that it has checked. Nothing
    that's sent or answered for that check depends on a withheld span's bytes, length or checksum.
+10. Whatever signed-in offices hold, an editor gets in. So does an office that has no connection, as
+    long as the server has room for one for each.
 
 ## Other rules that a user would notice
 - A marking needs at least one byte and a time in the future. If its time passes before the draft is

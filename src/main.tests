@@ -20,6 +20,13 @@ test "a client has to sign in first" {
   })
 }
 
+test "a client that hasn't signed in is dropped after a minute of silence" {
+  with_server(() => {
+    expect not write_bytes("stranger", each("", "OFF"), 59s).is_closed()
+    expect write_bytes("stranger", "", 2s).is_closed()
+  })
+}
+
 const bad_arguments: List<Text> = [
   "EDIT launch 0 0 0 -1",
   "EDIT launch 0 0 0 1099511627777",

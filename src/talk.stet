@@ -5,10 +5,10 @@ import net
 import server/auth_throttle
 import server/config
 import server/listener { EndReason }
-import server/slots
 import ./editors
 import ./offices
 import ./protocol { max_line_size }
+import ./quotas { Quotas }
 import ./rejection { Rejection }
 import ./uploads { Uploads }
 
@@ -42,12 +42,10 @@ pub fn handle_connection(edit connection: listener.Connection, server: Server) {
 fn serve(edit connection: listener.Connection, server: Server) {
   client = sign_in(edit connection, server)
   :office(name) = client else return take_commands(edit connection, server, client)
-
-  // One office mustn't shut out the others, or an editor who has to postpone a release.
-  share = options.effective_max_connections().ceil_div(2)
-  limit = slots.Limit { name: "an office's connections", max_per_key: share }
-  slots.try_run(limit, name, () => take_commands(edit connection, server, client))
-    else fail Refusal.busy
+  limits = Quotas(options.effective_max_connections(), server.offices.names().size)
+  if not limits.try_run(name, () => take_commands(edit connection, server, client)) {
+    fail Refusal.busy
+  }
 }
 
 fn take_commands(edit connection: listener.Connection, server: Server, client: Client) {

@@ -264,9 +264,12 @@ def postpone(editor):
     editor.ask(f"MARK small {version} 0 4 9999-01-01T00:00:00Z")
 
 
-def expect_others_get_in(greedy, modest):
+def expect_others_get_in(greedy, modest, stranger_count=0):
     """The greedy offices take all that they can, one after another, and keep it."""
     held = [client for name in greedy for client in connect_until_refused(name)]
+    held += [socket.create_connection(("127.0.0.1", PORT)) for _ in range(stranger_count)]
+    if stranger_count > 0:
+        time.sleep(6)  # They have 5 s to sign in.
     held.append(Client("EDITOR", "ann"))
     postpone(held[-1])
     for name in modest:
@@ -323,8 +326,9 @@ def main():
     with running_server(STET_MEMORY=SMALL_SERVER_MEMORY):
         greedy_office(Client("EDITOR", "ann"))
 
-    with running_server(["oslo", "lima", "pune"], max_files=1024):
-        expect_others_get_in(greedy=["oslo", "lima"], modest=["pune"])
+    for stranger_count in [0, 500]:
+        with running_server(["oslo", "lima", "pune"], max_files=1024):
+            expect_others_get_in(["oslo", "lima"], ["pune"], stranger_count)
 
     any_number_of_greedy_offices()
 
