@@ -5,21 +5,20 @@
   deleted secrets didn't save that. If a kit's draft has edits, all of its markings count, so a deleted
   secret may be late. Otherwise none does. Nor does one that was taken off new text. After upgrading,
   repeat any such postponement that's still unapproved, if it should cover what's deleted.
-- **What if an editor marks bytes that offices can already download?** The promise can't be kept for
-  those, so the marking is refused. To pull them back, replace them, mark the replacement and
-  approve. An office that has downloaded them keeps what it has.
-- **Must a span that was pulled back hide its length too?** It doesn't. The old bytes leave a gap in
-  the plan's addresses, so even an office that never got them can tell how many there were. Hiding that
-  would make every office download the whole kit again. For now, only a new kit does it.
-- **Does "leave the server" cover editors?** We take it that it does: no reply to an editor has a
-  withheld span's bytes, length or checksum either. But editors are trusted. They can unmark a span,
-  or find a draft's size by trying offsets.
-- **Does a marking wait for approval?** Whatever delays a release applies at once, to the approved
-  edition too. Whatever brings one forward, and every edit, waits for the next approval.
-- **Should the server check an office's reports?** It takes them on trust. The plan has the checksum,
-  so an office could send `DONE` without the kit.
-- **Late, or unrecorded?** A release is saved before it's sent, so a disk that takes no writes at all
-  delays it. The server logs that, and tries again every second.
+- **Must an editor get in from a public address that offices share?** The listener limits such an
+  address once three quarters of the connections are taken. Offices alone only get that far if there
+  are nearly as many of them as connections, or more. We keep that limit, since it's what stops one
+  stranger from filling the server. Give the server more room, or use a VPN.
+
+The owner has settled these:
+- Marking bytes that are already available stays refused. To pull them back, replace them, mark the
+  replacement and approve. An office that has downloaded them keeps what it has.
+- A span that was published and pulled back needn't hide its length, which shows as a gap in the addresses.
+- Editors are trusted, and may find a draft's size by trying offsets. Replies to them still carry no
+  withheld span's bytes, length or checksum.
+- A delay applies at once. Edits and earlier releases wait for approval.
+- The server may take an office's reports on trust.
+- A release that can't be saved is late. The server logs that, and tries again every second.
 
 ## Rules that must always hold
 1. Before its release time, no withheld span's bytes, length or checksum leave the server.
@@ -27,7 +26,8 @@
 3. An office that follows its instructions ends up with exactly the approved edition.
 4. A late edit never uncovers a secret: markings move with their bytes, and what's written in or
    beside a marked span is marked too.
-5. An office downloads each byte once, so all that's left for it at release is the withheld spans.
+5. An office with a sound cache downloads each byte once, so all that's left for it at release is the
+   withheld spans.
 6. An office is reported complete only if it has given the checksum of the edition that's approved now.
 7. Whatever the server has confirmed survives a crash.
 8. A secret that the draft has deleted never goes out before the time of any marking made on its kit
