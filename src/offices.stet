@@ -110,6 +110,9 @@ fn send_news(edit connection: Connection, files: Uploads, name: KitName, address
 
   var next = address
   loop {
+    invariant (Kit.next_parcels never called and next == address)
+      or (last Kit.next_parcels returned sent and next == downloads.next_address(sent))
+
     state = database.state()
     parcels = state.read_kit(name, kit => kit.next_parcels(next, chunk_size))
     last = parcels.last() else {
