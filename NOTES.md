@@ -7,7 +7,7 @@
   repeat any such postponement that's still unapproved, if it should cover what's deleted.
 - **Must an editor get in from a public address that offices share?** The listener limits such an
   address once three quarters of the connections are taken. Offices alone only get that far if there
-  are nearly as many of them as connections, or more. We keep that limit, since it's what stops one
+  are too many for one each to stay below it. We keep that limit, since it's what stops one
   stranger from filling the server. Give the server more room, or use a VPN.
 
 The owner has settled these:
