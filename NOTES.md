@@ -1,16 +1,19 @@
 # Notes
 
 ## Open questions about the spec
-- **Which markings in an older data folder came after the last approval?** Builds before the rule on
-  deleted secrets didn't save that. If a kit's draft has edits, all of its markings count, so a deleted
-  secret may be late. Otherwise none does. Nor does one that was taken off new text. After upgrading,
-  repeat any such postponement that's still unapproved, if it should cover what's deleted.
-- **Must an editor get in from a public address that offices share?** The listener limits such an
-  address once three quarters of the connections are taken. Offices alone only get that far if there
-  are too many for one each to stay below it. We keep that limit, since it's what stops one
-  stranger from filling the server. Give the server more room, or use a VPN.
+- **How does an office tell an empty folder kit from an empty plain one?** Their plans are the same,
+  down to the checksum. For that plan alone, the office's program asks with a new request, `KIND`.
+- **Should the office's program make the folders above `--out`?** It does for a folder kit. But a
+  mistyped path has to stop it at its start, and only a plan shows the kind of kit. So if they're
+  missing and its first connection brings no plan, it exits.
+- **Is a hidden file still a deleted secret once it's added again?** We say so, as for text that's
+  retyped. Its name and old text wait for the latest marking, until the next approval.
 
 The owner has settled these:
+- In a data folder from before the rule on deleted secrets, all of a kit's markings count as made since
+  its last approval if its draft has edits. Otherwise none does.
+- An editor at a public address that offices share may be refused once three quarters of the connections
+  are taken, since that limit is what stops one stranger from filling the server.
 - Marking bytes that are already available stays refused. To pull them back, replace them, mark the
   replacement and approve. An office that has downloaded them keeps what it has.
 - A span that was published and pulled back needn't hide its length, which shows as a gap in the addresses.
@@ -21,8 +24,10 @@ The owner has settled these:
 - A release that can't be saved is late. The server logs that, and tries again every second.
 
 ## Rules that must always hold
+They hold for both plain kits (`CREATE`) and folder kits (`FOLDER`).
+
 1. Before its release time, no withheld span's bytes, length or checksum leave the server.
-2. Where markings overlap, the later release time governs.
+2. Where markings overlap, the later release time governs, also between a hidden file and its spans.
 3. An office that follows its instructions ends up with exactly the approved edition.
 4. A late edit never uncovers a secret: markings move with their bytes, and what's written in or
    beside a marked span is marked too.
@@ -31,11 +36,19 @@ The owner has settled these:
 6. An office is reported complete only if it has given the checksum of the edition that's approved now.
 7. Whatever the server has confirmed survives a crash.
 8. A secret that the draft has deleted never goes out before the time of any marking made on its kit
-   since the last approval, even across a crash.
+   since the last approval, even across a crash. `HIDE` counts as a marking, and a removed hidden file
+   as a deleted secret.
 9. The office's program reports that it's ready or complete only for bytes that it has checked. Nothing
    that's sent or answered for that check depends on a withheld span's bytes, length or checksum.
 10. Whatever signed-in offices hold, an editor gets in. So does an office that has no connection, as
     long as the server has room for one for each.
+11. All that an office can tell of hidden files, whatever their names, sizes and number, is that the kit
+    isn't complete.
+12. A marking never spreads to a neighboring file.
+13. The office's program changes nothing outside its folder and cache, whatever a plan says. In its
+    folder, it leaves alone the files at paths that the kit never used.
+14. A file in an office's folder is never half written, and the office reports that it's ready or
+    complete only once every whole file is in place.
 
 ## Other rules that a user would notice
 - A marking needs at least one byte and a time in the future. If its time passes before the draft is
@@ -51,9 +64,22 @@ The owner has settled these:
 - After any approval, each office has to report again before it counts as complete.
 - An office's progress is what it last reported, so it doesn't move during a download. If its program
   finds a wrong byte, it reports only what comes before that, until it has fetched the right one.
-- Damage to a cache while its program stays connected is only found, and mended, at the last release.
+- Damage to a cache while its program stays connected is only found, and mended, when it next
+  assembles a file from those bytes.
 - The office's program exits at its start if it can't write its output. It doesn't check for space,
-  and needs room for both the cache and the kit.
+  and needs room for both the cache and the kit. If the output only suits the other kind of kit, it
+  exits at the first plan, before it reports anything.
 - Every editor may change every kit, and every office may fetch every approved one. A token that's
   in both lists stops the server from starting.
 - A kit can't be removed. To free its space, delete all of its bytes and approve that.
+- A request for the other kind of kit is `ERR missing` at any version. Otherwise `ERR stale` comes
+  before any complaint about a file.
+- Removed files don't count toward the 1,000, though their bytes and pieces count until an approval.
+- Text that's deleted from a hidden file is a deleted secret too, so the file may come out with a hole.
+- A file that's unhidden but still withheld is outlined as `FILE`, with `UNMARKED` for its approved text.
+- To hide a file whose name is public, remove it and approve, and then add it again.
+- The office's program lists the files that it wrote in its cache, under the folder's full path. If the
+  cache is deleted or the folder moved, files that the edition has dropped by then stay.
+- It replaces or removes any file or link at a path that the plan names, and removes the folders that
+  this leaves empty. It follows no link in its folder. It exits if a link or a stranger's file is where
+  the kit needs a folder, or a folder with something in it is where the kit needs a file.
