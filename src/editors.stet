@@ -72,15 +72,15 @@ fn approve(files: Uploads, name: KitName, version: Int, digest: Digest) -> Text 
       and kept_digest == digest
       and any Uploads.digest(_, extents) returned actual {
         actual == digest
-          and any Kit.draft_extents(hashed) returned listed {
-            hashed.version == version and listed == extents
+          and any Kit.draft_documents(hashed) returned listed {
+            hashed.version == version and listed[0].draft_extents() == extents
           }
       }
   }
 
   draft = database.state().kit(name)
   draft.check_version(version)
-  actual = files.digest(draft.draft_extents()) catch io.Error(failure) {
+  actual = files.digest(draft.draft_documents()[0].draft_extents()) catch io.Error(failure) {
     // A later version may have been approved meanwhile, which removes the files it doesn't need.
     database.state().kit(name).check_version(version)
     fail failure

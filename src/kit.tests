@@ -1,4 +1,5 @@
 import sha256
+import ./outlines
 import ./pieces { UploadId }
 
 // In these tests, an upload's id is its position in `uploads`.
@@ -39,7 +40,7 @@ fn Desk.at_office(self) -> Text {
 
 // Shows an open part as its size, and a hole as its hour, as in "3 @5 2".
 fn Desk.outline(self) -> Text {
-  words = @kit.outline().map(section => match section {
+  words = outlines.outline(@kit.documents[0].pieces).map(section => match section {
     :open(size) => "{size}"
     :hole(release) => "@{release.seconds() / 3600}"
     :unmarked => "unmarked"
@@ -52,7 +53,7 @@ fn Desk.read(self, extents: [Extent]) -> Text {
   extents.map(it => copy @uploads[Int(it.upload)][it.start..it.start + it.size]).join("")
 }
 
-fn Desk.draft(self) -> Text { @read(@kit.draft_extents()) }
+fn Desk.draft(self) -> Text { @read(@kit.documents[0].draft_extents()) }
 
 fn desk_with(text: Str) -> Desk {
   var desk = Desk {}
@@ -88,7 +89,7 @@ test "a kit has limits on its bytes and its pieces" {
   kit.replace(Span { version: 0, from: 0, to: 0 }, Extent { ..byte, size: max_kit_bytes })
   expect kit.replace(Span { version: 1, from: 0, to: 0 }, byte) fails :full
 
-  kit = Kit { pieces: List.filled(max_pieces - 1, Piece { extent: byte }) }
+  kit = Kit { documents: [Document.plain(List.filled(max_pieces - 1, Piece { extent: byte }))] }
   kit.replace(Span { version: 0, from: 0, to: 0 }, byte)
   expect kit.replace(Span { version: 1, from: 0, to: 0 }, byte) fails :full
 }
@@ -314,13 +315,13 @@ test "a secret that's retyped is still marked after the text beside it was unmar
 
 // Saves the kit as version 1 did, and reads it back.
 fn Desk.upgrade(edit self) {
-  @kit = Kit.upgrade(KitV1 {
+  @kit = Kit.upgrade(KitV2.upgrade(KitV1 {
     version: @kit.version,
     revision: @kit.revision,
     published_size: @kit.published_size,
-    pieces: @kit.pieces,
+    pieces: @kit.pieces(),
     digest: @kit.digest,
-  })
+  }))
 }
 
 test "the markings of a kit from version 1 count as new if its draft has edits" {

@@ -180,7 +180,7 @@ fn act(edit kit: Kit, edit model: Model, edit office: Office, action: Action) {
 }
 
 fn expect_agreement(kit: Kit, model: Model, office: Office) {
-  expect kit.draft_extents().flat_map(bytes_of) == model.draft()
+  expect kit.draft_documents()[0].draft_extents().flat_map(bytes_of) == model.draft()
 
   held = Set.of(office.bytes.values())
   lacking = model.edition.count(byte => model.public.has(byte) and not held.has(byte))

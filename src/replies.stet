@@ -40,7 +40,12 @@ fn plan_text(revision: Int, steps: [Step], checksum: Digest?) -> Text {
   listing("PLAN {revision}", lines)
 }
 
-pub fn outline(kit: Kit) -> Text { outline_text(kit.version, kit.outline()) }
+pub fn outline(kit: Kit) -> Text {
+  outline_text(
+    kit.version,
+    kit.draft_documents().flat_map(document => outlines.outline(document.pieces)),
+  )
+}
 
 fn outline_text(version: Int, sections: [Section]) -> Text {
   lines = sections.map(section => match section {

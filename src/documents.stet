@@ -1,0 +1,314 @@
+// One file of a kit, and the rules for changing it. An edit or a marking only sees this file's
+// pieces, so it can't spread to a neighbor.
+part document_bytes
+
+import server/store
+import ./kit { Span }
+import ./pieces {
+  draft_bytes, DraftByte, edition_bytes, EditionByte, Extent, has_unique_addresses, Piece,
+  Selection, tracked_bytes, TrackedByte,
+}
+import ./rejection { Rejection }
+
+// The draft is the pieces that aren't deleted, and the approved edition is those that aren't
+// unapproved. They share one list, so that a marking or a release reaches the same bytes in both.
+pub type Document { pub readonly pieces: List<Piece> = [] }
+
+pub Document is store.Row
+
+// The one document of a plain kit.
+pub fn Document.plain(take list: List<Piece>) -> Document { Document { pieces: list } }
+
+// ## The draft
+
+// Replaces a span with an upload's bytes. Either may be empty. Bytes that are written in or beside
+// a secret are probably part of it, so they get its marking.
+pub fn Document.replace(self, span: Span, added: Extent, latest_marking: Moment?) -> Document {
+  claim succeeds == @has_span(span)
+
+  // Offices see nothing of an edit, and without a marking it delays nothing.
+  claim if succeeds { result.is_redraft_of(self) }
+  claim if succeeds and latest_marking is none { result.edition() == @edition() }
+
+  claim if succeeds { is_splice(@draft(), result.draft(), span, added) }
+  claim if succeeds {
+    is_tracked_edit(
+      tracked_bytes(@pieces),
+      tracked_bytes(result.pieces),
+      span,
+      added.size,
+      result.draft().get(span.from)?.marked_until,
+      latest_marking,
+    )
+  }
+
+  claim if succeeds { result.grows_by_at_most(self, 3, added.size) }
+  claim if succeeds and @holds_deleted(latest_marking) { result.holds_deleted(latest_marking) }
+
+  selection = @select(span)
+  deleted = selection.inside.map(piece => piece.delete())
+  proof pieces.same_edition(selection.inside, deleted)
+  proof pieces.all_deleted(deleted)
+  proof pieces.tracked_deleted(selection.inside, deleted)
+  var replacement = pieces.hold_deleted(deleted, latest_marking)
+  proof pieces.deleted_secrets_kept(tracked_bytes(deleted), tracked_bytes(replacement))
+  marking = selection.nearby_marking()
+  if added.size > 0 {
+    replacement.push(Piece { extent: added, marked_until: marking })
+  }
+
+  prove draft_bytes(replacement) == pieces.extent_bytes(added, marking, :unapproved)
+  @with_pieces(selection.with_inside(replacement))
+}
+
+// The new bytes take the span's place, and the rest keep their markings. No byte in or beside the
+// span is marked until later than the new ones are.
+spec fn is_splice(before: [DraftByte], after: [DraftByte], span: Span, added: Extent) -> Bool {
+  if not (span.from <= span.to <= before.size) { return false }
+  marking = after.get(span.from)?.marked_until
+  nearby = before[max(span.from - 1, 0)..min(span.to + 1, before.size)]
+  after
+      == before[..span.from] + pieces.extent_bytes(added, marking, :unapproved) + before[span.to..]
+    and (added.size == 0 or pieces.outlasts_all(marking, nearby))
+}
+
+// Deleted bytes keep their place and their markings. So the new ones, whose marking is `marking`,
+// are also withheld as long as any secret that an earlier edit deleted here.
+spec fn is_tracked_edit(
+  before: [TrackedByte],
+  after: [TrackedByte],
+  span: Span,
+  size: Int,
+  marking: Moment?,
+  latest_marking: Moment?,
+) -> Bool {
+  (start, end) = (pieces.span_start(before, span.from), pieces.span_end(before, span.to))
+  new = TrackedByte { is_deleted: false, marked_until: marking, in_edition: none }
+  start <= end
+    and after
+      == before[..start]
+        + before[start..end].map(byte => byte.deleted().held_if_deleted(latest_marking))
+        + range_list(0, size).map(_ => new)
+        + before[end..]
+    and (size == 0
+      or every byte in before[start..end] { pieces.outlasts(marking, byte.marked_until) })
+}
+
+pub fn Document.mark(self, span: Span, release: Moment, now: Moment) -> Document {
+  claim succeeds == @can_mark(span, release, now)
+
+  // In the edition, a marking can only delay a release.
+  claim if succeeds { result.is_redraft_of(self) }
+
+  // Each byte of the span gets the later of its old time and this one, and no other byte changes.
+  spec draft = @draft()
+  claim if succeeds {
+    result.draft()
+      == draft[..span.from]
+        + draft[span.from..span.to].map(byte => pieces.with_later(byte, release))
+        + draft[span.to..]
+  }
+
+  claim if succeeds {
+    is_tracked_marking(tracked_bytes(@pieces), tracked_bytes(result.pieces), span, release)
+  }
+
+  claim if succeeds { result.grows_by_at_most(self, 2, 0) }
+
+  selection = @select(span)
+  if span.from == span.to { fail Rejection.range }
+
+  // A mistyped year would otherwise release the span as soon as it's approved.
+  if release <= now { fail Rejection.past }
+  proof pieces.any_public(selection.inside)
+  if selection.inside.any(piece => not piece.is_deleted and piece.status is :published(_)) {
+    fail Rejection.public
+  }
+
+  marked = selection.inside.map(piece => piece.mark(release))
+  proof pieces.all_marked(selection.inside, marked, release)
+  proof pieces.all_delayed(selection.inside, marked)
+  proof pieces.tracked_marked(selection.inside, marked, release)
+  changed = selection.with_inside(marked)
+  proof pieces.deleted_secrets_kept(tracked_bytes(@pieces), tracked_bytes(changed))
+  @with_pieces(changed)
+}
+
+pub spec fn Document.can_mark(self, span: Span, release: Moment, now: Moment) -> Bool {
+  @has_span(span)
+    and span.from < span.to
+    and now < release
+    and not pieces.has_public(@draft()[span.from..span.to])
+}
+
+// A postponement reaches the approved edition at once. It marks the span and the deleted text that
+// touches it. Nothing else changes.
+spec fn is_tracked_marking(
+  before: [TrackedByte],
+  after: [TrackedByte],
+  span: Span,
+  release: Moment,
+) -> Bool {
+  (start, end) = (pieces.span_start(before, span.from), pieces.span_end(before, span.to))
+  start < end
+    and after
+      == before[..start] + before[start..end].map(byte => byte.marked(release)) + before[end..]
+}
+
+// Takes every marking off a span's bytes. The approved edition keeps them until the next approval.
+pub fn Document.unmark(self, span: Span) -> Document {
+  claim succeeds == @has_span(span)
+  claim if succeeds {
+    result.is_redraft_of(self) and result.edition() == @edition()
+  }
+
+  // Markings outside the span stay.
+  spec draft = @draft()
+  claim if succeeds {
+    result.draft()
+      == draft[..span.from]
+        + draft[span.from..span.to].map(byte => DraftByte { ..byte, marked_until: none })
+        + draft[span.to..]
+  }
+
+  claim if succeeds {
+    is_tracked_unmarking(tracked_bytes(@pieces), tracked_bytes(result.pieces), span)
+  }
+
+  claim if succeeds { result.grows_by_at_most(self, 2, 0) }
+  claim if succeeds {
+    every time: Moment? {
+      if @holds_deleted(time) { result.holds_deleted(time) }
+    }
+  }
+
+  selection = @select(span)
+  unmarked = selection.inside.map(piece => piece.unmark())
+  proof pieces.all_unmarked(selection.inside, unmarked)
+  proof pieces.tracked_unmarked(selection.inside, unmarked)
+  proof pieces.same_edition(selection.inside, unmarked)
+  changed = selection.with_inside(unmarked)
+  proof pieces.deleted_secrets_kept(tracked_bytes(@pieces), tracked_bytes(changed))
+  @with_pieces(changed)
+}
+
+// A deleted secret keeps its marking, even inside the span.
+spec fn is_tracked_unmarking(before: [TrackedByte], after: [TrackedByte], span: Span) -> Bool {
+  (start, end) = (pieces.span_start(before, span.from), pieces.span_end(before, span.to))
+  start <= end
+    and after == before[..start] + before[start..end].map(byte => byte.unmarked()) + before[end..]
+}
+
+// Delays the approved edition's release of the secrets that the draft has deleted.
+pub fn Document.hold_deleted(self, time: Moment?) -> Document {
+  claim tracked_bytes(result.pieces)
+    == tracked_bytes(@pieces).map(byte => byte.held_if_deleted(time))
+  claim result.holds_deleted(time) and result.draft() == @draft()
+  claim result.is_redraft_of(self) and result.grows_by_at_most(self, 0, 0)
+
+  held = pieces.hold_deleted(@pieces, time)
+  proof pieces.deleted_secrets_kept(tracked_bytes(@pieces), tracked_bytes(held))
+  @with_pieces(held)
+}
+
+// Whether no deleted secret falls due before that time.
+pub fn Document.holds_deleted(self, time: Moment?) -> Bool { pieces.holds_deleted(@pieces, time) }
+
+pub spec fn Document.has_span(self, span: Span) -> Bool { span.from <= span.to <= @draft().size }
+
+fn Document.select(self, span: Span) -> Selection {
+  if not (span.from <= span.to <= pieces.draft_size(@pieces)) { fail Rejection.range }
+  pieces.select(@pieces, span.from, span.to)
+}
+
+fn Document.with_pieces(self, take changed: List<Piece>) -> Document {
+  Document { ..self, pieces: changed }
+}
+
+// Where the draft's bytes are stored, in order.
+pub fn Document.draft_extents(self) -> List<Extent> {
+  claim result.flat_map(pieces.places) == @draft().map(byte => (byte.upload, byte.offset))
+
+  proof pieces.extents_hold_draft(@pieces)
+  @pieces.filter(piece => not piece.is_deleted).map(piece => piece.extent)
+}
+
+// ## The approved edition
+
+// Makes the draft the approved edition, in which whatever has no marking is due.
+pub fn Document.approve(self, now: Moment) -> Document {
+  Document {
+    pieces: @pieces.filter(piece => not piece.is_deleted).map(piece => piece.approve(now)),
+  }
+}
+
+// The edition is the draft's pieces, in order, and each is withheld until its marked time.
+pub spec fn Document.is_approval_of(self, earlier: Document, now: Moment) -> Bool {
+  draft = earlier.pieces.filter(piece => not piece.is_deleted)
+  @pieces.size == draft.size and every i in 0..draft.size {
+    @pieces[i].extent == draft[i].extent
+      and not @pieces[i].is_deleted
+      and if draft[i].marked_until is some(time) and now < time {
+        @pieces[i].status == :withheld(time)
+      } else {
+        @pieces[i].status is :published(_)
+      }
+  }
+}
+
+pub fn Document.next_release(self) -> Moment? {
+  claim every time: Moment {
+    if @withholds_until(time) { result is some(next) and next <= time }
+  }
+
+  claim if result is some(next) { @withholds_until(next) }
+
+  @pieces.filter_map(piece => if piece.status is :withheld(until) { until } else { none }).min()
+}
+
+pub spec fn Document.withholds_until(self, time: Moment) -> Bool {
+  any piece in @pieces { piece.status == :withheld(time) }
+}
+
+pub fn Document.is_whole(self) -> Bool { not @pieces.any(piece => piece.status is :withheld(_)) }
+
+// Publishes the pieces whose time has come, at the addresses from `next_address` on.
+pub fn Document.publish_due(edit self, now: Moment, edit next_address: Size) {
+  claim @is_release_of(old self, now)
+
+  // Addresses count only published bytes, so they say nothing of the holes between them.
+  claim next_address == old next_address + due_size(old @pieces, now)
+  claim every i in 0..@pieces.size {
+    if (old @pieces)[i].is_due(now) {
+      @pieces[i].status is :published(address)
+        and address == old next_address + due_size((old @pieces)[..i], now)
+    }
+  }
+
+  for edit piece in @pieces {
+    if piece.is_due(now) {
+      piece = piece.publish(next_address)
+      next_address += piece.extent.size
+    }
+  }
+}
+
+// A release publishes exactly the pieces whose time has come, and moves none.
+pub spec fn Document.is_release_of(self, earlier: Document, now: Moment) -> Bool {
+  @pieces.size == earlier.pieces.size
+    and every i in 0..@pieces.size { is_after_release(@pieces[i], earlier.pieces[i], now) }
+}
+
+spec fn is_after_release(piece: Piece, before: Piece, now: Moment) -> Bool {
+  if before.status is :withheld(until) and until <= now {
+    piece.status is :published(_)
+      and piece.extent == before.extent
+      and piece.is_deleted == before.is_deleted
+  } else {
+    piece == before
+  }
+}
+
+pub spec fn due_size(list: [Piece], now: Moment) -> Int {
+  list.sum(piece => if piece.is_due(now) { piece.extent.size } else { 0 })
+}
