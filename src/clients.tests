@@ -82,3 +82,38 @@ pub fn start_office(
   arguments = "TOKEN={name}-{token} --server server:8090 --kit kit --cache cache --out {out}"
   host(name).start_command(arguments, program: "office")
 }
+
+// A folder kit's checksum, from each file's path and text.
+pub fn folder_digest(contents: [(Text, Text)]) -> Text {
+  digest(contents.sorted().map(((path, text)) => "{digest(text)}  {path}\n").join(""))
+}
+
+// Sends each request on the connection "ann", with the current version of "kit" in place of its #.
+pub fn change(requests: [Text]) {
+  for request in requests {
+    version = ask("ann", "OUTLINE kit").words().get(1)?.to_int() else panic("the kit exists")
+    line = request.replace("#", "{version}")
+    reply = if line.has('\n') { send("ann", line) } else { ask("ann", line) }
+    expect reply.starts_with("OK {version + 1}")
+  }
+}
+
+pub fn add_file(path: Str, text: Str) {
+  change(["ADD kit/{path} #", "EDIT kit/{path} # 0 0 {text.size}\n{text}"])
+}
+
+// Runs a scene in which "kit" is an unapproved folder kit at version 5, with "Acme" marked until
+// ten.
+pub fn with_folder_draft(scene: fn()) {
+  with_server(() => {
+    sign_in_editor("ann")
+    expect ask("ann", "FOLDER kit") == "OK 0"
+    add_file("news.txt", "We buy Acme now")
+    change(["MARK kit/news.txt # 7 11 {ten_oclock}"])
+    add_file("img/logo.svg", "LOGO")
+    scene()
+  })
+}
+
+pub const logo: (Text, Text) = ("img/logo.svg", "LOGO")
+pub const news: (Text, Text) = ("news.txt", "We buy Acme now")

@@ -3,7 +3,9 @@
 part document_bytes
 
 import server/store
-import ./kit { Span }
+import ./kit { Digest, Span }
+import ./names { Name }
+import ./paths { FilePath }
 import ./pieces {
   draft_bytes, DraftByte, edition_bytes, EditionByte, Extent, has_unique_addresses, Piece,
   Selection, tracked_bytes, TrackedByte,
@@ -12,9 +14,16 @@ import ./rejection { Rejection }
 
 // The draft is the pieces that aren't deleted, and the approved edition is those that aren't
 // unapproved. They share one list, so that a marking or a release reaches the same bytes in both.
-pub type Document { pub readonly pieces: List<Piece> = [] }
+pub type Document {
+  pub readonly name: Name = names.plain,
+  pub readonly pieces: List<Piece> = [],
+  digest: Digest? = none,  // That of its approved bytes.
+}
 
-pub Document is store.Row
+// The store would give `name` the same hash as `pieces`.
+pub Document is store.Row { name as "file_name" }
+
+pub fn Document.new(path: FilePath) -> Document { Document { name: Name { path } } }
 
 // The one document of a plain kit.
 pub fn Document.plain(take list: List<Piece>) -> Document { Document { pieces: list } }
@@ -199,6 +208,21 @@ spec fn is_tracked_unmarking(before: [TrackedByte], after: [TrackedByte], span: 
     and after == before[..start] + before[start..end].map(byte => byte.unmarked()) + before[end..]
 }
 
+// Its text stays as deleted text, so whatever is typed after it's added again gets its markings.
+pub fn Document.remove(self) -> Document {
+  claim result.name.is_removed and result.draft() == []
+  claim tracked_bytes(result.pieces) == tracked_bytes(@pieces).map(byte => byte.deleted())
+  claim result.is_redraft_of(self) and result.grows_by_at_most(self, 0, 0)
+
+  deleted = @pieces.map(piece => piece.delete())
+  proof pieces.same_edition(@pieces, deleted)
+  proof pieces.all_deleted(deleted)
+  proof pieces.tracked_deleted(@pieces, deleted)
+  Document { ..@with_pieces(deleted), name: @name.remove() }
+}
+
+pub fn Document.add_again(self) -> Document { Document { ..self, name: @name.add_again() } }
+
 // Delays the approved edition's release of the secrets that the draft has deleted.
 pub fn Document.hold_deleted(self, time: Moment?) -> Document {
   claim tracked_bytes(result.pieces)
@@ -236,8 +260,10 @@ pub fn Document.draft_extents(self) -> List<Extent> {
 // ## The approved edition
 
 // Makes the draft the approved edition, in which whatever has no marking is due.
-pub fn Document.approve(self, now: Moment) -> Document {
+pub fn Document.approve(self, digest: Digest?, now: Moment) -> Document {
   Document {
+    name: @name.approve(),
+    digest,
     pieces: @pieces.filter(piece => not piece.is_deleted).map(piece => piece.approve(now)),
   }
 }

@@ -4,6 +4,7 @@ import io
 import server/listener
 import server/rules
 import ./kit { Digest, Kit, Span }
+import ./paths
 import ./protocol { EditorCommand, KitName }
 import ./rejection { Rejection }
 import ./replies
@@ -18,10 +19,12 @@ pub fn run(
   command: EditorCommand,
 ) {
   reply: Text = match command {
-    :create(name) => {
-      database.change(rules.no_caller(), (state, _) => state.create_kit(name))
+    :create(name, is_folder) => {
+      database.change(rules.no_caller(), (state, _) => state.create_kit(name, is_folder))
       "OK 0"
     }
+    :add(name, path, version) => "OK {change_draft(name, (kit, _) => kit.add(version, path))}"
+    :remove(name, path, version) => "OK {change_draft(name, (kit, _) => kit.remove(version, path))}"
     :replace(name, span, size) => "OK {replace_span(edit connection, files, name, span, size)}"
     :mark(name, span, release) =>
       "OK {change_draft(name, (kit, now) => kit.mark(span, release, now))}"
@@ -67,7 +70,7 @@ fn change_draft(
 
 // The editor gives the checksum of their own copy, so a slip in an offset can't be approved.
 fn approve(files: Uploads, name: KitName, version: Int, digest: Digest) -> Text {
-  claim before Kit.approve(_, approved_version, kept_digest, _) {
+  claim before Kit.approve(_, approved_version, kept_digest, _, _) {
     approved_version == version
       and kept_digest == digest
       and any Uploads.digest(_, extents) returned actual {
@@ -80,20 +83,36 @@ fn approve(files: Uploads, name: KitName, version: Int, digest: Digest) -> Text 
 
   draft = database.state().kit(name)
   draft.check_version(version)
-  actual = files.digest(draft.draft_documents()[0].draft_extents()) catch io.Error(failure) {
+  file_digests = hash_documents(files, draft) catch io.Error(failure) {
     // A later version may have been approved meanwhile, which removes the files it doesn't need.
     database.state().kit(name).check_version(version)
     fail failure
   }
 
+  actual: Digest? = if draft.is_folder {
+    paths.listing_digest(file_digests)
+  } else {
+    file_digests.get("")
+  }
+
   if actual != digest { fail Rejection.mismatch }
   approved = database.change(rules.no_caller(), (state, tx) => {
-    state.change_kit(name, kit => kit.approve(version, digest, tx.now))
+    state.change_kit(name, kit => kit.approve(version, digest, tx.now, file_digests))
     state.kit(name)
   })
 
   files.remove(draft.uploads().difference(approved.uploads()).keys())
   "OK {approved.version} {approved.revision}"
+}
+
+// Returns the checksums of the draft's documents, by path.
+fn hash_documents(files: Uploads, draft: Kit) -> Map<Text, Digest> {
+  var digests = Map<Text, Digest>()
+  for document in draft.draft_documents() {
+    digests[document.name.path] = files.digest(document.draft_extents())
+  }
+
+  digests
 }
 
 // Lists every office, including those that have never connected.

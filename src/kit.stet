@@ -3,6 +3,7 @@ part publishing
 
 import server/store
 import ./documents { Document, is_release }
+import ./paths { FilePath }
 import ./pieces { DraftByte, EditionByte, Extent, has_unique_addresses, Piece }
 import ./rejection { Rejection }
 import ./shipping
@@ -11,9 +12,14 @@ import ./shipping
 pub const max_kit_bytes = 1 << 40
 const max_pieces = 10_000
 
+const max_files = 1000  // This doesn't count removed ones.
+
 pub type Digest = [u8; 32]  // SHA-256
 
+// A folder kit has a document for each file, in byte order of their paths. A plain kit has just
+// one, whose path is empty.
 pub type Kit {
+  pub readonly is_folder: Bool = false,
   pub readonly version: Int = 0,          // This counts the editors' changes.
   pub readonly revision: Int = 0,         // This counts the changes that offices can see.
   pub readonly published_size: Size = 0,  // The address that the next published byte gets.
@@ -103,24 +109,47 @@ type KitV1 {
 
 pub KitV1 is store.Row
 
-pub fn Kit.new() -> Kit {
+pub fn Kit.new(is_folder: Bool = false) -> Kit {
   claim result.is_valid() and result.edition() == [] and result.revision == 0
   claim result.latest_marking is none
 
-  Kit { documents: [Document.plain([])] }
+  Kit { is_folder, documents: if is_folder { [] } else { [Document.plain([])] } }
 }
 
 // ## The draft
 
-// The bytes of a draft from `from` up to but not including `to`. Offsets only mean something in the
-// version that the editor was looking at.
-pub data Span { version: Int, from: Size, to: Size }
+// The bytes of a document's draft from `from` up to but not including `to`. Offsets only mean
+// something in the version that the editor was looking at.
+pub data Span { version: Int, path: Text = "", from: Size, to: Size }
+
+pub fn Kit.add(edit self, version: Int, path: FilePath) {
+  @check_request(version, path)
+  draft = @draft_documents()
+  if draft.any(document => paths.clash(document.name.path, path)) { fail Rejection.exists }
+  if draft.size >= max_files { fail Rejection.full }
+
+  if @documents.find_where(document => document.name.path == path) is some(at) {
+    return @set_draft(@with_document(at, @documents[at].add_again()))
+  }
+
+  var changed = copy @documents
+  changed.insert(
+    changed.find_where(document => document.name.path > path) else changed.size,
+    Document(path),
+  )
+  @set_draft(changed)
+}
+
+pub fn Kit.remove(edit self, version: Int, path: FilePath) {
+  at = @find(version, path)
+  @set_draft(@with_document(at, @documents[at].remove().hold_deleted(@latest_marking)))
+}
 
 pub fn Kit.replace(edit self, span: Span, added: Extent) {
   // Offices see nothing of an edit, and without a marking it delays nothing.
   claim if @latest_marking is none { @edition() == (old self).edition() }
   claim if succeeds {
-    (old self).find(span.version) returns at
+    (old self).find(span.version, span.path) returns at
       and (old @documents)[at].replace(span, added, @latest_marking) returns edited
       and @documents == (old @documents).with_item_at(at, edited)
   }
@@ -128,7 +157,7 @@ pub fn Kit.replace(edit self, span: Span, added: Extent) {
   claim if succeeds { (old self).has_span(span) and @version == old @version + 1 }
   claim if (old self).has_span(span) and (old self).has_room(3, added.size) { succeeds }
 
-  at = @find(span.version)
+  at = @find(span.version, span.path)
   @set_draft(@with_document(at, @documents[at].replace(span, added, @latest_marking)))
 }
 
@@ -136,17 +165,17 @@ pub fn Kit.mark(edit self, span: Span, release: Moment, now: Moment) {
   claim @keeps_embargoes(old self, now)
   claim if succeeds { @counts_marking(old self, release) }
   claim if succeeds {
-    (old self).find(span.version) returns at
+    (old self).find(span.version, span.path) returns at
       and (old @documents)[at].mark(span, release, now) returns marked
       and are_held((old @documents).with_item_at(at, marked), @documents, release)
   }
 
-  spec is_valid =
-    (old self).find(span.version) returns at and (old @documents)[at].can_mark(span, release, now)
+  spec is_valid = (old self).find(span.version, span.path) returns at
+    and (old @documents)[at].can_mark(span, release, now)
   claim if succeeds { is_valid and @version == old @version + 1 }
   claim if is_valid and (old self).has_room(2, 0) { succeeds }
 
-  at = @find(span.version)
+  at = @find(span.version, span.path)
   @set_marked_draft(@with_document(at, @documents[at].mark(span, release, now)), release)
 }
 
@@ -166,7 +195,7 @@ spec fn are_held(before: [Document], after: [Document], release: Moment) -> Bool
 pub fn Kit.unmark(edit self, span: Span) {
   claim @edition() == (old self).edition()
   claim if succeeds {
-    (old self).find(span.version) returns at
+    (old self).find(span.version, span.path) returns at
       and (old @documents)[at].unmark(span) returns unmarked
       and @documents == (old @documents).with_item_at(at, unmarked)
   }
@@ -174,7 +203,7 @@ pub fn Kit.unmark(edit self, span: Span) {
   claim if succeeds { (old self).has_span(span) and @version == old @version + 1 }
   claim if (old self).has_span(span) and (old self).has_room(2, 0) { succeeds }
 
-  at = @find(span.version)
+  at = @find(span.version, span.path)
   @set_draft(@with_document(at, @documents[at].unmark(span)))
 }
 
@@ -183,7 +212,7 @@ spec fn Kit.deleted_secret_size(self, time: Moment) -> Int {
 }
 
 spec fn Kit.has_span(self, span: Span) -> Bool {
-  @find(span.version) returns at and @documents[at].has_span(span)
+  @find(span.version, span.path) returns at and @documents[at].has_span(span)
 }
 
 // These are the limits that README.md promises, so they don't come from the code's constants.
@@ -196,10 +225,16 @@ pub fn Kit.check_version(self, version: Int) {
   if version != @version { fail Rejection.stale }
 }
 
-// Returns the position of the document that a request is about. So far, a kit has only one.
-fn Kit.find(self, version: Int) -> Size {
+fn Kit.check_request(self, version: Int, path: Str) {
+  if path.is_empty() == @is_folder { fail Rejection.missing }
   @check_version(version)
-  0
+}
+
+// Returns the position of the document that a request is about.
+fn Kit.find(self, version: Int, path: Str) -> Size {
+  @check_request(version, path)
+  @documents.find_where(document => document.name.path == path and not document.name.is_removed)
+    else fail Rejection.missing
 }
 
 fn Kit.with_document(self, at: Size, take changed: Document) -> List<Document> {
@@ -224,12 +259,20 @@ fn Kit.set_draft(edit self, take changed: List<Document>) {
   @version += 1
 }
 
-pub fn Kit.draft_documents(self) -> List<Document> { @documents }
+pub fn Kit.draft_documents(self) -> List<Document> {
+  @documents.filter(document => not document.name.is_removed)
+}
 
 // ## The approved edition
 
-// Makes the draft the approved edition. `digest` has to be that of this version's bytes.
-pub fn Kit.approve(edit self, version: Int, digest: Digest, now: Moment) {
+// Makes the draft the approved edition. The checksums have to be those of this version's bytes.
+pub fn Kit.approve(
+  edit self,
+  version: Int,
+  digest: Digest,
+  now: Moment,
+  file_digests: Map<Text, Digest> = Map(),
+) {
   claim succeeds == (version == old @version)
   claim if succeeds {
     @digest == digest and @revision == old @revision + 1 and @version == version + 1
@@ -238,14 +281,15 @@ pub fn Kit.approve(edit self, version: Int, digest: Digest, now: Moment) {
   claim if succeeds { is_approval((old self).draft(), @edition(), now) }
   claim if succeeds { @latest_marking is none }
 
-  spec draft = old @documents
+  spec draft = (old @documents).filter(document => not document.name.is_removed)
   claim if succeeds {
     @documents.size == draft.size
       and every i in 0..draft.size { @documents[i].is_approval_of(draft[i], now) }
   }
 
   @check_version(version)
-  @documents = @draft_documents().map(document => document.approve(now))
+  @documents =
+    @draft_documents().map(document => document.approve(file_digests.get(document.name.path), now))
   @digest = digest
   @latest_marking = none
   @version += 1

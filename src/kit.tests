@@ -94,6 +94,25 @@ test "a kit has limits on its bytes and its pieces" {
   expect kit.replace(Span { version: 1, from: 0, to: 0 }, byte) fails :full
 }
 
+test "a folder kit has up to 1,000 files, which share its limits" {
+  var kit = Kit(is_folder: true)
+  for number in 0..1000 { kit.add(number, "{number}") }
+  expect kit.add(1000, "more") fails :full
+  kit.remove(1000, "7")
+  kit.add(1001, "more")
+  expect kit.add(1002, "7") fails :full
+
+  half = Extent { upload: UploadId(0), start: 0, size: max_kit_bytes / 2 }
+  for path in ["0", "1"] {
+    kit.replace(Span { version: kit.version, path, from: 0, to: 0 }, half)
+  }
+
+  expect kit.replace(
+    Span { version: 1004, path: "2", from: 0, to: 0 },
+    Extent { ..half, size: 1 },
+  ) fails :full
+}
+
 test "where markings overlap, the later time governs, whichever was made first" {
   var desk = desk_with("0123456789")
   markings: [(Size, Size, Int)] = [(1, 5, 7), (3, 8, 2)]

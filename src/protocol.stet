@@ -2,6 +2,7 @@
 import codec
 import time
 import ./kit { Addresses, Digest, max_kit_bytes, Span }
+import ./paths { FilePath }
 
 pub const max_line_size = 512
 
@@ -12,7 +13,9 @@ fn is_kit_name(text: Str) -> Bool {
 }
 
 pub type EditorCommand =
-  | create(name: KitName)
+  | create(name: KitName, is_folder: Bool)
+  | add(name: KitName, path: FilePath, version: Int)
+  | remove(name: KitName, path: FilePath, version: Int)
   | replace(name: KitName, span: Span, size: Size)  // That many bytes follow the line.
   | mark(name: KitName, span: Span, release: Moment)
   | unmark(name: KitName, span: Span)
@@ -22,13 +25,24 @@ pub type EditorCommand =
 
 pub fn parse_editor_command(line: [u8]) -> EditorCommand? {
   match (try line.utf8()).words().list() {
-    ["CREATE", name] => :create(try KitName.of(name))
-    ["EDIT", name, version, from, to, size] =>
-      :replace(try KitName.of(name), try parse_span(version, from, to), try parse_offset(size))
-    ["MARK", name, version, from, to, release] =>
-      :mark(try KitName.of(name), try parse_span(version, from, to), try time.parse(release))
-    ["UNMARK", name, version, from, to] =>
-      :unmark(try KitName.of(name), try parse_span(version, from, to))
+    ["CREATE", name] => :create(try KitName.of(name), is_folder: false)
+    ["FOLDER", name] => :create(try KitName.of(name), is_folder: true)
+    ["ADD", target, version] =>
+      :add(try parse_kit(target), try parse_path(target), try version.parse_digits(10))
+    ["REMOVE", target, version] =>
+      :remove(try parse_kit(target), try parse_path(target), try version.parse_digits(10))
+    ["EDIT", target, version, from, to, size] => :replace(
+      try parse_kit(target),
+      try parse_span(target, version, from, to),
+      try parse_offset(size),
+    )
+    ["MARK", target, version, from, to, release] => :mark(
+      try parse_kit(target),
+      try parse_span(target, version, from, to),
+      try time.parse(release),
+    )
+    ["UNMARK", target, version, from, to] =>
+      :unmark(try parse_kit(target), try parse_span(target, version, from, to))
     ["OUTLINE", name] => :outline(try KitName.of(name))
     ["APPROVE", name, version, digest] =>
       :approve(try KitName.of(name), try version.parse_digits(10), try parse_digest(digest))
@@ -69,9 +83,15 @@ fn parse_addresses(revision: Str, from: Str, to: Str) -> Addresses? {
   }
 }
 
-fn parse_span(version: Str, from: Str, to: Str) -> Span? {
+// A target is `kit` or `kit/path`.
+fn parse_kit(target: Str) -> KitName? { KitName.of(target.cut('/').0) }
+
+fn parse_path(target: Str) -> FilePath? { FilePath.of(try target.cut('/').1) }
+
+fn parse_span(target: Str, version: Str, from: Str, to: Str) -> Span? {
   Span {
     version: try version.parse_digits(10),
+    path: if target.has('/') { try parse_path(target) } else { "" },
     from: try parse_offset(from),
     to: try parse_offset(to),
   }

@@ -1,7 +1,7 @@
 // Why a request was rejected. The client gets "ERR" and the case's name.
 pub type Rejection =
-  | exists  // A kit already has that name.
-  | missing  // There's no such kit, or the request needs an edition and none was approved.
+  | exists  // A kit already has that name, or the path clashes with one in the draft.
+  | missing  // There's no such kit, file or approved edition, or the kit is of the other kind.
   | stale  // The kit has changed since the version or revision that the request names.
   | range  // The span isn't inside the draft, or a marking's is empty.
   | past  // The release time isn't in the future.

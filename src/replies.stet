@@ -1,6 +1,7 @@
 // The replies that describe a kit. The caller adds the newline that ends a text.
 import codec
 import sha256
+import ./documents { Document }
 import ./kit { Digest, Kit }
 import ./outlines { Section }
 import ./progress { Standing }
@@ -41,20 +42,20 @@ fn plan_text(revision: Int, steps: [Step], checksum: Digest?) -> Text {
 }
 
 pub fn outline(kit: Kit) -> Text {
-  outline_text(
-    kit.version,
-    kit.draft_documents().flat_map(document => outlines.outline(document.pieces)),
-  )
+  listing("OK {kit.version}", kit.draft_documents().flat_map(outline_lines))
 }
 
-fn outline_text(version: Int, sections: [Section]) -> Text {
-  lines = sections.map(section => match section {
+fn outline_lines(document: Document) -> List<Text> {
+  lines = outlines.outline(document.pieces).map(section_line)
+  if document.name.path.is_empty() { lines } else { ["FILE {document.name.path}"] + lines }
+}
+
+fn section_line(section: Section) -> Text {
+  match section {
     :open(size) => "OPEN {size}"
     :hole(release) => "HOLE {release}"
     :unmarked => "UNMARKED"
-  })
-
-  listing("OK {version}", lines)
+  }
 }
 
 pub fn status_line(office: Str, standing: Standing) -> Text {

@@ -83,10 +83,10 @@ pub const database = saved_state.Database<State>.new()
 
 // ## Kits
 
-pub fn State.create_kit(edit self, name: KitName) {
+pub fn State.create_kit(edit self, name: KitName, is_folder: Bool = false) {
   if @kits.has(name) { fail Rejection.exists }
   if @kits.size() >= max_kits { fail Rejection.full }
-  @kits.insert(name, Kit())
+  @kits.insert(name, Kit(is_folder))
 }
 
 pub fn State.has_kits(self) -> Bool { @kits.size() > 0 }
