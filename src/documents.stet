@@ -11,6 +11,7 @@ import ./pieces {
   Selection, tracked_bytes, TrackedByte,
 }
 import ./rejection { Rejection }
+import ./shipping
 
 // The draft is the pieces that aren't deleted, and the approved edition is those that aren't
 // unapproved. They share one list, so that a marking or a release reaches the same bytes in both.
@@ -337,4 +338,18 @@ spec fn is_after_release(piece: Piece, before: Piece, now: Moment) -> Bool {
 
 pub spec fn due_size(list: [Piece], now: Moment) -> Int {
   list.sum(piece => if piece.is_due(now) { piece.extent.size } else { 0 })
+}
+
+// ## What offices see
+
+// A file's part of a plan. Its checksum is a secret while it has holes.
+pub data FilePlan { path: Text, steps: List<shipping.Step>, digest: Digest? }
+
+pub fn Document.plan(self) -> FilePlan? {
+  if @name.status is not :published { return none }
+  FilePlan {
+    path: @name.path,
+    steps: shipping.instructions(@pieces),
+    digest: if @is_whole() { @digest } else { none },
+  }
 }

@@ -1,8 +1,9 @@
 // Kits of named files, through the protocol.
 import tasks
-import server/scenarios
+import server/scenarios { move_clock, wait }
 import ./clients {
-  add_file, ask, change, folder_digest, logo, news, noon, send, sign_in_editor, with_folder_draft,
+  add_file, ask, change, digest, frame, sign_in_office, folder_digest, logo, news, noon, send,
+  sign_in_editor, with_folder_draft,
 }
 
 with scenarios
@@ -103,10 +104,39 @@ test "a marking doesn't spread to a neighboring file" {
 test "an approval needs the checksum of the folder's listing" {
   with_folder_draft(() => {
     change(["ADD kit/empty #", "ADD kit/gone #", "REMOVE kit/gone #"])
-    for wrong in [clients.digest("LOGOWe buy Acme now"), folder_digest([logo, news])] {
+    for wrong in [digest("LOGOWe buy Acme now"), folder_digest([logo, news])] {
       expect ask("ann", "APPROVE kit 8 {wrong}") == "ERR mismatch"
     }
 
     expect ask("ann", "APPROVE kit 8 {folder_digest([("empty", ""), logo, news])}") == "OK 9 1"
+  })
+}
+
+fn pass(time: Duration) {
+  move_clock(time)
+  wait(2s)
+}
+
+fn logo_lines() -> Text { "FILE img/logo.svg\nCOPY 0 4\nWHOLE {digest("LOGO")}" }
+
+fn first_news() -> Text {
+  frame(0, "LOGOWe buy  now") + "PLAN 1 7\n{logo_lines()}\nFILE news.txt\nCOPY 4 7\nHOLE\nCOPY 11 4"
+}
+
+fn lines_after_ten() -> Text {
+  "{logo_lines()}\nFILE news.txt\nCOPY 4 7\nCOPY 15 4\nCOPY 11 4\nWHOLE {digest(news.1)}"
+}
+
+test "a plan has each approved file, and its checksum once it has no holes" {
+  with_folder_draft(() => {
+    checksum = folder_digest([logo, news])
+    change(["APPROVE kit # {checksum}", "REMOVE kit/img/logo.svg #", "ADD kit/later #"])
+    sign_in_office("oslo")
+    expect ask("oslo", "SYNC kit 0 0") == first_news()
+
+    pass(1h)
+    expect ask("oslo", "SYNC kit 15 1")
+      == frame(15, "Acme") + "PLAN 2 9\n{lines_after_ten()}\nSHA256 {checksum}"
+    expect ask("oslo", "DONE kit 2 {checksum}") == "OK"
   })
 }

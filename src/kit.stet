@@ -398,6 +398,10 @@ fn Kit.pieces(self) -> List<Piece> { @documents.flat_map(document => document.pi
 
 pub fn Kit.instructions(self) -> List<shipping.Step> { shipping.instructions(@pieces()) }
 
+pub fn Kit.file_plans(self) -> List<documents.FilePlan> {
+  @documents.filter_map(document => document.plan())
+}
+
 pub fn Kit.next_parcels(self, from: Size, max_bytes: Size) -> List<shipping.Parcel> {
   shipping.next_parcels(@pieces(), from, max_bytes)
 }

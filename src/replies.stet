@@ -1,7 +1,7 @@
 // The replies that describe a kit. The caller adds the newline that ends a text.
 import codec
 import sha256
-import ./documents { Document }
+import ./documents { Document, FilePlan }
 import ./kit { Digest, Kit }
 import ./outlines { Section }
 import ./progress { Standing }
@@ -28,17 +28,36 @@ pub fn frames(runs: [Step], body: [u8], detail: Detail = :bytes) -> List<u8> {
 }
 
 pub fn plan(kit: Kit) -> Text {
-  plan_text(kit.revision, kit.instructions(), kit.public_digest())
+  lines = if kit.is_folder {
+    folder_lines(kit.file_plans())
+  } else {
+    step_lines(kit.instructions())
+  }
+
+  plan_text(kit.revision, lines, kit.public_digest())
 }
 
-fn plan_text(revision: Int, steps: [Step], checksum: Digest?) -> Text {
-  var lines = steps.map(step => match step {
+fn plan_text(revision: Int, take lines: List<Text>, checksum: Digest?) -> Text {
+  if checksum is some(digest) { lines.push("SHA256 {codec.hex(digest)}") }
+  listing("PLAN {revision}", lines)
+}
+
+fn folder_lines(plans: [FilePlan]) -> List<Text> {
+  var lines = List<Text>()
+  for file in plans {
+    lines.push("FILE {file.path}")
+    lines.append(step_lines(file.steps))
+    if file.digest is some(digest) { lines.push("WHOLE {codec.hex(digest)}") }
+  }
+
+  lines
+}
+
+fn step_lines(steps: [Step]) -> List<Text> {
+  steps.map(step => match step {
     :bytes(address, size) => "COPY {address} {size}"
     :hole => "HOLE"
   })
-
-  if checksum is some(digest) { lines.push("SHA256 {codec.hex(digest)}") }
-  listing("PLAN {revision}", lines)
 }
 
 pub fn outline(kit: Kit) -> Text {
