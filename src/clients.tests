@@ -60,6 +60,7 @@ pub fn with_draft(text: Str, scene: fn()) {
 // A scene begins just after 09:00 on this day.
 pub const ten_oclock: Str = "2027-03-01T10:00:00Z"
 pub const noon: Str = "2027-03-01T12:00:00Z"
+pub const evening: Str = "2027-03-01T18:00:00Z"
 
 // Runs a scene in which "kit" is approved and at version 4, and the office "oslo" has signed in.
 // "Acme" is withheld until ten o'clock, and "$5bn" until noon.
@@ -117,3 +118,18 @@ pub fn with_folder_draft(scene: fn()) {
 
 pub const logo: (Text, Text) = ("img/logo.svg", "LOGO")
 pub const news: (Text, Text) = ("news.txt", "We buy Acme now")
+pub const acme: (Text, Text) = ("acme.txt", "Price $5m")
+
+// The same kit, approved with these files too, which are hidden until noon. "oslo" has signed in.
+pub fn with_folder(hidden: [(Text, Text)], scene: fn()) {
+  with_folder_draft(() => {
+    for (path, text) in hidden {
+      add_file(path, text)
+      change(["HIDE kit/{path} # {noon}"])
+    }
+
+    change(["APPROVE kit # {folder_digest(copy hidden + [logo, news])}"])
+    sign_in_office("oslo")
+    scene()
+  })
+}

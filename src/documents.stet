@@ -20,6 +20,17 @@ pub type Document {
   pub readonly pieces: List<Piece> = [],
   digest: Digest? = none,  // That of its approved bytes.
 }
+  claim every piece in @pieces { waits_for(piece.status, @name.status) }
+
+// No byte of a file goes out before its name. So while the file is hidden, nothing in it falls due
+// that could raise the revision or use up addresses.
+fn waits_for(piece: pieces.Status, name: names.Visibility) -> Bool {
+  match (piece, name) {
+    (:unapproved, _) | (_, :published) => true
+    (:withheld(until), :withheld(hidden_until)) => until >= hidden_until
+    else => false
+  }
+}
 
 // The store would give `name` the same hash as `pieces`.
 pub Document is store.Row { name as "file_name" }
@@ -224,6 +235,44 @@ pub fn Document.remove(self) -> Document {
 
 pub fn Document.add_again(self) -> Document { Document { ..self, name: @name.add_again() } }
 
+// Withholds the whole file. Its pieces aren't marked, so unhiding it leaves just their own
+// markings.
+pub fn Document.hide(self, release: Moment, now: Moment) -> Document {
+  claim succeeds == (now < release and @name.status is not :published)
+  claim if succeeds {
+    result.name.hidden_until == max(@name.hidden_until else release, release)
+  }
+
+  // The harm: the approved name or text comes out before this time.
+  claim if succeeds {
+    every time: Moment {
+      if result.withholds_until(time) { time >= release }
+    }
+  }
+
+  claim if succeeds { result.is_redraft_of(self) and result.draft() == @draft() }
+
+  if release <= now { fail Rejection.past }
+  if @name.status is :published { fail Rejection.public }
+  Document { ..@postpone(release), name: @name.hide(release) }
+}
+
+// The approved edition hides the file until the next approval.
+pub fn Document.unhide(self) -> Document {
+  claim result.name == Name { ..@name, hidden_until: none } and result.pieces == @pieces
+
+  Document { ..self, name: @name.unhide() }
+}
+
+// Delays the approved edition's release of all that it withholds of this file.
+fn Document.postpone(self, time: Moment?) -> Document {
+  Document {
+    ..self,
+    name: @name.postpone(time),
+    pieces: @pieces.map(piece => piece.postpone(time)),
+  }
+}
+
 // Delays the approved edition's release of the secrets that the draft has deleted.
 pub fn Document.hold_deleted(self, time: Moment?) -> Document {
   claim tracked_bytes(result.pieces)
@@ -231,13 +280,18 @@ pub fn Document.hold_deleted(self, time: Moment?) -> Document {
   claim result.holds_deleted(time) and result.draft() == @draft()
   claim result.is_redraft_of(self) and result.grows_by_at_most(self, 0, 0)
 
+  if @name.was_removed { return @postpone(time) }
   held = pieces.hold_deleted(@pieces, time)
   proof pieces.deleted_secrets_kept(tracked_bytes(@pieces), tracked_bytes(held))
   @with_pieces(held)
 }
 
 // Whether no deleted secret falls due before that time.
-pub fn Document.holds_deleted(self, time: Moment?) -> Bool { pieces.holds_deleted(@pieces, time) }
+pub fn Document.holds_deleted(self, time: Moment?) -> Bool {
+  release = time else return true
+  pieces.holds_deleted(@pieces, release)
+    and not (@name.was_removed and @name.status is :withheld(until) and until < release)
+}
 
 pub spec fn Document.has_span(self, span: Span) -> Bool { span.from <= span.to <= @draft().size }
 
@@ -262,10 +316,11 @@ pub fn Document.draft_extents(self) -> List<Extent> {
 
 // Makes the draft the approved edition, in which whatever has no marking is due.
 pub fn Document.approve(self, digest: Digest?, now: Moment) -> Document {
+  kept = @pieces.filter(piece => not piece.is_deleted)
   Document {
-    name: @name.approve(),
+    name: @name.approve(now),
+    pieces: kept.map(piece => piece.approve(now).postpone(@name.hidden_until)),
     digest,
-    pieces: @pieces.filter(piece => not piece.is_deleted).map(piece => piece.approve(now)),
   }
 }
 
@@ -290,16 +345,19 @@ pub fn Document.next_release(self) -> Moment? {
 
   claim if result is some(next) { @withholds_until(next) }
 
+  if @name.status is :withheld(until) { return until }
   @pieces.filter_map(piece => if piece.status is :withheld(until) { until } else { none }).min()
 }
 
 pub spec fn Document.withholds_until(self, time: Moment) -> Bool {
-  any piece in @pieces { piece.status == :withheld(time) }
+  @name.status == :withheld(time) or any piece in @pieces { piece.status == :withheld(time) }
 }
 
-pub fn Document.is_whole(self) -> Bool { not @pieces.any(piece => piece.status is :withheld(_)) }
+pub fn Document.is_whole(self) -> Bool {
+  @name.status is not :withheld(_) and not @pieces.any(piece => piece.status is :withheld(_))
+}
 
-// Publishes the pieces whose time has come, at the addresses from `next_address` on.
+// Publishes the name and the pieces whose time has come, at the addresses from `next_address` on.
 pub fn Document.publish_due(edit self, now: Moment, edit next_address: Size) {
   claim @is_release_of(old self, now)
 
@@ -312,6 +370,7 @@ pub fn Document.publish_due(edit self, now: Moment, edit next_address: Size) {
     }
   }
 
+  if @name.is_due(now) { @name = @name.publish() }
   for edit piece in @pieces {
     if piece.is_due(now) {
       piece = piece.publish(next_address)

@@ -25,6 +25,9 @@ pub fn run(
     }
     :add(name, path, version) => "OK {change_draft(name, (kit, _) => kit.add(version, path))}"
     :remove(name, path, version) => "OK {change_draft(name, (kit, _) => kit.remove(version, path))}"
+    :hide(name, path, version, release) =>
+      "OK {change_draft(name, (kit, now) => kit.hide(version, path, release, now))}"
+    :unhide(name, path, version) => "OK {change_draft(name, (kit, _) => kit.unhide(version, path))}"
     :replace(name, span, size) => "OK {replace_span(edit connection, files, name, span, size)}"
     :mark(name, span, release) =>
       "OK {change_draft(name, (kit, now) => kit.mark(span, release, now))}"

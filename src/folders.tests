@@ -2,8 +2,8 @@
 import tasks
 import server/scenarios { move_clock, wait }
 import ./clients {
-  add_file, ask, change, digest, frame, sign_in_office, folder_digest, logo, news, noon, send,
-  sign_in_editor, with_folder_draft,
+  acme, add_file, ask, change, digest, evening, folder_digest, frame, logo, news, noon, receive,
+  send, sign_in_editor, sign_in_office, ten_oclock, with_folder, with_folder_draft,
 }
 
 with scenarios
@@ -138,5 +138,129 @@ test "a plan has each approved file, and its checksum once it has no holes" {
     expect ask("oslo", "SYNC kit 15 1")
       == frame(15, "Acme") + "PLAN 2 9\n{lines_after_ten()}\nSHA256 {checksum}"
     expect ask("oslo", "DONE kit 2 {checksum}") == "OK"
+  })
+}
+
+// ## Hidden files
+
+const hidden_acme: Str = "HIDDEN 2027-03-01T12:00:00.000Z acme.txt"
+
+fn plan_after_ten() -> Text { "PLAN 2 8\n{lines_after_ten()}" }
+
+// What an office that has had the release at ten is sent just after noon.
+fn news_at_noon() -> Text {
+  pass(1h)
+  pass(2h)
+  ask("oslo", "SYNC kit 19 0")
+}
+
+test "an outline shows only a hidden file's time, path and holes" {
+  with_folder([acme], () => {
+    expect ask("ann", "OUTLINE kit").starts_with("OK 9 7\n")
+    expect outline()
+      == "{hidden_acme}, FILE img/logo.svg, OPEN 4, FILE news.txt, OPEN 7, {hole}, OPEN 4"
+
+    change(["0 1", "6 8"].map(span => "MARK kit/acme.txt # {span} {ten_oclock}"))
+    expect outline().starts_with("{hidden_acme}, {hole}, {hole}, FILE img")
+    change(["UNHIDE kit/acme.txt #"])
+    expect outline().starts_with("FILE acme.txt, {hole}, UNMARKED, {hole}, UNMARKED, FILE img")
+  })
+}
+
+test "an office gets the same replies whichever files are hidden" {
+  three: List<(Text, Text)> = [("b", ""), ("img/x.png", "x".repeat(100)), ("z/z", "z".repeat(100))]
+  with_folder(each([acme], three, copy three[..1]), () => {
+    expect ask("oslo", "SYNC kit 0 0") == first_news()
+    expect ask("oslo", "HAVE kit 16") == "ERR ahead"
+    pass(1h)
+    expect ask("oslo", "SYNC kit 15 1") == frame(15, "Acme") + plan_after_ten()
+    expect ask("oslo", "DONE kit 2 {folder_digest([acme, logo, news])}") == "ERR withheld"
+    expect ask("oslo", "SYNC kit 19 2") == ""
+    pass(2h)
+    expect receive("oslo").contains("PLAN 3 ")
+  })
+}
+
+test "a hidden file goes out at its time, even if the draft has removed it" {
+  with_folder([acme], () => {
+    if each(false, true) { change(["REMOVE kit/acme.txt #"]) }
+    expect news_at_noon() == frame(19, "Price $5m") + """
+      PLAN 3 12
+      FILE acme.txt
+      COPY 19 9
+      WHOLE {digest("Price $5m")}
+      {lines_after_ten()}
+      SHA256 d7a91a80ea8886029d0f4f658446c1d482f25d8d53491c3e35fddbb9e2f56a60
+      """
+  })
+}
+
+test "the later time governs between a file and its spans" {
+  with_folder([acme], () => {
+    change(["MARK kit/acme.txt # 6 9 {evening}", "MARK kit/acme.txt # 0 2 {ten_oclock}"])
+    expect news_at_noon()
+      == frame(19, "Price ") + "PLAN 3 11\nFILE acme.txt\nCOPY 19 6\nHOLE\n{lines_after_ten()}"
+  })
+}
+
+test "a marking that runs out inside a hidden file isn't a release" {
+  with_folder([acme], () => {
+    change([
+      "MARK kit/acme.txt # 6 9 2027-03-01T09:30:00Z",
+      "APPROVE kit # {folder_digest([acme, logo, news])}",
+    ])
+    pass(45m)
+    expect ask("oslo", "SYNC kit 15 2") == ""
+  })
+}
+
+test "hiding delays a file at once, and unhiding waits for approval" {
+  with_folder([acme], () => {
+    change(["HIDE kit/acme.txt # {evening}", "HIDE kit/acme.txt # {noon}"])
+    expect outline().starts_with("HIDDEN 2027-03-01T18:00:00.000Z acme.txt, ")
+    change(["UNHIDE kit/acme.txt #"])
+    expect news_at_noon() == plan_after_ten()
+    change(["APPROVE kit # {folder_digest([acme, logo, news])}"])
+    expect ask("oslo", "SYNC kit 19 2").starts_with(frame(19, "Price $5m") + "PLAN 3 12\n")
+  })
+}
+
+test "a file can't be hidden until a past time, or once offices can get its name" {
+  with_folder([acme], () => {
+    expect ask("ann", "HIDE kit/acme.txt 9 2026-03-01T12:00:00Z") == "ERR past"
+    expect ask("ann", "HIDE kit/news.txt 9 {evening}") == "ERR public"
+    change(["REMOVE kit/news.txt #", "ADD kit/news.txt #"])
+    expect ask("ann", "HIDE kit/news.txt 11 {evening}") == "ERR public"
+    expect news_at_noon().contains("PLAN 3 12\n")
+    expect ask("ann", "HIDE kit/acme.txt 11 {evening}") == "ERR public"
+  })
+}
+
+test "a removed hidden file waits for the latest marking, whichever came first, even across a crash" {
+  with_folder([acme], () => {
+    add_file("deal.txt", "Price $5m")
+    requests: List<Text> = [
+      "REMOVE kit/acme.txt #",
+      each("HIDE kit/deal.txt # {evening}", "MARK kit/deal.txt # 0 9 {evening}"),
+    ]
+    change(each(requests, requests.reversed(), [requests[0], "ADD kit/acme.txt #", requests[1]]))
+    scenarios.close("oslo")
+    scenarios.power_loss()
+    scenarios.start([])
+    sign_in_office("oslo")
+    expect news_at_noon() == plan_after_ten()
+    pass(6h)
+    expect ask("oslo", "SYNC kit 19 2").contains("PLAN 3 12\nFILE acme.txt\n")
+  })
+}
+
+test "a file that's removed and added again stays hidden, and its text gets the old markings" {
+  with_folder([acme], () => {
+    change(["REMOVE kit/news.txt #", "REMOVE kit/acme.txt #"])
+    add_file("news.txt", "We buy Bolt now")
+    add_file("acme.txt", "Price $6m")
+    add_file("notes.txt", "Hi")
+    expect outline()
+      == "{hidden_acme}, FILE img/logo.svg, OPEN 4, FILE news.txt, {hole}, FILE notes.txt, OPEN 2"
   })
 }

@@ -29,7 +29,7 @@ pub type Kit {
 }
   // A deleted secret may have been moved anywhere, so any marking may be meant for it.
   claim every document in @documents { document.holds_deleted(@latest_marking) }
-  claim every pub method except [mark, approve] { @latest_marking == old @latest_marking }
+  claim every pub method except [mark, hide, approve] { @latest_marking == old @latest_marking }
   // A rejected request changes nothing.
   claim every pub method except [release] {
     if fails { identical(self, old self) }
@@ -207,6 +207,16 @@ pub fn Kit.unmark(edit self, span: Span) {
   @set_draft(@with_document(at, @documents[at].unmark(span)))
 }
 
+pub fn Kit.hide(edit self, version: Int, path: FilePath, release: Moment, now: Moment) {
+  at = @find(version, path)
+  @set_marked_draft(@with_document(at, @documents[at].hide(release, now)), release)
+}
+
+pub fn Kit.unhide(edit self, version: Int, path: FilePath) {
+  at = @find(version, path)
+  @set_draft(@with_document(at, @documents[at].unhide()))
+}
+
 spec fn Kit.deleted_secret_size(self, time: Moment) -> Int {
   @documents.sum(document => document.deleted_secret_size(time))
 }
@@ -367,7 +377,8 @@ pub fn Kit.check_address(self, address: Size) {
   if address > @published_size { fail Rejection.ahead }
 }
 
-// The edition's checksum is a secret while it has holes, since it would confirm a guess at them.
+// The edition's checksum is a secret while it has holes or hidden files, since it would confirm a
+// guess at them.
 pub fn Kit.public_digest(self) -> Digest? {
   claim result == if @is_whole() { @digest } else { none }
 
@@ -376,7 +387,8 @@ pub fn Kit.public_digest(self) -> Digest? {
 
 spec fn Kit.is_whole(self) -> Bool {
   every document in @documents {
-    every piece in document.pieces { piece.status is not :withheld(_) }
+    document.name.status is not :withheld(_)
+      and every piece in document.pieces { piece.status is not :withheld(_) }
   }
 }
 

@@ -61,6 +61,15 @@ fn Piece.hold_if_deleted(self, time: Moment?) -> Piece {
   }
 }
 
+// Delays the approved edition's release of this piece, if it's withheld, and doesn't mark it.
+pub fn Piece.postpone(self, time: Moment?) -> Piece {
+  if @status is :withheld(until) and time is some(release) {
+    Piece { ..self, status: :withheld(max(until, release)) }
+  } else {
+    self
+  }
+}
+
 pub fn Piece.unmark(self) -> Piece {
   if @is_deleted { self } else { Piece { ..self, marked_until: none } }
 }

@@ -16,6 +16,8 @@ pub type EditorCommand =
   | create(name: KitName, is_folder: Bool)
   | add(name: KitName, path: FilePath, version: Int)
   | remove(name: KitName, path: FilePath, version: Int)
+  | hide(name: KitName, path: FilePath, version: Int, release: Moment)
+  | unhide(name: KitName, path: FilePath, version: Int)
   | replace(name: KitName, span: Span, size: Size)  // That many bytes follow the line.
   | mark(name: KitName, span: Span, release: Moment)
   | unmark(name: KitName, span: Span)
@@ -31,6 +33,14 @@ pub fn parse_editor_command(line: [u8]) -> EditorCommand? {
       :add(try parse_kit(target), try parse_path(target), try version.parse_digits(10))
     ["REMOVE", target, version] =>
       :remove(try parse_kit(target), try parse_path(target), try version.parse_digits(10))
+    ["HIDE", target, version, release] => :hide(
+      try parse_kit(target),
+      try parse_path(target),
+      try version.parse_digits(10),
+      try time.parse(release),
+    )
+    ["UNHIDE", target, version] =>
+      :unhide(try parse_kit(target), try parse_path(target), try version.parse_digits(10))
     ["EDIT", target, version, from, to, size] => :replace(
       try parse_kit(target),
       try parse_span(target, version, from, to),

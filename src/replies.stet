@@ -65,8 +65,14 @@ pub fn outline(kit: Kit) -> Text {
 }
 
 fn outline_lines(document: Document) -> List<Text> {
-  lines = outlines.outline(document.pieces).map(section_line)
-  if document.name.path.is_empty() { lines } else { ["FILE {document.name.path}"] + lines }
+  (path, sections) = (document.name.path, outlines.outline(document.pieces))
+  if document.name.hidden_until is some(release) {
+    return ["HIDDEN {release} {path}"]
+      + sections.filter(section => section is :hole(_)).map(section_line)
+  }
+
+  lines = sections.map(section_line)
+  if path.is_empty() { lines } else { ["FILE {path}"] + lines }
 }
 
 fn section_line(section: Section) -> Text {
