@@ -1,8 +1,10 @@
 // Compares a Kit, and an office that follows its instructions, with a model that tracks each byte.
 import ./kit { Kit, Span }
+import ./paths { FilePath }
 import ./pieces { Extent, UploadId }
 import ./progress { Progress }
 import ./rejection { Rejection }
+import ./shipping { Step }
 
 // No two bytes are alike here: each is known by where it was uploaded.
 type Byte = (Int, Int)
@@ -16,6 +18,7 @@ type Model {
   recent_marks: List<Int> = [],             // The same for those made since the last approval.
   public: Set<Byte> = Set(),
   hour: Int = 0,
+  is_hidden: Bool = false,  // It's the text of a file whose name isn't public.
 }
 
 fn Model.draft(self) -> List<Byte> { @history.filter(byte => not @deleted.has(byte)) }
@@ -71,6 +74,7 @@ fn Model.approve(edit self) {
 // A byte is public once every marking on it has run out. A deleted one also waits for every marking
 // that was made since the last approval.
 fn Model.release(edit self) {
+  if @is_hidden { return }
   for byte in copy @edition {
     if @deleted.has(byte) and @recent_marks.any(until => until > @hour) { continue }
     if (@embargoes.get(byte) else []).all(until => until <= @hour) {
@@ -110,8 +114,8 @@ fn Office.download(edit self, kit: Kit, model: Model) -> Bool {
   not parcels.is_empty()
 }
 
-fn Office.assemble(self, kit: Kit) -> List<Byte?> {
-  kit.instructions().flat_map(step => match step {
+fn Office.assemble(self, steps: [Step]) -> List<Byte?> {
+  steps.flat_map(step => match step {
     :bytes(address, size) => List.filled_by(size, i => {
       some(@bytes.get(address + i) else panic("the office was never sent this byte"))
     })
@@ -188,7 +192,7 @@ fn expect_agreement(kit: Kit, model: Model, office: Office) {
 
   var caught_up = copy office
   while caught_up.download(kit, model) {}
-  expect caught_up.assemble(kit) == model.at_office()
+  expect caught_up.assemble(kit.instructions()) == model.at_office()
 }
 
 fn run_actions(actions: List<Action>) {
@@ -200,7 +204,7 @@ fn run_actions(actions: List<Action>) {
   }
 
   while office.download(kit, model) {}
-  expect office.assemble(kit) == model.edition.map(byte => some(byte))
+  expect office.assemble(kit.instructions()) == model.edition.map(byte => some(byte))
 }
 
 test "an office gets each public byte once, no other, and in the end the approved edition" (
@@ -213,4 +217,214 @@ test "that holds however far a draft gets from the edition whose secrets are fal
   actions: Actions,
 ) {
   run_actions([Action.approve] + actions.filter(action => action is not :approve))
+}
+
+// ## Folder kits
+
+type FileModel {
+  path: FilePath,
+  text: Model = Model { is_hidden: true },
+  is_in_draft: Bool = false,
+  is_in_edition: Bool = false,
+  was_removed: Bool = false,
+  hidings: List<Int> = [],    // The hours of every HIDE in the draft.
+  embargoes: List<Int> = [],  // The same for the edition.
+}
+
+// It has a model for each path that may be used, in order.
+type FolderModel {
+  files: List<FileModel>,
+  recent_marks: List<Int> = [],
+  hour: Int = 0,
+  revision: Int = 0,
+}
+
+fn FolderModel.at_office(self) -> List<(Text, List<Byte?>)> {
+  @files.filter(file => not file.text.is_hidden).map(file => ("{file.path}", file.text.at_office()))
+}
+
+fn FolderModel.approve(edit self) {
+  for edit file in @files {
+    if not file.is_in_draft {
+      file.hidings.clear()
+      file.text.is_hidden = true
+    }
+
+    (file.is_in_edition, file.was_removed) = (file.is_in_draft, false)
+    file.embargoes = file.hidings
+    file.text.approve()
+  }
+
+  @recent_marks.clear()
+  @release()
+  @revision += 1
+}
+
+fn FolderModel.release(edit self) {
+  for edit file in @files {
+    waits = if file.was_removed { file.embargoes + @recent_marks } else { copy file.embargoes }
+    if file.is_in_edition and waits.all(until => until <= @hour) { file.text.is_hidden = false }
+    file.text.hour = @hour
+    file.text.recent_marks = @recent_marks
+    file.text.release()
+  }
+}
+
+// Offices are only told of what they can see.
+fn FolderModel.pass_an_hour(edit self) {
+  before = @at_office()
+  @hour += 1
+  @release()
+  if @at_office() != before { @revision += 1 }
+}
+
+type FileRequest =
+  | add
+  | remove
+  | hide(hours: Small)
+  | unhide
+  | write(at: u8, length: Small, added: Small)
+  | mark(at: u8, length: Small, hours: Small)
+  | unmark(at: u8, length: Small)
+
+fn FolderModel.request(edit self, index: Size, request: FileRequest, span: Span, added: Extent) {
+  is_taken = @files.any(file => {
+    file.is_in_draft
+      and ("{file.path}/".starts_with("{span.path}/") or span.path.starts_with("{file.path}/"))
+  })
+
+  edit file = @files[index]
+  if request is not :add and not file.is_in_draft { fail Rejection.missing }
+  match request {
+    :add => {
+      if is_taken { fail Rejection.exists }
+      file.is_in_draft = true
+    }
+    :remove => {
+      file.text.write(0, file.text.draft().size, [])
+      (file.is_in_draft, file.was_removed) = (false, true)
+    }
+    :hide(hours) => {
+      if hours == 0 { fail Rejection.past }
+      if not file.text.is_hidden { fail Rejection.public }
+      file.hidings.push(@hour + hours)
+      file.embargoes.push(@hour + hours)
+      @recent_marks.push(@hour + hours)
+    }
+    :unhide => file.hidings.clear()
+    :write(_, _, _) => file.text.write(span.from, span.to, bytes_of(added))
+    :mark(_, _, hours) => {
+      file.text.mark(span.from, span.to, @hour + hours)
+      @recent_marks.push(@hour + hours)
+    }
+    :unmark(_, _) => for byte in file.text.draft()[span.from..span.to] {
+      file.text.marks[byte] = []
+    }
+  }
+}
+
+fn request_of_both(edit kit: Kit, edit model: FolderModel, index: Size, request: FileRequest) {
+  (version, path, now) = (kit.version, copy model.files[index].path, hour(model.hour))
+  var span = match request {
+    :write(at, length, _) | :mark(at, length, _) | :unmark(at, length) =>
+      span_of(kit, model.files[index].text, at, length)
+    else => Span { version, from: 0, to: 0 }
+  }
+
+  span.path = path
+  added = Extent {
+    upload: UploadId(version),
+    start: 0,
+    size: if request is :write(_, _, size) { size } else { 0 },
+  }
+
+  actual = outcome(() => match request {
+    :add => kit.add(version, path)
+    :remove => kit.remove(version, path)
+    :hide(hours) => kit.hide(version, path, now + 1h * hours, now)
+    :unhide => kit.unhide(version, path)
+    :write(_, _, _) => kit.replace(span, added)
+    :mark(_, _, hours) => kit.mark(span, now + 1h * hours, now)
+    :unmark(_, _) => kit.unmark(span)
+  })
+
+  expect actual == outcome(() => model.request(index, request, span, added))
+}
+
+fn expect_folders_agree(kit: Kit, model: FolderModel, edit office: Office) {
+  everything = Model {
+    edition: model.files.flat_map(file => file.text.edition),
+    public: Set.of(model.files.flat_map(file => file.text.public.keys())),
+  }
+
+  expect kit.revision == model.revision and kit.published_size == everything.public.size
+  expect kit.draft_documents().map(document => document.draft_extents().flat_map(bytes_of))
+    == model.files.filter(file => file.is_in_draft).map(file => file.text.draft())
+
+  while office.download(kit, everything) {}
+  plans = kit.file_plans()
+  expect plans.map(plan => (copy plan.path, office.assemble(plan.steps))) == model.at_office()
+  for plan in plans { expect (plan.digest is none) == plan.steps.has(:hole) }
+  is_complete = model.revision > 0
+    and plans.count(plan => plan.digest is not none)
+      == model.files.count(file => file.is_in_edition)
+  expect (kit.public_digest() is not none) == is_complete
+}
+
+type FileIndex = Int where 0 <= it <= 3
+type FolderAction = request(FileIndex, FileRequest) | add_again(FileIndex) | approve | pass_an_hour
+type FolderActions = List<FolderAction> where it.size <= 40
+
+const model_paths: List<FilePath> = ["a", "a.b", "a/b", "c"]
+
+// There's a file with a hole, a hidden one with a marking, and an empty hidden one.
+const folder_opening: List<FolderAction> = [
+  :request(3, :add),
+  :request(3, :write(0, 0, 7)),
+  :request(3, :mark(0, 3, 2)),
+  :request(1, :add),
+  :request(1, :write(0, 0, 7)),
+  :request(1, :mark(4, 3, 1)),
+  :request(1, :hide(3)),
+  :request(0, :add),
+  :request(0, :hide(4)),
+]
+
+test "an office sees just a folder's public files and bytes, and hears of nothing else" (
+  actions: FolderActions,
+  is_approved_once: Bool,
+) {
+  var kit = Kit(is_folder: true), office = Office {}
+  var model = FolderModel { files: model_paths.map(path => FileModel { path }) }
+  history = if is_approved_once {
+    [FolderAction.approve] + actions.filter(action => action is not :approve)
+  } else {
+    copy actions
+  }
+
+  for action in folder_opening + history + List.filled(8, FolderAction.pass_an_hour) {
+    match action {
+      :request(index, request) => request_of_both(edit kit, edit model, index, request)
+      :add_again(index) => for request in [FileRequest.remove, :add, :write(0, 0, 2)] {
+        request_of_both(edit kit, edit model, index, request)
+      }
+      :approve => {
+        kit.approve(
+          kit.version,
+          [0; 32],
+          hour(model.hour),
+          Map.of(model_paths, path => ("{path}", [u8(0); 32])),
+        )
+        model.approve()
+      }
+      :pass_an_hour => {
+        model.pass_an_hour()
+        kit.release(hour(model.hour))
+      }
+    }
+
+    expect_folders_agree(kit, model, edit office)
+  }
+
+  expect kit.revision == 0 or kit.public_digest() is not none
 }
