@@ -1,7 +1,7 @@
 // Helpers for the scenes, which run the real main on a simulated network, disk and clock.
 import codec
 import sha256
-import server/scenarios { host, HostProcess, write_bytes }
+import server/scenarios { host, HostProcess, move_clock, wait, write_bytes }
 import ./main
 import ./office/main as office
 
@@ -55,6 +55,11 @@ pub fn with_draft(text: Str, scene: fn()) {
     expect send("ann", "EDIT kit 0 0 0 {text.size}\n{text}") == "OK 1\n"
     scene()
   })
+}
+
+pub fn pass(time: Duration) {
+  move_clock(time)
+  wait(2s)
 }
 
 // A scene begins just after 09:00 on this day.

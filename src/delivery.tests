@@ -110,3 +110,9 @@ test "an office only reports ready if it can write its output, which it leaves a
     expect host("oslo").read_file("folder/file") == edition
   })
 }
+
+test "an office whose output has no folder says so even if nothing has been approved" {
+  with_draft("text", () => {
+    expect start_office("oslo", out: "typo/kit.bin").wait_for_exit(1s) == 1
+  })
+}

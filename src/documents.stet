@@ -3,7 +3,8 @@
 part document_bytes
 
 import server/store
-import ./kit { Digest, Span }
+import ./digests { Digest }
+import ./kit { Span }
 import ./names { Name }
 import ./paths { FilePath }
 import ./pieces {

@@ -3,8 +3,8 @@ import error
 import io
 import server/listener
 import server/rules
-import ./kit { Digest, Kit, Span }
-import ./paths
+import ./digests { Digest, listing_digest }
+import ./kit { Kit, Span }
 import ./protocol { EditorCommand, KitName }
 import ./rejection { Rejection }
 import ./replies
@@ -93,7 +93,7 @@ fn approve(files: Uploads, name: KitName, version: Int, digest: Digest) -> Text 
   }
 
   actual: Digest? = if draft.is_folder {
-    paths.listing_digest(file_digests)
+    listing_digest(file_digests)
   } else {
     file_digests.get("")
   }

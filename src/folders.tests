@@ -1,9 +1,9 @@
 // Kits of named files, through the protocol.
 import tasks
-import server/scenarios { move_clock, wait }
+import server/scenarios
 import ./clients {
-  acme, add_file, ask, change, digest, evening, folder_digest, frame, logo, news, noon, receive,
-  send, sign_in_editor, sign_in_office, ten_oclock, with_folder, with_folder_draft,
+  acme, add_file, ask, change, digest, evening, folder_digest, frame, logo, news, noon, pass,
+  receive, send, sign_in_editor, sign_in_office, ten_oclock, with_folder, with_folder_draft,
 }
 
 with scenarios
@@ -110,11 +110,6 @@ test "an approval needs the checksum of the folder's listing" {
 
     expect ask("ann", "APPROVE kit 8 {folder_digest([("empty", ""), logo, news])}") == "OK 9 1"
   })
-}
-
-fn pass(time: Duration) {
-  move_clock(time)
-  wait(2s)
 }
 
 fn logo_lines() -> Text { "FILE img/logo.svg\nCOPY 0 4\nWHOLE {digest("LOGO")}" }

@@ -2,6 +2,7 @@
 part publishing
 
 import server/store
+import ./digests { Digest }
 import ./documents { Document, is_release }
 import ./paths { FilePath }
 import ./pieces { DraftByte, EditionByte, Extent, has_unique_addresses, Piece }
@@ -13,8 +14,6 @@ pub const max_kit_bytes = 1 << 40
 const max_pieces = 10_000
 
 const max_files = 1000  // This doesn't count removed ones.
-
-pub type Digest = [u8; 32]  // SHA-256
 
 // A folder kit has a document for each file, in byte order of their paths. A plain kit has just
 // one, whose path is empty.

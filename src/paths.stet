@@ -1,6 +1,4 @@
 // The paths of a folder kit's files, for both the server and the office's program.
-import codec
-import sha256
 
 pub type FilePath = Text where 1 <= it.size <= 200 and it.split('/').all(is_part)
 
@@ -15,9 +13,4 @@ pub fn clash(a: Str, b: Str) -> Bool { a == b or is_below(a, b) or is_below(b, a
 
 fn is_below(path: Str, folder: Str) -> Bool {
   path.get(folder.size) == '/' and path.starts_with(folder)
-}
-
-// A folder kit's checksum, from those of its files in order. The listing is what sha256sum prints.
-pub fn listing_digest(file_digests: Map<Text, [u8; 32]>) -> [u8; 32] {
-  sha256.sha256(file_digests.map((path, digest) => "{codec.hex(digest)}  {path}\n").join(""))
 }

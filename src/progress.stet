@@ -1,6 +1,7 @@
 // How far one office has got with one kit.
 import server/store
-import ./kit { Digest, Kit }
+import ./digests { Digest }
+import ./kit { Kit }
 import ./layouts
 
 // Addresses are never reused, so an office that has all of an edition's bytes below some address

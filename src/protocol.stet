@@ -1,7 +1,7 @@
 // Parses the lines that clients send. README.md lists the commands.
-import codec
 import time
-import ./kit { Addresses, Digest, max_kit_bytes, Span }
+import ./digests { Digest, parse_digest }
+import ./kit { Addresses, max_kit_bytes, Span }
 import ./paths { FilePath }
 
 pub const max_line_size = 512
@@ -110,12 +110,4 @@ fn parse_span(target: Str, version: Str, from: Str, to: Str) -> Span? {
 fn parse_offset(word: Str) -> Size? {
   number = try word.parse_digits(10)
   if number <= max_kit_bytes { Size.of(number) } else { none }
-}
-
-fn parse_digest(word: Str) -> Digest? {
-  bytes = try codec.from_hex(word)
-  var digest: Digest = [0; 32]
-  if bytes.size != digest.size { return none }
-  for i, byte in bytes { digest[i] = byte }
-  digest
 }

@@ -1,8 +1,9 @@
 // The replies that describe a kit. The caller adds the newline that ends a text.
 import codec
 import sha256
+import ./digests { Digest }
 import ./documents { Document, FilePlan }
-import ./kit { Digest, Kit }
+import ./kit { Kit }
 import ./outlines { Section }
 import ./progress { Standing }
 import ./shipping { Step }

@@ -3,7 +3,7 @@ import error
 import io
 import sha256
 
-const chunk_size = 1 << 20
+pub const chunk_size = 1 << 20
 
 // After a crash, at most this much is downloaded again.
 const save_interval = 64 << 20
@@ -79,19 +79,17 @@ pub fn Cache.sync(self) { @file.sync() }
 // The cache doesn't hold this kit's bytes.
 pub data Damaged {}
 
-// Joins the runs in a file. It's left as it was unless they have the right checksum.
-pub fn Cache.assemble(self, runs: [Run], digest: [u8], out: Path) {
-  io.save_with(out, add => {
-    var hash = sha256.Sha256.new()
-    for run in runs {
-      for at in 0..run.size by chunk_size {
-        bytes = @file.read_exact(run.address + at, min(chunk_size, run.size - at))
-          else fail Damaged {}
-        hash.add(bytes)
-        add(bytes)
-      }
+// Passes the runs' bytes to `add`, and then fails unless they had the right checksum.
+pub fn Cache.assemble(self, runs: [Run], digest: [u8], add: fn([u8]) fails io.Error) {
+  var hash = sha256.Sha256.new()
+  for run in runs {
+    for at in 0..run.size by chunk_size {
+      bytes = @file.read_exact(run.address + at, min(chunk_size, run.size - at))
+        else fail Damaged {}
+      hash.add(bytes)
+      add(bytes)
     }
+  }
 
-    if hash.digest() != digest { fail Damaged {} }
-  })
+  if hash.digest() != digest { fail Damaged {} }
 }

@@ -8,6 +8,7 @@ import settings
 import server/config
 import server/listener { EndReason }
 import ./cache { Cache }
+import ./output { Output }
 import ./session { Setback }
 
 // Fetches a press kit, and exits once it's complete. TOKEN is the office's token.
@@ -15,24 +16,17 @@ data Options is cli.Cli {
   server: settings.Peer,  // the server's HOST:PORT
   kit: Text,              // the kit's name
   cache: cli.File,        // a folder for preloaded bytes, which kits may share
-  out: cli.File,          // where to put the finished kit
+  out: cli.File,          // where to put the kit: a file, or a folder for a kit of named files
 }
 
 // The server sends something every 30 seconds.
 const silence_timeout = 90s
 
-data Rehearsed {}
-
-// Begins a save and abandons it, so that a bad path shows now and not at the release.
-fn check_writable(path: Path) {
-  io.save_with(path, _ => fail Rehearsed {}) catch Rehearsed(_) {}
-}
-
 fn main() {
   options = cli.read<Options>("office")
   token = settings.secret("TOKEN") else fail config.exit_error(2, "TOKEN isn't set")
   var preloaded = Cache.open("{options.cache.path()}/{options.kit}")
-  check_writable(options.out.path())
+  var out = Output(options.out.path())
   var retries =
     backoff.Backoff.new(max_attempts: Int.max_value(), first_delay: 200ms, max_delay: 3s)
   loop {
@@ -43,7 +37,7 @@ fn main() {
 
       var connection = listener.wrap_outgoing(socket.id(), silence_timeout)
       session.sign_in(edit connection, token)
-      return session.follow(edit connection, options.kit, edit preloaded, options.out.path())
+      return session.follow(edit connection, options.kit, edit preloaded, edit out)
     } catch e {
       match e {
         Setback(setback) => Log.line("trying again, since {setback.message}")
@@ -57,6 +51,7 @@ fn main() {
       }
     }
 
+    out.check_while_undecided()
     if not retries.wait() { fail error.other("canceled") }
   }
 }

@@ -4,7 +4,11 @@ import error
 import settings
 import sha256
 import server/listener { Connection }
+import ../digests { Digest, parse_digest }
+import ../paths { FilePath }
 import ./cache { Cache, Damaged, Run }
+import ./output { Output }
+import ./plans { Plan, PlannedFile }
 
 const max_line_size = 512
 const max_frame_size = 1 << 20
@@ -21,15 +25,12 @@ pub table Setback | message: LogLine {
   unreachable     | "the server can't be reached"
 }
 
-// `digest` is none while the edition has holes.
-data Plan { revision: Size, runs: List<Run> = [], hole_count: Int = 0, digest: List<u8>? = none }
-
 pub fn sign_in(edit connection: Connection, token: settings.Secret) {
   ask(edit connection, "OFFICE {token.expose()}")
 }
 
 // Returns once the approved edition is in `out`, and the server knows that.
-pub fn follow(edit connection: Connection, kit: Str, edit preloaded: Cache, out: Path) {
+pub fn follow(edit connection: Connection, kit: Str, edit preloaded: Cache, edit out: Output) {
   // Since the last connection, the server may have been wiped or restored.
   preloaded.distrust()
 
@@ -40,36 +41,37 @@ pub fn follow(edit connection: Connection, kit: Str, edit preloaded: Cache, out:
     preloaded.save()
     revision = plan.revision
     {
-      if plan.digest is some(digest) {
-        return complete(edit connection, kit, edit preloaded, plan, digest, out)
+      deliver(edit connection, kit, edit preloaded, plan, edit out)
+      if plan.kit.digest is some(digest) {
+        ask(edit connection, "DONE {kit} {revision} {codec.hex(digest)}")
+        return Console.print("revision {revision} is complete")
       }
 
       check_cache(edit connection, kit, revision, edit preloaded)
       report_progress(edit connection, kit, preloaded)
       Console.print(
-        "revision {revision} is preloaded, with {plan.hole_count.with_noun("hole", "holes")}"
+        "revision {revision} is preloaded, with {plan.hole_count().with_noun("hole", "holes")}"
       )
     } catch Setback.changed {}  // The news comes first, and then the check carries on.
   }
 }
 
-// The edition's checksum covers every byte, so a sound cache needs no other check.
-fn complete(
+// Puts all that's whole in `out`. Its checksums cover every byte, so a sound cache needs no other
+// check.
+fn deliver(
   edit connection: Connection,
   kit: Str,
   edit preloaded: Cache,
   plan: Plan,
-  digest: [u8],
-  out: Path,
+  edit out: Output,
 ) {
-  preloaded.assemble(plan.runs, digest, out) catch Damaged(_) {
+  is_folder = not plan.files.is_empty() or (not plan.kit.has_steps() and plan.kit.digest is none)
+  if is_folder and not plan.is_sound_folder() { fail Setback.garbled }
+  out.update(plan, is_folder, preloaded) catch Damaged(_) {
     preloaded.distrust()
     check_cache(edit connection, kit, plan.revision, edit preloaded)
-    preloaded.assemble(plan.runs, digest, out)
+    out.update(plan, is_folder, preloaded)
   }
-
-  ask(edit connection, "DONE {kit} {plan.revision} {codec.hex(digest)}")
-  Console.print("revision {plan.revision} is complete")
 }
 
 fn report_progress(edit connection: Connection, kit: Str, preloaded: Cache) {
@@ -147,11 +149,21 @@ fn read_frame(edit connection: Connection, size: Str, digest: Str) -> List<u8> {
 fn read_plan(edit connection: Connection, revision: Size, line_count: Size) -> Plan {
   var plan = Plan { revision }
   for _ in 0..line_count {
-    match read_reply(edit connection).words().list() {
+    line = read_reply(edit connection)
+    edit assembly = if plan.files.is_empty() {
+      plan.kit
+    } else {
+      plan.files[plan.files.size - 1].assembly
+    }
+
+    match line.words().list() {
+      ["FILE", path] =>
+        plan.files.push(PlannedFile { path: FilePath.of(path) else fail Setback.garbled })
       ["COPY", address, size] =>
-        plan.runs.push(Run { address: number(address), size: number(size) })
-      ["HOLE"] => plan.hole_count += 1
-      ["SHA256", digest] => plan.digest = checksum(digest)
+        assembly.runs.push(Run { address: number(address), size: number(size) })
+      ["HOLE"] => assembly.hole_count += 1
+      ["WHOLE", digest] => assembly.digest = checksum(digest)
+      ["SHA256", digest] => plan.kit.digest = checksum(digest)
       else => fail Setback.garbled
     }
   }
@@ -183,4 +195,4 @@ fn frame_size(word: Str) -> Size {
   size
 }
 
-fn checksum(word: Str) -> List<u8> { codec.from_hex(word) else fail Setback.garbled }
+fn checksum(word: Str) -> Digest { parse_digest(word) else fail Setback.garbled }

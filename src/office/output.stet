@@ -1,0 +1,50 @@
+// Where the kit goes: a file or a folder. Only a plan shows which it has to be.
+import io
+import ./cache { Cache }
+import ./out_folder { OutFolder }
+import ./plans { Assembly, Plan, PlannedFile }
+
+pub type Output { path: Path, is_file: Bool = false, folder: OutFolder? = none }
+
+// Fails if the path suits neither kind of kit. A folder kit would make any folders that are
+// missing.
+pub fn Output.new(path: Path) -> Output {
+  output = Output { path }
+  if path.text().ends_with("/") { io.make_folders(path) }
+  output.check_while_undecided() catch io.Error { reason: :missing, .. } {}
+  output
+}
+
+// Fails if the path needs a folder that's missing, which is probably a typo. Call it before waiting
+// for a first plan, since nobody may be watching by the time that one comes.
+pub fn Output.check_while_undecided(self) {
+  if @is_file or @is_folder() { return }
+  check_writable(if io.stat(@path)?.kind == :folder { "{@path}/.rehearsal" } else { @path })
+}
+
+data Rehearsed {}
+
+// Begins a save and abandons it, so that a bad path shows now and not at the release.
+fn check_writable(path: Path) {
+  io.save_with(path, _ => fail Rehearsed {}) catch Rehearsed(_) {}
+}
+
+pub fn Output.is_folder(self) -> Bool { @folder is not none }
+
+pub fn Output.update(edit self, plan: Plan, is_folder: Bool, preloaded: Cache) {
+  if is_folder { @update_folder(plan.files, preloaded) } else { @update_file(plan.kit, preloaded) }
+}
+
+// Writes a plain kit if it's whole. The file is left as it was unless the checksum is right.
+fn Output.update_file(edit self, kit: Assembly, preloaded: Cache) {
+  if not @is_file { check_writable(@path) }
+  @is_file = true
+  if kit.digest is some(digest) {
+    io.save_with(@path, add => preloaded.assemble(kit.runs, digest, add))
+  }
+}
+
+fn Output.update_folder(edit self, planned: [PlannedFile], preloaded: Cache) {
+  if @folder is none { @folder = OutFolder.open(@path) }
+  if edit @folder is some(folder) { folder.update(planned, preloaded) }
+}
