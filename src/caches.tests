@@ -1,6 +1,9 @@
 // The office's program, when its cache may not hold the kit's bytes.
 import server/scenarios { host, HostProcess, kill, main_host, move_clock, start, wait }
-import ./clients { approve, ask, send, sign_in_editor, start_office, ten_oclock, with_server }
+import ./clients {
+  approve, ask, downloaded_during, number_at, send, sign_in_editor, start_office, ten_oclock,
+  traffic_during, with_server,
+}
 import ./uploads
 
 with scenarios
@@ -33,27 +36,6 @@ fn wipe_server() {
   kill()
   for path in main_host().edit_disk(disk => disk.files.keys()) { scenarios.remove_file(path) }
   start([])
-}
-
-// What all the programs send while `steps` runs, with one text for each write.
-fn traffic_during(steps: fn()) -> List<Text> {
-  earlier = Net.write.calls.size
-  steps()
-  Net.write.calls[earlier..].map(call => call.args.bytes.utf8_lossy())
-}
-
-// The bytes of the kit that are sent while `steps` runs.
-fn downloaded_during(steps: fn()) -> Text {
-  frames = traffic_during(steps).join("").split_text("DATA ").list()[1..].map(frame => {
-    (heading, rest) = frame.cut('\n')
-    copy (rest else "")[..number_at(heading, 1)]
-  })
-
-  frames.join("")
-}
-
-fn number_at(line: Str, word: Int) -> Int {
-  line.words().get(word)?.to_int() else panic("it's a number")
 }
 
 fn expect_release_sends_only_the_secret(office: HostProcess, edition: Str) {

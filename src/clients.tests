@@ -138,3 +138,24 @@ pub fn with_folder(hidden: [(Text, Text)], scene: fn()) {
     scene()
   })
 }
+
+// What all the programs send while `steps` runs, with one text for each write.
+pub fn traffic_during(steps: fn()) -> List<Text> {
+  earlier = Net.write.calls.size
+  steps()
+  Net.write.calls[earlier..].map(call => call.args.bytes.utf8_lossy())
+}
+
+// The bytes of the kit that are sent while `steps` runs.
+pub fn downloaded_during(steps: fn()) -> Text {
+  frames = traffic_during(steps).join("").split_text("DATA ").list()[1..].map(frame => {
+    (heading, rest) = frame.cut('\n')
+    copy (rest else "")[..number_at(heading, 1)]
+  })
+
+  frames.join("")
+}
+
+pub fn number_at(line: Str, word: Int) -> Int {
+  line.words().get(word)?.to_int() else panic("it's a number")
+}

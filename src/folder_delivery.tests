@@ -1,6 +1,9 @@
 // The office's program, with a kit of named files.
 import server/scenarios { host, HostProcess, wait }
-import ./clients { acme, ask, change, evening, logo, news, pass, start_office, with_folder }
+import ./clients {
+  acme, add_file, ask, change, downloaded_during, evening, folder_digest, logo, news, pass,
+  start_office, with_folder,
+}
 
 with scenarios
 
@@ -65,7 +68,7 @@ test "the office's folder is made if need be, even if every file is hidden" {
     change([logo, news].map(file => "HIDE kit/{file.0} # {evening}"))
     (out, starts_early) = each(("out", true), ("new/out", false), ("new/out/", true))
     if starts_early { _ = start_office("oslo", out: out) }
-    change(["APPROVE kit # {clients.folder_digest([logo, news])}"])
+    change(["APPROVE kit # {folder_digest([logo, news])}"])
     if not starts_early { _ = start_office("oslo", out: out) }
     wait(5s)
     expect standing() == "READY"
@@ -81,5 +84,89 @@ test "an office that can't put a file in place doesn't report" {
     host("oslo").write_file(obstacle, "mine")
     expect run_office().wait_for_exit(1s) == 1
     expect standing() == "BEHIND" and host("oslo").read_file(obstacle) == "mine"
+  })
+}
+
+fn complete_kit() {
+  pass(3h)
+  expect run_office().wait_for_exit(1s) == 0
+}
+
+test "a second run mends what was changed, removes what was pulled back, and leaves the rest" {
+  with_folder([acme], () => {
+    complete_kit()
+    host("oslo").write_file("out/news.txt", each("We buy Acne now", "", "We buy Acme now!"))
+    if each(false, true) {
+      host("oslo").edit_disk(disk => _ = disk.files.swap_remove("out/news.txt"))
+    }
+
+    host("oslo").write_file("out/mine.txt", "mine")
+    change([
+      "REMOVE kit/img/logo.svg #",
+      "EDIT kit/acme.txt # 6 9 3\n$6m",
+      "MARK kit/acme.txt # 6 9 {evening}",
+      "APPROVE kit # {folder_digest([("acme.txt", "Price $6m"), news])}",
+    ])
+
+    expect downloaded_during(() => _ = run_office()) == ""
+    expect delivered() == [("mine.txt", "mine"), news]
+  })
+}
+
+test "a file may take a folder's name, and a folder a file's" {
+  with_folder([acme], () => {
+    pass(1h)
+    _ = run_office()
+    change(["REMOVE kit/img/logo.svg #", "REMOVE kit/news.txt #"])
+    swapped: List<(Text, Text)> = [("img", "flat"), ("news.txt/a/b", "deep")]
+    for (path, text) in swapped { add_file(path, text) }
+    change(["APPROVE kit # {folder_digest(swapped + [acme])}"])
+    expect delivered() == swapped
+  })
+}
+
+test "a file at a path that the kit has dropped is left alone if the program didn't write it" {
+  with_folder([acme], () => {
+    complete_kit()
+    change(["REMOVE kit/acme.txt #", "APPROVE kit # {folder_digest([logo, news])}"])
+    for out in ["other", "out"] {
+      host("oslo").write_file("{out}/acme.txt", "mine")
+      expect start_office("oslo", out: out).wait_for_exit(2s) == 0
+      expect delivered(out) == [("acme.txt", "mine"), logo, news]
+      expect run_office().wait_for_exit(1s) == 0
+      expect not delivered().has(acme)
+    }
+  })
+}
+
+test "whatever fails, no file is half written, and a later run leaves just the edition's" {
+  with_folder([("a/b", "deep")], () => {
+    office = run_office()
+    simulate(() => pass(3h))
+    office.signal(:kill)
+    for file in delivered().filter(it => not "/{it.0}".contains("/.")) {
+      expect [("a/b", "deep"), logo, news].has(file)
+    }
+
+    scenarios.close("ann")
+    clients.sign_in_editor("ann")
+    change([
+      "REMOVE kit/a/b #",
+      "REMOVE kit/news.txt #",
+      "ADD kit/a #",
+      "APPROVE kit # {folder_digest([("a", ""), logo])}",
+    ])
+    expect run_office().wait_for_exit(1m) == 0
+    expect delivered() == [("a", ""), logo]
+  })
+}
+
+test "whatever fails while a file is being removed, a later run removes it" {
+  with_folder([], () => {
+    complete_kit()
+    change(["REMOVE kit/img/logo.svg #", "APPROVE kit # {folder_digest([news])}"])
+    simulate(run_office).signal(:kill)
+    expect run_office().wait_for_exit(1m) == 0
+    expect delivered() == [news]
   })
 }

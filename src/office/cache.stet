@@ -9,6 +9,7 @@ pub const chunk_size = 1 << 20
 const save_interval = 64 << 20
 
 pub unique type Cache {
+  pub readonly folder: Path,
   pub readonly address: Size,   // It has every byte below this that the edition needs.
   pub readonly unchecked: Run,  // But these may be the wrong bytes.
   saved_address: Size,
@@ -25,7 +26,7 @@ pub fn Cache.open(folder: Path) -> Cache {
   address = parse_size(text) else fail error.other("the cache's address file is damaged")
   file = io.open_to_write("{folder}/bytes")
   unchecked = Run { address: 0, size: address }
-  Cache { address, unchecked, saved_address: address, address_path, file, lock }
+  Cache { folder, address, unchecked, saved_address: address, address_path, file, lock }
 }
 
 pub fn parse_size(text: Str) -> Size? { Size.of(try text.parse_digits(10)) }

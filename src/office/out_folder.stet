@@ -1,24 +1,47 @@
 // The folder in which an office gets a kit's files. `io.Folder` follows no link, and takes no path
 // that leads out of it.
+import codec
+import error
 import file_changes
 import io
 import sha256
+import system
 import ../digests { Digest }
+import ../paths { FilePath }
 import ./cache { Cache, chunk_size }
 import ./plans { PlannedFile }
 
 pub type OutFolder {
   folder: io.Folder,
+  written: List<FilePath>,  // The files that any run may have written, and hasn't removed.
+  written_path: Path,  // Where that list is saved.
   placed: Map<Text, Digest> = Map(),  // The files that this run has written or found to be right.
 }
 
-pub fn OutFolder.open(path: Path) -> OutFolder {
-  OutFolder { folder: io.Folder.open_or_create(path) }
+// A cache may be used for several folders, so it has a list for each.
+pub fn OutFolder.open(path: Path, cache_folder: Path) -> OutFolder {
+  folder = io.Folder.open_or_create(path)
+  written_path: Path = "{cache_folder}/written-{codec.hex(sha256.sha256(io.real_path(path)))}"
+  text = io.read_text(written_path) catch io.Error { reason: :missing, .. } { "" }
+  written = text.lines()
+    .map(line => FilePath.of(line) else fail error.other("the cache's list of files is damaged"))
+  out = OutFolder { folder, written, written_path }
+
+  // A run that was killed may have left a part of a file, under a hidden name.
+  for below in Set.of(out.written.map(file => copy parent(file))) {
+    if out.kind_at(below) != :folder { continue }
+    _ = file_changes.remove_temps(
+      if below.is_empty() { path } else { path.inside(below) else panic("it's part of a FilePath") }
+    )
+  }
+
+  out
 }
 
 // Returns once every whole file is in place. Small ones go first, so that a video doesn't hold them
 // up.
 pub fn OutFolder.update(edit self, planned: [PlannedFile], preloaded: Cache) {
+  @remove_unwanted(planned)
   for file in planned.sorted_by(it => it.assembly.size()) {
     digest = file.assembly.digest else continue
     if @placed.get(file.path) == digest { continue }
@@ -30,6 +53,46 @@ pub fn OutFolder.update(edit self, planned: [PlannedFile], preloaded: Cache) {
 
     @placed[file.path] = digest
   }
+}
+
+fn OutFolder.remove_unwanted(edit self, planned: [PlannedFile]) {
+  whole = planned.filter(file => file.assembly.digest is not none).map(file => copy file.path)
+  for path in Set.of(@written).difference(Set.of(whole)) { @remove(path) }
+
+  // The list may have been lost with the cache.
+  for file in planned {
+    if file.assembly.digest is none and @kind_at(file.path) is some(:file | :link) {
+      @remove(file.path)
+    }
+  }
+
+  // A file is on the list from before it's written until after it's removed, in case of a crash.
+  if whole != @written {
+    io.save(@written_path, whole.map(path => "{path}\n").join(""))
+    @written = whole
+  }
+}
+
+// This also removes the folders that it leaves empty, since a file may need one of their names.
+fn OutFolder.remove(edit self, path: Str) {
+  _ = @placed.swap_remove(path)
+  if @kind_at(path) is some(:file | :link) { @folder.remove(path, durable: false) }
+
+  var above = parent(path)
+  loop {
+    is_there = @kind_at(above) == :folder
+    if above.is_empty()
+        or (is_there and not @folder.remove_folder_if_empty(above, durable: false)) {
+      return @folder.sync(above)
+    }
+
+    above = parent(above)
+  }
+}
+
+// Whatever is behind a link isn't in the folder.
+fn OutFolder.kind_at(self, path: Str) -> system.FileKind? {
+  (@folder.stat(path)?.kind) catch io.Error { reason: :link, .. } { none }
 }
 
 fn OutFolder.holds(self, file: PlannedFile, digest: [u8]) -> Bool {

@@ -45,6 +45,6 @@ fn Output.update_file(edit self, kit: Assembly, preloaded: Cache) {
 }
 
 fn Output.update_folder(edit self, planned: [PlannedFile], preloaded: Cache) {
-  if @folder is none { @folder = OutFolder.open(@path) }
+  if @folder is none { @folder = OutFolder.open(@path, preloaded.folder) }
   if edit @folder is some(folder) { folder.update(planned, preloaded) }
 }
