@@ -170,3 +170,17 @@ test "whatever fails while a file is being removed, a later run removes it" {
     expect delivered() == [news]
   })
 }
+
+test "a kit with no files is an empty folder" {
+  with_folder([], () => {
+    if each(false, true) { complete_kit() }
+    change([
+      "REMOVE kit/img/logo.svg #",
+      "REMOVE kit/news.txt #",
+      "APPROVE kit # {folder_digest([])}",
+    ])
+    expect run_office().wait_for_exit(1s) == 0
+    expect delivered() == [] and host("oslo").edit_disk(disk => disk.is_folder("out"))
+    expect standing() == "COMPLETE"
+  })
+}

@@ -23,6 +23,7 @@ pub fn run(edit connection: Connection, files: Uploads, office: Str, command: Of
   claim before Connection.send(_, bytes) {
     bytes == "OK\n"
       or bytes == "WAITING\n"
+      or (last replies.kind returned kind and bytes == kind.bytes + ['\n'])
       or (last replies.frames returned frames and bytes == frames)
       or (last replies.plan returned plan and bytes == plan.bytes + ['\n'])
   }
@@ -34,6 +35,10 @@ pub fn run(edit connection: Connection, files: Uploads, office: Str, command: Of
     }
     :check(name, range) => send_range(edit connection, files, name, range, :checksum)
     :fetch(name, range) => send_range(edit connection, files, name, range, :bytes)
+    :kind(name) => {
+      kind = database.state().read_kit(name, kit => replies.kind(kit))
+      connection.send("{kind}\n")
+    }
     :have(name, address) => {
       record(name, office, (progress, kit) => progress.report_address(kit, address))
       connection.send("OK\n")

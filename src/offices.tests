@@ -30,6 +30,7 @@ test "to an office, a kit that was never approved doesn't exist" {
     sign_in_office("oslo")
     expect ask("oslo", "SYNC kit 0 0") == "ERR missing"
     expect ask("oslo", "SYNC other 0 0") == "ERR missing"
+    expect ask("oslo", "KIND kit") == "ERR missing"
     expect ask("oslo", "HAVE kit 0") == "ERR missing"
     expect ask("oslo", "CHECK kit 0 0 4") == "ERR missing"
     expect ask("oslo", "FETCH kit 0 0 4") == "ERR missing"

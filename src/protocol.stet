@@ -65,6 +65,7 @@ pub type OfficeCommand =
   | sync(name: KitName, address: Size, revision: Int)
   | check(name: KitName, range: Addresses)
   | fetch(name: KitName, range: Addresses)
+  | kind(name: KitName)
   | have(name: KitName, address: Size)
   | done(name: KitName, revision: Int, digest: Digest)
 
@@ -76,6 +77,7 @@ pub fn parse_office_command(line: [u8]) -> OfficeCommand? {
       :check(try KitName.of(name), try parse_addresses(revision, from, to))
     ["FETCH", name, revision, from, to] =>
       :fetch(try KitName.of(name), try parse_addresses(revision, from, to))
+    ["KIND", name] => :kind(try KitName.of(name))
     ["HAVE", name, address] => :have(try KitName.of(name), try parse_address(address))
     ["DONE", name, revision, digest] =>
       :done(try KitName.of(name), try revision.parse_digits(10), try parse_digest(digest))

@@ -61,6 +61,11 @@ fn step_lines(steps: [Step]) -> List<Text> {
   })
 }
 
+pub fn kind(kit: Kit) -> Text {
+  kit.check_approved()
+  if kit.is_folder { "OK FOLDER" } else { "OK PLAIN" }
+}
+
 pub fn outline(kit: Kit) -> Text {
   listing("OK {kit.version}", kit.draft_documents().flat_map(outline_lines))
 }

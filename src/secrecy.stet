@@ -76,6 +76,7 @@ fn outcome(kit: Kit, take progress: Progress, command: OfficeCommand) -> Outcome
     match command {
       :sync(_, address, _) => kit.check_address(address)
       :check(_, range) | :fetch(_, range) => kit.check_addresses(range)
+      :kind(_) => _ = replies.kind(kit)
       :have(_, address) => progress.report_address(kit, address)
       :done(_, revision, digest) => progress.report_assembled(kit, revision, digest)
     }

@@ -65,12 +65,28 @@ fn deliver(
   plan: Plan,
   edit out: Output,
 ) {
-  is_folder = not plan.files.is_empty() or (not plan.kit.has_steps() and plan.kit.digest is none)
+  is_folder = is_folder_kit(edit connection, kit, plan, out)
   if is_folder and not plan.is_sound_folder() { fail Setback.garbled }
   out.update(plan, is_folder, preloaded) catch Damaged(_) {
     preloaded.distrust()
     check_cache(edit connection, kit, plan.revision, edit preloaded)
     out.update(plan, is_folder, preloaded)
+  }
+}
+
+fn is_folder_kit(edit connection: Connection, kit: Str, plan: Plan, out: Output) -> Bool {
+  if not plan.files.is_empty() { return true }
+  if plan.kit.has_steps() { return false }
+
+  // A plan with no lines at all is for a folder whose files are all hidden.
+  if plan.kit.digest is none or out.is_folder() { return true }
+
+  // An empty folder has the same plan as an empty file.
+  connection.send("KIND {kit}\n")
+  match read_reply(edit connection) {
+    "OK FOLDER" => true
+    "OK PLAIN" => false
+    else => fail Setback.garbled
   }
 }
 
