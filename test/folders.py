@@ -1,0 +1,234 @@
+#!/usr/bin/env python3
+"""Runs kits of named files through the built programs, at full size and on a real disk.
+
+VIDEO_MIB sets the size of the large file, and FILES the number of files in the other kit, up to 1000.
+Each of those has SPANS marked spans, up to 5.
+"""
+import contextlib
+import datetime
+import hashlib
+import os
+import pathlib
+import socket
+import subprocess
+import time
+
+PORT = int(os.environ["PORT"])
+VIDEO_MIB = int(os.environ.get("VIDEO_MIB", "256"))
+FILES = int(os.environ.get("FILES", "1000"))
+SPANS = int(os.environ.get("SPANS", "0"))
+MIB = 1 << 20
+EDITOR_TOKEN, OFFICE_TOKEN = "ann-0123456789abcdef", "oslo-0123456789abcdef"
+NEVER = "9999-01-01T00:00:00Z"
+
+# README.md gives this command.
+CHECKSUM_COMMAND = r"find . -type f | LC_ALL=C sort | xargs -r sha256sum | sed 's|  \./|  |' | sha256sum"
+
+
+def sha256(data):
+    return hashlib.sha256(data).hexdigest()
+
+
+class Editor:
+    """Makes a folder kit, and keeps track of its version and checksum."""
+
+    def __init__(self, kit):
+        self.socket = socket.create_connection(("127.0.0.1", PORT), timeout=300)
+        self.input = self.socket.makefile("r")
+        self.kit, self.version, self.digests = kit, 0, {}
+        self.ask(f"EDITOR {EDITOR_TOKEN}")
+        self.ask(f"FOLDER {kit}")
+
+    def ask(self, line, body=b""):
+        self.socket.sendall(line.encode() + b"\n" + body)
+        reply = self.input.readline()
+        assert reply.startswith("OK"), (line, reply)
+
+    def change(self, request, path, arguments="", body=b""):
+        self.ask(f"{request} {self.kit}/{path} {self.version} {arguments}", body)
+        self.version += 1
+
+    def add(self, path, text):
+        self.change("ADD", path)
+        self.change("EDIT", path, f"0 0 {len(text)}", text)
+        self.digests[path] = sha256(text)
+
+    def checksum(self):
+        return sha256("".join(f"{self.digests[path]}  {path}\n" for path in sorted(self.digests)).encode())
+
+    def approve(self):
+        self.ask(f"APPROVE {self.kit} {self.version} {self.checksum()}")
+        self.version += 1
+
+
+@contextlib.contextmanager
+def running(command, **env):
+    with subprocess.Popen(command, env=env, stdout=subprocess.PIPE, text=True) as process:
+        try:
+            yield process
+        finally:
+            process.kill()
+
+
+def running_office(kit, port=PORT):
+    """Its folder has the kit's name."""
+    options = ["--server", f"127.0.0.1:{port}", "--kit", kit, "--cache", "cache", "--out", kit]
+    return running([f"{os.environ['BIN']}/office"] + options, TOKEN=OFFICE_TOKEN)
+
+
+@contextlib.contextmanager
+def timed(label):
+    start = time.time()
+    yield
+    print(f"{label}: {time.time() - start:.2f} s", flush=True)
+
+
+def files_in(folder):
+    return sorted(str(path.relative_to(folder)) for path in pathlib.Path(folder).rglob("*") if path.is_file())
+
+
+def expect_complete(office, editor):
+    assert office.wait(300) == 0
+    printed = subprocess.check_output(CHECKSUM_COMMAND, shell=True, cwd=editor.kit, text=True)
+    assert printed.split()[0] == editor.checksum()
+
+
+def bytes_moved(process):
+    counts = dict(line.split(": ") for line in pathlib.Path(f"/proc/{process.pid}/io").read_text().splitlines())
+    return int(counts["rchar"]) + int(counts["wchar"])
+
+
+def large_video():
+    editor = Editor("video")
+    editor.add("video.mp4", os.urandom(MIB) * VIDEO_MIB)
+    editor.add("news.txt", b"We buy Acme now")
+    editor.add("acme.txt", b"Price $5m")
+    editor.change("MARK", "news.txt", f"7 11 {NEVER}")
+    editor.change("HIDE", "acme.txt", NEVER)
+    approval_start = time.time()
+    editor.approve()
+    approval_time = time.time() - approval_start
+
+    with running_office("video") as office:
+        with timed(f"deliver {VIDEO_MIB} MiB"):
+            assert "revision 1" in office.stdout.readline()
+        moved = bytes_moved(office)
+
+        releases = [time.time() + 2 * approval_time + wait for wait in [5, 8]]
+        first, second = (datetime.datetime.fromtimestamp(at, datetime.timezone.utc).isoformat() for at in releases)
+        editor.change("UNMARK", "news.txt", "7 11")
+        editor.change("MARK", "news.txt", f"7 11 {first}")
+        editor.change("UNHIDE", "acme.txt")
+        editor.change("HIDE", "acme.txt", second)
+        editor.approve()
+        assert "revision 2" in office.stdout.readline()
+        assert files_in("video") == ["video.mp4"]
+
+        assert "revision 3" in office.stdout.readline()
+        print(f"release a span: {time.time() - releases[0]:.3f} s")
+        assert files_in("video") == ["news.txt", "video.mp4"]
+        assert bytes_moved(office) - moved < MIB
+
+        assert "revision 4 is complete" in office.stdout.readline()
+        print(f"release a file: {time.time() - releases[1]:.3f} s")
+        expect_complete(office, editor)
+
+
+def many_files():
+    """The paths are as long as they may be, and all the files come out of hiding at once."""
+    editor = Editor("many")
+    paths = [f"{number % 50}/{number}".ljust(200, "x") for number in range(FILES - 2)] + ["-", "d/" * 99 + "ee"]
+    with timed(f"add and hide {FILES} files"):
+        for path in paths:
+            editor.add(path, os.urandom(10))
+            editor.change("HIDE", path, NEVER)
+            for span in range(SPANS):
+                editor.change("MARK", path, f"{2 * span} {2 * span + 1} {NEVER}")
+    with timed("approve"):
+        editor.approve()
+
+    with running_office("many") as office:
+        assert "revision 1" in office.stdout.readline()
+        assert os.listdir("many") == []
+        for path in paths:
+            editor.change("UNHIDE", path)
+        if SPANS > 0:
+            editor.approve()
+            for path in paths:
+                editor.change("UNMARK", path, "0 10")
+        editor.approve()
+        with timed("deliver them"):
+            expect_complete(office, editor)
+
+    for path in paths:
+        editor.change("REMOVE", path)
+    editor.digests.clear()
+    editor.approve()
+    with running_office("many") as office, timed("remove them"):
+        expect_complete(office, editor)
+    assert os.listdir("many") == []
+
+
+def reply_to_plan(lines):
+    """Acts as the server for one connection, and returns what the office says after the plan."""
+    with socket.create_server(("127.0.0.1", 0)) as listener, running_office("odd", listener.getsockname()[1]):
+        listener.settimeout(60)
+        connection, _ = listener.accept()
+        connection.settimeout(60)
+        with connection, connection.makefile("r") as requests:
+            assert requests.readline().startswith("OFFICE")
+            connection.sendall(b"OK\n")
+            assert requests.readline().startswith("SYNC")
+            news = f"DATA 0 4 {sha256(b'evil')}\nevilPLAN 1 {len(lines)}\n" + "".join(f"{line}\n" for line in lines)
+            connection.sendall(news.encode())
+            with contextlib.suppress(ConnectionResetError):
+                while (request := requests.readline()).startswith("CHECK"):
+                    connection.sendall(b"OK\n")
+                return request
+            return ""
+
+
+def hostile_plans():
+    def whole(path):
+        return [f"FILE {path}", "COPY 0 4", f"WHOLE {sha256(b'evil')}"]
+
+    outside = pathlib.Path("outside/x").absolute()
+    outside.parent.mkdir()
+    outside.write_text("mine")
+    assert reply_to_plan(whole("link/x")) == "HAVE odd 4\n"
+
+    # A link in place of a file is replaced, and one in place of a folder is never followed.
+    os.rename("odd/link", "moved")
+    os.symlink(outside.parent, "odd/link")
+    os.symlink(outside, "odd/a")
+    assert reply_to_plan(whole("a") + ["FILE link/x", "HOLE"]) == "HAVE odd 4\n"
+    assert pathlib.Path("odd/a").read_text() == "evil"
+
+    escapes = ["../x", "../outside/x", outside, "b/../../outside/x", ".x", ""]
+    refused = [whole(path) for path in escapes + ["link/x", "link/new/x"]]
+    refused += [[f"FILE {path}", "HOLE"] for path in escapes]
+    refused += [
+        whole("b") + whole("b"),
+        whole("b") + whole("b/c"),
+        whole("b") + ["HOLE"],
+        whole("b")[:2],
+        ["COPY 0 4"] + whole("b"),
+        whole("b") + [f"SHA256 {sha256(b'evil')}"],
+        ["FILE c", "COPY 0 3", f"WHOLE {sha256(b'evil')}"],
+    ]
+    for plan in refused:
+        assert reply_to_plan(plan) == "", plan
+    assert os.listdir("outside") == ["x"] and outside.read_text() == "mine"
+    assert not any(os.path.exists(path) for path in ["x", "odd/.x", "odd/c"])
+
+
+def main():
+    command = [os.environ["PROGRAM"], "--listen", f"127.0.0.1:{PORT}", "--data", "data"]
+    with running(command, EDITORS=f"ann:{EDITOR_TOKEN}", OFFICES=f"oslo:{OFFICE_TOKEN}") as server:
+        assert server.stdout.readline().startswith("listening")
+        large_video()
+        many_files()
+    hostile_plans()
+
+
+main()
