@@ -405,16 +405,23 @@ pub fn Kit.check_assembled(self, revision: Int, digest: Digest) {
   if digest != expected { fail Rejection.mismatch }
 }
 
-fn Kit.pieces(self) -> List<Piece> { @documents.flat_map(document => document.pieces) }
+// Passes `look` the pieces of all the documents. It's called for each chunk, so it avoids a copy if
+// it can.
+fn Kit.read_pieces<T: Owned>(self, look: fn([Piece]) -> T) -> T {
+  if @documents is [only] { return look(only.pieces) }
+  look(@documents.flat_map(document => document.pieces))
+}
 
-pub fn Kit.instructions(self) -> List<shipping.Step> { shipping.instructions(@pieces()) }
+pub fn Kit.instructions(self) -> List<shipping.Step> {
+  @read_pieces(list => shipping.instructions(list))
+}
 
 pub fn Kit.file_plans(self) -> List<documents.FilePlan> {
   @documents.filter_map(document => document.plan())
 }
 
 pub fn Kit.next_parcels(self, from: Size, max_bytes: Size) -> List<shipping.Parcel> {
-  shipping.next_parcels(@pieces(), from, max_bytes)
+  @read_pieces(list => shipping.next_parcels(list, from, max_bytes))
 }
 
 // The bytes that a revision has from the address `from` up to but not including `to`.
@@ -435,10 +442,12 @@ pub fn Kit.check_addresses(self, range: Addresses) {
   if range.revision != @revision { fail Rejection.stale }
 }
 
-pub fn Kit.missing_size(self, from: Size) -> Int { shipping.missing_size(@pieces(), from) }
+pub fn Kit.missing_size(self, from: Size) -> Int {
+  @read_pieces(list => shipping.missing_size(list, from))
+}
 
 // ## Storage
 
 pub fn Kit.uploads(self) -> Set<pieces.UploadId> {
-  Set.of(@pieces().map(piece => piece.extent.upload))
+  @read_pieces(list => Set.of(list.map(piece => piece.extent.upload)))
 }

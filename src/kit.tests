@@ -338,7 +338,7 @@ fn Desk.upgrade(edit self) {
     version: @kit.version,
     revision: @kit.revision,
     published_size: @kit.published_size,
-    pieces: @kit.pieces(),
+    pieces: @kit.documents[0].pieces,
     digest: @kit.digest,
   }))
 }
