@@ -5,12 +5,44 @@ pub spec fn Document.draft(self) -> [DraftByte] { draft_bytes(@pieces) }
 
 pub spec fn Document.edition(self) -> [EditionByte] { edition_bytes(@pieces) }
 
+// The draft, with the file's hiding counted as a marking on every byte.
+pub spec fn Document.marked_draft(self) -> [DraftByte] {
+  @draft()
+    .map(byte => DraftByte { ..byte, marked_until: later(byte.marked_until, @name.hidden_until) })
+}
+
+spec fn later(a: Moment?, b: Moment?) -> Moment? {
+  if pieces.outlasts(a, b) { a } else { b }
+}
+
+// A file of the approved edition.
+pub spec data Entry { path: Text, size: Int, digest: Digest?, withheld_until: Moment? }
+
+// There's one if the edition has this file, and otherwise none.
+pub spec fn Document.entries(self) -> [Entry] {
+  if @name.status is :unapproved { return [] }
+  withheld_until: Moment? = if @name.status is :withheld(until) { until } else { none }
+  [Entry { path: @name.path, size: @edition().size, digest: @digest, withheld_until }]
+}
+
+pub spec fn Document.approved_digest(self) -> Digest? { @digest }
+
+pub spec fn only_delays_files(before: [Entry], after: [Entry]) -> Bool {
+  after.size == before.size and every i in 0..before.size {
+    after[i] == Entry { ..before[i], withheld_until: after[i].withheld_until }
+      and (after[i].withheld_until is none) == (before[i].withheld_until is none)
+      and pieces.outlasts(after[i].withheld_until, before[i].withheld_until)
+  }
+}
+
 // Between approvals and releases, all that can happen to the edition is a postponement. And a
 // deleted secret stays marked, for the sake of whatever is typed in its place.
 pub spec fn Document.is_redraft_of(self, earlier: Document) -> Bool {
-  pieces.only_delays(earlier.edition(), @edition()) and every time: Moment {
-    @deleted_secret_size(time) >= earlier.deleted_secret_size(time)
-  }
+  pieces.only_delays(earlier.edition(), @edition())
+    and only_delays_files(earlier.entries(), @entries())
+    and every time: Moment {
+      @deleted_secret_size(time) >= earlier.deleted_secret_size(time)
+    }
 }
 
 pub spec fn Document.deleted_secret_size(self, time: Moment) -> Int {
@@ -49,9 +81,117 @@ pub spec fn is_release(
   }
 }
 
+// It has been approved, and what's due is yet to be published.
+pub spec fn Document.is_staged_from(self, earlier: Document, now: Moment) -> Bool {
+  is_staged(earlier.marked_draft(), @edition(), now)
+    and reuses_addresses(earlier.edition(), @edition())
+}
+
+pub spec fn is_staged(draft: [DraftByte], edition: [EditionByte], now: Moment) -> Bool {
+  edition.size == draft.size and every i, byte in edition {
+    byte.upload == draft[i].upload
+      and byte.offset == draft[i].offset
+      and if draft[i].marked_until is some(time) and now < time {
+        byte.withheld_until == time and byte.address is none
+      } else {
+        byte.address is not none or is_due(byte, now)
+      }
+  }
+}
+
+// Each published byte was there before, and none is repeated.
+pub spec fn reuses_addresses(before: [EditionByte], after: [EditionByte]) -> Bool {
+  (every byte in after { byte.address is none or before.has(byte) })
+    and (has_distinct_addresses(after) or not has_distinct_addresses(before))
+}
+
+spec fn has_distinct_addresses(bytes: [EditionByte]) -> Bool {
+  every j in 0..bytes.size {
+    every i in 0..j {
+      bytes[j].address is none or bytes[i].address != bytes[j].address
+    }
+  }
+}
+
+pub spec fn Document.is_stored_in(self, extents: [Extent]) -> Bool {
+  extents.flat_map(pieces.places) == @draft().map(byte => (byte.upload, byte.offset))
+}
+
+pub spec fn Document.has_plan(self, plan: FilePlan) -> Bool {
+  plan.path == @name.path
+    and plan.steps.flat_map(shipping.slots) == layouts.layout(@edition())
+    and shipping.is_fully_joined(plan.steps)
+    and plan.digest == @public_digest()
+}
+
+pub spec fn Document.public_digest(self) -> Digest? {
+  if @edition().any(byte => byte.address is none) { none } else { @digest }
+}
+
+pub spec fn Document.has_outline(self, outline: FileOutline) -> Bool {
+  outline.path == @name.path
+    and outline.hidden_until == @name.hidden_until
+    and outline.sections.map(outlines.as_stretch) == @stretches()
+}
+
+pub spec fn Document.stretches(self) -> [outlines.Stretch] {
+  if @name.hidden_until is none { outlines.stretches(@draft()) } else { outlines.holes(@draft()) }
+}
+
+pub proof fn Document.has_no_address_until_public(self) {
+  claim @name.status is :published or layouts.addresses(@edition()) == []
+
+  bytes_wait(@pieces, @name.status)
+}
+
 // ## Lemmas
 
-pub proof fn all_released(before: [Piece], after: [Piece], now: Moment, first: Int) {
+pub proof fn reuses_joined(
+  front: [EditionByte],
+  new_front: [EditionByte],
+  back: [EditionByte],
+  new_back: [EditionByte],
+) {
+  require reuses_addresses(front, new_front), reuses_addresses(back, new_back)
+
+  claim reuses_addresses(front + back, new_front + new_back)
+
+  if has_distinct_addresses(front + back) {
+    prove has_distinct_addresses(front)
+    prove every j in 0..back.size { (front + back)[front.size + j] == back[j] }
+    prove has_distinct_addresses(back)
+    prove every a in front {
+      every b in back { a.address is none or a.address != b.address }
+    }
+
+    prove has_distinct_addresses(new_front + new_back)
+  }
+}
+
+pub proof fn delays_keep_addresses(before: [EditionByte], after: [Piece]) {
+  require pieces.only_delays(before, edition_bytes(after))
+
+  claim every byte in edition_bytes(after) { byte.address is none or before.has(byte) }
+
+  pieces.withheld_or_published(after)
+}
+
+proof fn bytes_wait(list: [Piece], name: names.Visibility) {
+  claim (every piece in list { waits_for(piece.status, name) })
+    == every byte in edition_bytes(list) {
+      name is :published
+        or (name is :withheld(until)
+          and byte.address is none
+          and pieces.outlasts(byte.withheld_until, until))
+    }
+
+  if list.last() is some(last) {
+    bytes_wait(list[..list.size - 1], name)
+    prove last.status is :unapproved or edition_bytes(list).has(last.edition_bytes()[0])
+  }
+}
+
+proof fn all_released(before: [Piece], after: [Piece], now: Moment, first: Int) {
   require before.size == after.size
   require every i in 0..before.size { is_after_release(after[i], before[i], now) }
   require every i in 0..before.size {
@@ -122,7 +262,7 @@ proof fn last_approved(list: [Piece], now: Moment) {
     == approved(list[..list.size - 1], now) + if last.is_deleted { [] } else { [last.approve(now)] }
 }
 
-pub proof fn all_approved(list: [Piece], now: Moment) {
+proof fn all_approved(list: [Piece], now: Moment) {
   spec draft = draft_bytes(list)
   spec edition = edition_bytes(approved(list, now))
   claim edition.size == draft.size
@@ -142,13 +282,18 @@ pub proof fn all_approved(list: [Piece], now: Moment) {
   }
 }
 
-pub proof fn approval_keeps_addresses(list: [Piece], now: Moment, limit: Int) {
-  spec edition = edition_bytes(approved(list, now))
-  claim every byte in edition { byte.address is none or edition_bytes(list).has(byte) }
-  claim if has_unique_addresses(edition_bytes(list), limit) { has_unique_addresses(edition, limit) }
+proof fn approval_keeps_addresses(list: [Piece], now: Moment) {
+  claim reuses_addresses(edition_bytes(list), edition_bytes(approved(list, now)))
 
-  if list.size > 0 {
-    approval_keeps_addresses(list[..list.size - 1], now, limit)
+  if list.last() is some(last) {
+    spec front = list[..list.size - 1]
+    approval_keeps_addresses(front, now)
     last_approved(list, now)
+    reuses_joined(
+      edition_bytes(front),
+      edition_bytes(approved(front, now)),
+      last.edition_bytes(),
+      if last.is_deleted { [] } else { last.approve(now).edition_bytes() },
+    )
   }
 }

@@ -5,7 +5,9 @@ part document_bytes
 import server/store
 import ./digests { Digest }
 import ./kit { Span }
+import ./layouts
 import ./names { Name }
+import ./outlines
 import ./paths { FilePath }
 import ./pieces {
   draft_bytes, DraftByte, edition_bytes, EditionByte, Extent, has_unique_addresses, Piece,
@@ -49,7 +51,7 @@ pub fn Document.replace(self, span: Span, added: Extent, latest_marking: Moment?
   claim succeeds == @has_span(span)
 
   // Offices see nothing of an edit, and without a marking it delays nothing.
-  claim if succeeds { result.is_redraft_of(self) }
+  claim if succeeds { result.is_redraft_of(self) and result.name == @name }
   claim if succeeds and latest_marking is none { result.edition() == @edition() }
 
   claim if succeeds { is_splice(@draft(), result.draft(), span, added) }
@@ -120,7 +122,7 @@ pub fn Document.mark(self, span: Span, release: Moment, now: Moment) -> Document
   claim succeeds == @can_mark(span, release, now)
 
   // In the edition, a marking can only delay a release.
-  claim if succeeds { result.is_redraft_of(self) }
+  claim if succeeds { result.is_redraft_of(self) and result.name == @name }
 
   // Each byte of the span gets the later of its old time and this one, and no other byte changes.
   spec draft = @draft()
@@ -136,6 +138,11 @@ pub fn Document.mark(self, span: Span, release: Moment, now: Moment) -> Document
   }
 
   claim if succeeds { result.grows_by_at_most(self, 2, 0) }
+  claim if succeeds {
+    every time: Moment? {
+      if @holds_deleted(time) { result.holds_deleted(time) }
+    }
+  }
 
   selection = @select(span)
   if span.from == span.to { fail Rejection.range }
@@ -252,6 +259,7 @@ pub fn Document.hide(self, release: Moment, now: Moment) -> Document {
   }
 
   claim if succeeds { result.is_redraft_of(self) and result.draft() == @draft() }
+  claim if succeeds { result.grows_by_at_most(self, 0, 0) }
 
   if release <= now { fail Rejection.past }
   if @name.status is :published { fail Rejection.public }
@@ -267,17 +275,30 @@ pub fn Document.unhide(self) -> Document {
 
 // Delays the approved edition's release of all that it withholds of this file.
 fn Document.postpone(self, time: Moment?) -> Document {
-  Document {
-    ..self,
-    name: @name.postpone(time),
-    pieces: @pieces.map(piece => piece.postpone(time)),
-  }
+  claim result.name == @name.postpone(time) and result.draft() == @draft()
+  claim tracked_bytes(result.pieces) == tracked_bytes(@pieces).map(byte => byte.held(time))
+  claim result.is_redraft_of(self) and result.grows_by_at_most(self, 0, 0)
+
+  held = pieces.postpone(@pieces, time)
+  proof pieces.deleted_secrets_kept(tracked_bytes(@pieces), tracked_bytes(held))
+  Document { ..self, name: @name.postpone(time), pieces: held }
 }
 
 // Delays the approved edition's release of the secrets that the draft has deleted.
 pub fn Document.hold_deleted(self, time: Moment?) -> Document {
-  claim tracked_bytes(result.pieces)
-    == tracked_bytes(@pieces).map(byte => byte.held_if_deleted(time))
+  claim if @name.was_removed {
+    result.name == @name.postpone(time)
+      and tracked_bytes(result.pieces) == tracked_bytes(@pieces).map(byte => byte.held(time))
+  } else {
+    result.name == @name
+      and tracked_bytes(result.pieces)
+        == tracked_bytes(@pieces).map(byte => byte.held_if_deleted(time))
+  }
+
+  claim every other: Moment? {
+    if @holds_deleted(other) { result.holds_deleted(other) }
+  }
+
   claim result.holds_deleted(time) and result.draft() == @draft()
   claim result.is_redraft_of(self) and result.grows_by_at_most(self, 0, 0)
 
@@ -302,12 +323,27 @@ fn Document.select(self, span: Span) -> Selection {
 }
 
 fn Document.with_pieces(self, take changed: List<Piece>) -> Document {
+  proved require pieces.only_delays(@edition(), edition_bytes(changed))
+
+  proof bytes_wait(@pieces, @name.status)
+  proof bytes_wait(changed, @name.status)
   Document { ..self, pieces: changed }
+}
+
+pub data FileOutline { path: Text, hidden_until: Moment?, sections: List<outlines.Section> }
+
+pub fn Document.outline(self) -> FileOutline {
+  claim @has_outline(result)
+
+  var sections = outlines.outline(@pieces)
+  proof outlines.holes_kept(sections)
+  if @name.hidden_until is not none { sections = sections.filter(section => section is :hole(_)) }
+  FileOutline { path: @name.path, hidden_until: @name.hidden_until, sections }
 }
 
 // Where the draft's bytes are stored, in order.
 pub fn Document.draft_extents(self) -> List<Extent> {
-  claim result.flat_map(pieces.places) == @draft().map(byte => (byte.upload, byte.offset))
+  claim @is_stored_in(result)
 
   proof pieces.extents_hold_draft(@pieces)
   @pieces.filter(piece => not piece.is_deleted).map(piece => piece.extent)
@@ -317,26 +353,43 @@ pub fn Document.draft_extents(self) -> List<Extent> {
 
 // Makes the draft the approved edition, in which whatever has no marking is due.
 pub fn Document.approve(self, digest: Digest?, now: Moment) -> Document {
-  kept = @pieces.filter(piece => not piece.is_deleted)
-  Document {
-    name: @name.approve(now),
-    pieces: kept.map(piece => piece.approve(now).postpone(@name.hidden_until)),
-    digest,
+  claim result.is_staged_from(self, now) and result.digest == digest
+  claim every released: Document {
+    if released.is_release_of(result, now) { released.is_approval_of(self, now) }
   }
+
+  kept = @pieces.filter(piece => not piece.is_deleted).map(piece => piece.approve(now))
+  proof all_approved(@pieces, now)
+  proof approval_keeps_addresses(@pieces, now)
+  proof bytes_wait(@pieces, @name.status)
+  held = pieces.postpone(kept, @name.hidden_until else now)
+  proof delays_keep_addresses(edition_bytes(kept), held)
+  Document { name: @name.approve(now), pieces: held, digest }
 }
 
-// The edition is the draft's pieces, in order, and each is withheld until its marked time.
+// The edition is the draft's pieces, in order. Each is withheld until its marked time or the
+// file's, whichever is later.
 pub spec fn Document.is_approval_of(self, earlier: Document, now: Moment) -> Bool {
   draft = earlier.pieces.filter(piece => not piece.is_deleted)
-  @pieces.size == draft.size and every i in 0..draft.size {
+  @has_approved_name(earlier, now) and @pieces.size == draft.size and every i in 0..draft.size {
     @pieces[i].extent == draft[i].extent
       and not @pieces[i].is_deleted
-      and if draft[i].marked_until is some(time) and now < time {
+      and if later(draft[i].marked_until, earlier.name.hidden_until) is some(time) and now < time {
         @pieces[i].status == :withheld(time)
       } else {
         @pieces[i].status is :published(_)
       }
   }
+}
+
+pub spec fn Document.has_approved_name(self, earlier: Document, now: Moment) -> Bool {
+  @name.path == earlier.name.path
+    and not @name.was_removed
+    and if earlier.name.hidden_until is some(time) and now < time {
+      @name.status == :withheld(time) and @name.hidden_until == time
+    } else {
+      @name.status is :published
+    }
 }
 
 pub fn Document.next_release(self) -> Moment? {
@@ -371,6 +424,10 @@ pub fn Document.publish_due(edit self, now: Moment, edit next_address: Size) {
     }
   }
 
+  claim next_address == old next_address + (old self).edition().count(byte => is_due(byte, now))
+  claim is_release((old self).edition(), @edition(), now, old next_address)
+
+  spec (before, first) = (@pieces, next_address)
   if @name.is_due(now) { @name = @name.publish() }
   for edit piece in @pieces {
     if piece.is_due(now) {
@@ -378,11 +435,20 @@ pub fn Document.publish_due(edit self, now: Moment, edit next_address: Size) {
       next_address += piece.extent.size
     }
   }
+
+  proof all_released(before, @pieces, now, first)
 }
 
-// A release publishes exactly the pieces whose time has come, and moves none.
+// A release publishes exactly the name and pieces whose time has come, and moves none.
 pub spec fn Document.is_release_of(self, earlier: Document, now: Moment) -> Bool {
   @pieces.size == earlier.pieces.size
+    and @digest == earlier.digest
+    and @name
+      == if earlier.name.status is :withheld(until) and until <= now {
+        Name { ..earlier.name, hidden_until: none, status: :published }
+      } else {
+        earlier.name
+      }
     and every i in 0..@pieces.size { is_after_release(@pieces[i], earlier.pieces[i], now) }
 }
 
@@ -406,7 +472,14 @@ pub spec fn due_size(list: [Piece], now: Moment) -> Int {
 pub data FilePlan { path: Text, steps: List<shipping.Step>, digest: Digest? }
 
 pub fn Document.plan(self) -> FilePlan? {
+  claim if result is some(plan) {
+    @name.status is :published and @has_plan(plan)
+  } else {
+    @name.status is not :published
+  }
+
   if @name.status is not :published { return none }
+  proof pieces.any_withheld(@pieces)
   FilePlan {
     path: @name.path,
     steps: shipping.instructions(@pieces),

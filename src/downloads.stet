@@ -103,6 +103,29 @@ pub proof fn office_assembles_the_edition(
   assembles_stored_bytes(received, kit.edition())
 }
 
+pub proof fn office_assembles_each_file(
+  received: [Parcel],
+  kit: Kit,
+  from: Size,
+  max_bytes: Size,
+  index: Size,
+) {
+  require is_in_step(received, kit), from == next_address(received)
+  require max_bytes > 0, kit.next_parcels(from, max_bytes).is_empty()
+  require index < kit.public_documents().size
+
+  spec document = kit.public_documents()[index]
+  claim if kit.file_plans() returns plans {
+    at_office = assembled(received, plans[index].steps.flat_map(shipping.slots))
+    plans[index].path == document.name.path
+      and at_office == without_secrets(document.edition())
+      and (plans[index].digest is none or at_office == document.edition().map(byte => some(byte)))
+  }
+
+  kit.edition_has_documents()
+  assembles_stored_bytes(received, document.edition())
+}
+
 // ## Lemmas
 
 proof fn assembles_stored_bytes(received: [Parcel], edition: [EditionByte]) {

@@ -5,6 +5,7 @@ import server/listener
 import server/rules
 import ./digests { Digest, listing_digest }
 import ./kit { Kit, Span }
+import ./pieces { Extent }
 import ./protocol { EditorCommand, KitName }
 import ./rejection { Rejection }
 import ./replies
@@ -73,14 +74,13 @@ fn change_draft(
 
 // The editor gives the checksum of their own copy, so a slip in an offset can't be approved.
 fn approve(files: Uploads, name: KitName, version: Int, digest: Digest) -> Text {
-  claim before Kit.approve(_, approved_version, kept_digest, _, _) {
+  claim before Kit.approve(_, approved_version, kept_digest, _, kept_digests) {
     approved_version == version
       and kept_digest == digest
-      and any Uploads.digest(_, extents) returned actual {
-        actual == digest
-          and any Kit.draft_documents(hashed) returned listed {
-            hashed.version == version and listed[0].draft_extents() == extents
-          }
+      and any hash_documents(_, hashed) returned actual {
+        hashed.version == version
+          and identical(actual, kept_digests)
+          and kit_digest(hashed, actual) == digest
       }
   }
 
@@ -92,13 +92,7 @@ fn approve(files: Uploads, name: KitName, version: Int, digest: Digest) -> Text 
     fail failure
   }
 
-  actual: Digest? = if draft.is_folder {
-    listing_digest(file_digests)
-  } else {
-    file_digests.get("")
-  }
-
-  if actual != digest { fail Rejection.mismatch }
+  if kit_digest(draft, file_digests) != digest { fail Rejection.mismatch }
   approved = database.change(rules.no_caller(), (state, tx) => {
     state.change_kit(name, kit => kit.approve(version, digest, tx.now, file_digests))
     state.kit(name)
@@ -110,12 +104,41 @@ fn approve(files: Uploads, name: KitName, version: Int, digest: Digest) -> Text 
 
 // Returns the checksums of the draft's documents, by path.
 fn hash_documents(files: Uploads, draft: Kit) -> Map<Text, Digest> {
+  claim if succeeds {
+    every document in draft.drafted() { result.has(document.name.path) }
+  }
+
+  claim if succeeds {
+    every path, digest in result {
+      any Uploads.digest(_, extents) returned actual {
+        actual == digest and is_file(draft, path, extents)
+      }
+    }
+  }
+
   var digests = Map<Text, Digest>()
-  for document in draft.draft_documents() {
+  for index, document in draft.draft_documents() {
+    invariant every earlier in draft.drafted()[..index] { digests.has(earlier.name.path) }
+    invariant every path, digest in digests {
+      any Uploads.digest(_, extents) returned actual {
+        actual == digest and is_file(draft, path, extents)
+      }
+    }
+
     digests[document.name.path] = files.digest(document.draft_extents())
   }
 
   digests
+}
+
+spec fn is_file(draft: Kit, path: Str, extents: [Extent]) -> Bool {
+  any document in draft.drafted() {
+    document.name.path == path and document.is_stored_in(extents)
+  }
+}
+
+fn kit_digest(kit: Kit, file_digests: Map<Text, Digest>) -> Digest? {
+  if kit.is_folder { listing_digest(file_digests) } else { file_digests.get("") }
 }
 
 // Lists every office, including those that have never connected.

@@ -3,9 +3,11 @@ part publishing
 
 import server/store
 import ./digests { Digest }
-import ./documents { Document, is_release }
+import ./documents { Document, Entry, is_release, only_delays_files }
+import ./layouts
+import ./names
 import ./paths { FilePath }
-import ./pieces { DraftByte, EditionByte, Extent, has_unique_addresses, Piece }
+import ./pieces { DraftByte, edition_bytes, EditionByte, Extent, has_unique_addresses, Piece }
 import ./rejection { Rejection }
 import ./shipping
 
@@ -26,6 +28,8 @@ pub type Kit {
   digest: Digest? = none,          // The approved edition's. Read it only through `public_digest`.
   latest_marking: Moment? = none,  // The latest time of any marking made since the last approval.
 }
+  claim @is_folder or is_plain(@documents)
+  claim every pub method { @is_folder == old @is_folder }
   // A deleted secret may have been moved anywhere, so any marking may be meant for it.
   claim every document in @documents { document.holds_deleted(@latest_marking) }
   claim every pub method except [mark, hide, approve] { @latest_marking == old @latest_marking }
@@ -42,13 +46,16 @@ pub type Kit {
   // Apart from approvals and releases, all that can happen to the edition is a postponement.
   claim every pub method except [approve, release] {
     pieces.only_delays((old self).edition(), @edition())
+      and only_delays_files((old self).entries(), @entries())
   }
   // A deleted secret stays marked, for the sake of whatever is typed in its place.
   claim every pub method except [approve, release] {
     every time: Moment {
-      @deleted_secret_size(time) >= (old self).deleted_secret_size(time)
+      deleted_secret_size(@documents, time) >= deleted_secret_size(old @documents, time)
     }
   }
+
+fn is_plain(list: [Document]) -> Bool { list.size == 1 and list[0].name == names.plain }
 
 pub Kit is store.Row {
   version = 3
@@ -109,7 +116,10 @@ type KitV1 {
 pub KitV1 is store.Row
 
 pub fn Kit.new(is_folder: Bool = false) -> Kit {
-  claim result.is_valid() and result.edition() == [] and result.revision == 0
+  claim result.is_valid()
+    and result.edition() == []
+    and (not is_folder or result.entries() == [])
+    and result.revision == 0
   claim result.latest_marking is none
 
   Kit { is_folder, documents: if is_folder { [] } else { [Document.plain([])] } }
@@ -122,6 +132,18 @@ pub fn Kit.new(is_folder: Bool = false) -> Kit {
 pub data Span { version: Int, path: Text = "", from: Size, to: Size }
 
 pub fn Kit.add(edit self, version: Int, path: FilePath) {
+  spec others = in_draft(old @documents)
+  spec is_valid = (old @is_folder)
+    and version == old @version
+    and others.size < 1000
+    and every other in others { not paths.clash(other.name.path, path) }
+  claim if succeeds { is_valid and @version == old @version + 1 }
+  claim if succeeds {
+    any document in @documents { document.name.path == path and not document.name.is_removed }
+  }
+
+  claim if is_valid and (old self).has_room(0, 0) { succeeds }
+
   @check_request(version, path)
   draft = @draft_documents()
   if draft.any(document => paths.clash(document.name.path, path)) { fail Rejection.exists }
@@ -131,15 +153,24 @@ pub fn Kit.add(edit self, version: Int, path: FilePath) {
     return @set_draft(@with_document(at, @documents[at].add_again()))
   }
 
+  place = @documents.find_where(document => document.name.path > path) else @documents.size
   var changed = copy @documents
-  changed.insert(
-    changed.find_where(document => document.name.path > path) else changed.size,
-    Document(path),
-  )
+  changed.insert(place, Document(path))
+  proof new_document_added(@documents, place, changed[place])
   @set_draft(changed)
 }
 
 pub fn Kit.remove(edit self, version: Int, path: FilePath) {
+  claim if succeeds {
+    (old self).find(version, path) returns at
+      and @documents == (old @documents).with_item_at(
+        at,
+        (old @documents)[at].remove().hold_deleted(@latest_marking),
+      )
+  }
+
+  claim if (old self).find(version, path) returns _ and (old self).has_room(0, 0) { succeeds }
+
   at = @find(version, path)
   @set_draft(@with_document(at, @documents[at].remove().hold_deleted(@latest_marking)))
 }
@@ -176,6 +207,7 @@ pub fn Kit.mark(edit self, span: Span, release: Moment, now: Moment) {
 
   at = @find(span.version, span.path)
   @set_marked_draft(@with_document(at, @documents[at].mark(span, release, now)), release)
+  proof redraft_keeps_embargoes(old @documents, @documents, now)
 }
 
 // The harm: a secret that the editor can no longer see or mark comes out before this time.
@@ -207,17 +239,34 @@ pub fn Kit.unmark(edit self, span: Span) {
 }
 
 pub fn Kit.hide(edit self, version: Int, path: FilePath, release: Moment, now: Moment) {
+  claim @keeps_embargoes(old self, now)
+  claim if succeeds { @counts_marking(old self, release) }
+  claim if succeeds {
+    (old self).find(version, path) returns at
+      and (old @documents)[at].hide(release, now) returns hidden
+      and are_held((old @documents).with_item_at(at, hidden), @documents, release)
+  }
+
+  spec is_valid = (old self).find(version, path) returns at
+    and now < release
+    and (old @documents)[at].name.status is not :published
+  claim if is_valid and (old self).has_room(0, 0) { succeeds }
+
   at = @find(version, path)
   @set_marked_draft(@with_document(at, @documents[at].hide(release, now)), release)
+  proof redraft_keeps_embargoes(old @documents, @documents, now)
 }
 
 pub fn Kit.unhide(edit self, version: Int, path: FilePath) {
+  claim if succeeds {
+    (old self).find(version, path) returns at
+      and @documents == (old @documents).with_item_at(at, (old @documents)[at].unhide())
+  }
+
+  claim if (old self).find(version, path) returns _ and (old self).has_room(0, 0) { succeeds }
+
   at = @find(version, path)
   @set_draft(@with_document(at, @documents[at].unhide()))
-}
-
-spec fn Kit.deleted_secret_size(self, time: Moment) -> Int {
-  @documents.sum(document => document.deleted_secret_size(time))
 }
 
 spec fn Kit.has_span(self, span: Span) -> Bool {
@@ -226,8 +275,13 @@ spec fn Kit.has_span(self, span: Span) -> Bool {
 
 // These are the limits that README.md promises, so they don't come from the code's constants.
 spec fn Kit.has_room(self, more_pieces: Int, more_bytes: Int) -> Bool {
-  @documents.sum(document => document.pieces.size) + more_pieces <= 10_000
-    and @documents.sum(document => pieces.total_size(document.pieces)) + more_bytes <= 1 << 40
+  piece_total(@documents) + more_pieces <= 10_000 and byte_total(@documents) + more_bytes <= 1 << 40
+}
+
+spec fn piece_total(list: [Document]) -> Int { list.sum(document => document.pieces.size) }
+
+spec fn byte_total(list: [Document]) -> Int {
+  list.sum(document => pieces.total_size(document.pieces))
 }
 
 pub fn Kit.check_version(self, version: Int) {
@@ -241,34 +295,86 @@ fn Kit.check_request(self, version: Int, path: Str) {
 
 // Returns the position of the document that a request is about.
 fn Kit.find(self, version: Int, path: Str) -> Size {
+  claim if succeeds {
+    version == @version and result < @documents.size and @documents[result].name.path == path
+  }
+
+  claim if version == @version and not @is_folder { succeeds == path.is_empty() }
+  claim if version == @version and @is_folder and not path.is_empty() {
+    succeeds
+      == any document in @documents { document.name.path == path and not document.name.is_removed }
+  }
+
   @check_request(version, path)
   @documents.find_where(document => document.name.path == path and not document.name.is_removed)
     else fail Rejection.missing
 }
 
 fn Kit.with_document(self, at: Size, take changed: Document) -> List<Document> {
+  proved require at < @documents.size and changed.is_redraft_of(@documents[at])
+
+  claim result == @documents.with_item_at(at, changed) and is_redraft(@documents, result)
+  claim piece_total(result)
+    == piece_total(@documents) + changed.pieces.size - @documents[at].pieces.size
+  claim byte_total(result)
+    == byte_total(@documents)
+      + pieces.total_size(changed.pieces)
+      - pieces.total_size(@documents[at].pieces)
+  claim if changed.edition() == @documents[at].edition() { edition_of(result) == @edition() }
+
   var list = copy @documents
   list[at] = changed
+  proof all_redrafted(@documents, list)
+  proof same_editions(@documents, list)
   list
 }
 
 fn Kit.set_marked_draft(edit self, changed: [Document], release: Moment) {
-  @set_draft(changed.map(document => document.hold_deleted(release)))
+  proved require is_redraft(@documents, changed) and (@is_folder or is_plain(changed))
+  proved require every document in changed { document.holds_deleted(@latest_marking) }
+
+  claim if succeeds {
+    are_held(changed, @documents, release) and @counts_marking(old self, release)
+  }
+
+  claim if succeeds { is_redraft(old @documents, @documents) }
+  claim if piece_total(changed) <= max_pieces and byte_total(changed) <= max_kit_bytes { succeeds }
+
+  held = changed.map(document => document.hold_deleted(release))
+  proof all_redrafted(changed, held)
+  proof no_growth(changed, held)
+  @set_draft(held)
   @latest_marking = max(@latest_marking else release, release)
 }
 
 fn Kit.set_draft(edit self, take changed: List<Document>) {
+  proved require is_redraft(@documents, changed) and (@is_folder or is_plain(changed))
   proved require every document in changed { document.holds_deleted(@latest_marking) }
+
+  claim succeeds == (piece_total(changed) <= max_pieces and byte_total(changed) <= max_kit_bytes)
+  claim @keeps_addresses(old self)
+  claim if (old self).is_valid() { @is_valid() }
 
   piece_count = changed.sum(document => document.pieces.size)
   size = changed.sum(document => document.pieces.sum(piece => piece.extent.size))
   if piece_count > max_pieces or size > max_kit_bytes { fail Rejection.full }
 
+  proof pieces_make_edition(changed)
+  proof documents.delays_keep_addresses(@edition(), pieces_of(changed))
   @documents = changed
   @version += 1
 }
 
+pub fn Kit.outline(self) -> List<documents.FileOutline> {
+  claim result.size == @drafted().size
+    and every i, document in @drafted() { document.has_outline(result[i]) }
+
+  @draft_documents().map(document => document.outline())
+}
+
 pub fn Kit.draft_documents(self) -> List<Document> {
+  claim result == @drafted()
+
   @documents.filter(document => not document.name.is_removed)
 }
 
@@ -290,15 +396,17 @@ pub fn Kit.approve(
   claim if succeeds { is_approval((old self).draft(), @edition(), now) }
   claim if succeeds { @latest_marking is none }
 
-  spec draft = (old @documents).filter(document => not document.name.is_removed)
+  claim if succeeds { are_approved(in_draft(old @documents), @documents, now) }
   claim if succeeds {
-    @documents.size == draft.size
-      and every i in 0..draft.size { @documents[i].is_approval_of(draft[i], now) }
+    every document in @documents {
+      document.approved_digest() == file_digests.get(document.name.path)
+    }
   }
 
   @check_version(version)
   @documents =
     @draft_documents().map(document => document.approve(file_digests.get(document.name.path), now))
+  proof all_staged(old @documents, @documents, now)
   @digest = digest
   @latest_marking = none
   @version += 1
@@ -320,8 +428,7 @@ spec fn Kit.withholds_until(self, time: Moment) -> Bool {
 }
 
 pub fn Kit.release(edit self, now: Moment) {
-  claim @documents.size == old @documents.size
-  claim every i, document in @documents { document.is_release_of((old @documents)[i], now) }
+  claim are_released(old @documents, @documents, now)
 
   // The harm: it never takes the marking off a piece, or publishes it, before the marked time.
   claim every i, document in @documents {
@@ -340,6 +447,13 @@ pub fn Kit.release(edit self, now: Moment) {
     identical(self, old self)
   }
 
+  // The harm: the revision goes up for something inside a file that stays hidden.
+  claim if @revision != old @revision {
+    any i in 0..@documents.size {
+      @documents[i].name.status is :published and @documents[i] != (old @documents)[i]
+    }
+  }
+
   claim @digest == old @digest and @version == old @version
   claim @keeps_embargoes(old self, now)
 
@@ -348,8 +462,8 @@ pub fn Kit.release(edit self, now: Moment) {
 
 // This is the only way for bytes to become available to offices.
 fn Kit.publish_due(edit self, now: Moment) {
-  claim @documents.size == old @documents.size
-  claim every i, document in @documents { document.is_release_of((old @documents)[i], now) }
+  claim are_released(old @documents, @documents, now)
+  claim releases_no_file_early((old self).entries(), @entries(), now)
 
   // Addresses count only published bytes, so they say nothing of the holes between them.
   claim @published_size
@@ -361,7 +475,32 @@ fn Kit.publish_due(edit self, now: Moment) {
 
   claim @revision == old @revision + 1 and @digest == old @digest and @version == old @version
 
-  for edit document in @documents { document.publish_due(now, edit @published_size) }
+  spec (before, first) = (@documents, @published_size)
+  for index in 0..@documents.size {
+    invariant @documents.size == before.size
+      and @published_size == first + due_count(before[..index], now)
+    invariant every i in index..before.size { @documents[i] == before[i] }
+    invariant every i in 0..index { @documents[i].is_release_of(before[i], now) }
+    invariant every i in 0..index {
+      is_release(
+        before[i].edition(),
+        @documents[i].edition(),
+        now,
+        first + due_count(before[..i], now),
+      )
+    }
+
+    @documents[index].publish_due(now, edit @published_size)
+  }
+
+  proof editions_released(before, @documents, now, first)
+  proof files_released(before, @documents, now)
+  proof documents.release_gives_new_addresses(
+    edition_of(before),
+    edition_of(@documents),
+    now,
+    first,
+  )
   @revision += 1
 }
 
@@ -408,19 +547,49 @@ pub fn Kit.check_assembled(self, revision: Int, digest: Digest) {
 // Passes `look` the pieces of all the documents. It's called for each chunk, so it avoids a copy if
 // it can.
 fn Kit.read_pieces<T: Owned>(self, look: fn([Piece]) -> T) -> T {
+  proof pieces_make_edition(@documents)
   if @documents is [only] { return look(only.pieces) }
   look(@documents.flat_map(document => document.pieces))
 }
 
 pub fn Kit.instructions(self) -> List<shipping.Step> {
+  claim result.flat_map(shipping.slots) == layouts.layout(@edition())
+    and shipping.is_fully_joined(result)
+
   @read_pieces(list => shipping.instructions(list))
 }
 
 pub fn Kit.file_plans(self) -> List<documents.FilePlan> {
-  @documents.filter_map(document => document.plan())
+  claim result.size == @public_documents().size
+  claim every i, document in @public_documents() { document.has_plan(result[i]) }
+
+  var plans = List<documents.FilePlan>()
+  for index, document in @documents {
+    invariant plans.size == public_of(@documents[..index]).size
+    invariant every i, earlier in public_of(@documents[..index]) { earlier.has_plan(plans[i]) }
+
+    if document.plan() is some(plan) { plans.push(plan) }
+  }
+
+  plans
 }
 
 pub fn Kit.next_parcels(self, from: Size, max_bytes: Size) -> List<shipping.Parcel> {
+  claim every parcel in result {
+    parcel.address >= from and shipping.is_in_edition(parcel, @edition())
+  }
+
+  claim every byte in @edition() {
+    if byte.address is some(address) and address >= from and max_bytes > 0 {
+      shipping.never_skips(result, address)
+    }
+  }
+
+  claim if @is_valid() {
+    result.flat_map(shipping.addresses_in)
+      == layouts.window(layouts.layout(@edition()), from, max_bytes)
+  }
+
   @read_pieces(list => shipping.next_parcels(list, from, max_bytes))
 }
 
@@ -431,6 +600,10 @@ pub data Addresses { revision: Int, from: Size, to: Size }
 pub fn Kit.parcels_in(self, range: Addresses, max_bytes: Size) -> List<shipping.Parcel> {
   // They're all published, and are given their own addresses.
   claim every parcel in result { shipping.is_in_edition(parcel, @edition()) }
+  claim if @is_valid() {
+    result.flat_map(shipping.addresses_in)
+      == layouts.window_below(layouts.layout(@edition()), range.from, range.to, max_bytes)
+  }
 
   first = @next_parcels(range.from, 1).first() else return []
   if first.address >= range.to { return [] }

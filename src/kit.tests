@@ -1,5 +1,4 @@
 import sha256
-import ./outlines
 import ./pieces { UploadId }
 
 // In these tests, an upload's id is its position in `uploads`.
@@ -40,7 +39,7 @@ fn Desk.at_office(self) -> Text {
 
 // Shows an open part as its size, and a hole as its hour, as in "3 @5 2".
 fn Desk.outline(self) -> Text {
-  words = outlines.outline(@kit.documents[0].pieces).map(section => match section {
+  words = @kit.outline()[0].sections.map(section => match section {
     :open(size) => "{size}"
     :hole(release) => "@{release.seconds() / 3600}"
     :unmarked => "unmarked"

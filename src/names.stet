@@ -55,10 +55,6 @@ pub fn Name.approve(self, now: Moment) -> Name {
   Name { ..self, is_removed: false, was_removed: false, status }
 }
 
-pub fn Name.withheld_until(self) -> Moment? {
-  if @status is :withheld(until) { until } else { none }
-}
-
 pub fn Name.is_due(self, now: Moment) -> Bool { @status is :withheld(until) and until <= now }
 
 pub fn Name.publish(self) -> Name { Name { ..self, hidden_until: none, status: :published } }

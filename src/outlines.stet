@@ -49,6 +49,10 @@ pub spec fn stretches(draft: [DraftByte]) -> [Stretch] {
   extended(stretches(draft[..draft.size - 1]), last, 1)
 }
 
+pub spec fn holes(draft: [DraftByte]) -> [Stretch] {
+  stretches(draft).filter(stretch => stretch is :hole(_))
+}
+
 // Adds `size` bytes that are like `byte`.
 spec fn extended(front: [Stretch], byte: DraftByte, size: Int) -> [Stretch] {
   if byte.marked_until is some(release) {
@@ -96,4 +100,11 @@ pub proof fn same_ending(a: [DraftByte], b: [DraftByte], a_end: [DraftByte], b_e
   if a_end.size > 0 {
     same_ending(a, b, a_end[..a_end.size - 1], b_end[..b_end.size - 1])
   }
+}
+
+pub proof fn holes_kept(sections: [Section]) {
+  claim sections.filter(section => section is :hole(_)).map(as_stretch)
+    == sections.map(as_stretch).filter(stretch => stretch is :hole(_))
+
+  if sections.size > 0 { holes_kept(sections[..sections.size - 1]) }
 }

@@ -58,6 +58,14 @@ pub spec fn with_later(byte: DraftByte, release: Moment) -> DraftByte {
   DraftByte { ..byte, marked_until: release }
 }
 
+pub spec fn EditionByte.held(self, time: Moment?) -> EditionByte {
+  if @withheld_until is some(until) and time is some(release) and until < release {
+    EditionByte { ..self, withheld_until: release }
+  } else {
+    self
+  }
+}
+
 pub spec fn outlasts(marking: Moment?, other: Moment?) -> Bool {
   time = other else return true
   marking is some(own) and own >= time
@@ -190,6 +198,13 @@ pub proof fn any_public(pieces: [Piece]) {
     spec front = pieces[..pieces.size - 1]
     any_public(front)
   }
+}
+
+pub proof fn any_withheld(pieces: [Piece]) {
+  claim edition_bytes(pieces).any(byte => byte.address is none)
+    == pieces.any(piece => piece.status is :withheld(_))
+
+  if pieces.size > 0 { any_withheld(pieces[..pieces.size - 1]) }
 }
 
 pub proof fn all_delayed(before: [Piece], after: [Piece]) {

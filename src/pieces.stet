@@ -210,6 +210,20 @@ pub fn hold_deleted(pieces: [Piece], time: Moment?) -> List<Piece> {
   held
 }
 
+pub fn postpone(pieces: [Piece], time: Moment?) -> List<Piece> {
+  claim result.size == pieces.size
+    and every i in 0..pieces.size { result[i] == pieces[i].postpone(time) }
+  claim total_size(result) == total_size(pieces) and draft_bytes(result) == draft_bytes(pieces)
+  claim edition_bytes(result) == edition_bytes(pieces).map(byte => byte.held(time))
+  claim tracked_bytes(result) == tracked_bytes(pieces).map(byte => byte.held(time))
+  claim only_delays(edition_bytes(pieces), edition_bytes(result))
+
+  held = pieces.map(piece => piece.postpone(time))
+  proof all_postponed(pieces, held, time)
+  proof same_draft(pieces, held)
+  held
+}
+
 // Whether no deleted secret falls due before that time.
 pub fn holds_deleted(pieces: [Piece], time: Moment?) -> Bool {
   release = time else return true

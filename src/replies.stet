@@ -2,7 +2,7 @@
 import codec
 import sha256
 import ./digests { Digest }
-import ./documents { Document, FilePlan }
+import ./documents { FileOutline, FilePlan }
 import ./kit { Kit }
 import ./outlines { Section }
 import ./progress { Standing }
@@ -66,19 +66,16 @@ pub fn kind(kit: Kit) -> Text {
   if kit.is_folder { "OK FOLDER" } else { "OK PLAIN" }
 }
 
-pub fn outline(kit: Kit) -> Text {
-  listing("OK {kit.version}", kit.draft_documents().flat_map(outline_lines))
+pub fn outline(kit: Kit) -> Text { outline_text(kit.version, kit.outline()) }
+
+fn outline_text(version: Int, outlined: [FileOutline]) -> Text {
+  listing("OK {version}", outlined.flat_map(outline_lines))
 }
 
-fn outline_lines(document: Document) -> List<Text> {
-  (path, sections) = (document.name.path, outlines.outline(document.pieces))
-  if document.name.hidden_until is some(release) {
-    return ["HIDDEN {release} {path}"]
-      + sections.filter(section => section is :hole(_)).map(section_line)
-  }
-
-  lines = sections.map(section_line)
-  if path.is_empty() { lines } else { ["FILE {path}"] + lines }
+fn outline_lines(file: FileOutline) -> List<Text> {
+  lines = file.sections.map(section_line)
+  if file.hidden_until is some(release) { return ["HIDDEN {release} {file.path}"] + lines }
+  if file.path.is_empty() { lines } else { ["FILE {file.path}"] + lines }
 }
 
 fn section_line(section: Section) -> Text {

@@ -1,4 +1,5 @@
 // Proves that no reply about a kit depends on its secrets. Nothing calls this code.
+import ./documents { Document }
 import ./kit { Addresses, Kit }
 import ./layouts { layout }
 import ./outlines { is_secret, same_markings }
@@ -11,13 +12,27 @@ import ./shipping
 
 // The kits have published the same addresses in the same order, with holes in the same places.
 // What's in a hole may differ in its bytes, length, release times and number of pieces, and so may
-// the edition's checksum and the whole draft.
+// the checksums that cover it and the whole draft. Nothing is supposed of hidden files, except that
+// both kits have something left to release.
 spec fn look_alike(a: Kit, b: Kit) -> Bool {
-  a.revision == b.revision
+  a.is_folder == b.is_folder
+    and a.revision == b.revision
     and a.published_size == b.published_size
-    and layout(a.edition()) == layout(b.edition())
-    and a.has_holes()
-    and b.has_holes()
+    and a.has_secrets()
+    and b.has_secrets()
+    and if a.is_folder {
+      files_look_alike(a.public_documents(), b.public_documents())
+    } else {
+      layout(a.edition()) == layout(b.edition())
+    }
+}
+
+spec fn files_look_alike(a: [Document], b: [Document]) -> Bool {
+  a.size == b.size and every i in 0..a.size {
+    a[i].name.path == b[i].name.path
+      and layout(a[i].edition()) == layout(b[i].edition())
+      and a[i].public_digest() == b[i].public_digest()
+  }
 }
 
 pub proof fn plans_keep_secrets(a: Kit, b: Kit) {
@@ -25,6 +40,14 @@ pub proof fn plans_keep_secrets(a: Kit, b: Kit) {
 
   claim if replies.plan(a) returns first {
     if replies.plan(b) returns second { first == second }
+  }
+
+  if a.is_folder and a.file_plans() returns first and b.file_plans() returns second {
+    prove every i in 0..first.size { first[i] == second[i] } by {
+      shipping.layout_decides_steps(first[i].steps, second[i].steps)
+    }
+
+    prove first == second
   }
 
   // Neither kit gives out its checksum.
@@ -40,6 +63,8 @@ pub proof fn frames_keep_secrets(a: Kit, b: Kit, from: Size, max_bytes: Size) {
   claim if shipping.runs(from_a) returns first {
     if shipping.runs(from_b) returns second { first == second }
   }
+
+  same_addresses(a, b)
 }
 
 // The same goes for the frames of `offices.send_range`.
@@ -50,12 +75,16 @@ pub proof fn ranges_keep_secrets(a: Kit, b: Kit, range: Addresses, max_bytes: Si
   claim if shipping.runs(from_a) returns first {
     if shipping.runs(from_b) returns second { first == second }
   }
+
+  same_addresses(a, b)
 }
 
 pub proof fn status_keeps_secrets(a: Kit, b: Kit, progress: Progress) {
   require look_alike(a, b)
 
   claim progress.standing(a) == progress.standing(b)
+
+  same_addresses(a, b)
 }
 
 // An office's request is accepted or gets the same rejection, and the same progress is recorded.
@@ -63,6 +92,8 @@ pub proof fn rejections_keep_secrets(a: Kit, b: Kit, progress: Progress, command
   require look_alike(a, b)
 
   claim outcome(a, progress, command) == outcome(b, progress, command)
+
+  same_addresses(a, b)
 
   // Neither kit gives out its checksum.
   a.digest_is_public_when_whole()
@@ -89,23 +120,42 @@ fn outcome(kit: Kit, take progress: Progress, command: OfficeCommand) -> Outcome
 
 pub spec data SplitDraft { front: List<DraftByte>, secret: List<DraftByte>, back: List<DraftByte> }
 
-// Any marked or withheld span of a draft could have other bytes and another length, and its editors
-// would be sent the same outline.
-pub proof fn outlines_keep_secrets(
-  a: Kit,
-  b: Kit,
-  in_a: SplitDraft,
-  in_b: SplitDraft,
-  marking: Moment?,
-) {
-  require a.version == b.version
-  require a.draft() == in_a.front + in_a.secret + in_a.back, is_secret(in_a.secret, marking)
-  require b.draft() == in_b.front + in_b.secret + in_b.back, is_secret(in_b.secret, marking)
-  require same_markings(in_a.front, in_b.front), same_markings(in_a.back, in_b.back)
+// An outline shows only each file's name, hiding and stretches, which for a hidden file are just
+// its holes.
+pub proof fn outlines_keep_secrets(a: Kit, b: Kit) {
+  require a.version == b.version, a.drafted().size == b.drafted().size
+  require every i, document in a.drafted() {
+    other = b.drafted()[i]
+    document.name.path == other.name.path
+      and document.name.hidden_until == other.name.hidden_until
+      and document.stretches() == other.stretches()
+  }
 
   claim if replies.outline(a) returns first {
     if replies.outline(b) returns second { first == second }
   }
+
+  if a.outline() returns first and b.outline() returns second {
+    prove every i in 0..first.size { first[i] == second[i] }
+    prove first == second
+  }
+}
+
+// Any marked or withheld span of a draft could have other bytes and another length, and its file
+// would have the same stretches.
+pub proof fn stretches_keep_secrets(
+  a: Document,
+  b: Document,
+  in_a: SplitDraft,
+  in_b: SplitDraft,
+  marking: Moment?,
+) {
+  require a.name.hidden_until == b.name.hidden_until
+  require a.draft() == in_a.front + in_a.secret + in_a.back, is_secret(in_a.secret, marking)
+  require b.draft() == in_b.front + in_b.secret + in_b.back, is_secret(in_b.secret, marking)
+  require same_markings(in_a.front, in_b.front), same_markings(in_a.back, in_b.back)
+
+  claim a.stretches() == b.stretches()
 
   // The outlines agree up to the secrets.
   outlines.same_ending([], [], in_a.front, in_b.front)
@@ -114,4 +164,44 @@ pub proof fn outlines_keep_secrets(
   // The second secret adds the same line as the first, and so they agree after them too.
   outlines.run_added(in_b.front, in_b.secret)
   outlines.same_ending(in_a.front + in_a.secret, in_b.front + in_b.secret, in_a.back, in_b.back)
+}
+
+// ## Lemmas
+
+proof fn same_addresses(a: Kit, b: Kit) {
+  require look_alike(a, b)
+
+  claim layout(a.edition()).filter_map(slot => slot) == layout(b.edition()).filter_map(slot => slot)
+  claim every from: Int {
+    layouts.count_from(layout(a.edition()), from) == layouts.count_from(layout(b.edition()), from)
+  }
+
+  layouts.layout_has_addresses(a.edition(), 0)
+  layouts.layout_has_addresses(b.edition(), 0)
+  if a.is_folder {
+    a.addresses_are_public()
+    b.addresses_are_public()
+    same_file_addresses(a.public_documents(), b.public_documents())
+  }
+
+  prove every from: Int {
+    layouts.count_from(layout(a.edition()), from) == layouts.count_from(layout(b.edition()), from)
+  } by {
+    layouts.layout_has_addresses(a.edition(), from)
+    layouts.layout_has_addresses(b.edition(), from)
+  }
+}
+
+proof fn same_file_addresses(a: [Document], b: [Document]) {
+  require files_look_alike(a, b)
+
+  claim a.flat_map(document => layouts.addresses(document.edition()))
+    == b.flat_map(document => layouts.addresses(document.edition()))
+
+  if a.size > 0 {
+    spec last = a.size - 1
+    same_file_addresses(a[..last], b[..last])
+    layouts.layout_has_addresses(a[last].edition(), 0)
+    layouts.layout_has_addresses(b[last].edition(), 0)
+  }
 }

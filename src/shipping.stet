@@ -169,7 +169,7 @@ pub spec fn is_in_edition(parcel: Parcel, edition: [EditionByte]) -> Bool {
 }
 
 // The download goes on, and each parcel that ends after this address comes with it or after it.
-spec fn never_skips(parcels: [Parcel], address: Int) -> Bool {
+pub spec fn never_skips(parcels: [Parcel], address: Int) -> Bool {
   parcels.size > 0 and every last, parcel in parcels {
     if address < parcel.address + parcel.extent.size {
       any i in 0..=last { parcels[i].has(address) }
@@ -253,7 +253,7 @@ pub fn runs(parcels: [Parcel]) -> List<Step> {
   join_neighbors(parcels.map(run_of))
 }
 
-spec fn addresses_in(parcel: Parcel) -> [Int] {
+pub spec fn addresses_in(parcel: Parcel) -> [Int] {
   range_list(parcel.address, parcel.address + parcel.extent.size)
 }
 

@@ -73,7 +73,10 @@ pub proof fn new_state_is_valid() { claim State {}.is_valid() }
 
 spec fn is_fair_change(before: Kit?, after: Kit?, now: Moment) -> Bool {
   kit = after else return before is none
-  earlier = before else return kit.edition() == [] and kit.revision == 0
+  earlier = before
+    else return kit.edition() == []
+      and (not kit.is_folder or kit.entries() == [])
+      and kit.revision == 0
   kit.keeps_embargoes(earlier, now)
     and kit.keeps_addresses(earlier)
     and kit.announces_changes(earlier)

@@ -31,6 +31,10 @@ pub spec fn TrackedByte.postponed(self, release: Moment) -> TrackedByte {
   }
 }
 
+pub spec fn TrackedByte.held(self, time: Moment?) -> TrackedByte {
+  if time is some(release) { @postponed(release) } else { self }
+}
+
 pub spec fn TrackedByte.held_if_deleted(self, time: Moment?) -> TrackedByte {
   if @is_deleted and time is some(release) { @postponed(release) } else { self }
 }
@@ -159,6 +163,18 @@ proof fn tracked_held(before: [Piece], after: [Piece], time: Moment?) {
 
   if before.size > 0 {
     tracked_held(before[..before.size - 1], after[..after.size - 1], time)
+  }
+}
+
+proof fn all_postponed(before: [Piece], after: [Piece], time: Moment?) {
+  require before.size == after.size
+  require every i in 0..before.size { after[i] == before[i].postpone(time) }
+
+  claim edition_bytes(after) == edition_bytes(before).map(byte => byte.held(time))
+  claim tracked_bytes(after) == tracked_bytes(before).map(byte => byte.held(time))
+
+  if before.size > 0 {
+    all_postponed(before[..before.size - 1], after[..after.size - 1], time)
   }
 }
 
