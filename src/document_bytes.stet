@@ -155,25 +155,12 @@ pub proof fn reuses_joined(
   require reuses_addresses(front, new_front), reuses_addresses(back, new_back)
 
   claim reuses_addresses(front + back, new_front + new_back)
-
-  if has_distinct_addresses(front + back) {
-    prove has_distinct_addresses(front)
-    prove every j in 0..back.size { (front + back)[front.size + j] == back[j] }
-    prove has_distinct_addresses(back)
-    prove every a in front {
-      every b in back { a.address is none or a.address != b.address }
-    }
-
-    prove has_distinct_addresses(new_front + new_back)
-  }
 }
 
 pub proof fn delays_keep_addresses(before: [EditionByte], after: [Piece]) {
   require pieces.only_delays(before, edition_bytes(after))
 
   claim every byte in edition_bytes(after) { byte.address is none or before.has(byte) }
-
-  pieces.withheld_or_published(after)
 }
 
 proof fn bytes_wait(list: [Piece], name: names.Visibility) {
@@ -185,10 +172,7 @@ proof fn bytes_wait(list: [Piece], name: names.Visibility) {
           and pieces.outlasts(byte.withheld_until, until))
     }
 
-  if list.last() is some(last) {
-    bytes_wait(list[..list.size - 1], name)
-    prove last.status is :unapproved or edition_bytes(list).has(last.edition_bytes()[0])
-  }
+  if list.size > 0 { bytes_wait(list[..list.size - 1], name) }
 }
 
 proof fn all_released(before: [Piece], after: [Piece], now: Moment, first: Int) {
@@ -289,11 +273,5 @@ proof fn approval_keeps_addresses(list: [Piece], now: Moment) {
     spec front = list[..list.size - 1]
     approval_keeps_addresses(front, now)
     last_approved(list, now)
-    reuses_joined(
-      edition_bytes(front),
-      edition_bytes(approved(front, now)),
-      last.edition_bytes(),
-      if last.is_deleted { [] } else { last.approve(now).edition_bytes() },
-    )
   }
 }

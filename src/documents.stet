@@ -462,7 +462,7 @@ spec fn is_after_release(piece: Piece, before: Piece, now: Moment) -> Bool {
   }
 }
 
-pub spec fn due_size(list: [Piece], now: Moment) -> Int {
+spec fn due_size(list: [Piece], now: Moment) -> Int {
   list.sum(piece => if piece.is_due(now) { piece.extent.size } else { 0 })
 }
 

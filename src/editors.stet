@@ -117,14 +117,7 @@ fn hash_documents(files: Uploads, draft: Kit) -> Map<Text, Digest> {
   }
 
   var digests = Map<Text, Digest>()
-  for index, document in draft.draft_documents() {
-    invariant every earlier in draft.drafted()[..index] { digests.has(earlier.name.path) }
-    invariant every path, digest in digests {
-      any Uploads.digest(_, extents) returned actual {
-        actual == digest and is_file(draft, path, extents)
-      }
-    }
-
+  for document in draft.draft_documents() {
     digests[document.name.path] = files.digest(document.draft_extents())
   }
 

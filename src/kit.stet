@@ -156,7 +156,6 @@ pub fn Kit.add(edit self, version: Int, path: FilePath) {
   place = @documents.find_where(document => document.name.path > path) else @documents.size
   var changed = copy @documents
   changed.insert(place, Document(path))
-  proof new_document_added(@documents, place, changed[place])
   @set_draft(changed)
 }
 
@@ -325,7 +324,6 @@ fn Kit.with_document(self, at: Size, take changed: Document) -> List<Document> {
   var list = copy @documents
   list[at] = changed
   proof all_redrafted(@documents, list)
-  proof same_editions(@documents, list)
   list
 }
 
@@ -480,15 +478,6 @@ fn Kit.publish_due(edit self, now: Moment) {
     invariant @documents.size == before.size
       and @published_size == first + due_count(before[..index], now)
     invariant every i in index..before.size { @documents[i] == before[i] }
-    invariant every i in 0..index { @documents[i].is_release_of(before[i], now) }
-    invariant every i in 0..index {
-      is_release(
-        before[i].edition(),
-        @documents[i].edition(),
-        now,
-        first + due_count(before[..i], now),
-      )
-    }
 
     @documents[index].publish_due(now, edit @published_size)
   }

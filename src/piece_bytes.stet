@@ -137,14 +137,6 @@ pub proof fn same_edition(a: [Piece], b: [Piece]) {
   if a.size > 0 { same_edition(a[..a.size - 1], b[..b.size - 1]) }
 }
 
-proof fn same_draft(a: [Piece], b: [Piece]) {
-  require a.size == b.size, every i in 0..a.size { a[i].draft_bytes() == b[i].draft_bytes() }
-
-  claim draft_bytes(a) == draft_bytes(b)
-
-  if a.size > 0 { same_draft(a[..a.size - 1], b[..b.size - 1]) }
-}
-
 pub proof fn extents_hold_draft(pieces: [Piece]) {
   claim pieces.filter(piece => not piece.is_deleted).map(piece => piece.extent).flat_map(places)
     == draft_bytes(pieces).map(byte => (byte.upload, byte.offset))

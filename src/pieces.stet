@@ -205,7 +205,6 @@ pub fn hold_deleted(pieces: [Piece], time: Moment?) -> List<Piece> {
 
   held = pieces.map(piece => piece.hold_if_deleted(time))
   proof tracked_held(pieces, held, time)
-  proof same_draft(pieces, held)
   proof all_delayed(pieces, held)
   held
 }
@@ -220,7 +219,6 @@ pub fn postpone(pieces: [Piece], time: Moment?) -> List<Piece> {
 
   held = pieces.map(piece => piece.postpone(time))
   proof all_postponed(pieces, held, time)
-  proof same_draft(pieces, held)
   held
 }
 

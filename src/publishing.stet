@@ -208,29 +208,6 @@ proof fn no_growth(before: [Document], after: [Document]) {
   }
 }
 
-proof fn same_editions(before: [Document], after: [Document]) {
-  require before.size == after.size
-
-  claim if every i in 0..before.size { after[i].edition() == before[i].edition() } {
-    edition_of(after) == edition_of(before)
-  }
-
-  if before.size > 0 {
-    same_editions(before[..before.size - 1], after[..after.size - 1])
-  }
-}
-
-proof fn new_document_added(list: [Document], at: Int, new: Document) {
-  require 0 <= at <= list.size, new.pieces.size == 0, new.name.status is :unapproved
-
-  claim is_redraft(list, list[..at] + [new] + list[at..])
-
-  spec after = list[..at] + [new] + list[at..]
-  prove list == list[..at] + list[at..]
-  prove edition_of(after) == edition_of(list)
-  prove entries_of(after) == entries_of(list)
-}
-
 proof fn all_staged(before: [Document], after: [Document], now: Moment) {
   require after.size == in_draft(before).size
   require every i in 0..after.size { after[i].is_staged_from(in_draft(before)[i], now) }
@@ -241,12 +218,9 @@ proof fn all_staged(before: [Document], after: [Document], now: Moment) {
   if before.last() is some(last) {
     spec front = before[..before.size - 1]
     if last.name.is_removed {
-      prove in_draft(before) == in_draft(front)
       all_staged(front, after, now)
-      documents.reuses_joined(edition_of(front), edition_of(after), last.edition(), [])
     } else {
       spec new_front = after[..after.size - 1]
-      prove in_draft(before) == in_draft(front) + [last]
       all_staged(front, new_front, now)
       documents.reuses_joined(
         edition_of(front),

@@ -42,14 +42,6 @@ pub proof fn plans_keep_secrets(a: Kit, b: Kit) {
     if replies.plan(b) returns second { first == second }
   }
 
-  if a.is_folder and a.file_plans() returns first and b.file_plans() returns second {
-    prove every i in 0..first.size { first[i] == second[i] } by {
-      shipping.layout_decides_steps(first[i].steps, second[i].steps)
-    }
-
-    prove first == second
-  }
-
   // Neither kit gives out its checksum.
   a.digest_is_public_when_whole()
   b.digest_is_public_when_whole()
@@ -137,7 +129,6 @@ pub proof fn outlines_keep_secrets(a: Kit, b: Kit) {
 
   if a.outline() returns first and b.outline() returns second {
     prove every i in 0..first.size { first[i] == second[i] }
-    prove first == second
   }
 }
 
@@ -179,6 +170,7 @@ proof fn same_addresses(a: Kit, b: Kit) {
   layouts.layout_has_addresses(a.edition(), 0)
   layouts.layout_has_addresses(b.edition(), 0)
   if a.is_folder {
+    // Hidden files have no addresses, so only the public ones count.
     a.addresses_are_public()
     b.addresses_are_public()
     same_file_addresses(a.public_documents(), b.public_documents())
