@@ -51,7 +51,7 @@ fn main() {
       }
     }
 
-    out.check_while_undecided()
+    out.check_parent()
     if not retries.wait() { fail error.other("canceled") }
   }
 }

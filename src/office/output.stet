@@ -4,22 +4,30 @@ import ./cache { Cache }
 import ./out_folder { OutFolder }
 import ./plans { Assembly, Plan, PlannedFile }
 
-pub type Output { path: Path, is_file: Bool = false, folder: OutFolder? = none }
+pub type Output {
+  path: Path,
+  missing_parent: io.Error? = none,
+  is_file: Bool = false,
+  folder: OutFolder? = none,
+}
 
 // Fails if the path suits neither kind of kit. A folder kit would make any folders that are
 // missing.
 pub fn Output.new(path: Path) -> Output {
-  output = Output { path }
   if path.text().ends_with("/") { io.make_folders(path) }
-  output.check_while_undecided() catch io.Error { reason: :missing, .. } {}
-  output
+  trial: Path = if io.stat(path)?.kind == :folder { "{path}/.rehearsal" } else { path }
+  check_writable(trial) catch e {
+    if e.reason is not :missing { fail e }
+    return Output { path, missing_parent: e }
+  }
+
+  Output { path }
 }
 
-// Fails if the path needs a folder that's missing, which is probably a typo. Call it before waiting
-// for a first plan, since nobody may be watching by the time that one comes.
-pub fn Output.check_while_undecided(self) {
-  if @is_file or @is_folder() { return }
-  check_writable(if io.stat(@path)?.kind == :folder { "{@path}/.rehearsal" } else { @path })
+// A missing parent is probably a typo, unless the kit has turned out to be a folder. Call this
+// before waiting to connect again, since nobody may be watching by the time that a plan comes.
+pub fn Output.check_parent(self) {
+  if @missing_parent is some(failure) and not @is_file and not @is_folder() { fail failure }
 }
 
 data Rehearsed {}
