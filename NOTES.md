@@ -5,7 +5,7 @@
   down to the checksum. For that plan alone, the office's program asks with a new request, `KIND`.
 - **Should the office's program make the folders above `--out`?** It does for a folder kit. But a
   mistyped path has to stop it at its start, and only a plan shows the kind of kit. So if they're
-  missing and its first connection brings no plan, it exits.
+  missing and its first connection brings no plan, it exits, unless `--out` ends with `/`.
 - **Is a hidden file still a deleted secret once it's added again?** We say so, as for text that's
   retyped. Its name and old text wait for the latest marking, until the next approval.
 
@@ -74,6 +74,8 @@ They hold for both plain kits (`CREATE`) and folder kits (`FOLDER`).
 - A kit can't be removed. To free its space, delete all of its bytes and approve that.
 - A request for the other kind of kit is `ERR missing` at any version. Otherwise `ERR stale` comes
   before any complaint about a file.
+- `READY` goes by bytes. An office stays ready through a revision that has no new ones, such as the
+  release of an empty file.
 - Removed files don't count toward the 1,000, though their bytes and pieces count until an approval.
 - Text that's deleted from a hidden file is a deleted secret too, so the file may come out with a hole.
 - A file that's unhidden but still withheld is outlined as `FILE`, with `UNMARKED` for its approved text.
