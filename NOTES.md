@@ -1,15 +1,18 @@
 # Notes
 
 ## Open questions about the spec
-- **How does an office tell an empty folder kit from an empty plain one?** Their plans are the same,
-  down to the checksum. For that plan alone, the office's program asks with a new request, `KIND`.
-- **Should the office's program make the folders above `--out`?** It does for a folder kit. But a
-  mistyped path has to stop it at its start, and only a plan shows the kind of kit. So if they're
-  missing and its first connection brings no plan, it exits, unless `--out` ends with `/`.
-- **Is a hidden file still a deleted secret once it's added again?** We say so, as for text that's
-  retyped. Its name and old text wait for the latest marking, until the next approval.
+- **Should `LIST` give the size and checksum of a file that has a secret?** The ticket asks for every
+  file's, but they'd give away a hole's length and confirm a guess at its text. So rule 1 wins, and such a
+  file is listed as `- - path`. If the mismatch is in one of those, `LIST` can only rule out the others.
 
 The owner has settled these:
+- An empty folder kit and an empty plain one have the same plan. For that plan alone, the office's
+  program asks `KIND`.
+- The office's program makes the folders above `--out` for a folder kit. If they're missing and its first
+  connection brings no plan, it exits, unless `--out` ends with `/`.
+- An output that only suits the other kind of kit is refused at the first plan, before any report.
+- A hidden file that's removed and added again is still a deleted secret. Its name and old text wait for
+  the latest marking, until the next approval.
 - In a data folder from before the rule on deleted secrets, all of a kit's markings count as made since
   its last approval if its draft has edits. Otherwise none does.
 - An editor at a public address that offices share may be refused once three quarters of the connections
@@ -49,6 +52,10 @@ They hold for both plain kits (`CREATE`) and folder kits (`FOLDER`).
     folder, it leaves alone the files at paths that the kit never used.
 14. A file in an office's folder is never half written, and the office reports that it's ready or
     complete only once every whole file is in place.
+15. Every size and checksum in a reply to `LIST` is right for the version that it names, even if another
+    editor changes the kit meanwhile. Rule 1 also covers what's marked or hidden meanwhile.
+16. A listing changes nothing, and offices can't tell that one was made.
+17. Listing a large kit doesn't delay a release or hold up other editors.
 
 ## Other rules that a user would notice
 - A marking needs at least one byte and a time in the future. If its time passes before the draft is
@@ -67,8 +74,7 @@ They hold for both plain kits (`CREATE`) and folder kits (`FOLDER`).
 - Damage to a cache while its program stays connected is only found, and mended, when it next
   assembles a file from those bytes.
 - The office's program exits at its start if it can't write its output. It doesn't check for space,
-  and needs room for both the cache and the kit. If the output only suits the other kind of kit, it
-  exits at the first plan, before it reports anything.
+  and needs room for both the cache and the kit.
 - Every editor may change every kit, and every office may fetch every approved one. A token that's
   in both lists stops the server from starting.
 - A kit can't be removed. To free its space, delete all of its bytes and approve that.
@@ -79,6 +85,10 @@ They hold for both plain kits (`CREATE`) and folder kits (`FOLDER`).
 - Removed files don't count toward the 1,000, though their bytes and pieces count until an approval.
 - Text that's deleted from a hidden file is a deleted secret too, so the file may come out with a hole.
 - A file that's unhidden but still withheld is outlined as `FILE`, with `UNMARKED` for its approved text.
+- For `LIST`, a marking or hiding that was never approved stops counting at its time. An approved one
+  counts until its release is saved. A secret that the draft has deleted doesn't count.
+- If a file changes while it's being listed, and then has a secret, even a deleted one, it gets `- -`.
+- An approval or a release during a listing moves that on to the newest version. An edit doesn't.
 - To hide a file whose name is public, remove it and approve, and then add it again.
 - The office's program lists the files that it wrote in its cache, under the folder's full path. If the
   cache is deleted or the folder moved, files that the edition has dropped by then stay.
