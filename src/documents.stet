@@ -349,6 +349,16 @@ pub fn Document.draft_extents(self) -> List<Extent> {
   @pieces.filter(piece => not piece.is_deleted).map(piece => piece.extent)
 }
 
+// A file in a listing. It has no extents if it has a secret, since its size would measure that, and
+// its checksum would confirm a guess at it.
+pub data ListedFile { path: Text, extents: List<Extent>? }
+
+pub fn Document.listed(self, now: Moment) -> ListedFile {
+  is_secret =
+    @name.is_secret(now) or @pieces.any(piece => not piece.is_deleted and piece.is_secret(now))
+  ListedFile { path: @name.path, extents: if is_secret { none } else { @draft_extents() } }
+}
+
 // ## The approved edition
 
 // Makes the draft the approved edition, in which whatever has no marking is due.

@@ -5,6 +5,7 @@ import server/listener
 import server/rules
 import ./digests { Digest, listing_digest }
 import ./kit { Kit, Span }
+import ./listings
 import ./pieces { Extent }
 import ./protocol { EditorCommand, KitName }
 import ./rejection { Rejection }
@@ -34,6 +35,7 @@ pub fn run(
       "OK {change_draft(name, (kit, now) => kit.mark(span, release, now))}"
     :unmark(name, span) => "OK {change_draft(name, (kit, _) => kit.unmark(span))}"
     :outline(name) => replies.outline(database.state().kit(name))
+    :list(name) => return listings.send_listing(edit connection, files, name)
     :approve(name, version, digest) => approve(files, name, version, digest)
     :status(name) => status(database.state(), name, offices)
   }

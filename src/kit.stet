@@ -370,6 +370,10 @@ pub fn Kit.outline(self) -> List<documents.FileOutline> {
   @draft_documents().map(document => document.outline())
 }
 
+pub fn Kit.listed_files(self, now: Moment) -> List<documents.ListedFile> {
+  @draft_documents().map(document => document.listed(now))
+}
+
 pub fn Kit.draft_documents(self) -> List<Document> {
   claim result == @drafted()
 

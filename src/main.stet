@@ -10,6 +10,7 @@ import server/saved_state
 import ./downloads
 import ./editors
 import ./kit
+import ./listings
 import ./offices
 import ./releases
 import ./secrecy
@@ -17,10 +18,11 @@ import ./state { database }
 import ./talk
 import ./uploads { Uploads }
 
-// An upload is only read to send its published bytes or their checksums, or to check an approval.
+// An upload is only read to send its published bytes or their checksums, to check an approval, or
+// to list a file that has no secrets.
 claim never uses Uploads.read except [offices.read_parcels]
 claim never uses offices.read_parcels except [offices.send_news, offices.send_range]
-claim never uses Uploads.digest except [editors.approve]
+claim never uses Uploads.digest except [editors.approve, listings.send_listing]
 
 // `State.rules` lets an approval bring a release forward, so nothing else may make one.
 claim never uses kit.Kit.approve except [editors.approve]

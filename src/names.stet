@@ -58,6 +58,10 @@ pub fn Name.approve(self, now: Moment) -> Name {
   Name { ..self, is_removed: false, was_removed: false, status }
 }
 
+pub fn Name.is_secret(self, now: Moment) -> Bool {
+  @status is :withheld(_) or (@hidden_until is some(time) and now < time)
+}
+
 pub fn Name.is_due(self, now: Moment) -> Bool { @status is :withheld(until) and until <= now }
 
 pub fn Name.publish(self) -> Name { Name { ..self, hidden_until: none, status: :published } }

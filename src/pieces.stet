@@ -87,6 +87,12 @@ pub fn Piece.held_until(self) -> Moment? {
   if @status is :withheld(until) { until } else { @marked_until }
 }
 
+// A marking that was never approved just runs out. An approved one lasts until its release is
+// saved.
+pub fn Piece.is_secret(self, now: Moment) -> Bool {
+  @status is :withheld(_) or (@marked_until is some(time) and now < time)
+}
+
 pub fn Piece.is_due(self, now: Moment) -> Bool { @status is :withheld(until) and until <= now }
 
 pub fn Piece.publish(self, address: Size) -> Piece {

@@ -22,6 +22,7 @@ pub type EditorCommand =
   | mark(name: KitName, span: Span, release: Moment)
   | unmark(name: KitName, span: Span)
   | outline(name: KitName)
+  | list(name: KitName)
   | approve(name: KitName, version: Int, digest: Digest)
   | status(name: KitName)
 
@@ -54,6 +55,7 @@ pub fn parse_editor_command(line: [u8]) -> EditorCommand? {
     ["UNMARK", target, version, from, to] =>
       :unmark(try parse_kit(target), try parse_span(target, version, from, to))
     ["OUTLINE", name] => :outline(try KitName.of(name))
+    ["LIST", name] => :list(try KitName.of(name))
     ["APPROVE", name, version, digest] =>
       :approve(try KitName.of(name), try version.parse_digits(10), try parse_digest(digest))
     ["STATUS", name] => :status(try KitName.of(name))

@@ -2,8 +2,9 @@
 import codec
 import sha256
 import ./digests { Digest }
-import ./documents { FileOutline, FilePlan }
+import ./documents { FileOutline, FilePlan, ListedFile }
 import ./kit { Kit }
+import ./listings { Checksums }
 import ./outlines { Section }
 import ./progress { Standing }
 import ./shipping { Step }
@@ -84,6 +85,17 @@ fn section_line(section: Section) -> Text {
     :hole(release) => "HOLE {release}"
     :unmarked => "UNMARKED"
   }
+}
+
+pub fn file_list(version: Int, listed: [ListedFile], checksums: Checksums) -> Text {
+  listing("OK {version}", listed.map(file => file_line(file, checksums)))
+}
+
+fn file_line(file: ListedFile, checksums: Checksums) -> Text {
+  ending = if file.path.is_empty() { "" } else { " {file.path}" }
+  extents = file.extents else return "- -{ending}"
+  checksum = checksums.get(extents).map(digest => codec.hex(digest)) else "-"
+  "{extents.sum(extent => extent.size)} {checksum}{ending}"
 }
 
 pub fn status_line(office: Str, standing: Standing) -> Text {
