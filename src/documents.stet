@@ -359,6 +359,11 @@ pub fn Document.listed(self, now: Moment) -> ListedFile {
   ListedFile { path: @name.path, extents: if is_secret { none } else { @draft_extents() } }
 }
 
+// This counts deleted secrets too.
+pub fn Document.has_any_secret(self, now: Moment) -> Bool {
+  @name.is_secret(now) or @pieces.any(piece => piece.is_secret(now))
+}
+
 // ## The approved edition
 
 // Makes the draft the approved edition, in which whatever has no marking is due.

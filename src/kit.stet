@@ -3,7 +3,7 @@ part publishing
 
 import server/store
 import ./digests { Digest }
-import ./documents { Document, Entry, is_release, only_delays_files }
+import ./documents { Document, Entry, is_release, ListedFile, only_delays_files }
 import ./layouts
 import ./names
 import ./paths { FilePath }
@@ -370,8 +370,20 @@ pub fn Kit.outline(self) -> List<documents.FileOutline> {
   @draft_documents().map(document => document.outline())
 }
 
-pub fn Kit.listed_files(self, now: Moment) -> List<documents.ListedFile> {
+pub fn Kit.listed_files(self, now: Moment) -> List<ListedFile> {
   @draft_documents().map(document => document.listed(now))
+}
+
+// Brings the listing of an earlier version up to date with the markings and hidings made since. A
+// file that has changed may have had its listed bytes marked and then deleted.
+pub fn Kit.withhold_new_secrets(self, listed: [ListedFile], now: Moment) -> List<ListedFile> {
+  guarded = @documents.filter(document => document.has_any_secret(now))
+  guarded_paths = Set.of(guarded.map(document => copy document.name.path))
+  current = Set.of(guarded.map(document => document.listed(now)))
+  listed.map(file => {
+    is_safe = current.has(file) or not guarded_paths.has(file.path)
+    ListedFile { path: file.path, extents: if is_safe { file.extents } else { none } }
+  })
 }
 
 pub fn Kit.draft_documents(self) -> List<Document> {

@@ -1,6 +1,7 @@
 // Answers LIST, with the size and checksum of each file in a kit's draft.
-import server/listener { Connection }
+import server/listener { Connection, EndReason }
 import ./digests { Digest }
+import ./documents { ListedFile }
 import ./pieces { Extent }
 import ./protocol { KitName }
 import ./replies
@@ -12,12 +13,40 @@ import ./uploads { Uploads }
 pub type Checksums = Map<List<Extent>, Digest>
 
 pub fn send_listing(edit connection: Connection, files: Uploads, name: KitName) {
-  draft = database.state().kit(name)
-  listed = draft.listed_files(Clock.now())
-  var checksums = Checksums()
-  for file in listed {
-    if file.extents is some(extents) { checksums[extents] = files.digest(extents) }
-  }
+  connection.flush()
+  reply = make_listing(files, name)
+  connection.send("{reply}\n")
 
-  connection.send("{replies.file_list(draft.version, listed, checksums)}\n")
+  // If it waited for the replies to later requests, a marking could overtake it.
+  connection.flush()
+}
+
+// Lists the version that's current at the start, since following each edit might never end.
+pub fn make_listing(files: Uploads, name: KitName) -> Text {
+  var checksums = Checksums()
+  loop {
+    (draft, now) = (database.state().kit(name), Clock.now())
+    listed = draft.listed_files(now)
+    add_checksums(edit checksums, files, listed)
+
+    // An approval forgets what was deleted, with its markings and its uploads. So if the revision
+    // has changed, it starts again, and only reads the files that are different.
+    latest = database.state().kit(name)
+    if latest.revision == draft.revision {
+      return replies.file_list(draft.version, latest.withhold_new_secrets(listed, now), checksums)
+    }
+  }
+}
+
+// A file that can't be read is left without one.
+fn add_checksums(edit checksums: Checksums, files: Uploads, listed: [ListedFile]) {
+  for file in listed {
+    extents = file.extents else continue
+    if checksums.has(extents) { continue }
+    checksums[extents] = files.digest(extents, queue: "listings") catch e {
+      if e is EndReason(reason) { fail reason }
+      Log.line("a listing can't read an upload, which an approval may just have removed: {e}")
+      continue
+    }
+  }
 }

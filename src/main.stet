@@ -22,7 +22,7 @@ import ./uploads { Uploads }
 // to list a file that has no secrets.
 claim never uses Uploads.read except [offices.read_parcels]
 claim never uses offices.read_parcels except [offices.send_news, offices.send_range]
-claim never uses Uploads.digest except [editors.approve, listings.send_listing]
+claim never uses Uploads.digest except [editors.approve, listings.add_checksums]
 
 // `State.rules` lets an approval bring a release forward, so nothing else may make one.
 claim never uses kit.Kit.approve except [editors.approve]

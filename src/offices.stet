@@ -3,7 +3,6 @@ import tasks
 import server/listener { Connection, EndReason }
 import server/rules
 import server/saved_state
-import server/slots
 import ./downloads
 import ./kit { Addresses, Kit }
 import ./progress { Progress }
@@ -157,7 +156,7 @@ fn send_range(
 
   var rest = range
   loop {
-    wait_for_turn()
+    uploads.wait_for_turn("checks")  // After a restart, every office checks its cache at once.
     parcels = database.state().read_kit(name, kit => {
       kit.check_addresses(rest)
       kit.parcels_in(rest, chunk_size)
@@ -167,13 +166,6 @@ fn send_range(
     rest.from = last.end()
     connection.send(replies.frames(shipping.runs(parcels), read_parcels(files, parcels), detail))
   }
-}
-
-// After a restart, every office checks its cache at once. They pass here one at a time, so that a
-// release waits for one chunk to be read, and not for one per office.
-fn wait_for_turn() {
-  turn = slots.run_when_free("checks", () => 1, forever, () => tasks.sleep(0s))
-  if turn is not some(:woke) { fail EndReason.aborted }
 }
 
 fn read_parcels(files: Uploads, parcels: [Parcel]) -> List<u8> {

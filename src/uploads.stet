@@ -5,6 +5,7 @@ import io
 import sha256
 import tasks
 import server/listener
+import server/slots
 import ./pieces { Extent, UploadId }
 
 pub const chunk_size = 256 << 10
@@ -57,12 +58,21 @@ fn read_from(file: io.File, start: Int, size: Int) -> List<u8> {
   file.read_exact(start, size) else fail error.other("an upload's file has been cut short")
 }
 
-// Returns the SHA-256 of the extents' bytes, and lets other tasks run meanwhile.
-pub fn Uploads.digest(self, extents: [Extent]) -> [u8; 32] {
+// The readers in a queue pass here one at a time, so that a release waits for one chunk to be read,
+// and not for one per reader.
+pub fn wait_for_turn(queue: Str) {
+  turn = slots.run_when_free(queue, () => 1, forever, () => tasks.sleep(0s))
+  if turn is not some(:woke) { fail listener.EndReason.aborted }
+}
+
+// Returns the SHA-256 of the extents' bytes, and lets other tasks run meanwhile. With a queue, it
+// takes a turn for each chunk.
+pub fn Uploads.digest(self, extents: [Extent], queue: Str? = none) -> [u8; 32] {
   var hash = sha256.Sha256.new()
   for extent in extents {
     file = io.open(@path(extent.upload))
     for at in 0..extent.size by chunk_size {
+      if queue is some(name) { wait_for_turn(name) }
       hash.add(read_from(file, extent.start + at, min(chunk_size, extent.size - at)))
       if not tasks.yield_now() { fail listener.EndReason.aborted }
     }
