@@ -99,7 +99,11 @@ fn Twin.apply(edit self, editor: Str, change: Edit) {
 
 // `guess` is the whole text of one of the two kits.
 fn Twin.transcript(self, editor: Str, office: Str, guess: Str) -> List<Text> {
-  var replies: List<Text> = [@last_marking, ask(editor, "OUTLINE {@name}")]
+  var replies: List<Text> = [
+    @last_marking,
+    ask(editor, "OUTLINE {@name}"),
+    ask(editor, "LIST {@name}"),
+  ]
   for address in [0, 13, 25] {
     replies.push(ask(office, "SYNC {@name} {address} 0"))
     replies.push(ask(office, "HAVE {@name} {address}"))

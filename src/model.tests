@@ -91,6 +91,21 @@ fn Model.at_office(self) -> List<Byte?> {
   seen
 }
 
+// The bytes that a listing may measure and hash, unless one is marked or yet to be released.
+fn Model.listed(self) -> List<Byte>? {
+  has_secret = @draft().any(byte => {
+    (@marks.get(byte) else []).any(until => until > @hour)
+      or (@edition.has(byte) and not @public.has(byte))
+  })
+
+  if has_secret { none } else { @draft() }
+}
+
+fn listed(kit: Kit, at_hour: Int) -> List<(Text, List<Byte>?)> {
+  kit.listed_files(hour(at_hour))
+    .map(file => (copy file.path, file.extents.map(extents => extents.flat_map(bytes_of))))
+}
+
 type Office { bytes: Map<Int, Byte> = Map(), address: Size = 0, progress: Progress = Progress() }
 
 fn bytes_of(extent: Extent) -> List<Byte> {
@@ -185,6 +200,7 @@ fn act(edit kit: Kit, edit model: Model, edit office: Office, action: Action) {
 
 fn expect_agreement(kit: Kit, model: Model, office: Office) {
   expect kit.draft_documents()[0].draft_extents().flat_map(bytes_of) == model.draft()
+  expect listed(kit, model.hour) == [("", model.listed())]
 
   held = Set.of(office.bytes.values())
   lacking = model.edition.count(byte => model.public.has(byte) and not held.has(byte))
@@ -241,6 +257,14 @@ type FolderModel {
 
 fn FolderModel.at_office(self) -> List<(Text, List<Byte?>)> {
   @files.filter(file => not file.text.is_hidden).map(file => ("{file.path}", file.text.at_office()))
+}
+
+fn FolderModel.listed(self) -> List<(Text, List<Byte>?)> {
+  @files.filter(file => file.is_in_draft).map(file => {
+    is_hidden =
+      file.hidings.any(until => until > @hour) or (file.is_in_edition and file.text.is_hidden)
+    ("{file.path}", if is_hidden { none } else { file.text.listed() })
+  })
 }
 
 fn FolderModel.approve(edit self) {
@@ -360,6 +384,7 @@ fn expect_folders_agree(kit: Kit, model: FolderModel, edit office: Office) {
   expect kit.revision == model.revision and kit.published_size == everything.public.size
   expect kit.draft_documents().map(document => document.draft_extents().flat_map(bytes_of))
     == model.files.filter(file => file.is_in_draft).map(file => file.text.draft())
+  expect listed(kit, model.hour) == model.listed()
 
   while office.download(kit, everything) {}
   plans = kit.file_plans()
