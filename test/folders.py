@@ -2,13 +2,15 @@
 """Runs kits of named files through the built programs, at full size and on a real disk.
 
 VIDEO_MIB sets the size of the large file, and FILES the number of files in the other kit, up to 1000.
-Each of those has SPANS marked spans, up to 5.
+Each of those has SPANS marked spans, up to 5. LISTED_MIB sets the size of the file that LISTINGS
+editors list at once.
 """
 import contextlib
 import datetime
 import hashlib
 import os
 import pathlib
+import select
 import socket
 import subprocess
 import time
@@ -17,12 +19,21 @@ PORT = int(os.environ["PORT"])
 VIDEO_MIB = int(os.environ.get("VIDEO_MIB", "256"))
 FILES = int(os.environ.get("FILES", "1000"))
 SPANS = int(os.environ.get("SPANS", "0"))
+LISTED_MIB = int(os.environ.get("LISTED_MIB", "1024"))
+LISTINGS = int(os.environ.get("LISTINGS", "16"))
 MIB = 1 << 20
 EDITOR_TOKEN, OFFICE_TOKEN = "ann-0123456789abcdef", "oslo-0123456789abcdef"
 NEVER = "9999-01-01T00:00:00Z"
 
-# README.md gives this command.
+# README.md gives these commands.
 CHECKSUM_COMMAND = r"find . -type f | LC_ALL=C sort | xargs -r sha256sum | sed 's|  \./|  |' | sha256sum"
+COMPARE_COMMANDS = r"""
+echo 'LIST many' >&3
+read -r ok version count <&3
+diff <(head -n "$count" <&3) <(find . -type f | cut -c3- | LC_ALL=C sort | while read -r path; do
+  echo $(wc -c <"$path") $(sha256sum <"$path" | cut -c1-64) "$path"
+done)
+"""
 
 
 def sha256(data):
@@ -32,12 +43,13 @@ def sha256(data):
 class Editor:
     """Makes a folder kit, and keeps track of its version and checksum."""
 
-    def __init__(self, kit):
+    def __init__(self, kit, is_new=True):
         self.socket = socket.create_connection(("127.0.0.1", PORT), timeout=300)
         self.input = self.socket.makefile("r")
         self.kit, self.version, self.digests = kit, 0, {}
         self.ask(f"EDITOR {EDITOR_TOKEN}")
-        self.ask(f"FOLDER {kit}")
+        if is_new:
+            self.ask(f"FOLDER {kit}")
 
     def ask(self, line, body=b""):
         self.socket.sendall(line.encode() + b"\n" + body)
@@ -52,6 +64,16 @@ class Editor:
         self.change("ADD", path)
         self.change("EDIT", path, f"0 0 {len(text)}", text)
         self.digests[path] = sha256(text)
+
+    def start_listing(self):
+        self.socket.sendall(f"LIST {self.kit}\n".encode())
+
+    def has_reply(self):
+        return bool(select.select([self.socket], [], [], 0)[0])
+
+    def read_listing(self):
+        heading = self.input.readline().strip()
+        return [heading] + [self.input.readline().strip() for _ in range(int(heading.split()[2]))]
 
     def checksum(self):
         return sha256("".join(f"{self.digests[path]}  {path}\n" for path in sorted(self.digests)).encode())
@@ -91,6 +113,14 @@ def expect_complete(office, editor):
     assert office.wait(300) == 0
     printed = subprocess.check_output(CHECKSUM_COMMAND, shell=True, cwd=editor.kit, text=True)
     assert printed.split()[0] == editor.checksum()
+
+
+def differences(folder):
+    """The paths of the server's lines that don't match the folder."""
+    sign_in = f"exec 3<>/dev/tcp/127.0.0.1/{PORT}; echo 'EDITOR {EDITOR_TOKEN}' >&3; read -r ok <&3"
+    done = subprocess.run(["bash", "-c", sign_in + COMPARE_COMMANDS], cwd=folder, capture_output=True, text=True)
+    assert done.stderr == "" and done.returncode == (done.stdout != ""), done
+    return [line.split()[3] for line in done.stdout.splitlines() if line.startswith("<")]
 
 
 def bytes_moved(process):
@@ -160,6 +190,12 @@ def many_files():
         with timed("deliver them"):
             expect_complete(office, editor)
 
+    with timed("list them"):
+        editor.start_listing()
+        assert editor.read_listing()[1:] == [f"10 {editor.digests[path]} {path}" for path in sorted(paths)]
+    pathlib.Path("many/-").write_text("wrong word")
+    assert differences("many") == ["-"]
+
     for path in paths:
         editor.change("REMOVE", path)
     editor.digests.clear()
@@ -167,6 +203,55 @@ def many_files():
     with running_office("many") as office, timed("remove them"):
         expect_complete(office, editor)
     assert os.listdir("many") == []
+
+
+def long_listings():
+    """An edit, a marking and a release all happen while editors wait for their listings."""
+    editor = Editor("long")
+    editor.add("news.txt", b"Hello press")
+    editor.add("img/logo.svg", b"LOGO")
+    editor.change("ADD", "Z")
+    editor.change("ADD", "video.mp4")
+    block, video = os.urandom(MIB), hashlib.sha256()
+    editor.socket.sendall(f"EDIT long/video.mp4 6 0 0 {LISTED_MIB * MIB}\n".encode())
+    for _ in range(LISTED_MIB):
+        editor.socket.sendall(block)
+        video.update(block)
+    assert editor.input.readline() == "OK 7\n"
+    editor.version = 7
+
+    listers = [Editor("long", is_new=False) for _ in range(LISTINGS)]
+    other = Editor("soon")
+    other.add("news.txt", b"Acme")
+    release = time.time() + 5
+    other.change("HIDE", "news.txt", datetime.datetime.fromtimestamp(release, datetime.timezone.utc).isoformat())
+    other.approve()
+
+    with running_office("soon") as office:
+        assert "revision 1" in office.stdout.readline()
+        time.sleep(max(release - 0.5 - time.time(), 0))
+        start = time.time()
+        for lister in listers:
+            lister.start_listing()
+        time.sleep(0.1)
+        with timed(f"edit during {LISTINGS} listings"):
+            editor.change("EDIT", "news.txt", "6 11 5", b"world")
+        editor.change("MARK", "img/logo.svg", f"0 1 {NEVER}")
+        assert "revision 2 is complete" in office.stdout.readline()
+        print(f"release during them: {time.time() - release:.3f} s")
+        expect_complete(office, other)
+    assert not any(lister.has_reply() for lister in listers)
+
+    for lister in listers:
+        heading, *lines = lister.read_listing()
+        news = {"OK 7 4": b"Hello press", "OK 8 4": b"Hello world", "OK 9 4": b"Hello world"}[heading]
+        assert lines == [
+            f"0 {sha256(b'')} Z",
+            "- - img/logo.svg",
+            f"11 {sha256(news)} news.txt",
+            f"{LISTED_MIB * MIB} {video.hexdigest()} video.mp4",
+        ]
+    print(f"list {LISTED_MIB} MiB for each: {time.time() - start:.2f} s")
 
 
 def reply_to_plan(lines):
@@ -228,6 +313,7 @@ def main():
         assert server.stdout.readline().startswith("listening")
         large_video()
         many_files()
+        long_listings()
     hostile_plans()
 
 
