@@ -354,6 +354,9 @@ pub fn Document.draft_extents(self) -> List<Extent> {
 pub data ListedFile { path: Text, extents: List<Extent>? }
 
 pub fn Document.listed(self, now: Moment) -> ListedFile {
+  claim @is_listed_as(result, now)
+
+  proof pieces.any_secret(@pieces, now)
   is_secret =
     @name.is_secret(now) or @pieces.any(piece => not piece.is_deleted and piece.is_secret(now))
   ListedFile { path: @name.path, extents: if is_secret { none } else { @draft_extents() } }
@@ -361,6 +364,8 @@ pub fn Document.listed(self, now: Moment) -> ListedFile {
 
 // This counts deleted secrets too.
 pub fn Document.has_any_secret(self, now: Moment) -> Bool {
+  claim result == @keeps_secret(now)
+
   @name.is_secret(now) or @pieces.any(piece => piece.is_secret(now))
 }
 

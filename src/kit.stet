@@ -371,12 +371,30 @@ pub fn Kit.outline(self) -> List<documents.FileOutline> {
 }
 
 pub fn Kit.listed_files(self, now: Moment) -> List<ListedFile> {
+  claim result.size == @drafted().size
+    and every i, document in @drafted() { document.is_listed_as(result[i], now) }
+
   @draft_documents().map(document => document.listed(now))
 }
 
 // Brings the listing of an earlier version up to date with the markings and hidings made since. A
 // file that has changed may have had its listed bytes marked and then deleted.
 pub fn Kit.withhold_new_secrets(self, listed: [ListedFile], now: Moment) -> List<ListedFile> {
+  claim result.size == listed.size and every i, file in result {
+    file.path == listed[i].path and (file.extents is none or file.extents == listed[i].extents)
+  }
+
+  // The harm: it's given a size and a checksum, when its bytes may have become a secret.
+  claim every file in result {
+    if @keeps_secret_at(file.path, now) and file.extents is not none {
+      any document in @documents { document.is_listed_as(file, now) }
+    }
+  }
+
+  claim every i, file in listed {
+    if not @keeps_secret_at(file.path, now) { result[i] == file }
+  }
+
   guarded = @documents.filter(document => document.has_any_secret(now))
   guarded_paths = Set.of(guarded.map(document => copy document.name.path))
   current = Set.of(guarded.map(document => document.listed(now)))
@@ -384,6 +402,10 @@ pub fn Kit.withhold_new_secrets(self, listed: [ListedFile], now: Moment) -> List
     is_safe = current.has(file) or not guarded_paths.has(file.path)
     ListedFile { path: file.path, extents: if is_safe { file.extents } else { none } }
   })
+}
+
+spec fn Kit.keeps_secret_at(self, path: Str, now: Moment) -> Bool {
+  any document in @documents { document.name.path == path and document.keeps_secret(now) }
 }
 
 pub fn Kit.draft_documents(self) -> List<Document> {

@@ -53,6 +53,10 @@ pub spec fn total_size(pieces: [Piece]) -> Int { pieces.sum(piece => piece.exten
 
 pub spec fn has_public(bytes: [DraftByte]) -> Bool { bytes.any(byte => byte.is_public) }
 
+pub spec fn has_secret(bytes: [DraftByte], now: Moment) -> Bool {
+  any byte in bytes { byte.is_withheld or not outlasts(now, byte.marked_until) }
+}
+
 pub spec fn with_later(byte: DraftByte, release: Moment) -> DraftByte {
   if byte.marked_until is some(time) and time >= release { return byte }
   DraftByte { ..byte, marked_until: release }
@@ -223,4 +227,11 @@ proof fn all_outlasted(marking: Moment?, pieces: [Piece]) {
   claim outlasts_all(marking, draft_bytes(pieces))
 
   if pieces.size > 0 { all_outlasted(marking, pieces[..pieces.size - 1]) }
+}
+
+pub proof fn any_secret(pieces: [Piece], now: Moment) {
+  claim has_secret(draft_bytes(pieces), now)
+    == pieces.any(piece => not piece.is_deleted and piece.is_secret(now))
+
+  if pieces.size > 0 { any_secret(pieces[..pieces.size - 1], now) }
 }

@@ -91,7 +91,7 @@ pub fn file_list(version: Int, listed: [ListedFile], checksums: Checksums) -> Te
   listing("OK {version}", listed.map(file => file_line(file, checksums)))
 }
 
-fn file_line(file: ListedFile, checksums: Checksums) -> Text {
+pub fn file_line(file: ListedFile, checksums: Checksums) -> Text {
   ending = if file.path.is_empty() { "" } else { " {file.path}" }
   extents = file.extents else return "- -{ending}"
   checksum = checksums.get(extents).map(digest => codec.hex(digest)) else "-"

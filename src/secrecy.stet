@@ -2,6 +2,7 @@
 import ./documents { Document }
 import ./kit { Addresses, Kit }
 import ./layouts { layout }
+import ./listings { Checksums }
 import ./outlines { is_secret, same_markings }
 import ./pieces { DraftByte }
 import ./progress { Progress }
@@ -155,6 +156,19 @@ pub proof fn stretches_keep_secrets(
   // The second secret adds the same line as the first, and so they agree after them too.
   outlines.run_added(in_b.front, in_b.secret)
   outlines.same_ending(in_a.front + in_a.secret, in_b.front + in_b.secret, in_a.back, in_b.back)
+}
+
+// A line of a listing says nothing but the path of a file that has a secret.
+pub proof fn listings_keep_secrets(
+  a: Document,
+  b: Document,
+  now: Moment,
+  in_a: Checksums,
+  in_b: Checksums,
+) {
+  require a.name.path == b.name.path, a.drafts_secret(now), b.drafts_secret(now)
+
+  claim replies.file_line(a.listed(now), in_a) == replies.file_line(b.listed(now), in_b)
 }
 
 // ## Lemmas
