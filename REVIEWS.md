@@ -63,3 +63,61 @@ README.md or NOTES.md names or implies each of these. I saw each happen.
   deleted during the wait stays missing. In the last two cases, `STATUS` says `COMPLETE`.
 - **A listing can wait for as long as approvals go on.** A 256 MiB kit got no reply to `LIST` for all of the
   40 s in which another editor kept adding a byte and approving it.
+
+## 2027-01-08, again, at 6d6ddf2
+The code hasn't changed, so the four bugs above still stand. I looked where that review didn't, and tried:
+- Slow and distant offices, through a proxy, and a wait of 200 s beside a busy editor.
+- A full disk, in the simulator, and full memory. With its memory full, the server still took a postponement.
+- 600 postponements sent within 20 ms of their release, 10,000 kits due at once, and a release during 200 downloads.
+- Data folders, caches and running offices from the builds at 3e4e328 and af35acd.
+- Four office programs that share or nest their folders and are killed as they write, signals, odd options
+  and token lists, a request that's cut off, and a client that closes only its sending side.
+
+None of those sent a byte before a time that the server had confirmed, or wrote a wrong file.
+
+Kit `k` and T are as above.
+
+### Bugs, worst first
+1. **On a full disk, the server refuses a postponement and then makes the release.**
+   - Input: before T, the server's disk runs out of space. An editor sends `MARK k/news.txt 6 7 11` with a
+     later time. I saw this with the real `main` in the simulator, and didn't fill a real disk. In a scene of
+     `with_kit` or `with_folder`, call `scenarios.main_host().edit_disk(disk => disk.free_bytes = 0)`, send
+     the marking at that kit's version, and move the clock past the release.
+   - Right: `OK`, and `Acme` stays withheld. NOTES.md says that a delay applies at once, and the owner's rule
+     is that "a late release can be put right, and a leak can't". There's room to save it, as there is for
+     the release.
+   - Seen: every try got `ERR down`, and so did `HIDE`. At T the server saved the release and sent `Acme`.
+     `set_disk_fault(:full)`, which the tests use, doesn't show this, since it stops the release too.
+2. **A released file isn't delivered until a video has downloaded.**
+   - Input: `k` also has a video.mp4 of 128 MiB, hidden until T. The office has a 10 Mbit/s link, and has
+     preloaded the kit.
+   - Right: news.txt is in `out` just after T. README.md says that each file "is delivered as soon as it's whole".
+   - Seen: all of news.txt was in the cache 0.24 s after T, but the file only appeared 108 s after T. Without
+     the video it took 5 ms.
+   - It's much the same if an unmarked video is approved 6 s before T: news.txt was 102 s late. A logo that
+     the same approval removed stayed in `out` until then too.
+3. **Each replacement of a video makes an office's check longer, though the kit is no larger.**
+   - Input: `k` has a video of 1 GiB, which is replaced and approved 19 times. An office that's 100 ms from
+     the server, there and back, has preloaded the last edition. Its program is started again, long before T.
+   - Right: it reports after about 8 s, as it does when the video was uploaded once.
+   - Seen: it reported after 130 s, having sent 1,285 requests instead of 69.
+
+### Gaps for the owner to decide
+I saw each of these happen.
+- **A start without the store can still lose every upload.** Start the server with data/uploads but no
+  data/state.*, as in the middle of a restore. Send `CREATE test`, and restart it. All the uploads are deleted,
+  and the log doesn't say so.
+- **An office stays `READY` while it starts again from nothing.** With its cache and folder deleted between runs,
+  it was still `READY 0` 20 s into a new download of 64 MiB, with no file in place. It sends no report until the end.
+- **A cache never shrinks.** After an office had followed 20 editions of a 64 MiB video, its cache took 1.25 GiB.
+  NOTES.md only asks for "room for both the cache and the kit".
+- **A restart just before T makes an office late.** With an 8 GiB video already in place, a program that started
+  1 s before T wrote news.txt 4.5 s late. README.md says that a release interrupts the check, but that's only
+  true of the cache's.
+- **A plain kit that's pulled back stays in the office's output.** After `Acme` was replaced, marked and approved,
+  the office's next run was `READY` with `We buy Acme now` still in `out`. A folder kit's file would be removed.
+- **Unmarking and approving frees no pieces.** One upload had 4,999 markings, which were all taken off. Once that
+  was approved, its outline was just `OPEN 100000`, but replacing one byte got `ERR full`.
+- **Not all damage to a cache is mended.** If cache/k/address is empty, or the list of written files is garbled,
+  the office's program exits with 1 and says so.
+- **The server starts with a token that can't sign in.** One with a space in it always gets `ERR syntax`.
