@@ -1,7 +1,8 @@
 // The server's disk has no free space, so it can only save what fits in the store's reserve.
 import server/scenarios { kill, main_host, start }
 import ./clients {
-  acme, ask, evening, frame, noon, pass, receive, send, sign_in_office, with_folder,
+  acme, add_file, ask, change, evening, folder_digest, frame, logo, news, noon, pass, receive, send,
+  sign_in_office, ten_oclock, with_folder,
 }
 
 with scenarios
@@ -41,5 +42,39 @@ test "a hidden file can be postponed on a full disk" {
     expect receive("lima") == ""
     pass(1h)
     expect receive("lima").starts_with(frame(19, "Price $5m") + "PLAN 3 12\nFILE acme.txt\n")
+  })
+}
+
+// Every other byte of a hidden file is marked, so its kit shrinks a lot when they're released.
+fn add_many_secrets() {
+  text = "x".repeat(400)
+  add_file("many", text)
+  change(["HIDE kit/many # {ten_oclock}"])
+  for i in 0..200 {
+    expect ask("ann", "MARK kit/many {9 + i} {2 * i} {2 * i + 1} {ten_oclock}") == "OK {10 + i}"
+  }
+
+  change(["APPROVE kit # {folder_digest([logo, news, ("many", text)])}"])
+}
+
+test "however little space is left, no release goes out that couldn't have been postponed" {
+  set_time_limit(120s)
+  with_folder([], () => {
+    add_many_secrets()
+    set_free_space(0)
+
+    // Reports use up a little of the reserve, and requests that delay nothing use the rest.
+    for i in 0..15 * each(0..10) { expect ask("oslo", "HAVE kit {i % 2}") == "OK" }
+    request = each("MARK kit/many # 0 400", "HIDE kit/many #")
+    var version = 210
+    while ask("ann", "{request.replace("#", "{version}")} {ten_oclock}") == "OK {version + 1}" {
+      version += 1
+    }
+
+    pass(1h)
+    expect ask("oslo", "SYNC kit 15 0").starts_with("PLAN 2 ")
+    set_free_space(1 << 30)
+    scenarios.wait(10s)
+    expect ask("oslo", "SYNC kit 15 0").starts_with("DATA 15 404 ")
   })
 }
