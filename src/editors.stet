@@ -25,15 +25,14 @@ pub fn run(
       database.change(rules.no_caller(), (state, _) => state.create_kit(name, is_folder))
       "OK 0"
     }
-    :add(name, path, version) => "OK {change_draft(name, (kit, _) => kit.add(version, path))}"
-    :remove(name, path, version) => "OK {change_draft(name, (kit, _) => kit.remove(version, path))}"
+    :add(name, path, version) => "OK {change_draft(name, kit => kit.add(version, path))}"
+    :remove(name, path, version) => "OK {change_draft(name, kit => kit.remove(version, path))}"
     :hide(name, path, version, release) =>
-      "OK {change_draft(name, (kit, now) => kit.hide(version, path, release, now))}"
-    :unhide(name, path, version) => "OK {change_draft(name, (kit, _) => kit.unhide(version, path))}"
+      "OK {postpone(name, (kit, now) => kit.hide(version, path, release, now))}"
+    :unhide(name, path, version) => "OK {change_draft(name, kit => kit.unhide(version, path))}"
     :replace(name, span, size) => "OK {replace_span(edit connection, files, name, span, size)}"
-    :mark(name, span, release) =>
-      "OK {change_draft(name, (kit, now) => kit.mark(span, release, now))}"
-    :unmark(name, span) => "OK {change_draft(name, (kit, _) => kit.unmark(span))}"
+    :mark(name, span, release) => "OK {postpone(name, (kit, now) => kit.mark(span, release, now))}"
+    :unmark(name, span) => "OK {change_draft(name, kit => kit.unmark(span))}"
     :outline(name) => replies.outline(database.state().kit(name))
     :list(name) => return listings.send_listing(edit connection, files, name)
     :approve(name, version, digest) => approve(files, name, version, digest)
@@ -51,7 +50,7 @@ fn replace_span(
   size: Size,
 ) -> Int {
   added = files.receive(edit connection, size)
-  change_draft(name, (kit, _) => kit.replace(span, added)) catch e {
+  change_draft(name, kit => kit.replace(span, added)) catch e {
     // After some failures the change may have been saved, and then its kit needs the file.
     is_unused = match e {
       Rejection(_) => true
@@ -64,11 +63,17 @@ fn replace_span(
 }
 
 // Returns the draft's new version.
-fn change_draft(
-  name: KitName,
-  change: pure fn(edit Kit, Moment) fails Rejection uses nothing,
-) -> Int {
+fn change_draft(name: KitName, change: pure fn(edit Kit) fails Rejection uses nothing) -> Int {
+  database.change(rules.no_caller(), (state, _) => {
+    state.change_kit(name, change)
+    state.kit(name).version
+  })
+}
+
+// The same, for a change that holds back a release. Like a release, it's saved on a full disk.
+fn postpone(name: KitName, change: pure fn(edit Kit, Moment) fails Rejection uses nothing) -> Int {
   database.change(rules.no_caller(), (state, tx) => {
+    tx.allow_when_full()
     state.change_kit(name, kit => change(edit kit, tx.now))
     state.kit(name).version
   })

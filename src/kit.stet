@@ -651,3 +651,9 @@ pub fn Kit.missing_size(self, from: Size) -> Int {
 pub fn Kit.uploads(self) -> Set<pieces.UploadId> {
   @read_pieces(list => Set.of(list.map(piece => piece.extent.upload)))
 }
+
+// How many names and pieces a marking or a hiding could give a new time.
+pub fn Kit.unpublished_count(self) -> Int {
+  @documents.count(document => document.name.status is not :published)
+    + @read_pieces(list => list.count(piece => piece.status is not :published(_)))
+}

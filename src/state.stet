@@ -20,6 +20,7 @@ KitIndexes is store.Indexes<KitName, Kit> {
 pub type State {
   kits: store.Table<KitName, Kit, store.InMemory, KitIndexes> = store.Table(max_rows: max_kits),
   progress: store.Table<(KitName, Text), Progress> = store.Table(),  // By kit and office.
+  padding: store.Table<Int, List<u8>> = store.Table(),  // One row, which is never read.
 }
 
 pub State is store.Tables
@@ -130,8 +131,15 @@ pub fn State.next_release(self) -> Moment? {
 // Releases what's due in one kit, so that a change stays small however many share a release time.
 pub fn State.release_next(edit self, now: Moment) {
   name = @first_to_release() else return
+
+  // A released kit takes less room than a postponed one. Without this, the last of the disk's space
+  // could be too little for a postponement, and still let the release through.
+  if @kits.read(name, padding_for) is some(padding) { @padding.put(0, padding) }
   _ = @kits.update(name, kit => kit.release(now))
 }
+
+// Beyond what a release saves, a postponement has up to two times for each secret, and two pieces.
+fn padding_for(kit: Kit) -> List<u8> { List.filled(24 * kit.unpublished_count() + 256, u8(0)) }
 
 // ## Offices
 
