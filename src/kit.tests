@@ -357,3 +357,17 @@ test "the markings of a kit from version 1 count as new if its draft has edits" 
   desk.go_to(5)
   expect desk.at_office() == "We buy Acme for $5m"
 }
+
+test "a kit isn't full once its markings are taken off and that's approved" {
+  set_time_limit(120s)
+  var desk = desk_with("x".repeat(20_000))
+  for v in 1..=4999 { desk.mark(2 * v, 2 * v + 1, 1) }
+  desk.unmark(0, 20_000)
+  desk.approve()
+  desk.write(15_000, 15_001, "y")
+  desk.approve()
+
+  expect (desk.kit.version, desk.kit.revision) == (5004, 2)
+  expect desk.read(desk.kit.next_parcels(20_000, 100).map(parcel => parcel.extent)) == "y"
+  expect desk.kit.instructions() == [:bytes(0, 15_000), :bytes(20_000, 1), :bytes(15_001, 4999)]
+}
