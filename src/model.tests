@@ -17,6 +17,8 @@ type Model {
   embargoes: Map<Byte, List<Int>> = Map(),  // The same for the edition.
   recent_marks: List<Int> = [],             // The same for those made since the last approval.
   public: Set<Byte> = Set(),
+  batches: List<Set<Byte>> = [],  // The bytes that became public together.
+  cuts: Set<Byte> = Set(),        // The bytes in front of which an edit has ended.
   hour: Int = 0,
   is_hidden: Bool = false,  // It's the text of a file whose name isn't public.
 }
@@ -48,6 +50,7 @@ fn Model.write(edit self, from: Int, to: Int, added: List<Byte>) {
 
   @history = copy @history[..at] + added + @history[at..]
   @deleted.extend(draft[from..to])
+  @cuts.extend(draft[to..].first_items(1))
 }
 
 fn Model.mark(edit self, from: Int, to: Int, until: Int) {
@@ -75,14 +78,33 @@ fn Model.approve(edit self) {
 // that was made since the last approval.
 fn Model.release(edit self) {
   if @is_hidden { return }
+  var batch = Set<Byte>()
   for byte in copy @edition {
     if @deleted.has(byte) and @recent_marks.any(until => until > @hour) { continue }
     if (@embargoes.get(byte) else []).all(until => until <= @hour) {
-      @public.add(byte)
+      if @public.add(byte) { batch.add(byte) }
       @marks[byte] = []
     }
   }
+
+  @batches.push(batch)
 }
+
+// The most pieces that the edition may take, just after an approval.
+fn Model.stretch_count(self) -> Int {
+  @edition.count(byte => {
+    before = (byte.0, byte.1 - 1)
+    is_alike = if @public.has(byte) or @public.has(before) {
+      @batches.any(batch => batch.has(byte) and batch.has(before))
+    } else {
+      (@marks.get(byte) else []).max() == (@marks.get(before) else []).max()
+    }
+
+    byte.1 == 0 or @cuts.has(byte) or not is_alike
+  })
+}
+
+fn piece_count(kit: Kit) -> Int { kit.draft_documents().sum(document => document.pieces.size) }
 
 // The edition, with one none for each run of withheld bytes.
 fn Model.at_office(self) -> List<Byte?> {
@@ -185,6 +207,7 @@ fn act(edit kit: Kit, edit model: Model, edit office: Office, action: Action) {
     :approve => {
       kit.approve(kit.version, [0; 32], hour(model.hour))
       model.approve()
+      expect piece_count(kit) <= model.stretch_count()
     }
     :pass_an_hour => {
       model.hour += 1
@@ -441,6 +464,7 @@ test "an office sees just a folder's public files and bytes, and hears of nothin
           Map.of(model_paths, path => ("{path}", [u8(0); 32])),
         )
         model.approve()
+        expect piece_count(kit) <= model.files.sum(file => file.text.stretch_count())
       }
       :pass_an_hour => {
         model.pass_an_hour()
