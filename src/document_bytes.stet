@@ -228,6 +228,26 @@ proof fn all_released(before: [Piece], after: [Piece], now: Moment, first: Int) 
   }
 }
 
+proof fn due_bytes_published(before: [Piece], after: [Piece], now: Moment) {
+  require before.size == after.size
+  require every i in 0..before.size { is_after_release(after[i], before[i], now) }
+
+  spec edition = edition_bytes(after)
+  claim edition.size == edition_bytes(before).size and every i, byte in edition_bytes(before) {
+    if is_due(byte, now) {
+      edition[i].upload == byte.upload
+        and edition[i].offset == byte.offset
+        and edition[i].address is not none
+    } else {
+      edition[i] == byte
+    }
+  }
+
+  if before.size > 0 {
+    due_bytes_published(before[..before.size - 1], after[..after.size - 1], now)
+  }
+}
+
 pub proof fn releases_joined(
   front: [EditionByte],
   new_front: [EditionByte],

@@ -376,6 +376,10 @@ pub fn Document.approve(self, digest: Digest?, now: Moment) -> Document {
   claim result.is_staged_from(self, now) and result.digest == digest
   claim every released: Document {
     if released.is_release_of(result, now) { released.is_approval_of(self, now) }
+  } by {
+    if released.is_release_of(result, now) {
+      due_bytes_published(result.pieces, released.pieces, now)
+    }
   }
 
   kept = @pieces.filter(piece => not piece.is_deleted).map(piece => piece.approve(now))
@@ -387,19 +391,27 @@ pub fn Document.approve(self, digest: Digest?, now: Moment) -> Document {
   Document { name: @name.approve(now), pieces: held, digest }
 }
 
-// The edition is the draft's pieces, in order. Each is withheld until its marked time or the
+pub fn Document.join_pieces(self) -> Document {
+  claim result.has_bytes_of(self)
+
+  @with_pieces(pieces.join(@pieces))
+}
+
+// They differ only in how they're cut into pieces.
+pub spec fn Document.has_bytes_of(self, other: Document) -> Bool {
+  @name == other.name
+    and @digest == other.digest
+    and @draft() == other.draft()
+    and @edition() == other.edition()
+    and (pieces.has_edits(other.pieces) or not pieces.has_edits(@pieces))
+}
+
+// The edition is the draft's bytes, in order. Each is withheld until its marked time or the
 // file's, whichever is later.
 pub spec fn Document.is_approval_of(self, earlier: Document, now: Moment) -> Bool {
-  draft = earlier.pieces.filter(piece => not piece.is_deleted)
-  @has_approved_name(earlier, now) and @pieces.size == draft.size and every i in 0..draft.size {
-    @pieces[i].extent == draft[i].extent
-      and not @pieces[i].is_deleted
-      and if later(draft[i].marked_until, earlier.name.hidden_until) is some(time) and now < time {
-        @pieces[i].status == :withheld(time)
-      } else {
-        @pieces[i].status is :published(_)
-      }
-  }
+  @has_approved_name(earlier, now)
+    and kit.is_approval(earlier.marked_draft(), @edition(), now)
+    and not pieces.has_edits(@pieces)
 }
 
 pub spec fn Document.has_approved_name(self, earlier: Document, now: Moment) -> Bool {

@@ -447,6 +447,7 @@ pub fn Kit.approve(
   @latest_marking = none
   @version += 1
   @publish_due(now)
+  @documents = @documents.map(document => document.join_pieces())
 }
 
 pub fn Kit.next_release(self) -> Moment? {

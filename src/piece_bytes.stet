@@ -51,6 +51,10 @@ pub spec fn edition_bytes(pieces: [Piece]) -> [EditionByte] {
 
 pub spec fn total_size(pieces: [Piece]) -> Int { pieces.sum(piece => piece.extent.size) }
 
+pub spec fn has_edits(pieces: [Piece]) -> Bool {
+  any piece in pieces { piece.is_deleted or piece.status is :unapproved }
+}
+
 pub spec fn has_public(bytes: [DraftByte]) -> Bool { bytes.any(byte => byte.is_public) }
 
 pub spec fn has_secret(bytes: [DraftByte], now: Moment) -> Bool {

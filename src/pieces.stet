@@ -116,6 +116,49 @@ fn Piece.part(self, from: Size, to: Size) -> Piece {
   Piece { ..self, extent, status }
 }
 
+// Undoes the cuts that no longer separate anything.
+pub fn join(pieces: [Piece]) -> List<Piece> {
+  claim draft_bytes(result) == draft_bytes(pieces)
+  claim edition_bytes(result) == edition_bytes(pieces)
+  claim has_edits(pieces) or not has_edits(result)
+
+  var kept = List<Piece>()
+  for index, piece in pieces {
+    invariant draft_bytes(kept) == draft_bytes(pieces[..index])
+    invariant edition_bytes(kept) == edition_bytes(pieces[..index])
+
+    if kept.last() is some(last) and last.runs_into(piece) {
+      kept[kept.size - 1] = last.join(piece)
+    } else {
+      kept.push(piece)
+    }
+  }
+
+  kept
+}
+
+// Whether cutting one piece could have given these two.
+fn Piece.runs_into(self, next: Piece) -> Bool {
+  next.extent.upload == @extent.upload
+    and next.extent.start == @extent.start + @extent.size
+    and next.is_deleted == @is_deleted
+    and next.marked_until == @marked_until
+    and if @status is :published(address) {
+      next.status is :published(next_address) and next_address == address + @extent.size
+    } else {
+      next.status == @status
+    }
+}
+
+fn Piece.join(self, next: Piece) -> Piece {
+  proved require @runs_into(next)
+
+  claim result.draft_bytes() == @draft_bytes() + next.draft_bytes()
+  claim result.edition_bytes() == @edition_bytes() + next.edition_bytes()
+
+  Piece { ..self, extent: Extent { ..@extent, size: @extent.size + next.extent.size } }
+}
+
 // A list of pieces, cut at both ends of a range of the draft. `inside` also has the deleted pieces
 // that touch the range.
 pub data Selection { before: List<Piece>, inside: List<Piece>, after: List<Piece> }

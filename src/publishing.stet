@@ -107,7 +107,7 @@ spec fn releases_nothing_early(before: [EditionByte], after: [EditionByte], now:
 
 // The edition is the draft's bytes. Those that are marked until after `now` are withheld until
 // then, and the rest are published.
-spec fn is_approval(draft: [DraftByte], edition: [EditionByte], now: Moment) -> Bool {
+pub spec fn is_approval(draft: [DraftByte], edition: [EditionByte], now: Moment) -> Bool {
   edition.size == draft.size and every i, byte in edition {
     byte.upload == draft[i].upload
       and byte.offset == draft[i].offset
