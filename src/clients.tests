@@ -84,9 +84,24 @@ pub fn start_office(
   name: Str,
   token: Str = "0123456789abcdef",
   out: Str = "kit.bin",
+  cache: Str = "cache",
 ) -> HostProcess {
-  arguments = "TOKEN={name}-{token} --server server:8090 --kit kit --cache cache --out {out}"
+  arguments = "TOKEN={name}-{token} --server server:8090 --kit kit --cache {cache} --out {out}"
   host(name).start_command(arguments, program: "office")
+}
+
+// Every file in the office's folder, with its text.
+pub fn delivered(out: Str = "out") -> List<(Text, Text)> {
+  paths = host("oslo").edit_disk(disk => disk.files.keys()).sorted()
+  paths.filter_map(path => (copy try path.strip_prefix("{out}/"), try host("oslo").read_file(path)))
+}
+
+pub fn standing() -> Text { ask("ann", "STATUS kit").lines()[2].cut(' ').0 }
+
+pub fn run_office() -> HostProcess {
+  office = start_office("oslo", out: "out")
+  wait(2s)
+  office
 }
 
 // A folder kit's checksum, from each file's path and text.

@@ -1,25 +1,11 @@
 // The office's program, with a kit of named files.
 import server/scenarios { host, HostProcess, wait }
 import ./clients {
-  acme, add_file, ask, change, downloaded_during, evening, folder_digest, logo, news, pass,
-  start_office, with_folder,
+  acme, add_file, ask, change, delivered, downloaded_during, evening, folder_digest, logo, news,
+  pass, run_office, standing, start_office, with_folder,
 }
 
 with scenarios
-
-// Every file in the office's folder, with its text.
-fn delivered(out: Str = "out") -> List<(Text, Text)> {
-  paths = host("oslo").edit_disk(disk => disk.files.keys()).sorted()
-  paths.filter_map(path => (copy try path.strip_prefix("{out}/"), try host("oslo").read_file(path)))
-}
-
-fn standing() -> Text { ask("ann", "STATUS kit").lines()[2].cut(' ').0 }
-
-fn run_office() -> HostProcess {
-  office = start_office("oslo", out: "out")
-  wait(2s)
-  office
-}
 
 test "each file appears as soon as it's whole" {
   with_folder([acme], () => {
