@@ -48,3 +48,65 @@ test "an office refuses a cache and an output that are the same, or inside each 
     expect_delivery(each(".", "out/.cache"), "out", "out")
   })
 }
+
+table Part | text: Str {
+  plain    | "a"
+  kit      | "kit"
+  dotted   | ".a"
+}
+
+type Parts = List<Part> where 1 <= it.size <= 3
+type Few = Int where 0 <= it <= 3
+
+fn path_of(parts: [Part]) -> Text { parts.map(part => part.text).join("/") }
+
+// A link with this name stands for the first few parts, which then exist.
+fn spell(parts: [Part], linked_count: Few, link: Str) -> Text {
+  linked = parts.first_items(linked_count)
+  if linked.is_empty() { return path_of(parts) }
+  on_office_disk(() => {
+    here = io.Folder.open_to_edit(".")
+    here.make_folders(path_of(linked))
+    file_details.make_symlink_below(here, link, path_of(linked))
+  })
+
+  "{link}/{path_of(parts[linked.size..])}".trim_suffix("/")
+}
+
+test "however they're spelled, a cache and an output are refused just when they could clash" (
+  cache: Parts,
+  out: Parts,
+  linked_counts: (Few, Few),
+) {
+  with_folder([], () => {
+    pass(1h)
+    (cache_option, out_option) =
+      (spell(cache, linked_counts.0, ".link"), spell(out, linked_counts.1, "link"))
+    kit_cache = cache + [Part.kit]
+    is_around = kit_cache.first_items(out.size) == out and not kit_cache[out.size..].has(:dotted)
+    if is_around or out.first_items(kit_cache.size) == kit_cache {
+      expect_refusal(cache_option, out_option)
+    } else {
+      expect_delivery(cache_option, out_option, path_of(out))
+    }
+  })
+}
+
+test "a link doesn't hide a cache, even if its name has a dot or it leads nowhere yet" {
+  with_folder([], () => {
+    (folder, link, target, cache, out) = each(
+      ("out/a", "out/.a", "a", "out/.a", "out"),
+      ("cache", "link", "cache/kit", "cache", "link"),
+      ("cache/kit", "link", "cache/kit/x", "cache", "link"),
+      ("other", "link", "cache/kit", "cache", "link"),
+      ("other", "link", "cache", "cache", "link/kit"),
+    )
+    on_office_disk(() => {
+      here = io.Folder.open_to_edit(".")
+      here.make_folders(folder)
+      file_details.make_symlink_below(here, link, target)
+    })
+
+    expect_refusal(cache, out)
+  })
+}
