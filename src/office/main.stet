@@ -9,6 +9,7 @@ import server/config
 import server/listener { EndReason }
 import ./cache { Cache }
 import ./output { Output }
+import ./places
 import ./session { Setback }
 
 // Fetches a press kit, and exits once it's complete. TOKEN is the office's token.
@@ -25,7 +26,8 @@ const silence_timeout = 90s
 fn main() {
   options = cli.read<Options>("office")
   token = settings.secret("TOKEN") else fail config.exit_error(2, "TOKEN isn't set")
-  var preloaded = Cache.open("{options.cache.path()}/{options.kit}")
+  var preloaded =
+    Cache.open(places.make_cache_folder(options.cache.path(), options.kit, options.out.path()))
   var out = Output(options.out.path())
   var retries =
     backoff.Backoff.new(max_attempts: Int.max_value(), first_delay: 200ms, max_delay: 3s)
