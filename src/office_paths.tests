@@ -2,7 +2,10 @@
 import file_details
 import io
 import server/scenarios { host, wait }
-import ./clients { delivered, logo, news, pass, standing, start_office, with_folder }
+import ./clients {
+  acme, change, delivered, folder_digest, logo, news, pass, run_office, standing, start_office,
+  with_folder,
+}
 
 with scenarios
 
@@ -108,5 +111,49 @@ test "a link doesn't hide a cache, even if its name has a dot or it leads nowher
     })
 
     expect_refusal(cache, out)
+  })
+}
+
+// ## Changes while the program runs
+
+// What someone does to a file or folder at the office.
+type Mishap = delete | move_away | swap_for_empty_folder | swap_for_copy
+
+fn befall(path: Str, mishap: Mishap) {
+  on_office_disk(() => {
+    here = io.Folder.open_to_edit(".")
+    kind = here.stat(path)?.kind else return
+    if mishap is :delete { return here.remove_tree(path) }
+
+    aside = "old{"er".repeat(here.list_names().count(name => name.starts_with("old")))}"
+    here.rename(path, aside)
+    if mishap is :move_away { return }
+    if mishap is :swap_for_copy and kind is :file { return here.copy_file(aside, path) }
+    here.make_folders(path)
+    if mishap is :swap_for_empty_folder { return }
+    for entry in here.subfolder(aside).walk(enter: _ => true) {
+      if entry.stat.kind is :folder {
+        here.make_folders("{path}/{entry.name}")
+      } else {
+        here.copy_file("{aside}/{entry.name}", "{path}/{entry.name}")
+      }
+    }
+  })
+}
+
+test "the news goes into the folder that has the output's name by then" {
+  with_folder([], () => {
+    office = run_office()
+    is_swapped = each(true, false)
+    if is_swapped {
+      befall("out", :swap_for_empty_folder)
+    } else {
+      befall("out/img/logo.svg", :delete)
+    }
+
+    pass(1h)
+    expect office.wait_for_exit(1s) == 0 and standing() == "COMPLETE"
+    expect delivered() == [logo, news]
+    if is_swapped { expect delivered("old") == [logo] }
   })
 }
