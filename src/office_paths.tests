@@ -1,6 +1,7 @@
 // Where the office's cache and output are, and what happens when they're moved.
 import file_details
 import io
+import sim
 import server/scenarios { host, wait }
 import ./clients {
   acme, change, delivered, folder_digest, logo, news, pass, run_office, standing, start_office,
@@ -155,5 +156,38 @@ test "the news goes into the folder that has the output's name by then" {
     expect office.wait_for_exit(1s) == 0 and standing() == "COMPLETE"
     expect delivered() == [logo, news]
     if is_swapped { expect delivered("old") == [logo] }
+  })
+}
+
+type Operation = Int where 1 <= it <= 150
+
+// Makes a release, and has the mishap happen before one of the file operations that follow.
+fn pass_with_mishap(time: Duration, operation: Operation, path: Str, mishap: Mishap) -> Bool {
+  (_, happened) = sim.pause_at_file_operation(
+    operation,
+    1m,
+    () => pass(time),
+    _ => {
+      is_reported = Net.write.calls.last() is some(call)
+        and (call.args.bytes.starts_with("HAVE") or call.args.bytes.starts_with("DONE"))
+      if not is_reported { befall(path, mishap) }
+    },
+  )
+
+  wait(10s)
+  happened is not none
+}
+
+test "whenever its folder is moved, an office only reports with every whole file in place" (
+  operation: Operation,
+  mishap: Mishap,
+  is_last_release: Bool,
+) {
+  hidden: List<(Text, Text)> = if is_last_release { [] } else { [acme] }
+  with_folder(hidden, () => {
+    _ = run_office()
+    happened = pass_with_mishap(1h, operation, "out", mishap)
+    expect standing() == "BEHIND" or delivered() == [logo, news]
+    if operation > 100 { expect not happened }
   })
 }
