@@ -44,7 +44,7 @@ pub fn OutFolder.update(edit self, planned: [PlannedFile], preloaded: Cache) {
   @remove_unwanted(planned)
   for file in planned.sorted_by(it => it.assembly.size()) {
     digest = file.assembly.digest else continue
-    if @placed.get(file.path) == digest { continue }
+    if @has_in_place(file) { continue }
     if @placed.has(file.path) or not @holds(file, digest) {
       @write(file, digest, preloaded)
     } else {
@@ -53,6 +53,18 @@ pub fn OutFolder.update(edit self, planned: [PlannedFile], preloaded: Cache) {
 
     @placed[file.path] = digest
   }
+}
+
+// It stays open if it's renamed or deleted.
+pub fn OutFolder.is_at(self, path: Path) -> Bool {
+  io.stat(path) is some(named) and @folder.stat() is some(own) and own.is_same_file(named)
+}
+
+// This doesn't read the file.
+pub fn OutFolder.has_in_place(self, file: PlannedFile) -> Bool {
+  @placed.get(file.path) is some(digest)
+    and digest == file.assembly.digest
+    and file.assembly.fits(@folder.stat(file.path))
 }
 
 fn OutFolder.remove_unwanted(edit self, planned: [PlannedFile]) {
@@ -96,13 +108,13 @@ fn OutFolder.kind_at(self, path: Str) -> system.FileKind? {
 }
 
 fn OutFolder.holds(self, file: PlannedFile, digest: [u8]) -> Bool {
-  stat = @folder.stat(file.path) else return false
-  if stat.kind is not :file or stat.size != file.assembly.size() { return false }
+  if not file.assembly.fits(@folder.stat(file.path)) { return false }
 
+  size = file.assembly.size()
   contents = @folder.open(file.path) catch io.Error { reason: :denied, .. } { return false }
   var hash = sha256.Sha256.new()
-  for at in 0..stat.size by chunk_size {
-    hash.add(contents.read_exact(at, min(chunk_size, stat.size - at)) else return false)
+  for at in 0..size by chunk_size {
+    hash.add(contents.read_exact(at, min(chunk_size, size - at)) else return false)
   }
 
   hash.digest() == digest

@@ -2,6 +2,7 @@
 import io
 import ./cache { Cache }
 import ./out_folder { OutFolder }
+import ./places
 import ./plans { Assembly, Plan, PlannedFile }
 
 pub type Output {
@@ -53,6 +54,17 @@ fn Output.update_file(edit self, kit: Assembly, preloaded: Cache) {
 }
 
 fn Output.update_folder(edit self, planned: [PlannedFile], preloaded: Cache) {
-  if @folder is none { @folder = OutFolder.open(@path, preloaded.folder) }
+  if @folder?.is_at(@path) != true {
+    places.check_apart(preloaded.folder, @path)
+    @folder = OutFolder.open(@path, preloaded.folder)
+  }
+
   if edit @folder is some(folder) { folder.update(planned, preloaded) }
+}
+
+// Whether all that's whole is still at the place that the path names.
+pub fn Output.has_in_place(self, plan: Plan) -> Bool {
+  folder = @folder else return plan.kit.digest is none or io.exists(@path)
+  plan.files.all(file => file.assembly.digest is none or folder.has_in_place(file))
+    and folder.is_at(@path)
 }

@@ -1,4 +1,5 @@
 // The server's assembly instructions, as an office holds them.
+import io
 import ../digests { Digest, listing_digest }
 import ../paths { FilePath }
 import ./cache { Run }
@@ -7,6 +8,10 @@ import ./cache { Run }
 pub data Assembly { runs: List<Run> = [], hole_count: Int = 0, digest: Digest? = none }
 
 pub fn Assembly.size(self) -> Int { @runs.sum(run => run.size) }
+
+pub fn Assembly.fits(self, found: io.Stat?) -> Bool {
+  found is some(stat) and stat.kind is :file and stat.size == @size()
+}
 
 pub fn Assembly.has_steps(self) -> Bool { not @runs.is_empty() or @hole_count > 0 }
 

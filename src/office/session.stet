@@ -23,6 +23,7 @@ pub table Setback | message: LogLine {
   changed         | "another edition has been approved"
   garbled         | "the server's reply was garbled"
   unreachable     | "the server can't be reached"
+  moved           | "a file or folder was moved or deleted"
 }
 
 pub fn sign_in(edit connection: Connection, token: settings.Secret) {
@@ -42,12 +43,13 @@ pub fn follow(edit connection: Connection, kit: Str, edit preloaded: Cache, edit
     revision = plan.revision
     {
       deliver(edit connection, kit, edit preloaded, plan, edit out)
+      if plan.kit.digest is none { check_cache(edit connection, kit, revision, edit preloaded) }
+      if not out.has_in_place(plan) { fail Setback.moved }
       if plan.kit.digest is some(digest) {
         ask(edit connection, "DONE {kit} {revision} {codec.hex(digest)}")
         return Console.print("revision {revision} is complete")
       }
 
-      check_cache(edit connection, kit, revision, edit preloaded)
       report_progress(edit connection, kit, preloaded)
       Console.print(
         "revision {revision} is preloaded, with {plan.hole_count().with_noun("hole", "holes")}"
