@@ -4,8 +4,8 @@ import io
 import sim
 import server/scenarios { host, wait }
 import ./clients {
-  acme, change, delivered, folder_digest, logo, news, pass, run_office, standing, start_office,
-  with_folder,
+  acme, change, delivered, downloaded_during, folder_digest, with_kit, logo, news, pass, run_office,
+  standing, start_office, with_folder,
 }
 
 with scenarios
@@ -189,5 +189,28 @@ test "whenever its folder is moved, an office only reports with every whole file
     happened = pass_with_mishap(1h, operation, "out", mishap)
     expect standing() == "BEHIND" or delivered() == [logo, news]
     if operation > 100 { expect not happened }
+  })
+}
+
+test "an office completes after its cache or its folder is deleted or replaced" {
+  with_folder([], () => {
+    office = run_office()
+    (path, mishap) =
+      each(("cache", Mishap.delete), ("cache", Mishap.swap_for_copy), ("out", Mishap.delete))
+    befall(path, mishap)
+    if each(false, true) { on_office_disk(() => io.make_folders("out")) }
+    downloaded = downloaded_during(() => pass(1h))
+    expect office.wait_for_exit(1s) == 0 and delivered() == [logo, news]
+    if path == "out" or mishap is :swap_for_copy { expect downloaded == "Acme" }
+  })
+}
+
+test "an office completes a plain kit after its cache is deleted" {
+  with_kit(() => {
+    office = run_office()
+    befall("cache", :delete)
+    pass(3h)
+    expect office.wait_for_exit(1s) == 0
+    expect host("oslo").read_file("out") == "We buy Acme for $5bn."
   })
 }
