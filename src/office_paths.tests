@@ -214,3 +214,75 @@ test "an office completes a plain kit after its cache is deleted" {
     expect host("oslo").read_file("out") == "We buy Acme for $5bn."
   })
 }
+
+table Place | path: Str {
+  caches    | "cache"
+  cache     | "cache/kit"
+  bytes     | "cache/kit/bytes"
+  address   | "cache/kit/address"
+  above_out | "press"
+  out       | "press/out"
+  subfolder | "press/out/img"
+}
+
+type Mishaps = List<(Place, Mishap)> where 1 <= it.size <= 3
+
+test "whatever goes missing during the wait or the release, an office completes by itself" (
+  mishaps: Mishaps,
+  operation: Operation,
+  is_folder: Bool,
+) {
+  with_either_kit(is_folder, () => {
+    on_office_disk(() => io.make_folders("press"))
+    office = start_office("oslo", out: "press/out")
+    wait(2s)
+    for index, (place, drawn) in mishaps {
+      // A folder where a file has to go is an obstacle, for which the program exits.
+      is_obstacle = place is :bytes | :address and drawn is :swap_for_empty_folder
+      mishap = if is_obstacle { Mishap.delete } else { drawn }
+      if index < mishaps.size - 1 {
+        befall(place.path, mishap)
+      } else {
+        _ = pass_with_mishap(3h, operation, place.path, mishap)
+      }
+    }
+
+    expect office.wait_for_exit(1s) == 0 and standing() == "COMPLETE"
+    if is_folder {
+      expect delivered("press/out") == [logo, news]
+    } else {
+      expect host("oslo").read_file("press/out") == "We buy Acme for $5bn."
+    }
+  })
+}
+
+fn with_either_kit(is_folder: Bool, scene: fn()) {
+  if is_folder { with_folder([], scene) } else { with_kit(scene) }
+}
+
+test "an office whose cache is deleted preloads again, long before the release" {
+  is_folder = each(true, false)
+  with_either_kit(is_folder, () => {
+    office = run_office()
+    befall("cache", :delete)
+    wait(40s)
+    expect downloaded_during(() => pass(3h)) == if is_folder { "Acme" } else { "Acme$5bn" }
+    expect office.wait_for_exit(1s) == 0
+  })
+}
+
+test "an office makes its folders again behind the links that its options name" {
+  with_folder([], () => {
+    on_office_disk(
+      () => for name in ["cache", "out"] {
+        io.make_folders("real/{name}")
+        file_details.make_symlink_below(io.Folder.open_to_edit("."), name, "real/{name}")
+      }
+    )
+
+    office = run_office()
+    befall(each("real/cache", "real/out"), :delete)
+    pass(1h)
+    expect office.wait_for_exit(1s) == 0 and delivered("real/out") == [logo, news]
+  })
+}
