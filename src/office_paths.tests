@@ -227,26 +227,26 @@ table Place | path: Str {
 
 type Mishaps = List<(Place, Mishap)> where 1 <= it.size <= 3
 
-test "whatever goes missing during the wait or the release, an office completes by itself" (
-  mishaps: Mishaps,
-  operation: Operation,
-  is_folder: Bool,
-) {
+// The last mishap is during the release, and the others are before it.
+fn expect_completion(mishaps: Mishaps, operation: Operation, is_folder: Bool) {
   with_either_kit(is_folder, () => {
     on_office_disk(() => io.make_folders("press"))
     office = start_office("oslo", out: "press/out")
     wait(2s)
     for index, (place, drawn) in mishaps {
       // A folder where a file has to go is an obstacle, for which the program exits.
-      is_obstacle = place is :bytes | :address and drawn is :swap_for_empty_folder
-      mishap = if is_obstacle { Mishap.delete } else { drawn }
-      if index < mishaps.size - 1 {
+      is_file = place is :bytes | :address or (place is :out and not is_folder)
+      mishap = if is_file and drawn is :swap_for_empty_folder { Mishap.delete } else { drawn }
+
+      // No program could notice a file that goes after it has looked at that one for the last time.
+      if index < mishaps.size - 1 or place is :subfolder {
         befall(place.path, mishap)
       } else {
         _ = pass_with_mishap(3h, operation, place.path, mishap)
       }
     }
 
+    pass(3h)
     expect office.wait_for_exit(1s) == 0 and standing() == "COMPLETE"
     if is_folder {
       expect delivered("press/out") == [logo, news]
@@ -254,6 +254,18 @@ test "whatever goes missing during the wait or the release, an office completes 
       expect host("oslo").read_file("press/out") == "We buy Acme for $5bn."
     }
   })
+}
+
+test "whatever goes missing during the wait or the release, an office completes by itself" (
+  mishaps: Mishaps,
+  operation: Operation,
+  is_folder: Bool,
+) {
+  expect_completion(mishaps, operation, is_folder)
+}
+
+test "an office completes if its folder is deleted at any step of writing the news" {
+  expect_completion([(:out, :delete)], each(1..=70), is_folder: true)
 }
 
 fn with_either_kit(is_folder: Bool, scene: fn()) {

@@ -2,6 +2,7 @@
 import error
 import io
 import sha256
+import ./places { Places }
 
 pub const chunk_size = 1 << 20
 
@@ -9,24 +10,36 @@ pub const chunk_size = 1 << 20
 const save_interval = 64 << 20
 
 pub unique type Cache {
-  pub readonly folder: Path,
+  pub readonly places: Places,
   pub readonly address: Size,   // It has every byte below this that the edition needs.
   pub readonly unchecked: Run,  // But these may be the wrong bytes.
   saved_address: Size,
-  address_path: Path,
   file: io.File,
-  lock: io.Lock,
+  lock: io.Lock?,
 }
 
-pub fn Cache.open(folder: Path) -> Cache {
-  io.make_private_folders(folder)
-  lock = io.lock(folder, 0s)
-  address_path: Path = "{folder}/address"
-  text = io.read_text(address_path) catch io.Error { reason: :missing, .. } { "0" }
+pub fn Cache.open(take places: Places) -> Cache {
+  places.make_cache()
+  lock = io.lock("{places.cache()}/", 0s)
+  text = io.read_text("{places.cache()}/address") catch io.Error { reason: :missing, .. } { "0" }
   address = parse_size(text) else fail error.other("the cache's address file is damaged")
-  file = io.open_to_write("{folder}/bytes")
+  file = io.open_to_write("{places.cache()}/bytes")
   unchecked = Run { address: 0, size: address }
-  Cache { folder, address, unchecked, saved_address: address, address_path, file, lock }
+  Cache { places, address, unchecked, saved_address: address, file, lock }
+}
+
+pub fn Cache.has_moved(self) -> Bool {
+  not (io.stat("{@places.cache()}/bytes") is some(named) and named.is_same_file(@file.stat()))
+}
+
+// If the cache has been deleted or replaced, this carries on with whatever is there now.
+pub fn Cache.reopen_if_moved(edit self) {
+  if not @has_moved() { return }
+  address = @address
+  @lock = none  // Its folder may still be the same one.
+  self = Cache.open(@places)
+  @address = address
+  @distrust()
 }
 
 pub fn parse_size(text: Str) -> Size? { Size.of(try text.parse_digits(10)) }
@@ -41,7 +54,7 @@ pub fn Cache.add(edit self, address: Size, bytes: [u8]) {
 pub fn Cache.save(edit self) {
   if @address == @saved_address { return }
   @file.sync()
-  io.save(@address_path, "{@address}")
+  io.save("{@places.cache()}/address", "{@address}")
   @saved_address = @address
 }
 

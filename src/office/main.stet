@@ -9,7 +9,7 @@ import server/config
 import server/listener { EndReason }
 import ./cache { Cache }
 import ./output { Output }
-import ./places
+import ./places { Places }
 import ./session { Setback }
 
 // Fetches a press kit, and exits once it's complete. TOKEN is the office's token.
@@ -27,7 +27,7 @@ fn main() {
   options = cli.read<Options>("office")
   token = settings.secret("TOKEN") else fail config.exit_error(2, "TOKEN isn't set")
   var preloaded =
-    Cache.open(places.make_cache_folder(options.cache.path(), options.kit, options.out.path()))
+    Cache.open(Places { caches: options.cache.path(), kit: options.kit, out: options.out.path() })
   var out = Output(options.out.path())
   var retries =
     backoff.Backoff.new(max_attempts: Int.max_value(), first_delay: 200ms, max_delay: 3s)
@@ -49,7 +49,13 @@ fn main() {
           preloaded.start_over()
         }
         error.Error(failure) => fail failure
-        io.Error(failure) => fail failure
+        io.Error(failure) => {
+          // A save is :busy if its unfinished file is deleted.
+          has_gone =
+            failure.reason is :missing | :busy and (out.was_usable() or preloaded.has_moved())
+          if not has_gone { fail failure }
+          Log.line("trying again, since something has gone: {failure}")
+        }
       }
     }
 

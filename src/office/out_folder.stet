@@ -57,7 +57,7 @@ pub fn OutFolder.update(edit self, planned: [PlannedFile], preloaded: Cache) {
 
 // It stays open if it's renamed or deleted.
 pub fn OutFolder.is_at(self, path: Path) -> Bool {
-  io.stat(path) is some(named) and @folder.stat() is some(own) and own.is_same_file(named)
+  @folder.stat() is some(own) and io.stat(path) is some(named) and own.is_same_file(named)
 }
 
 // This doesn't read the file.
@@ -79,7 +79,7 @@ fn OutFolder.remove_unwanted(edit self, planned: [PlannedFile]) {
   }
 
   // A file is on the list from before it's written until after it's removed, in case of a crash.
-  if whole != @written {
+  if whole != @written or not io.exists(@written_path) {
     io.save(@written_path, whole.map(path => "{path}\n").join(""))
     @written = whole
   }

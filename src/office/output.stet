@@ -28,7 +28,7 @@ pub fn Output.new(path: Path) -> Output {
 // A missing parent is probably a typo, unless the kit has turned out to be a folder. Call this
 // before waiting to connect again, since nobody may be watching by the time that a plan comes.
 pub fn Output.check_parent(self) {
-  if @missing_parent is some(failure) and not @is_file and not @is_folder() { fail failure }
+  if @missing_parent is some(failure) and not @was_usable() { fail failure }
 }
 
 data Rehearsed {}
@@ -38,6 +38,8 @@ fn check_writable(path: Path) {
   io.save_with(path, _ => fail Rehearsed {}) catch Rehearsed(_) {}
 }
 
+pub fn Output.was_usable(self) -> Bool { @is_file or @is_folder() }
+
 pub fn Output.is_folder(self) -> Bool { @folder is not none }
 
 pub fn Output.update(edit self, plan: Plan, is_folder: Bool, preloaded: Cache) {
@@ -46,7 +48,14 @@ pub fn Output.update(edit self, plan: Plan, is_folder: Bool, preloaded: Cache) {
 
 // Writes a plain kit if it's whole. The file is left as it was unless the checksum is right.
 fn Output.update_file(edit self, kit: Assembly, preloaded: Cache) {
-  if not @is_file { check_writable(@path) }
+  check_writable(@path) catch e {
+    if e.reason is not :missing or not @is_file { fail e }
+
+    // Its folder has gone. The program's limits only let it make that on the way to the path.
+    io.make_folders(@path)
+    io.remove(@path)
+  }
+
   @is_file = true
   if kit.digest is some(digest) {
     io.save_with(@path, add => preloaded.assemble(kit.runs, digest, add))
@@ -55,8 +64,8 @@ fn Output.update_file(edit self, kit: Assembly, preloaded: Cache) {
 
 fn Output.update_folder(edit self, planned: [PlannedFile], preloaded: Cache) {
   if @folder?.is_at(@path) != true {
-    places.check_apart(preloaded.folder, @path)
-    @folder = OutFolder.open(@path, preloaded.folder)
+    preloaded.places.check_apart()
+    @folder = OutFolder.open(places.target_of(@path), preloaded.places.cache())
   }
 
   if edit @folder is some(folder) { folder.update(planned, preloaded) }
@@ -64,7 +73,10 @@ fn Output.update_folder(edit self, planned: [PlannedFile], preloaded: Cache) {
 
 // Whether all that's whole is still at the place that the path names.
 pub fn Output.has_in_place(self, plan: Plan) -> Bool {
-  folder = @folder else return plan.kit.digest is none or io.exists(@path)
+  folder = @folder
+    else return plan.kit.digest is none
+      or (io.stat(@path) is some(found) and found.kind is not :folder)
+
   plan.files.all(file => file.assembly.digest is none or folder.has_in_place(file))
     and folder.is_at(@path)
 }

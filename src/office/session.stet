@@ -147,7 +147,10 @@ fn receive_repairs(edit connection: Connection, preloaded: Cache) {
 
 fn receive_news(edit connection: Connection, edit preloaded: Cache) -> Plan {
   loop {
-    match read_reply(edit connection).words().list() {
+    line = read_reply(edit connection)
+    if line == "WAITING" and preloaded.has_moved() { fail Setback.moved }
+    preloaded.reopen_if_moved()
+    match line.words().list() {
       ["WAITING"] => {}
       ["DATA", address, size, digest] =>
         preloaded.add(number(address), read_frame(edit connection, size, digest))
