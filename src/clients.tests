@@ -1,6 +1,8 @@
 // Helpers for the scenes, which run the real main on a simulated network, disk and clock.
 import codec
+import net
 import sha256
+import tasks
 import server/scenarios { host, HostProcess, move_clock, wait, write_bytes }
 import ./main
 import ./office/main as office
@@ -15,7 +17,33 @@ const settings: List<Str> = [
 ]
 
 pub fn with_server(scene: fn()) {
-  scenarios.run(main.main, settings: settings, other_programs: _ => office.main(), scene)
+  scenarios.run(main.main, settings: settings, other_programs: run_program, scene)
+}
+
+fn run_program(name: Str) -> u8 {
+  if name == "link" { run_link() } else { office.main() }
+}
+
+pub const link_rate = 400_000  // Bytes a second.
+
+// Passes one connection at a time to the server, and slows down the replies.
+fn run_link() -> u8 {
+  listener = net.listen("0.0.0.0", 8090) catch _ { return 1 }
+  while listener.next_client() is :ok(client) {
+    server = net.connect("server", 8090) catch _ { return 1 }
+    tasks.cancel_when(() => relay(server, client), () => relay(client, server))
+  }
+
+  0
+}
+
+fn relay(from: net.Conn, to: net.Conn) {
+  {
+    while from.next() is some(bytes) {
+      _ = tasks.sleep(1s * bytes.size / link_rate)
+      to.add(bytes)
+    }
+  } catch _ {}
 }
 
 // Sends text on the named connection, which stays open, and returns what arrives within a second.
@@ -85,8 +113,9 @@ pub fn start_office(
   token: Str = "0123456789abcdef",
   out: Str = "kit.bin",
   cache: Str = "cache",
+  server: Str = "server",
 ) -> HostProcess {
-  arguments = "TOKEN={name}-{token} --server server:8090 --kit kit --cache {cache} --out {out}"
+  arguments = "TOKEN={name}-{token} --server {server}:8090 --kit kit --cache {cache} --out {out}"
   host(name).start_command(arguments, program: "office")
 }
 
