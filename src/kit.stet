@@ -621,8 +621,9 @@ pub fn Kit.next_parcels(self, from: Size, max_bytes: Size) -> List<shipping.Parc
   @read_pieces(list => shipping.next_parcels(list, from, max_bytes))
 }
 
-// The bytes that a revision has from the address `from` up to but not including `to`.
-pub data Addresses { revision: Int, from: Size, to: Size }
+// The bytes that a revision has from the address `from` up to but not including `to`. With none, it's
+// whichever revision is current.
+pub data Addresses { revision: Int?, from: Size, to: Size }
 
 // Returns the first of those bytes, or nothing if there are none.
 pub fn Kit.parcels_in(self, range: Addresses, max_bytes: Size) -> List<shipping.Parcel> {
@@ -640,7 +641,7 @@ pub fn Kit.parcels_in(self, range: Addresses, max_bytes: Size) -> List<shipping.
 
 pub fn Kit.check_addresses(self, range: Addresses) {
   @check_address(range.to)
-  if range.revision != @revision { fail Rejection.stale }
+  if range.revision is some(revision) and revision != @revision { fail Rejection.stale }
 }
 
 pub fn Kit.missing_size(self, from: Size) -> Int {

@@ -28,12 +28,15 @@ pub fn run(edit connection: Connection, files: Uploads, office: Str, command: Of
   }
 
   match command {
-    :sync(name, address, revision) => {
+    :sync(name, address, revision, limit) => {
       wait_for_news(edit connection, name, address, revision)
-      send_news(edit connection, files, name, address)
+      send_news(edit connection, files, name, address, limit)
     }
     :check(name, range) => send_range(edit connection, files, name, range, :checksum)
-    :fetch(name, range) => send_range(edit connection, files, name, range, :bytes)
+    :fetch(name, range) => {
+      connection.write_timeout = forever  // An office stops reading while it assembles a file.
+      send_range(edit connection, files, name, range, :bytes)
+    }
     :kind(name) => {
       kind = database.state().read_kit(name, kit => replies.kind(kit))
       connection.send("{kind}\n")
@@ -82,8 +85,14 @@ fn wait_for_news(edit connection: Connection, name: KitName, address: Size, revi
 
 // Sends the bytes that the office lacks, and then the instructions. It looks at the kit afresh for
 // each chunk, so a long download follows late edits, and ends with the edition that's approved
-// then.
-fn send_news(edit connection: Connection, files: Uploads, name: KitName, address: Size) {
+// then. If more than `limit` bytes are left, it leaves them for the office to fetch.
+fn send_news(
+  edit connection: Connection,
+  files: Uploads,
+  name: KitName,
+  address: Size,
+  limit: Size?,
+) {
   // It only sends from the kit as it was last saved, which `State.rules` has passed.
   claim before Kit.next_parcels(kit, _, _) {
     last saved_state.Database<State>.state returned saved and saved.has_kit(name, kit)
@@ -105,11 +114,11 @@ fn send_news(edit connection: Connection, files: Uploads, name: KitName, address
       and bytes == body
   }
 
-  // The plan is for the very edition of which the office lacks nothing.
+  // The plan is for the very edition of which the office lacks nothing, or more than its limit.
   claim before replies.plan(kit) {
-    last Kit.next_parcels(asked, _, _) returned parcels
-      and parcels.is_empty()
+    last Kit.next_parcels(asked, from, _) returned parcels
       and identical(asked, kit)
+      and (parcels.is_empty() or (limit is some(most) and kit.missing_size(from) > most))
   }
 
   var next = address
@@ -119,12 +128,13 @@ fn send_news(edit connection: Connection, files: Uploads, name: KitName, address
 
     state = database.state()
     parcels = state.read_kit(name, kit => kit.next_parcels(next, chunk_size))
-    last = parcels.last() else {
+    is_too_much = limit is some(most) and state.read_kit(name, kit => kit.missing_size(next)) > most
+    if parcels.is_empty() or is_too_much {
       plan = state.read_kit(name, kit => replies.plan(kit))
       return connection.send("{plan}\n")
     }
 
-    next = last.end()
+    next = parcels[parcels.size - 1].end()
     connection.send(replies.frames(shipping.runs(parcels), read_parcels(files, parcels)))
 
     // Sending to a fast office may never wait, and releases mustn't be held up by it.
@@ -156,7 +166,8 @@ fn send_range(
 
   var rest = range
   loop {
-    uploads.wait_for_turn("checks")  // After a restart, every office checks its cache at once.
+    // After a restart, every office checks its cache at once. Downloads don't queue behind that.
+    uploads.wait_for_turn(if detail is :checksum { "checks" } else { "downloads" })
     parcels = database.state().read_kit(name, kit => {
       kit.check_addresses(rest)
       kit.parcels_in(rest, chunk_size)

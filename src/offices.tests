@@ -115,11 +115,22 @@ test "an office can check or fetch just the edition's bytes in a range of addres
     expect send("ann", "EDIT kit 4 3 6 4\nsell") == "OK 5\n"
     approve(5, "We sell Acme for $5bn.")
     expect_range("2 0 17", [(0, "We "), (6, "  for .sell")])
+    expect_range("- 0 17", [(0, "We "), (6, "  for .sell")])
     expect_range("2 4 9", [(6, "  f")])
     expect_range("2 3 6", [])
     for request in ["CHECK", "FETCH"] {
       expect ask("oslo", "{request} kit 1 0 13") == "ERR stale"
       expect ask("oslo", "{request} kit 2 0 18") == "ERR ahead"
     }
+  })
+}
+
+test "an office that lacks more than its limit gets just the plan" {
+  with_kit(() => {
+    expect ask("oslo", "SYNC kit 8 1 5") == ask("oslo", "SYNC kit 8 1")
+    expect ask("oslo", "SYNC kit 8 1 4") == ask("oslo", "SYNC kit 13 0")
+    expect send("oslo", "SYNC kit 13 1 3\n") == ""
+    clients.pass(1h)
+    expect receive("oslo").starts_with("PLAN 2 5\nCOPY 0 7\nCOPY 13 4\n")
   })
 }

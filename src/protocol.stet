@@ -64,7 +64,7 @@ pub fn parse_editor_command(line: [u8]) -> EditorCommand? {
 }
 
 pub type OfficeCommand =
-  | sync(name: KitName, address: Size, revision: Int)
+  | sync(name: KitName, address: Size, revision: Int, limit: Size?)
   | check(name: KitName, range: Addresses)
   | fetch(name: KitName, range: Addresses)
   | kind(name: KitName)
@@ -74,7 +74,13 @@ pub type OfficeCommand =
 pub fn parse_office_command(line: [u8]) -> OfficeCommand? {
   match (try line.utf8()).words().list() {
     ["SYNC", name, address, revision] =>
-      :sync(try KitName.of(name), try parse_address(address), try revision.parse_digits(10))
+      :sync(try KitName.of(name), try parse_address(address), try revision.parse_digits(10), none)
+    ["SYNC", name, address, revision, limit] => :sync(
+      try KitName.of(name),
+      try parse_address(address),
+      try revision.parse_digits(10),
+      try parse_address(limit),
+    )
     ["CHECK", name, revision, from, to] =>
       :check(try KitName.of(name), try parse_addresses(revision, from, to))
     ["FETCH", name, revision, from, to] =>
@@ -91,7 +97,7 @@ fn parse_address(word: Str) -> Size? { Size.of(try word.parse_digits(10)) }
 
 fn parse_addresses(revision: Str, from: Str, to: Str) -> Addresses? {
   Addresses {
-    revision: try revision.parse_digits(10),
+    revision: if revision == "-" { none } else { try revision.parse_digits(10) },
     from: try parse_address(from),
     to: try parse_address(to),
   }

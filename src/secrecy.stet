@@ -57,6 +57,9 @@ pub proof fn frames_keep_secrets(a: Kit, b: Kit, from: Size, max_bytes: Size) {
     if shipping.runs(from_b) returns second { first == second }
   }
 
+  // A limit holds them back from both or from neither.
+  claim a.missing_size(from) == b.missing_size(from)
+
   same_addresses(a, b)
 }
 
@@ -98,7 +101,7 @@ type Outcome = accepted(Progress) | rejected(Rejection)
 fn outcome(kit: Kit, take progress: Progress, command: OfficeCommand) -> Outcome fails nothing {
   {
     match command {
-      :sync(_, address, _) => kit.check_address(address)
+      :sync(_, address, _, _) => kit.check_address(address)
       :check(_, range) | :fetch(_, range) => kit.check_addresses(range)
       :kind(_) => _ = replies.kind(kit)
       :have(_, address) => progress.report_address(kit, address)

@@ -31,6 +31,11 @@ fn transcript(name: Str) -> List<Text> {
   var replies = [ask("ann", "OUTLINE {name}").cut('\n').1 else ""].map(line => copy line)
   for address in [0, chunk_size - 3, 2 * chunk_size - 3, 2 * chunk_size - 2, 2 * chunk_size + 7] {
     replies.push(ask("oslo", "SYNC {name} {address} 0"))
+    for limit in [chunk_size - 1, chunk_size] {
+      replies.push(ask("oslo", "SYNC {name} {address} 0 {limit}"))
+    }
+
+    replies.push(ask("oslo", "FETCH {name} - 1 {address}"))
     replies.push(ask("oslo", "HAVE {name} {address}"))
     replies.push(ask("ann", "STATUS {name}"))
     for revision in 1..=2 {
