@@ -139,12 +139,13 @@ test "an office takes back its earlier report before it fetches the right bytes"
     damage_cache(:shift)
     requests = traffic_during(() => _ = preload()).filter(text => text.contains(" kit "))
     expect requests.join("") == """
-      SYNC kit 14 0
+      SYNC kit 14 0 262144
       CHECK kit 1 0 14
       HAVE kit 0
-      FETCH kit 1 0 14
+      FETCH kit - 0 14
+      FETCH kit 1 0 0
       HAVE kit 14
-      SYNC kit 14 1
+      SYNC kit 14 1 262144
 
       """
   })

@@ -26,7 +26,8 @@ fn run_program(name: Str) -> u8 {
 
 pub const link_rate = 400_000  // Bytes a second.
 
-// Passes one connection at a time to the server, and slows down the replies.
+// Passes one connection at a time to the server, slowly. It prints how many of each chunk's bytes
+// are `~`, since `traffic_during` cuts large frames short.
 fn run_link() -> u8 {
   listener = net.listen("0.0.0.0", 8090) catch _ { return 1 }
   while listener.next_client() is :ok(client) {
@@ -41,6 +42,7 @@ fn relay(from: net.Conn, to: net.Conn) {
   {
     while from.next() is some(bytes) {
       _ = tasks.sleep(1s * bytes.size / link_rate)
+      Console.print("{bytes.count(byte => byte == '~')}")
       to.add(bytes)
     }
   } catch _ {}

@@ -621,8 +621,8 @@ pub fn Kit.next_parcels(self, from: Size, max_bytes: Size) -> List<shipping.Parc
   @read_pieces(list => shipping.next_parcels(list, from, max_bytes))
 }
 
-// The bytes that a revision has from the address `from` up to but not including `to`. With none, it's
-// whichever revision is current.
+// The bytes that a revision has from the address `from` up to but not including `to`. With none,
+// it's whichever revision is current.
 pub data Addresses { revision: Int?, from: Size, to: Size }
 
 // Returns the first of those bytes, or nothing if there are none.

@@ -1,22 +1,33 @@
 // The office's program on a slow link, when some files take long to download.
 import server/scenarios { host, HostProcess, move_clock, wait }
 import ./clients {
-  add_file, change, delivered, downloaded_during, folder_digest, link_rate, logo, news, standing,
-  ten_oclock, with_folder,
+  add_file, approve, change, delivered, downloaded_during, folder_digest, link_rate, logo, news,
+  number_at, run_office, standing, start_office, ten_oclock, with_draft, with_folder,
 }
 
 with scenarios
 
-fn start_slow_office() -> HostProcess {
-  _ = host("link").start_command("", program: "link")
+fn start_link() -> HostProcess {
+  link = host("link").start_command("", program: "link")
   wait(1s)
-  office = clients.start_office("oslo", out: "out", server: "link")
-  wait(2s)
-  office
+  link
+}
+
+fn with_slow_office(scene: fn(HostProcess, HostProcess)) {
+  with_folder([], () => {
+    link = start_link()
+    office = start_office("oslo", out: "out", server: "link")
+    wait(2s)
+    scene(office, link)
+  })
 }
 
 // It takes 12 s to download.
-fn video() -> Text { "v".repeat(12 * link_rate) }
+fn video() -> Text { "~".repeat(12 * link_rate) }
+
+fn video_bytes_sent(link: HostProcess) -> Int {
+  link.stdout().lines().sum(line => number_at(line, 0))
+}
 
 // What holds a video back until the news is released.
 type Embargo = unmarked | hidden | marked | one_byte
@@ -28,8 +39,7 @@ test "whatever else is downloading, the news comes and a dropped file goes withi
   lead: Seconds,
 ) {
   set_time_limit(120s)
-  with_folder([], () => {
-    office = start_slow_office()
+  with_slow_office((office, link) => {
     var files: List<(Text, Text)> = [news]
     for index, drawn in [some(embargoes.0), embargoes.1] {
       embargo = drawn else continue
@@ -44,16 +54,74 @@ test "whatever else is downloading, the news comes and a dropped file goes withi
       }
     }
 
-    downloaded = downloaded_during(() => {
-      change(["REMOVE kit/img/logo.svg #", "APPROVE kit # {folder_digest(files)}"])
-      wait(1s * lead)
-      move_clock(1h)
-      wait(5s)
-      expect delivered() == [news] and standing() == "BEHIND"
-      expect office.wait_for_exit(22s) == 0
-    })
+    change(["REMOVE kit/img/logo.svg #", "APPROVE kit # {folder_digest(files)}"])
+    wait(1s * lead)
+    move_clock(1h)
+    wait(5s)
+    expect delivered() == [news] and standing() == "BEHIND"
 
-    expect delivered() == files.sorted()
-    expect downloaded.size == (files.size - 1) * video().size + "Acme".size
+    expect office.wait_for_exit(22s) == 0 and delivered() == files.sorted()
+    expect video_bytes_sent(link) == (files.size - 1) * video().size
+  })
+}
+
+// Approves a video that's unmarked, and returns the kit's files.
+fn add_video() -> List<(Text, Text)> {
+  files: List<(Text, Text)> = [logo, news, ("video.mp4", video())]
+  add_file("video.mp4", video())
+  change(["APPROVE kit # {folder_digest(files)}"])
+  files
+}
+
+test "an office that's killed with the news but only part of a video carries on from there" {
+  with_slow_office((office, _) => {
+    files = add_video()
+    move_clock(1h)
+    wait(5s)
+    office.signal(:kill)
+    expect delivered() == [logo, news]
+
+    downloaded = downloaded_during(() => { expect run_office().wait_for_exit(1s) == 0 })
+    expect downloaded.size < video().size and not downloaded.contains("Acme")
+    expect delivered() == files
+  })
+}
+
+test "a download gets each byte once, even if every plan is stale by the time that it arrives" {
+  with_slow_office((_, link) => {
+    host("oslo").set_disk_fault(:slow(1s))
+    checksum = folder_digest(add_video())
+    for _ in 0..60 {
+      change(["APPROVE kit # {checksum}"])
+      wait(700ms)
+    }
+
+    expect video_bytes_sent(link) == video().size
+  })
+}
+
+test "the news doesn't wait for a video that has to be fetched again" {
+  with_slow_office((office, _) => {
+    files = add_video()
+    wait(14s)
+    host("oslo").write_file("cache/kit/bytes", "")
+    move_clock(1h)
+    wait(3s)
+    expect delivered() == files and standing() == "BEHIND"
+    expect office.wait_for_exit(15s) == 0
+  })
+}
+
+test "a plain kit isn't written if it was pulled back while it downloaded" {
+  with_draft("Acme{video()}", () => {
+    approve(1, "Acme{video()}")
+    link = start_link()
+    _ = start_office("oslo", server: "link")
+    wait(2s)
+    change(["EDIT kit # 0 4 4\nAcme", "MARK kit # 0 4 {ten_oclock}"])
+    approve(4, "Acme{video()}")
+    wait(15s)
+    expect standing() == "READY" and host("oslo").read_file("kit.bin") is none
+    expect video_bytes_sent(link) == video().size
   })
 }

@@ -38,21 +38,17 @@ pub fn OutFolder.open(path: Path, cache_folder: Path) -> OutFolder {
   out
 }
 
-// Returns once every whole file is in place. Small ones go first, so that a video doesn't hold them
-// up.
-pub fn OutFolder.update(edit self, planned: [PlannedFile], preloaded: Cache) {
-  @remove_unwanted(planned)
-  for file in planned.sorted_by(it => it.assembly.size()) {
-    digest = file.assembly.digest else continue
-    if @has_in_place(file) { continue }
-    if @placed.has(file.path) or not @holds(file, digest) {
-      @write(file, digest, preloaded)
-    } else {
-      @folder.sync(parent(file.path))  // The run that wrote it may have been killed before this.
-    }
-
-    @placed[file.path] = digest
+// Does nothing if the file has holes.
+pub fn OutFolder.place(edit self, file: PlannedFile, preloaded: Cache) {
+  digest = file.assembly.digest else return
+  if @has_in_place(file) { return }
+  if @placed.has(file.path) or not @holds(file, digest) {
+    @write(file, digest, preloaded)
+  } else {
+    @folder.sync(parent(file.path))  // The run that wrote it may have been killed before this.
   }
+
+  @placed[file.path] = digest
 }
 
 // It stays open if it's renamed or deleted.
@@ -67,7 +63,7 @@ pub fn OutFolder.has_in_place(self, file: PlannedFile) -> Bool {
     and file.assembly.fits(@folder.stat(file.path))
 }
 
-fn OutFolder.remove_unwanted(edit self, planned: [PlannedFile]) {
+pub fn OutFolder.remove_unwanted(edit self, planned: [PlannedFile]) {
   whole = planned.filter(file => file.assembly.digest is not none).map(file => copy file.path)
   for path in Set.of(@written).difference(Set.of(whole)) { @remove(path) }
 

@@ -3,7 +3,7 @@ import io
 import ./cache { Cache }
 import ./out_folder { OutFolder }
 import ./places
-import ./plans { Assembly, Plan, PlannedFile }
+import ./plans { Plan, PlannedFile }
 
 pub type Output {
   path: Path,
@@ -42,12 +42,18 @@ pub fn Output.was_usable(self) -> Bool { @is_file or @is_folder() }
 
 pub fn Output.is_folder(self) -> Bool { @folder is not none }
 
-pub fn Output.update(edit self, plan: Plan, is_folder: Bool, preloaded: Cache) {
-  if is_folder { @update_folder(plan.files, preloaded) } else { @update_file(plan.kit, preloaded) }
+// Does all that a plan calls for that needs none of its bytes.
+pub fn Output.prepare(edit self, plan: Plan, is_folder: Bool, preloaded: Cache) {
+  preloaded.places.check_apart()
+  if not is_folder { return @prepare_file() }
+  if @folder?.is_at(@path) != true {
+    @folder = OutFolder.open(places.target_of(@path), preloaded.places.cache())
+  }
+
+  if edit @folder is some(folder) { folder.remove_unwanted(plan.files) }
 }
 
-// Writes a plain kit if it's whole. The file is left as it was unless the checksum is right.
-fn Output.update_file(edit self, kit: Assembly, preloaded: Cache) {
+fn Output.prepare_file(edit self) {
   check_writable(@path) catch e {
     if e.reason is not :missing or not @is_file { fail e }
 
@@ -56,19 +62,22 @@ fn Output.update_file(edit self, kit: Assembly, preloaded: Cache) {
     io.remove(@path)
   }
 
-  @is_file = true
-  if kit.digest is some(digest) {
-    io.save_with(@path, add => preloaded.assemble(kit.runs, digest, add))
-  }
+  (@is_file, @folder) = (true, none)
 }
 
-fn Output.update_folder(edit self, planned: [PlannedFile], preloaded: Cache) {
-  if @folder?.is_at(@path) != true {
-    preloaded.places.check_apart()
-    @folder = OutFolder.open(places.target_of(@path), preloaded.places.cache())
-  }
+// Puts one of a folder kit's files in place, if it's whole.
+pub fn Output.place(edit self, plan: Plan, file: PlannedFile, preloaded: Cache) {
+  if @folder?.is_at(@path) != true { @prepare(plan, true, preloaded) }
+  if edit @folder is some(folder) { folder.place(file, preloaded) }
+}
 
-  if edit @folder is some(folder) { folder.update(planned, preloaded) }
+// Small files go first, so that a video doesn't hold them up. A file is left as it was unless its
+// checksum is right.
+pub fn Output.place_all(edit self, plan: Plan, preloaded: Cache) {
+  for file in plan.files.sorted_by(it => it.assembly.size()) { @place(plan, file, preloaded) }
+  if not @is_folder() and plan.kit.digest is some(digest) {
+    io.save_with(@path, add => preloaded.assemble(plan.kit.runs, digest, add))
+  }
 }
 
 // Whether all that's whole is still at the place that the path names.

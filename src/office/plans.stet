@@ -2,7 +2,7 @@
 import io
 import ../digests { Digest, listing_digest }
 import ../paths { FilePath }
-import ./cache { Run }
+import ./addresses { AddressSet, Run }
 
 // How to put one file together. `digest` is none while it has holes.
 pub data Assembly { runs: List<Run> = [], hole_count: Int = 0, digest: Digest? = none }
@@ -19,6 +19,10 @@ pub data PlannedFile { path: FilePath, assembly: Assembly = Assembly {} }
 
 // A folder kit has its steps in `files`, and only its checksum in `kit`.
 pub data Plan { revision: Size, kit: Assembly = Assembly {}, files: List<PlannedFile> = [] }
+
+pub fn Plan.addresses(self) -> AddressSet {
+  AddressSet(@kit.runs + @files.flat_map(file => file.assembly.runs))
+}
 
 pub fn Plan.hole_count(self) -> Int {
   @kit.hole_count + @files.sum(file => file.assembly.hole_count)
