@@ -118,9 +118,9 @@ test "a link doesn't hide a cache, even if its name has a dot or it leads nowher
 // ## Changes while the program runs
 
 // What someone does to a file or folder at the office.
-type Mishap = delete | move_away | swap_for_empty_folder | swap_for_copy
+pub type Mishap = delete | move_away | swap_for_empty_folder | swap_for_copy
 
-fn befall(path: Str, mishap: Mishap) {
+pub fn befall(path: Str, mishap: Mishap) {
   on_office_disk(() => {
     here = io.Folder.open_to_edit(".")
     kind = here.stat(path)?.kind else return

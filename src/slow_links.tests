@@ -4,6 +4,7 @@ import ./clients {
   add_file, approve, change, delivered, downloaded_during, folder_digest, link_rate, logo, news,
   number_at, run_office, standing, start_office, ten_oclock, with_draft, with_folder,
 }
+import ./office_paths { befall, Mishap }
 
 with scenarios
 
@@ -87,7 +88,7 @@ test "an office that's killed with the news but only part of a video carries on 
   })
 }
 
-test "a download gets each byte once, even if every plan is stale by the time that it arrives" {
+test "a download gets each byte once, and keeps going, even if its plans keep going stale" {
   with_slow_office((_, link) => {
     host("oslo").set_disk_fault(:slow(1s))
     checksum = folder_digest(add_video())
@@ -123,5 +124,18 @@ test "a plain kit isn't written if it was pulled back while it downloaded" {
     wait(15s)
     expect standing() == "READY" and host("oslo").read_file("kit.bin") is none
     expect video_bytes_sent(link) == video().size
+  })
+}
+
+test "an office completes if its cache or its folder goes during a download" {
+  set_time_limit(120s)
+  with_slow_office((office, link) => {
+    files = add_video()
+    move_clock(1h)
+    wait(5s)
+    path = each("cache", "out")
+    befall(path, each(Mishap.all))
+    expect office.wait_for_exit(30s) == 0 and delivered() == files
+    if path == "out" { expect video_bytes_sent(link) == video().size }
   })
 }
