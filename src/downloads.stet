@@ -126,6 +126,57 @@ pub proof fn office_assembles_each_file(
   assembles_stored_bytes(received, document.edition())
 }
 
+// ## Fetching in any order
+
+// The office may lack any of the edition's bytes, but has none of them wrong.
+pub spec fn is_sound(received: [Parcel], kit: Kit) -> Bool {
+  every parcel in received {
+    parcel.address + parcel.extent.size <= kit.published_size and every byte in kit.edition() {
+      if byte.address is some(address) and parcel.has(address) { parcel.byte_at(address) == byte }
+    }
+  }
+}
+
+pub proof fn changes_keep_office_sound(received: [Parcel], earlier: Kit, later: Kit) {
+  require is_sound(received, earlier), later.keeps_addresses(earlier)
+
+  claim is_sound(received, later)
+}
+
+// `Kit.next_parcels` and `Kit.parcels_in` only give parcels that are in the edition.
+pub proof fn fetches_keep_office_sound(received: [Parcel], kit: Kit, parcel: Parcel) {
+  require kit.is_valid(), is_sound(received, kit), shipping.is_in_edition(parcel, kit.edition())
+
+  claim is_sound(received + [parcel], kit)
+
+  prove kit.edition().has(parcel.byte_at(parcel.address + parcel.extent.size - 1))
+}
+
+// A file can be assembled as soon as its own bytes have come.
+pub proof fn office_assembles_fetched_file(received: [Parcel], kit: Kit, index: Size) {
+  require is_sound(received, kit), index < kit.public_documents().size
+  require every byte in kit.public_documents()[index].edition() {
+    if byte.address is some(address) {
+      any parcel in received { parcel.has(address) }
+    }
+  }
+
+  claim if kit.file_plans() returns plans {
+    assembled(received, plans[index].steps.flat_map(shipping.slots))
+      == without_secrets(kit.public_documents()[index].edition())
+  }
+
+  spec edition = kit.public_documents()[index].edition()
+  kit.edition_has_documents()
+  prove every byte in edition {
+    if byte.address is some(address) { stored_at(received, address) == byte }
+  } by {
+    if byte.address is some(address) { stores_arrivals([], received, address, byte) }
+  }
+
+  assembles_stored_bytes(received, edition)
+}
+
 // ## Lemmas
 
 proof fn assembles_stored_bytes(received: [Parcel], edition: [EditionByte]) {

@@ -645,6 +645,8 @@ pub fn Kit.check_addresses(self, range: Addresses) {
 }
 
 pub fn Kit.missing_size(self, from: Size) -> Int {
+  claim result == layouts.count_from(layouts.layout(@edition()), from)
+
   @read_pieces(list => shipping.missing_size(list, from))
 }
 
