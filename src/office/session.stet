@@ -1,6 +1,7 @@
 // The office's side of one connection.
 import codec
 import error
+import io
 import settings
 import sha256
 import server/listener { Connection }
@@ -106,7 +107,9 @@ fn download(
   // In a plain kit, there's nothing that could overtake a download.
   var schedule = Schedule(edition, lacking, is_paced: out.is_folder(), Clock.monotonic())
   run_schedule(edit connection, kit, edit preloaded, plan, edit out, edit schedule) catch e {
-    if e is not Damaged(_) | Setback(:changed) { fail e }
+    if e is not Damaged(_) | Setback(:changed) | io.Error(_) { fail e }
+
+    // The connection is still good, so it keeps the bytes that are on their way.
     while schedule.open_requests > 0 {
       receive_fetched(edit connection, edit preloaded, edit schedule) catch Setback.changed {}
     }
