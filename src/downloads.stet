@@ -148,8 +148,6 @@ pub proof fn fetches_keep_office_sound(received: [Parcel], kit: Kit, parcel: Par
   require kit.is_valid(), is_sound(received, kit), shipping.is_in_edition(parcel, kit.edition())
 
   claim is_sound(received + [parcel], kit)
-
-  prove kit.edition().has(parcel.byte_at(parcel.address + parcel.extent.size - 1))
 }
 
 // A file can be assembled as soon as its own bytes have come.
@@ -167,7 +165,6 @@ pub proof fn office_assembles_fetched_file(received: [Parcel], kit: Kit, index: 
   }
 
   spec edition = kit.public_documents()[index].edition()
-  kit.edition_has_documents()
   prove every byte in edition {
     if byte.address is some(address) { stored_at(received, address) == byte }
   } by {

@@ -124,7 +124,6 @@ pub fn join(pieces: [Piece]) -> List<Piece> {
 
   var kept = List<Piece>()
   for index, piece in pieces {
-    invariant draft_bytes(kept) == draft_bytes(pieces[..index])
     invariant edition_bytes(kept) == edition_bytes(pieces[..index])
 
     if kept.last() is some(last) and last.runs_into(piece) {
