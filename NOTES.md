@@ -1,11 +1,12 @@
 # Notes
 
 ## Open questions about the spec
-- **Should `LIST` give the size and checksum of a file that has a secret?** The ticket asks for every
-  file's, but they'd give away a hole's length and confirm a guess at its text. So rule 1 wins, and such a
-  file is listed as `- - path`. If the mismatch is in one of those, `LIST` can only rule out the others.
+- **Should a hidden file's markings count as pieces?** If they end no later than the hiding, the file is
+  "all withheld until one time", which the ticket counts as one piece. But they still govern if it's
+  unhidden, so rule 1 wins, and they count until they're taken off or released.
 
 The owner has settled these:
+- `LIST` gives `- - path` for a file that has a secret.
 - An empty folder kit and an empty plain one have the same plan. For that plan alone, the office's
   program asks `KIND`.
 - The office's program makes the folders above `--out` for a folder kit. If they're missing and its first
@@ -51,11 +52,14 @@ They hold for both plain kits (`CREATE`) and folder kits (`FOLDER`).
 13. The office's program changes nothing outside its folder and cache, whatever a plan says. In its
     folder, it leaves alone the files at paths that the kit never used.
 14. A file in an office's folder is never half written, and the office reports that it's ready or
-    complete only once every whole file is in place.
+    complete only once every whole file is at the place that `--out` names then.
 15. Every size and checksum in a reply to `LIST` is right for the version that it names, even if another
     editor changes the kit meanwhile. Rule 1 also covers what's marked or hidden meanwhile.
 16. A listing changes nothing, and offices can't tell that one was made.
 17. Listing a large kit doesn't delay a release or hold up other editors.
+18. A shortage of space that lets a release through never stops an editor from postponing it.
+19. Neither a released file nor the removal of a dropped one waits for another file's long download.
+20. An office whose cache or output goes missing makes it again and completes, without being run again.
 
 ## Other rules that a user would notice
 - A marking needs at least one byte and a time in the future. If its time passes before the draft is
@@ -72,7 +76,12 @@ They hold for both plain kits (`CREATE`) and folder kits (`FOLDER`).
 - An office's progress is what it last reported, so it doesn't move during a download. If its program
   finds a wrong byte, it reports only what comes before that, until it has fetched the right one.
 - Damage to a cache while its program stays connected is only found, and mended, when it next
-  assembles a file from those bytes.
+  assembles a file from those bytes. A cache that's deleted or replaced during the wait is noticed within
+  30 seconds. A missing output or file is noticed at the next plan.
+- A file that's in place counts as missing if it's no longer a file of the right size.
+- Files with the least left to download go first, even if they still have holes.
+- The dotted name that lets a cache be inside `--out` may be at any depth, but can't be a link's. If the two
+  come to overlap while the program runs, it exits at the next plan.
 - The office's program exits at its start if it can't write its output. It doesn't check for space,
   and needs room for both the cache and the kit.
 - Every editor may change every kit, and every office may fetch every approved one. A token that's
@@ -91,7 +100,7 @@ They hold for both plain kits (`CREATE`) and folder kits (`FOLDER`).
 - An approval or a release during a listing moves that on to the newest version. An edit doesn't.
 - To hide a file whose name is public, remove it and approve, and then add it again.
 - The office's program lists the files that it wrote in its cache, under the folder's full path. If the
-  cache is deleted or the folder moved, files that the edition has dropped by then stay.
+  cache is deleted between runs, or the folder is moved, files that the edition has dropped by then stay.
 - It replaces or removes any file or link at a path that the plan names, and removes the folders that
   this leaves empty. It follows no link in its folder. It exits if a link or a stranger's file is where
   the kit needs a folder, or a folder with something in it is where the kit needs a file.
