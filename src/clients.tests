@@ -116,8 +116,9 @@ pub fn start_office(
   out: Str = "kit.bin",
   cache: Str = "cache",
   server: Str = "server",
+  kit: Str = "kit",
 ) -> HostProcess {
-  arguments = "TOKEN={name}-{token} --server {server}:8090 --kit kit --cache {cache} --out {out}"
+  arguments = "TOKEN={name}-{token} --server {server}:8090 --kit {kit} --cache {cache} --out {out}"
   host(name).start_command(arguments, program: "office")
 }
 

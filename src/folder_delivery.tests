@@ -4,6 +4,7 @@ import ./clients {
   acme, add_file, ask, change, delivered, downloaded_during, evening, folder_digest, logo, news,
   pass, run_office, standing, start_office, with_folder,
 }
+import ./office_paths { befall }
 
 with scenarios
 
@@ -168,5 +169,34 @@ test "a kit with no files is an empty folder" {
     expect run_office().wait_for_exit(1s) == 0
     expect delivered() == [] and host("oslo").edit_disk(disk => disk.is_folder("out"))
     expect standing() == "COMPLETE"
+  })
+}
+
+test "two of an office's programs share a cache at the same time" {
+  with_folder([], () => {
+    expect ask("ann", "CREATE p") == "OK 0"
+    expect clients.send("ann", "EDIT p 0 0 0 9\nPrice $5m") == "OK 1\n"
+    expect ask("ann", "MARK p 1 6 9 {clients.ten_oclock}") == "OK 2"
+    expect ask("ann", "APPROVE p 2 {clients.digest("Price $5m")}") == "OK 3 1"
+    programs = [start_office("oslo", out: "price", kit: "p"), run_office()]
+    pass(1h)
+    for program in programs { expect program.wait_for_exit(1s) == 0 }
+    expect delivered() == [logo, news] and host("oslo").read_file("price") == "Price $5m"
+  })
+}
+
+test "a damaged address file stops the program until the cache is deleted" {
+  with_folder([], () => {
+    run_office().signal(:kill)
+    expect standing() == "READY"
+    host("oslo").write_file("cache/kit/address", "")
+    stopped = run_office()
+    expect stopped.wait_for_exit(1s) == 1 and stopped.stderr().contains("address file is damaged")
+    expect delivered() == [logo]
+
+    befall("cache", :delete)
+    office = run_office()
+    pass(1h)
+    expect office.wait_for_exit(1s) == 0 and delivered() == [logo, news]
   })
 }

@@ -114,9 +114,11 @@ test "an approval needs the checksum of the folder's listing" {
 
 fn logo_lines() -> Text { "FILE img/logo.svg\nCOPY 0 4\nWHOLE {digest("LOGO")}" }
 
-fn first_news() -> Text {
-  frame(0, "LOGOWe buy  now") + "PLAN 1 7\n{logo_lines()}\nFILE news.txt\nCOPY 4 7\nHOLE\nCOPY 11 4"
-}
+const news_lines: Str = "FILE news.txt\nCOPY 4 7\nHOLE\nCOPY 11 4"
+
+fn first_plan() -> Text { "PLAN 1 7\n{logo_lines()}\n{news_lines}" }
+
+fn first_news() -> Text { frame(0, "LOGOWe buy  now") + first_plan() }
 
 fn lines_after_ten() -> Text {
   "{logo_lines()}\nFILE news.txt\nCOPY 4 7\nCOPY 15 4\nCOPY 11 4\nWHOLE {digest(news.1)}"
@@ -133,6 +135,14 @@ test "a plan has each approved file, and its checksum once it has no holes" {
     expect ask("oslo", "SYNC kit 15 1")
       == frame(15, "Acme") + "PLAN 2 9\n{lines_after_ten()}\nSHA256 {checksum}"
     expect ask("oslo", "DONE kit 2 {checksum}") == "OK"
+  })
+}
+
+test "a limit counts the bytes of all the files" {
+  with_folder([], () => {
+    expect ask("oslo", "SYNC kit 0 0 14") == first_plan()
+    expect ask("oslo", "SYNC kit 0 0 15") == first_news()
+    expect ask("oslo", "FETCH kit - 0 16") == "ERR ahead"
   })
 }
 
@@ -257,5 +267,26 @@ test "a file that's removed and added again stays hidden, and its text gets the 
     add_file("notes.txt", "Hi")
     expect outline()
       == "{hidden_acme}, FILE img/logo.svg, OPEN 4, FILE news.txt, {hole}, FILE notes.txt, OPEN 2"
+  })
+}
+
+test "a file that's unhidden after an approval still has its own markings" {
+  with_folder([], () => {
+    approval = "APPROVE kit # {folder_digest([logo, news, ("z", "Price $5m")])}"
+    add_file("z", "Price $5m")
+    change(["MARK kit/z # 6 9 {ten_oclock}", "HIDE kit/z # {ten_oclock}", approval])
+    change(["UNHIDE kit/z #", approval])
+    expect ask("oslo", "SYNC kit 15 0")
+      == frame(15, "Price ") + "PLAN 3 10\n{logo_lines()}\n{news_lines}\nFILE z\nCOPY 15 6\nHOLE"
+  })
+}
+
+test "a public file can be hidden once its removal is approved and it's added again" {
+  with_folder([], () => {
+    change(["REMOVE kit/img/logo.svg #", "APPROVE kit # {folder_digest([news])}"])
+    add_file("img/logo.svg", "NEW")
+    expect ask("ann", "HIDE kit/img/logo.svg 10 {ten_oclock}") == "OK 11"
+    change(["APPROVE kit # {folder_digest([("img/logo.svg", "NEW"), news])}"])
+    expect ask("oslo", "SYNC kit 0 0") == frame(4, "We buy  now") + "PLAN 3 4\n{news_lines}"
   })
 }

@@ -49,6 +49,10 @@ test "a line that isn't understood ends the connection, and what follows it isn'
   })
 }
 
+test "SYNC has to name a revision" {
+  clients.with_folder([], () => expect_last_reply("oslo", "SYNC kit 0 -\n", "ERR syntax\n"))
+}
+
 test "a kit's name stays taken after a power failure" {
   with_server(() => {
     sign_in_editor("ann")

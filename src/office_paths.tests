@@ -53,6 +53,16 @@ test "an office refuses a cache and an output that are the same, or inside each 
   })
 }
 
+test "without a token, the program makes neither its cache nor its output" {
+  with_folder([], () => {
+    before = everything()
+    arguments = "--server server:8090 --kit kit --cache cache --out out"
+    office = host("oslo").start_command(arguments, program: "office")
+    expect office.wait_for_exit(1s) == 2 and office.stderr().contains("TOKEN")
+    expect everything() == before
+  })
+}
+
 table Part | text: Str {
   plain    | "a"
   kit      | "kit"
@@ -156,6 +166,20 @@ test "the news goes into the folder that has the output's name by then" {
     expect office.wait_for_exit(1s) == 0 and standing() == "COMPLETE"
     expect delivered() == [logo, news]
     if is_swapped { expect delivered("old") == [logo] }
+  })
+}
+
+test "an office exits at the release if its output has become a link to its cache" {
+  with_folder([], () => {
+    office = run_office()
+    expect standing() == "READY"
+    befall("out", :move_away)
+    on_office_disk(() => file_details.make_symlink("cache/kit", "out"))
+    pass(1h)
+    expect office.wait_for_exit(1s) == 1
+    expect office.stderr().contains("are the same, or one is inside the other")
+    expect not everything().any(name => name.contains("news.txt"))
+    expect clients.ask("ann", "STATUS kit").ends_with("BEHIND 4 oslo")
   })
 }
 
