@@ -8,9 +8,10 @@ import settings
 import server/config
 import server/listener { EndReason }
 import ./cache { Cache }
+import ./client { Client, Setback }
 import ./output { Output }
 import ./places { Places }
-import ./session { Setback }
+import ./session
 
 // Fetches a press kit, and exits once it's complete. TOKEN is the office's token.
 data Options is cli.Cli {
@@ -19,9 +20,6 @@ data Options is cli.Cli {
   cache: cli.File,        // a folder for preloaded bytes, which kits may share
   out: cli.File,          // where to put the kit: a file, or a folder for a kit of named files
 }
-
-// The server sends something every 30 seconds.
-const silence_timeout = 90s
 
 fn main() {
   options = cli.read<Options>("office")
@@ -37,9 +35,8 @@ fn main() {
         fail Setback.unreachable
       }
 
-      var connection = listener.wrap_outgoing(socket.id(), silence_timeout)
-      session.sign_in(edit connection, token)
-      return session.follow(edit connection, options.kit, edit preloaded, edit out)
+      var server = Client.sign_in(socket.id(), token, options.kit)
+      return session.follow(edit server, edit preloaded, edit out)
     } catch e {
       match e {
         Setback(setback) => Log.line("trying again, since {setback.message}")
