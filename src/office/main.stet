@@ -11,7 +11,7 @@ import ./cache { Cache }
 import ./client { Client, Setback }
 import ./output { Output }
 import ./places { Places }
-import ./session
+import ./session { Office }
 
 // Fetches a press kit, and exits once it's complete. TOKEN is the office's token.
 data Options is cli.Cli {
@@ -24,9 +24,8 @@ data Options is cli.Cli {
 fn main() {
   options = cli.read<Options>("office")
   token = settings.secret("TOKEN") else fail config.exit_error(2, "TOKEN isn't set")
-  var preloaded =
-    Cache.open(Places { caches: options.cache.path(), kit: options.kit, out: options.out.path() })
-  var out = Output(options.out.path())
+  places = Places { caches: options.cache.path(), kit: options.kit, out: options.out.path() }
+  var office = Office { cache: Cache.open(places), out: Output(places.out) }
   var retries =
     backoff.Backoff.new(max_attempts: Int.max_value(), first_delay: 200ms, max_delay: 3s)
   loop {
@@ -36,27 +35,27 @@ fn main() {
       }
 
       var server = Client.sign_in(socket.id(), token, options.kit)
-      return session.follow(edit server, edit preloaded, edit out)
+      return office.follow(edit server)
     } catch e {
       match e {
         Setback(setback) => Log.line("trying again, since {setback.message}")
         EndReason(reason) => Log.line("trying again, since the connection ended: {reason}")
         cache.Damaged(_) => {
           Log.line("starting over, since the cache doesn't match the kit")
-          preloaded.start_over()
+          office.cache.start_over()
         }
         error.Error(failure) => fail failure
         io.Error(failure) => {
           // A save is :busy if its unfinished file is deleted.
-          has_gone =
-            failure.reason is :missing | :busy and (out.was_usable() or preloaded.has_moved())
+          has_gone = failure.reason is :missing | :busy
+            and (office.out.was_usable() or office.cache.has_moved())
           if not has_gone { fail failure }
           Log.line("trying again, since something has gone: {failure}")
         }
       }
     }
 
-    out.check_parent()
+    office.out.check_parent()
     if not retries.wait() { fail error.other("canceled") }
   }
 }
