@@ -9,7 +9,7 @@ import ../digests { Digest, parse_digest }
 import ../paths { FilePath }
 import ./addresses { Run }
 import ./cache { Damaged }
-import ./plans { Plan, PlannedFile }
+import ./plans { Assembly, Plan, PlannedFile }
 
 const max_line_size = 512
 const max_frame_size = 1 << 20
@@ -53,11 +53,13 @@ pub fn Client.request_news(edit self, address: Size, revision: Size) {
   @connection.send("SYNC {@kit} {address} {revision} {sync_limit}\n")
 }
 
-pub fn Client.next_news(edit self) -> News {
+// If the kit is known to be a folder, that may save a request.
+pub fn Client.next_news(edit self, is_known_folder: Bool) -> News {
   match @read_reply().words().list() {
     ["WAITING"] => :waiting
     ["DATA", address, size, digest] => :frame(@read_frame(address, size, digest))
-    ["PLAN", revision, line_count] => :plan(@read_plan(number(revision), number(line_count)))
+    ["PLAN", revision, line_count] =>
+      :plan(@read_plan(number(revision), number(line_count), is_known_folder))
     else => fail Setback.garbled
   }
 }
@@ -68,35 +70,50 @@ fn Client.read_frame(edit self, address: Str, size: Str, digest: Str) -> Frame {
   Frame { address: number(address), bytes }
 }
 
-fn Client.read_plan(edit self, revision: Size, line_count: Size) -> Plan {
-  var plan = Plan { revision }
-  for _ in 0..line_count {
-    line = @read_reply()
-    edit assembly = if plan.files.is_empty() {
-      plan.kit
-    } else {
-      plan.files[plan.files.size - 1].assembly
-    }
-
-    match line.words().list() {
-      ["FILE", path] =>
-        plan.files.push(PlannedFile { path: FilePath.of(path) else fail Setback.garbled })
-      ["COPY", address, size] => {
-        run = Run { address: number(address), size: number(size) }
-        if run.end() > Size.largest() { fail Setback.garbled }
-        assembly.runs.push(run)
-      }
-      ["HOLE"] => assembly.hole_count += 1
-      ["WHOLE", digest] => assembly.digest = checksum(digest)
-      ["SHA256", digest] => plan.kit.digest = checksum(digest)
-      else => fail Setback.garbled
-    }
+fn Client.read_plan(edit self, revision: Size, line_count: Size, is_known_folder: Bool) -> Plan {
+  var lines = PlanLines {}
+  for _ in 0..line_count { lines.add(@read_reply()) }
+  if not @is_folder_kit(lines, is_known_folder) {
+    return Plan { revision, contents: :plain(lines.unnamed), digest: lines.digest }
   }
 
-  plan
+  is_sound = not lines.unnamed.has_steps() and plans.is_sound_folder(lines.files, lines.digest)
+  if not is_sound { fail Setback.garbled }
+  Plan { revision, contents: :folder(lines.files), digest: lines.digest }
 }
 
-pub fn Client.is_folder_kit(edit self) -> Bool {
+// A plan that may be for either kind of kit. `unnamed` has the steps before any FILE line.
+type PlanLines {
+  unnamed: Assembly = Assembly {},
+  files: List<PlannedFile> = [],
+  digest: Digest? = none,
+}
+
+fn PlanLines.add(edit self, line: Str) {
+  last = @files.size - 1
+  edit assembly = if @files.is_empty() { @unnamed } else { @files[last].assembly }
+  match line.words().list() {
+    ["FILE", path] => @files.push(PlannedFile { path: FilePath.of(path) else fail Setback.garbled })
+    ["COPY", address, size] => {
+      run = Run { address: number(address), size: number(size) }
+      if run.end() > Size.largest() { fail Setback.garbled }
+      assembly.runs.push(run)
+    }
+    ["HOLE"] => assembly.hole_count += 1
+    ["WHOLE", digest] if not @files.is_empty() => @files[last].digest = checksum(digest)
+    ["WHOLE" | "SHA256", digest] => @digest = checksum(digest)
+    else => fail Setback.garbled
+  }
+}
+
+fn Client.is_folder_kit(edit self, lines: PlanLines, is_known_folder: Bool) -> Bool {
+  if not lines.files.is_empty() { return true }
+  if lines.unnamed.has_steps() { return false }
+
+  // A plan with no lines at all is for a folder whose files are all hidden.
+  if lines.digest is none or is_known_folder { return true }
+
+  // An empty folder has the same plan as an empty file.
   @connection.send("KIND {@kit}\n")
   match @read_reply() {
     "OK FOLDER" => true

@@ -15,11 +15,10 @@ pub fn fetch_lacking(
 ) {
   edition = plan.addresses()
   preloaded.follow_edition(edition)
-  assemblies = plan.files.map(file => copy file.assembly) + [plan.kit]
-  lacking = assemblies.map(assembly => preloaded.lacking_of(assembly.runs))
+  lacking = plan.map_assemblies(assembly => preloaded.lacking_of(assembly.runs))
 
   // In a plain kit, there's nothing that could overtake a download.
-  schedule = Schedule(edition, lacking, is_paced: not plan.files.is_empty(), Clock.monotonic())
+  schedule = Schedule(edition, lacking, is_paced: plan.contents is :folder(_), Clock.monotonic())
   var download = Download { schedule, revision: plan.revision }
   download.start(edit server)
   while download.is_under_way() {

@@ -40,7 +40,7 @@ pub fn OutFolder.open(path: Path, cache_folder: Path) -> OutFolder {
 
 // Does nothing if the file has holes.
 pub fn OutFolder.place(edit self, file: PlannedFile, preloaded: Cache) {
-  digest = file.assembly.digest else return
+  digest = file.digest else return
   if @has_in_place(file) { return }
   if @placed.has(file.path) or not @holds(file, digest) {
     @write(file, digest, preloaded)
@@ -59,19 +59,17 @@ pub fn OutFolder.is_at(self, path: Path) -> Bool {
 // This doesn't read the file.
 pub fn OutFolder.has_in_place(self, file: PlannedFile) -> Bool {
   @placed.get(file.path) is some(digest)
-    and digest == file.assembly.digest
+    and digest == file.digest
     and file.assembly.fits(@folder.stat(file.path))
 }
 
 pub fn OutFolder.remove_unwanted(edit self, planned: [PlannedFile]) {
-  whole = planned.filter(file => file.assembly.digest is not none).map(file => copy file.path)
+  whole = planned.filter(file => file.digest is not none).map(file => copy file.path)
   for path in Set.of(@written).difference(Set.of(whole)) { @remove(path) }
 
   // The list may have been lost with the cache.
   for file in planned {
-    if file.assembly.digest is none and @kind_at(file.path) is some(:file | :link) {
-      @remove(file.path)
-    }
+    if file.digest is none and @kind_at(file.path) is some(:file | :link) { @remove(file.path) }
   }
 
   // A file is on the list from before it's written until after it's removed, in case of a crash.

@@ -43,14 +43,14 @@ pub fn Output.was_usable(self) -> Bool { @is_file or @is_folder() }
 pub fn Output.is_folder(self) -> Bool { @folder is not none }
 
 // Does all that a plan calls for that needs none of its bytes.
-pub fn Output.prepare(edit self, plan: Plan, is_folder: Bool, preloaded: Cache) {
+pub fn Output.prepare(edit self, plan: Plan, preloaded: Cache) {
   preloaded.places.check_apart()
-  if not is_folder { return @prepare_file() }
+  :folder(files) = plan.contents else return @prepare_file()
   if @folder?.is_at(@path) != true {
     @folder = OutFolder.open(places.target_of(@path), preloaded.places.cache())
   }
 
-  if edit @folder is some(folder) { folder.remove_unwanted(plan.files) }
+  if edit @folder is some(folder) { folder.remove_unwanted(files) }
 }
 
 fn Output.prepare_file(edit self) {
@@ -67,25 +67,22 @@ fn Output.prepare_file(edit self) {
 
 // Puts one of a folder kit's files in place, if it's whole.
 pub fn Output.place(edit self, plan: Plan, file: PlannedFile, preloaded: Cache) {
-  if @folder?.is_at(@path) != true { @prepare(plan, true, preloaded) }
+  if @folder?.is_at(@path) != true { @prepare(plan, preloaded) }
   if edit @folder is some(folder) { folder.place(file, preloaded) }
 }
 
-// Small files go first, so that a video doesn't hold them up. A file is left as it was unless its
-// checksum is right.
+// Puts all that's whole in place. A file is left as it was unless its checksum is right.
 pub fn Output.place_all(edit self, plan: Plan, preloaded: Cache) {
-  for file in plan.files.sorted_by(it => it.assembly.size()) { @place(plan, file, preloaded) }
-  if not @is_folder() and plan.kit.digest is some(digest) {
-    io.save_with(@path, add => preloaded.assemble(plan.kit.runs, digest, add))
+  for file in plan.files_by_size() { @place(plan, file, preloaded) }
+  if plan.contents is :plain(assembly) and plan.digest is some(digest) {
+    io.save_with(@path, add => preloaded.assemble(assembly.runs, digest, add))
   }
 }
 
 // Whether all that's whole is still at the place that the path names.
 pub fn Output.has_in_place(self, plan: Plan) -> Bool {
   folder = @folder
-    else return plan.kit.digest is none
-      or (io.stat(@path) is some(found) and found.kind is not :folder)
+    else return plan.digest is none or (io.stat(@path) is some(found) and found.kind is not :folder)
 
-  plan.files.all(file => file.assembly.digest is none or folder.has_in_place(file))
-    and folder.is_at(@path)
+  plan.files().all(file => file.digest is none or folder.has_in_place(file)) and folder.is_at(@path)
 }

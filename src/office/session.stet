@@ -23,7 +23,7 @@ pub fn Office.follow(edit self, edit server: Client) {
     {
       @deliver(edit server, plan)
       @report(edit server, plan)
-      if plan.kit.digest is not none { return }
+      if plan.digest is not none { return }
     } catch StalePlan(_) {}  // The next plan carries on with any download or check.
   }
 }
@@ -31,7 +31,7 @@ pub fn Office.follow(edit self, edit server: Client) {
 fn Office.wait_for_plan(edit self, edit server: Client, last_revision: Size) -> Plan {
   server.request_news(@cache.address, last_revision)
   loop {
-    news = server.next_news()
+    news = server.next_news(is_known_folder: @out.is_folder())
     if news is :waiting and @cache.has_moved() { fail Setback.moved }
     @cache.reopen_if_moved()
     match take news {
@@ -45,18 +45,14 @@ fn Office.wait_for_plan(edit self, edit server: Client, last_revision: Size) -> 
 // Puts all that's whole in the output. It trusts the cache at first, so that the news doesn't wait
 // for a check. That's safe, since a file is only put in place if its checksum is right.
 fn Office.deliver(edit self, edit server: Client, plan: Plan) {
-  is_folder = is_folder_kit(edit server, plan, @out)
-  if is_folder and not plan.is_sound_folder() { fail Setback.garbled }
-  @out.prepare(plan, is_folder, @cache)
+  @out.prepare(plan, @cache)
   @fetch_and_place(edit server, plan) catch Damaged(_) {
     @cache.distrust()
     return @check_and_mend(edit server, plan)
   }
 
   // A complete kit's checksums have covered every byte. Any other's leave out what has holes.
-  if plan.kit.digest is none and not @cache.unchecked.is_empty() {
-    @check_and_mend(edit server, plan)
-  }
+  if plan.digest is none and not @cache.unchecked.is_empty() { @check_and_mend(edit server, plan) }
 }
 
 fn Office.check_and_mend(edit self, edit server: Client, plan: Plan) {
@@ -77,7 +73,7 @@ fn Office.fetch_and_place(edit self, edit server: Client, plan: Plan) {
 
 fn Office.report(self, edit server: Client, plan: Plan) {
   if not @out.has_in_place(plan) { fail Setback.moved }
-  if plan.kit.digest is some(digest) {
+  if plan.digest is some(digest) {
     server.report_assembled(plan.revision, digest)
     Console.print("revision {plan.revision} is complete")
   } else {
@@ -85,15 +81,4 @@ fn Office.report(self, edit server: Client, plan: Plan) {
     holes = plan.hole_count().with_noun("hole", "holes")
     Console.print("revision {plan.revision} is preloaded, with {holes}")
   }
-}
-
-fn is_folder_kit(edit server: Client, plan: Plan, out: Output) -> Bool {
-  if not plan.files.is_empty() { return true }
-  if plan.kit.has_steps() { return false }
-
-  // A plan with no lines at all is for a folder whose files are all hidden.
-  if plan.kit.digest is none or out.is_folder() { return true }
-
-  // An empty folder has the same plan as an empty file.
-  server.is_folder_kit()
 }

@@ -9,7 +9,7 @@ const head_start = 1s
 pub type WriteQueue { waiting: List<PlannedFile>, start: MonotonicTime }
 
 pub fn WriteQueue.new(plan: Plan, now: MonotonicTime) -> WriteQueue {
-  WriteQueue { waiting: plan.files.sorted_by(file => file.assembly.size()), start: now }
+  WriteQueue { waiting: plan.files_by_size(), start: now }
 }
 
 // Removes and returns the smallest file whose bytes have all come, unless it has to wait.
