@@ -5,12 +5,13 @@ import ./out_folder { OutFolder }
 import ./places
 import ./plans { Plan, PlannedFile }
 
-pub type Output {
-  path: Path,
-  missing_parent: io.Error? = none,
-  is_file: Bool = false,
-  folder: OutFolder? = none,
-}
+pub type Output { path: Path, state: OutputState }
+
+type OutputState =
+  | undecided                 // No plan has come yet.
+  | missing_parent(io.Error)  // The same, and the folder above the path didn't exist.
+  | file
+  | folder(OutFolder)
 
 // Fails if the path suits neither kind of kit. A folder kit would make any folders that are
 // missing.
@@ -19,16 +20,16 @@ pub fn Output.new(path: Path) -> Output {
   trial: Path = if io.stat(path)?.kind == :folder { "{path}/.rehearsal" } else { path }
   check_writable(trial) catch e {
     if e.reason is not :missing { fail e }
-    return Output { path, missing_parent: e }
+    return Output { path, state: :missing_parent(e) }
   }
 
-  Output { path }
+  Output { path, state: :undecided }
 }
 
 // A missing parent is probably a typo, unless the kit has turned out to be a folder. Call this
 // before waiting to connect again, since nobody may be watching by the time that a plan comes.
 pub fn Output.check_parent(self) {
-  if @missing_parent is some(failure) and not @was_usable() { fail failure }
+  if @state is :missing_parent(failure) { fail failure }
 }
 
 data Rehearsed {}
@@ -38,37 +39,60 @@ fn check_writable(path: Path) {
   io.save_with(path, _ => fail Rehearsed {}) catch Rehearsed(_) {}
 }
 
-pub fn Output.was_usable(self) -> Bool { @is_file or @is_folder() }
+pub fn Output.was_usable(self) -> Bool { @state is :file | :folder(_) }
 
-pub fn Output.is_folder(self) -> Bool { @folder is not none }
+pub fn Output.is_folder(self) -> Bool { @state is :folder(_) }
 
 // Does all that a plan calls for that needs none of its bytes.
 pub fn Output.prepare(edit self, plan: Plan, preloaded: Cache) {
   preloaded.places.check_apart()
   :folder(files) = plan.contents else return @prepare_file()
-  if @folder?.is_at(@path) != true {
-    @folder = OutFolder.open(places.target_of(@path), preloaded.places.cache())
+  if @has_folder_at_path() {
+    @folder().remove_unwanted(files)
+  } else {
+    @open_folder(files, preloaded)
   }
-
-  if edit @folder is some(folder) { folder.remove_unwanted(files) }
 }
 
 fn Output.prepare_file(edit self) {
   check_writable(@path) catch e {
-    if e.reason is not :missing or not @is_file { fail e }
-
-    // Its folder has gone. The program's limits only let it make that on the way to the path.
-    io.make_folders(@path)
-    io.remove(@path)
+    has_parent_gone = e.reason is :missing and @was_usable()
+    if not has_parent_gone { fail e }
+    make_folders_above(@path)
   }
 
-  (@is_file, @folder) = (true, none)
+  @state = :file
+}
+
+// package.stet only lets the program edit --out and what's inside it, so it can't ask for the
+// parent by name. But making --out itself as a folder also makes those above it. Removing that
+// last one then frees its name for the file.
+fn make_folders_above(out: Path) {
+  io.make_folders(out)
+  io.remove(out)
+}
+
+fn Output.has_folder_at_path(self) -> Bool { @state is :folder(folder) and folder.is_at(@path) }
+
+// Opens or makes the folder that the path names now, and clears it of what the plan doesn't want.
+fn Output.open_folder(edit self, files: [PlannedFile], preloaded: Cache) {
+  @state = :folder(OutFolder.open(places.target_of(@path), preloaded.places.cache()))
+  @folder().remove_unwanted(files)
+}
+
+fn Output.folder(self) -> edit OutFolder {
+  if edit @state is :folder(folder) { folder } else { panic("a folder's plan has been prepared") }
 }
 
 // Puts one of a folder kit's files in place, if it's whole.
 pub fn Output.place(edit self, plan: Plan, file: PlannedFile, preloaded: Cache) {
-  if @folder?.is_at(@path) != true { @prepare(plan, preloaded) }
-  if edit @folder is some(folder) { folder.place(file, preloaded) }
+  // The folder may have been moved or replaced since `prepare`.
+  if not @has_folder_at_path() {
+    preloaded.places.check_apart()
+    @open_folder(plan.files(), preloaded)
+  }
+
+  @folder().place(file, preloaded)
 }
 
 // Puts all that's whole in place. A file is left as it was unless its checksum is right.
@@ -81,8 +105,8 @@ pub fn Output.place_all(edit self, plan: Plan, preloaded: Cache) {
 
 // Whether all that's whole is still at the place that the path names.
 pub fn Output.has_in_place(self, plan: Plan) -> Bool {
-  folder = @folder
+  :folder(files) = plan.contents
     else return plan.digest is none or (io.stat(@path) is some(found) and found.kind is not :folder)
 
-  plan.files().all(file => file.digest is none or folder.has_in_place(file)) and folder.is_at(@path)
+  files.all(file => file.digest is none or @folder().has_in_place(file)) and @has_folder_at_path()
 }
