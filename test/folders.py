@@ -6,24 +6,23 @@ Each of those has SPANS marked spans, up to 5. LISTED_MIB sets the size of the f
 editors list at once.
 """
 import contextlib
-import datetime
 import hashlib
 import os
 import pathlib
-import select
 import socket
 import subprocess
 import time
 
-PORT = int(os.environ["PORT"])
+from helpers import (
+    MIB, NEVER, PORT, Editor, FolderEditor, files_in, running_office, running_server, sha256, sleep_until, timed,
+    timestamp, token,
+)
+
 VIDEO_MIB = int(os.environ.get("VIDEO_MIB", "256"))
 FILES = int(os.environ.get("FILES", "1000"))
 SPANS = int(os.environ.get("SPANS", "0"))
 LISTED_MIB = int(os.environ.get("LISTED_MIB", "1024"))
 LISTINGS = int(os.environ.get("LISTINGS", "16"))
-MIB = 1 << 20
-EDITOR_TOKEN, OFFICE_TOKEN = "ann-0123456789abcdef", "oslo-0123456789abcdef"
-NEVER = "9999-01-01T00:00:00Z"
 
 # README.md gives these commands.
 CHECKSUM_COMMAND = r"find . -type f | LC_ALL=C sort | xargs -r sha256sum | sed 's|  \./|  |' | sha256sum"
@@ -36,79 +35,6 @@ done)
 """
 
 
-def sha256(data):
-    return hashlib.sha256(data).hexdigest()
-
-
-class Editor:
-    """Makes a folder kit, and keeps track of its version and checksum."""
-
-    def __init__(self, kit, is_new=True):
-        self.socket = socket.create_connection(("127.0.0.1", PORT), timeout=300)
-        self.input = self.socket.makefile("r")
-        self.kit, self.version, self.digests = kit, 0, {}
-        self.ask(f"EDITOR {EDITOR_TOKEN}")
-        if is_new:
-            self.ask(f"FOLDER {kit}")
-
-    def ask(self, line, body=b""):
-        self.socket.sendall(line.encode() + b"\n" + body)
-        reply = self.input.readline()
-        assert reply.startswith("OK"), (line, reply)
-
-    def change(self, request, path, arguments="", body=b""):
-        self.ask(f"{request} {self.kit}/{path} {self.version} {arguments}", body)
-        self.version += 1
-
-    def add(self, path, text):
-        self.change("ADD", path)
-        self.change("EDIT", path, f"0 0 {len(text)}", text)
-        self.digests[path] = sha256(text)
-
-    def start_listing(self):
-        self.socket.sendall(f"LIST {self.kit}\n".encode())
-
-    def has_reply(self):
-        return bool(select.select([self.socket], [], [], 0)[0])
-
-    def read_listing(self):
-        heading = self.input.readline().strip()
-        return [heading] + [self.input.readline().strip() for _ in range(int(heading.split()[2]))]
-
-    def checksum(self):
-        return sha256("".join(f"{self.digests[path]}  {path}\n" for path in sorted(self.digests)).encode())
-
-    def approve(self):
-        self.ask(f"APPROVE {self.kit} {self.version} {self.checksum()}")
-        self.version += 1
-
-
-@contextlib.contextmanager
-def running(command, **env):
-    with subprocess.Popen(command, env=env, stdout=subprocess.PIPE, text=True) as process:
-        try:
-            yield process
-        finally:
-            process.kill()
-
-
-def running_office(kit, port=PORT):
-    """Its folder has the kit's name."""
-    options = ["--server", f"127.0.0.1:{port}", "--kit", kit, "--cache", "cache", "--out", kit]
-    return running([f"{os.environ['BIN']}/office"] + options, TOKEN=OFFICE_TOKEN)
-
-
-@contextlib.contextmanager
-def timed(label):
-    start = time.time()
-    yield
-    print(f"{label}: {time.time() - start:.2f} s", flush=True)
-
-
-def files_in(folder):
-    return sorted(str(path.relative_to(folder)) for path in pathlib.Path(folder).rglob("*") if path.is_file())
-
-
 def expect_complete(office, editor):
     assert office.wait(300) == 0
     printed = subprocess.check_output(CHECKSUM_COMMAND, shell=True, cwd=editor.kit, text=True)
@@ -117,7 +43,7 @@ def expect_complete(office, editor):
 
 def differences(folder):
     """The paths of the server's lines that don't match the folder."""
-    sign_in = f"exec 3<>/dev/tcp/127.0.0.1/{PORT}; echo 'EDITOR {EDITOR_TOKEN}' >&3; read -r ok <&3"
+    sign_in = f"exec 3<>/dev/tcp/127.0.0.1/{PORT}; echo 'EDITOR {token('ann')}' >&3; read -r ok <&3"
     done = subprocess.run(["bash", "-c", sign_in + COMPARE_COMMANDS], cwd=folder, capture_output=True, text=True)
     assert done.stderr == "" and done.returncode == (done.stdout != ""), done
     return [line.split()[3] for line in done.stdout.splitlines() if line.startswith("<")]
@@ -129,7 +55,7 @@ def bytes_moved(process):
 
 
 def large_video():
-    editor = Editor("video")
+    editor = FolderEditor("video")
     editor.add("video.mp4", os.urandom(MIB) * VIDEO_MIB)
     editor.add("news.txt", b"We buy Acme now")
     editor.add("acme.txt", b"Price $5m")
@@ -145,7 +71,7 @@ def large_video():
         moved = bytes_moved(office)
 
         releases = [time.time() + 2 * approval_time + wait for wait in [5, 8]]
-        first, second = (datetime.datetime.fromtimestamp(at, datetime.timezone.utc).isoformat() for at in releases)
+        first, second = map(timestamp, releases)
         editor.change("UNMARK", "news.txt", "7 11")
         editor.change("MARK", "news.txt", f"7 11 {first}")
         editor.change("UNHIDE", "acme.txt")
@@ -166,7 +92,7 @@ def large_video():
 
 def many_files():
     """The paths are as long as they may be, and all the files come out of hiding at once."""
-    editor = Editor("many")
+    editor = FolderEditor("many")
     paths = [f"{number % 50}/{number}".ljust(200, "x") for number in range(FILES - 2)] + ["-", "d/" * 99 + "ee"]
     with timed(f"add and hide {FILES} files"):
         for path in paths:
@@ -191,14 +117,13 @@ def many_files():
             expect_complete(office, editor)
 
     with timed("list them"):
-        editor.start_listing()
-        assert editor.read_listing()[1:] == [f"10 {editor.digests[path]} {path}" for path in sorted(paths)]
+        editor.send("LIST many")
+        assert editor.read_lines()[1:] == [f"10 {editor.digests[path]} {path}" for path in sorted(paths)]
     pathlib.Path("many/-").write_text("wrong word")
     assert differences("many") == ["-"]
 
     for path in paths:
-        editor.change("REMOVE", path)
-    editor.digests.clear()
+        editor.remove(path)
     editor.approve()
     with running_office("many") as office, timed("remove them"):
         expect_complete(office, editor)
@@ -207,32 +132,32 @@ def many_files():
 
 def long_listings():
     """An edit, a marking and a release all happen while editors wait for their listings."""
-    editor = Editor("long")
+    editor = FolderEditor("long")
     editor.add("news.txt", b"Hello press")
     editor.add("img/logo.svg", b"LOGO")
     editor.change("ADD", "Z")
     editor.change("ADD", "video.mp4")
     block, video = os.urandom(MIB), hashlib.sha256()
-    editor.socket.sendall(f"EDIT long/video.mp4 6 0 0 {LISTED_MIB * MIB}\n".encode())
+    editor.send(f"EDIT long/video.mp4 6 0 0 {LISTED_MIB * MIB}")
     for _ in range(LISTED_MIB):
         editor.socket.sendall(block)
         video.update(block)
-    assert editor.input.readline() == "OK 7\n"
+    assert editor.read_line() == "OK 7"
     editor.version = 7
 
-    listers = [Editor("long", is_new=False) for _ in range(LISTINGS)]
-    other = Editor("soon")
+    listers = [Editor() for _ in range(LISTINGS)]
+    other = FolderEditor("soon")
     other.add("news.txt", b"Acme")
     release = time.time() + 5
-    other.change("HIDE", "news.txt", datetime.datetime.fromtimestamp(release, datetime.timezone.utc).isoformat())
+    other.change("HIDE", "news.txt", timestamp(release))
     other.approve()
 
     with running_office("soon") as office:
         assert "revision 1" in office.stdout.readline()
-        time.sleep(max(release - 0.5 - time.time(), 0))
+        sleep_until(release - 0.5)
         start = time.time()
         for lister in listers:
-            lister.start_listing()
+            lister.send("LIST long")
         time.sleep(0.1)
         with timed(f"edit during {LISTINGS} listings"):
             editor.change("EDIT", "news.txt", "6 11 5", b"world")
@@ -243,7 +168,7 @@ def long_listings():
     assert not any(lister.has_reply() for lister in listers)
 
     for lister in listers:
-        heading, *lines = lister.read_listing()
+        heading, *lines = lister.read_lines()
         news = {"OK 7 4": b"Hello press", "OK 8 4": b"Hello world", "OK 9 4": b"Hello world"}[heading]
         assert lines == [
             f"0 {sha256(b'')} Z",
@@ -256,7 +181,7 @@ def long_listings():
 
 def reply_to_plan(lines):
     """Acts as the server for one connection, and returns what the office says after the plan."""
-    with socket.create_server(("127.0.0.1", 0)) as listener, running_office("odd", listener.getsockname()[1]):
+    with socket.create_server(("127.0.0.1", 0)) as listener, running_office("odd", port=listener.getsockname()[1]):
         listener.settimeout(60)
         connection, _ = listener.accept()
         connection.settimeout(60)
@@ -308,9 +233,7 @@ def hostile_plans():
 
 
 def main():
-    command = [os.environ["PROGRAM"], "--listen", f"127.0.0.1:{PORT}", "--data", "data"]
-    with running(command, EDITORS=f"ann:{EDITOR_TOKEN}", OFFICES=f"oslo:{OFFICE_TOKEN}") as server:
-        assert server.stdout.readline().startswith("listening")
+    with running_server():
         large_video()
         many_files()
         long_listings()

@@ -5,64 +5,25 @@ KIT_MIB sets the size of the large kit, and SPANS the number of holes in the oth
 """
 import concurrent.futures
 import contextlib
-import datetime
 import filecmp
 import hashlib
 import os
-import resource
 import socket
-import subprocess
 import time
 
-PORT = int(os.environ["PORT"])
+from helpers import MIB, NEVER, PORT, Busy, Client, Editor, running_office, running_server, sha256, timed, timestamp
+
 KIT_MIB = int(os.environ.get("KIT_MIB", "256"))
 SPANS = int(os.environ.get("SPANS", "500"))
-MIB = 1 << 20
 OFFICES = [f"office{number}" for number in range(200)]
 SMALL_SERVER_MEMORY, SMALL_SERVER_CONNECTIONS = "128M", 64
 
 
-def token(name):
-    return f"{name}-0123456789abcdef"
+class Office(Client):
+    """Speaks the protocol in place of the office's program."""
 
-
-class Busy(Exception):
-    pass
-
-
-class Client:
-    def __init__(self, role, name):
-        self.socket = socket.create_connection(("127.0.0.1", PORT), timeout=300)
-        self.input = self.socket.makefile("rb")
-        self.send(f"{role} {token(name)}")
-        words = self.read_words()
-        if words == ["ERR", "busy"]:
-            self.close()
-            raise Busy(name)
-        assert words == ["OK"], words
-
-    def close(self):
-        self.input.close()
-        self.socket.close()
-
-    def send(self, line, body=b""):
-        self.socket.sendall(line.encode() + b"\n" + body)
-
-    def read_words(self):
-        return self.input.readline().decode().split()
-
-    def ask(self, line, body=b""):
-        self.send(line, body)
-        return self.read_ok()
-
-    def read_ok(self):
-        words = self.read_words()
-        assert words[:1] == ["OK"], words
-        return words[1:]
-
-    def status(self, kit):
-        _, count = self.ask(f"STATUS {kit}")
-        return {name: state for state, _, name in (self.read_words() for _ in range(int(count)))}
+    def __init__(self, name):
+        super().__init__("OFFICE", name)
 
     def check(self, arguments):
         """Returns the last line of the reply to a CHECK."""
@@ -80,31 +41,11 @@ class Client:
         return frames, [self.read_words() for _ in range(int(words[2]))]
 
 
-def timestamp(seconds):
-    return datetime.datetime.fromtimestamp(seconds, datetime.timezone.utc).isoformat()
-
-
-def timed(label, work):
-    start = time.time()
-    result = work()
-    print(f"{label}: {time.time() - start:.2f} s", flush=True)
-    return result
-
-
 def wait_until(condition):
     deadline = time.time() + 300
     while not condition():
         assert time.time() < deadline
         time.sleep(0.05)
-
-
-def start_office(name):
-    return subprocess.Popen(
-        [f"{os.environ['BIN']}/office", "--server", f"127.0.0.1:{PORT}", "--kit", "large"]
-        + ["--cache", name, "--out", f"{name}.kit"],
-        env={"TOKEN": token(name)},
-        stdout=subprocess.PIPE,
-    )
 
 
 def flip_bytes(path, offsets):
@@ -121,11 +62,8 @@ def large_kit(editor, processes):
     def blocks():
         return (b"%08d" % number + filler for number in range(KIT_MIB))
 
-    def upload():
-        editor.send(f"EDIT large 0 0 0 {KIT_MIB * MIB}")
-        for block in blocks():
-            editor.socket.sendall(block)
-        editor.read_ok()
+    def start_office(name):
+        return processes.enter_context(running_office("large", name, out=f"{name}.kit"))
 
     secret = b"We buy Acme for $5bn."
     digest = hashlib.sha256()
@@ -135,17 +73,22 @@ def large_kit(editor, processes):
     span = f"{MIB + 100} {MIB + 100 + len(secret)}"
 
     editor.ask("CREATE large")
-    timed(f"upload {KIT_MIB} MiB", upload)
+    with timed(f"upload {KIT_MIB} MiB"):
+        editor.send(f"EDIT large 0 0 0 {KIT_MIB * MIB}")
+        for block in blocks():
+            editor.socket.sendall(block)
+        assert editor.read_line() == "OK 1"
     editor.ask(f"EDIT large 1 {MIB + 100} {MIB + 100} {len(secret)}", secret)
-    editor.ask(f"MARK large 2 {span} 9999-01-01T00:00:00Z")
+    editor.ask(f"MARK large 2 {span} {NEVER}")
     approval_start = time.time()
-    timed("approve", lambda: editor.ask(f"APPROVE large 3 {digest}"))
+    with timed("approve"):
+        editor.ask(f"APPROVE large 3 {digest}")
     approval_time = time.time() - approval_start
 
     real = OFFICES[:2]
     offices = [start_office(name) for name in real]
-    processes += offices
-    timed("preload", lambda: wait_until(lambda: all(editor.status("large")[n] == "READY" for n in real)))
+    with timed("preload"):
+        wait_until(lambda: all(editor.status("large")[n] == "READY" for n in real))
     assert all(os.path.getsize(f"{name}/large/bytes") == KIT_MIB * MIB for name in real)
 
     offices[0].kill()
@@ -153,8 +96,8 @@ def large_kit(editor, processes):
     caches = [f"{name}/large/bytes" for name in real]
     flip_bytes(caches[0], [0, KIT_MIB * MIB // 2 - 1, KIT_MIB * MIB // 2, KIT_MIB * MIB - 1])
     offices[0] = start_office(real[0])
-    processes.append(offices[0])
-    assert b"is preloaded" in timed("check and mend a cache", offices[0].stdout.readline)
+    with timed("check and mend a cache"):
+        assert "is preloaded" in offices[0].stdout.readline()
     assert filecmp.cmp(*caches, shallow=False)
 
     release = time.time() + 3 + 2 * approval_time
@@ -163,7 +106,7 @@ def large_kit(editor, processes):
     editor.ask(f"APPROVE large 6 {digest}")
 
     def wait_for_release(name):
-        office = Client("OFFICE", name)
+        office = Office(name)
         while (end := office.check(f"large 2 0 {KIT_MIB * MIB}")) == ["OK"]:
             pass
         assert end == ["ERR", "stale"], end
@@ -177,7 +120,8 @@ def large_kit(editor, processes):
     print(f"{len(delays)} offices got the release after {min(delays):.3f} to {max(delays):.3f} s")
     assert 0 <= min(delays) and max(delays) < 10  # Finishing the checks would take far longer.
 
-    assert timed("assemble", lambda: [office.wait(300) for office in offices]) == [0, 0]
+    with timed("assemble"):
+        assert [office.wait(300) for office in offices] == [0, 0]
     for name in real:
         with open(f"{name}.kit", "rb") as file:
             assert hashlib.file_digest(file, "sha256").hexdigest() == digest
@@ -187,30 +131,30 @@ def large_kit(editor, processes):
 def many_spans(editor):
     """Every other byte is withheld, and all the offices assemble the kit at once."""
     text = os.urandom(2 * SPANS)
-    digest = hashlib.sha256(text).hexdigest()
+    digest = sha256(text)
     editor.ask("CREATE spans")
     editor.ask(f"EDIT spans 0 0 0 {len(text)}", text)
-    marks = [f"MARK spans {n + 1} {2 * n} {2 * n + 1} 9999-01-01T00:00:00Z" for n in range(SPANS)]
-    timed(f"mark {SPANS} spans", lambda: [editor.ask(mark) for mark in marks])
+    with timed(f"mark {SPANS} spans"):
+        for n in range(SPANS):
+            editor.ask(f"MARK spans {n + 1} {2 * n} {2 * n + 1} {NEVER}")
     editor.ask(f"APPROVE spans {SPANS + 1} {digest}")
 
-    offices = [Client("OFFICE", name) for name in OFFICES]
+    offices = [Office(name) for name in OFFICES]
     for office in offices:
         office.send("SYNC spans 0 0")
         assert office.read_news()[0] == {0: text[1::2]}
         office.send(f"SYNC spans {SPANS} 1")
 
-    def finish():
+    editor.ask(f"UNMARK spans {SPANS + 2} 0 {len(text)}")
+    editor.ask(f"APPROVE spans {SPANS + 3} {digest}")
+    with timed("release and check"):
         for office in offices:
             frames, plan = office.read_news()
             held = text[1::2] + frames[SPANS]
             assert b"".join(held[int(at) :][: int(size)] for _, at, size in plan[:-1]) == text
             office.ask(f"DONE spans 2 {digest}")
-
-    editor.ask(f"UNMARK spans {SPANS + 2} 0 {len(text)}")
-    editor.ask(f"APPROVE spans {SPANS + 3} {digest}")
-    timed("release and check", finish)
-    assert set(timed("status", lambda: editor.status("spans")).values()) == {"COMPLETE"}
+    with timed("status"):
+        assert set(editor.status("spans").values()) == {"COMPLETE"}
 
 
 def connect_until_busy(name, use):
@@ -220,7 +164,7 @@ def connect_until_busy(name, use):
     def has_its_share():
         with contextlib.suppress(Busy):
             for _ in range(SMALL_SERVER_CONNECTIONS):
-                connections.append(Client("OFFICE", name))
+                connections.append(Office(name))
                 use(connections[-1])
         return len(connections) >= SMALL_SERVER_CONNECTIONS // 2
 
@@ -233,7 +177,7 @@ def greedy_office(editor):
     editor.ask("CREATE small")
     editor.ask("EDIT small 0 0 0 4", b"news")
     editor.ask("MARK small 1 0 4 9998-01-01T00:00:00Z")
-    editor.ask(f"APPROVE small 2 {hashlib.sha256(b'news').hexdigest()}")
+    editor.ask(f"APPROVE small 2 {sha256(b'news')}")
 
     uses = [
         lambda office: office.send("SYNC small 0 1"),  # It waits for news.
@@ -243,8 +187,8 @@ def greedy_office(editor):
     ]
     for version, use in enumerate(uses, start=3):
         held = connect_until_busy(OFFICES[0], use)
-        others = [Client("EDITOR", "ann")] + [Client("OFFICE", name) for name in OFFICES[1:20]]
-        others[0].ask(f"MARK small {version} 0 4 9999-01-01T00:00:00Z")
+        others = [Editor()] + [Office(name) for name in OFFICES[1:20]]
+        others[0].ask(f"MARK small {version} 0 4 {NEVER}")
         for client in others + held:
             client.close()
 
@@ -253,7 +197,7 @@ def connect_until_refused(name):
     connections = []
     with contextlib.suppress(Busy):
         while True:
-            connections.append(Client("OFFICE", name))
+            connections.append(Office(name))
     return connections
 
 
@@ -261,7 +205,7 @@ def postpone(editor):
     version, count = editor.ask("OUTLINE small")
     for _ in range(int(count)):
         editor.read_words()
-    editor.ask(f"MARK small {version} 0 4 9999-01-01T00:00:00Z")
+    editor.ask(f"MARK small {version} 0 4 {NEVER}")
 
 
 def expect_others_get_in(greedy, modest, stranger_count=0):
@@ -270,42 +214,14 @@ def expect_others_get_in(greedy, modest, stranger_count=0):
     held += [socket.create_connection(("127.0.0.1", PORT)) for _ in range(stranger_count)]
     if stranger_count > 0:
         time.sleep(6)  # They have 5 s to sign in.
-    held.append(Client("EDITOR", "ann"))
+    held.append(Editor())
     postpone(held[-1])
     for name in modest:
-        held.append(Client("OFFICE", name))
+        held.append(Office(name))
         held[-1].send("SYNC small 0 0")
         assert held[-1].read_news() == ({}, [["HOLE"]])
     for client in held:
         client.close()
-
-
-@contextlib.contextmanager
-def running_server(offices=OFFICES, max_files=None, **settings):
-    """Gives a list of processes, which are all ended with the server."""
-
-    def limit_files():
-        resource.setrlimit(resource.RLIMIT_NOFILE, (max_files, max_files))
-
-    server = subprocess.Popen(
-        [os.environ["PROGRAM"], "--listen", f"127.0.0.1:{PORT}", "--data", "data"],
-        env={
-            "EDITORS": f"ann:{token('ann')}",
-            "OFFICES": ",".join(f"{name}:{token(name)}" for name in offices),
-            **settings,
-        },
-        preexec_fn=limit_files if max_files else None,
-        stdout=subprocess.PIPE,
-    )
-    processes = [server]
-    try:
-        assert server.stdout.readline().startswith(b"listening")
-        yield processes
-        server.terminate()
-        assert server.wait(10) == 0
-    finally:
-        for process in processes:
-            process.kill()
 
 
 def any_number_of_greedy_offices():
@@ -319,12 +235,12 @@ def any_number_of_greedy_offices():
 
 
 def main():
-    with running_server() as processes:
-        large_kit(Client("EDITOR", "ann"), processes)
-        many_spans(Client("EDITOR", "ann"))
+    with running_server(OFFICES), contextlib.ExitStack() as processes:
+        large_kit(Editor(), processes)
+        many_spans(Editor())
 
-    with running_server(STET_MEMORY=SMALL_SERVER_MEMORY):
-        greedy_office(Client("EDITOR", "ann"))
+    with running_server(OFFICES, STET_MEMORY=SMALL_SERVER_MEMORY):
+        greedy_office(Editor())
 
     for stranger_count in [0, 500]:
         with running_server(["oslo", "lima", "pune"], max_files=1024):
