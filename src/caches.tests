@@ -1,8 +1,8 @@
 // The office's program, when its cache may not hold the kit's bytes.
 import server/scenarios { host, HostProcess, kill, main_host, move_clock, start, wait }
 import ./clients {
-  approve, ask, downloaded_during, number_at, send, sign_in_editor, start_office, ten_oclock,
-  traffic_during, with_server,
+  approve, ask, downloaded_during, make_kit, MarkedText, number_at, send, start_office, ten_oclock,
+  traffic_during, with_kit,
 }
 import ./uploads
 
@@ -11,14 +11,8 @@ with scenarios
 const rehearsal: Str = "Test 1 XXXX test"
 const launch: Str = "We buy Acme today."
 
-// Leaves "kit" approved and at version 3, with bytes 7 to 11 withheld until ten o'clock.
-fn make_kit(text: Str) {
-  sign_in_editor("ann")
-  expect ask("ann", "CREATE kit") == "OK 0"
-  expect send("ann", "EDIT kit 0 0 0 {text.size}\n{text}") == "OK 1\n"
-  expect ask("ann", "MARK kit 1 7 11 {ten_oclock}") == "OK 2"
-  approve(2, text)
-}
+// Its kit is at version 3.
+fn marked(text: Str) -> MarkedText { MarkedText { text, markings: [(7, 11, ten_oclock)] } }
 
 fn preload() -> HostProcess {
   office = start_office("oslo")
@@ -49,13 +43,12 @@ fn expect_release_sends_only_the_secret(office: HostProcess, edition: Str) {
 }
 
 test "an office replaces a rehearsal's bytes before the release, even if it kept running" {
-  with_server(() => {
-    make_kit(rehearsal)
+  with_kit(marked(rehearsal), () => {
     var office = preload()
     is_stopped = each(true, false)
     if is_stopped { office.signal(:kill) }
     wipe_server()
-    make_kit(launch)
+    make_kit(marked(launch))
     if is_stopped { office = start_office("oslo") }
 
     expect_ready_soon()
@@ -64,8 +57,7 @@ test "an office replaces a rehearsal's bytes before the release, even if it kept
 }
 
 test "an office mends a changed byte before the release" {
-  with_server(() => {
-    make_kit(launch)
+  with_kit(marked(launch), () => {
     preload().signal(:kill)
     host("oslo").write_file("cache/kit/bytes", "We bux  today.")
 
@@ -76,8 +68,7 @@ test "an office mends a changed byte before the release" {
 }
 
 test "a sound cache isn't downloaded again" {
-  with_server(() => {
-    make_kit(launch)
+  with_kit(marked(launch), () => {
     expect downloaded_during(() => preload().signal(:kill)) == "We buy  today."
     expect downloaded_during(() => preload().signal(:kill)) == ""
     expect_release_sends_only_the_secret(preload(), launch)
@@ -114,8 +105,7 @@ test "whatever an office's cache holds, it only reports right bytes, and has the
   damages: Damages,
   is_edited: Bool,
 ) {
-  with_server(() => {
-    make_kit(launch)
+  with_kit(marked(launch), () => {
     preload().signal(:kill)
     for damage in damages { damage_cache(damage) }
 
@@ -133,8 +123,7 @@ test "whatever an office's cache holds, it only reports right bytes, and has the
 }
 
 test "an office takes back its earlier report before it fetches the right bytes" {
-  with_server(() => {
-    make_kit(launch)
+  with_kit(marked(launch), () => {
     preload().signal(:kill)
     damage_cache(:shift)
     requests = traffic_during(() => _ = preload()).filter(text => text.contains(" kit "))
@@ -152,9 +141,8 @@ test "an office takes back its earlier report before it fetches the right bytes"
 }
 
 test "an office only fetches the part of a large cache that's wrong" {
-  with_server(() => {
-    filler = "x".repeat(uploads.chunk_size)
-    make_kit("{launch}{filler}")
+  filler = "x".repeat(uploads.chunk_size)
+  with_kit(marked("{launch}{filler}"), () => {
     preload().signal(:kill)
     host("oslo").write_file("cache/kit/bytes", "We buy  today.{filler[1..]}?")
     expect downloaded_during(() => preload().signal(:kill)) == "x".repeat(14)
@@ -163,8 +151,7 @@ test "an office only fetches the part of a large cache that's wrong" {
 }
 
 test "damage while the office's program runs is mended at the release" {
-  with_server(() => {
-    make_kit(launch)
+  with_kit(marked(launch), () => {
     office = preload()
     damage_cache(:shift)
     move_clock(1h)
@@ -189,8 +176,7 @@ fn interrupt_check(steps: fn()) -> HostProcess {
 }
 
 test "a release doesn't wait for the check" {
-  with_server(() => {
-    make_kit(launch)
+  with_kit(marked(launch), () => {
     preload().signal(:kill)
     traffic = traffic_during(() => {
       expect interrupt_check(() => move_clock(1h)).wait_for_exit(10s) == 0
@@ -202,8 +188,7 @@ test "a release doesn't wait for the check" {
 }
 
 test "a check that an approval interrupts is still finished" {
-  with_server(() => {
-    make_kit(launch)
+  with_kit(marked(launch), () => {
     preload().signal(:kill)
     damage_cache(:change(5, 'x'))
     traffic = traffic_during(() => {

@@ -77,12 +77,16 @@ pub fn approve(version: Int, text: Str) {
   expect ask("ann", "APPROVE kit {version} {digest(text)}").starts_with("OK {version + 1} ")
 }
 
-// Runs a scene in which the editor on the connection "ann" has uploaded version 1 of "kit".
+// Signs in an editor on the connection "ann", who uploads version 1 of the plain kit "kit".
+pub fn make_draft(text: Str) {
+  sign_in_editor("ann")
+  expect ask("ann", "CREATE kit") == "OK 0"
+  expect send("ann", "EDIT kit 0 0 0 {text.size}\n{text}") == "OK 1\n"
+}
+
 pub fn with_draft(text: Str, scene: fn()) {
   with_server(() => {
-    sign_in_editor("ann")
-    expect ask("ann", "CREATE kit") == "OK 0"
-    expect send("ann", "EDIT kit 0 0 0 {text.size}\n{text}") == "OK 1\n"
+    make_draft(text)
     scene()
   })
 }
@@ -97,13 +101,29 @@ pub const ten_oclock: Str = "2027-03-01T10:00:00Z"
 pub const noon: Str = "2027-03-01T12:00:00Z"
 pub const evening: Str = "2027-03-01T18:00:00Z"
 
-// Runs a scene in which "kit" is approved and at version 4, and the office "oslo" has signed in.
-// "Acme" is withheld until ten o'clock, and "$5bn" until noon.
-pub fn with_kit(scene: fn()) {
-  with_draft("We buy Acme for $5bn.", () => {
-    expect ask("ann", "MARK kit 1 7 11 {ten_oclock}") == "OK 2"
-    expect ask("ann", "MARK kit 2 16 20 {noon}") == "OK 3"
-    approve(3, "We buy Acme for $5bn.")
+// Each marking has its span and its time.
+pub data MarkedText { text: Text, markings: List<(Int, Int, Text)> }
+
+// Leaves "kit" approved. Its version is two more than the number of markings.
+pub fn make_kit(kit: MarkedText) {
+  make_draft(kit.text)
+  for i, (from, to, release) in kit.markings {
+    expect ask("ann", "MARK kit {i + 1} {from} {to} {release}") == "OK {i + 2}"
+  }
+
+  approve(kit.markings.size + 1, kit.text)
+}
+
+const takeover: MarkedText = MarkedText {
+  text: "We buy Acme for $5bn.",
+  markings: [(7, 11, ten_oclock), (16, 20, noon)],
+}
+
+// Runs a scene in which "kit" is approved, and the office "oslo" has signed in. The usual kit is at
+// version 4, with "Acme" withheld until ten o'clock, and "$5bn" until noon.
+pub fn with_kit(kit: MarkedText = takeover, scene: fn()) {
+  with_server(() => {
+    make_kit(kit)
     sign_in_office("oslo")
     scene()
   })

@@ -1,7 +1,8 @@
 // Inside `simulate`, the server is killed, loses power or has its disk fail at each step in turn.
-import server/scenarios { host, move_clock, set_disk_fault, wait }
+import server/scenarios { host, set_disk_fault, wait }
 import ./clients {
-  ask, digest, frame, noon, receive, send, sign_in_editor, sign_in_office, start_office, with_kit,
+  ask, digest, frame, noon, pass, receive, send, sign_in_editor, sign_in_office, start_office,
+  with_kit,
 }
 
 with scenarios
@@ -31,8 +32,7 @@ test "whatever fails, a confirmed edit and its approval are kept, with their byt
 test "whatever fails, a confirmed postponement is honored" {
   with_kit(() => {
     reply = simulate(() => ask("ann", "MARK kit 4 7 11 {noon}"))
-    move_clock(2h)
-    wait(2s)
+    pass(2h)
     sign_in_office("lima")
     if reply == "OK 5" {
       expect send("lima", "SYNC kit 13 0\n").starts_with("PLAN 1 5\n")
@@ -44,10 +44,7 @@ test "whatever fails during a release, the office ends up with the edition" {
   with_kit(() => {
     office = start_office("oslo")
     wait(1s)
-    simulate(() => {
-      move_clock(4h)
-      wait(2s)
-    })
+    simulate(() => pass(4h))
 
     // The office's own machine may have failed, and then someone runs it again.
     office.signal(:kill)
@@ -63,8 +60,7 @@ test "a release that can't be saved waits until it can" {
   with_kit(() => {
     expect send("oslo", "SYNC kit 13 1\n") == ""
     set_disk_fault(:full)
-    move_clock(4h)
-    wait(2s)
+    pass(4h)
     expect receive("oslo") == ""
 
     set_disk_fault(:ok)

@@ -1,6 +1,8 @@
 // Takes two kits that differ only in their secrets through the same edits, on the real server.
-import server/scenarios { host, move_clock, power_loss, start, wait }
-import ./clients { ask, digest, send, sign_in_editor, sign_in_office, start_office, with_server }
+import server/scenarios { host, move_clock, power_loss, start }
+import ./clients {
+  ask, digest, pass, send, sign_in_editor, sign_in_office, start_office, with_server,
+}
 
 with scenarios
 
@@ -149,10 +151,7 @@ fn run_history(events: [Event]) {
           twin.apply(editor, change)
           if event is :change_and_approve(_) { twin.apply(editor, :approve) }
         }
-        :pass_an_hour => {
-          move_clock(1h)
-          wait(2s)
-        }
+        :pass_an_hour => pass(1h)
         :lose_power => {
           power_loss()
           start([])

@@ -1,4 +1,5 @@
 import sha256
+import ./hours { hour }
 import ./pieces { UploadId }
 
 // In these tests, an upload's id is its position in `uploads`.
@@ -11,8 +12,6 @@ fn Desk.write(edit self, from: Size, to: Size, text: Str) {
   @uploads.push(text)
   @kit.replace(@span(from, to), added)
 }
-
-fn hour(number: Int) -> Moment { Moment.epoch() + 1h * number }
 
 fn Desk.mark(edit self, from: Size, to: Size, until: Int) {
   @kit.mark(@span(from, to), hour(until), @now)

@@ -1,4 +1,5 @@
 // Compares a Kit, and an office that follows its instructions, with a model that tracks each byte.
+import ./hours { hour }
 import ./kit { Kit, Span }
 import ./paths { FilePath }
 import ./pieces { Extent, UploadId }
@@ -171,8 +172,6 @@ type Action =
   | download
 
 type Actions = List<Action> where it.size <= 40
-
-fn hour(number: Int) -> Moment { Moment.epoch() + 1h * number }
 
 fn span_of(kit: Kit, model: Model, at: u8, length: Small) -> Span {
   size = model.draft().size

@@ -1,43 +1,35 @@
 // What a marking does to approved secrets that the draft has deleted.
-import server/scenarios { kill, move_clock, power_loss, start, wait }
+import server/scenarios { kill, power_loss, start }
 import ./clients {
-  approve, ask, frame, noon, send, sign_in_editor, sign_in_office, ten_oclock, with_draft,
+  approve, ask, frame, MarkedText, noon, pass, send, sign_in_editor, sign_in_office, ten_oclock,
+  with_kit,
 }
 
 with scenarios
 
-// The kit is at version 3.
-fn with_one_secret(scene: fn()) {
-  with_draft("We buy Acme now", () => {
-    expect ask("ann", "MARK kit 1 7 11 {ten_oclock}") == "OK 2"
-    approve(2, "We buy Acme now")
-    scene()
-  })
+// Its kit is at version 3.
+const one_secret: MarkedText = MarkedText {
+  text: "We buy Acme now",
+  markings: [(7, 11, ten_oclock)],
 }
 
-// The kit is at version 4.
-fn with_two_secrets(scene: fn()) {
-  with_draft("We buy Acme for $5m", () => {
-    expect ask("ann", "MARK kit 1 7 11 {ten_oclock}") == "OK 2"
-    expect ask("ann", "MARK kit 2 16 19 {ten_oclock}") == "OK 3"
-    approve(3, "We buy Acme for $5m")
-    scene()
-  })
+// Its kit is at version 4.
+const two_secrets: MarkedText = MarkedText {
+  text: "We buy Acme for $5m",
+  markings: [(7, 11, ten_oclock), (16, 19, ten_oclock)],
 }
 
 // What a new office is sent between ten o'clock and noon.
 fn news_at_eleven() -> Text {
-  move_clock(2h)
-  wait(2s)
-  sign_in_office("oslo")
-  ask("oslo", "SYNC kit 0 0")
+  pass(2h)
+  sign_in_office("lima")
+  ask("lima", "SYNC kit 0 0")
 }
 
 fn expect_acme_waits_until_noon() {
   expect news_at_eleven() == frame(0, "We buy  now") + "PLAN 1 3\nCOPY 0 7\nHOLE\nCOPY 7 4"
-  move_clock(1h)
-  wait(2s)
-  expect ask("oslo", "SYNC kit 11 1").starts_with(frame(11, "Acme") + "PLAN 2 4\n")
+  pass(1h)
+  expect ask("lima", "SYNC kit 11 1").starts_with(frame(11, "Acme") + "PLAN 2 4\n")
 }
 
 fn expect_only_acme_goes_out(revision: Int) {
@@ -46,7 +38,7 @@ fn expect_only_acme_goes_out(revision: Int) {
 }
 
 test "a secret that's cut, typed elsewhere and postponed is held back" {
-  with_one_secret(() => {
+  with_kit(one_secret, () => {
     expect ask("ann", "EDIT kit 3 7 11 0") == "OK 4"
     expect send("ann", "EDIT kit 4 0 0 4\nAcme") == "OK 5\n"
     expect ask("ann", "MARK kit 5 0 4 {noon}") == "OK 6"
@@ -55,7 +47,7 @@ test "a secret that's cut, typed elsewhere and postponed is held back" {
 }
 
 test "a secret that's cut after its copy was postponed is held back, even across a crash" {
-  with_one_secret(() => {
+  with_kit(one_secret, () => {
     expect send("ann", "EDIT kit 3 0 0 4\nAcme") == "OK 4\n"
     expect ask("ann", "MARK kit 4 0 4 {noon}") == "OK 5"
     if each(false, true) {
@@ -70,7 +62,7 @@ test "a secret that's cut after its copy was postponed is held back, even across
 }
 
 test "postponing every hole that's left holds back a deleted secret too" {
-  with_two_secrets(() => {
+  with_kit(two_secrets, () => {
     expect ask("ann", "EDIT kit 4 7 11 0") == "OK 5"
     expect ask("ann", "MARK kit 5 12 15 {noon}") == "OK 6"
     expect news_at_eleven() == frame(0, "We buy  for ") + "PLAN 1 4\nCOPY 0 7\nHOLE\nCOPY 7 5\nHOLE"
@@ -78,14 +70,14 @@ test "postponing every hole that's left holds back a deleted secret too" {
 }
 
 test "a secret that isn't deleted is only postponed by marking it" {
-  with_two_secrets(() => {
+  with_kit(two_secrets, () => {
     expect ask("ann", "MARK kit 4 16 19 {noon}") == "OK 5"
     expect_only_acme_goes_out(2)
   })
 }
 
 test "a marking that's refused delays nothing" {
-  with_one_secret(() => {
+  with_kit(one_secret, () => {
     expect ask("ann", "EDIT kit 3 7 11 0") == "OK 4"
     expect ask("ann", "MARK kit 4 6 8 {noon}") == "ERR public"
     expect news_at_eleven() == frame(0, "We buy  nowAcme") + """
@@ -99,7 +91,7 @@ test "a marking that's refused delays nothing" {
 }
 
 test "a marking from before the last approval doesn't hold back a deleted secret" {
-  with_two_secrets(() => {
+  with_kit(two_secrets, () => {
     expect ask("ann", "MARK kit 4 16 19 {noon}") == "OK 5"
     approve(5, "We buy Acme for $5m")
     expect ask("ann", "EDIT kit 6 7 11 0") == "OK 7"

@@ -1,15 +1,10 @@
 import tasks
-import server/scenarios { move_clock, power_loss, start, wait }
-import ./clients { approve, ask, digest, send, sign_in_editor, sign_in_office, with_kit }
+import server/scenarios { power_loss, start }
+import ./clients { approve, ask, digest, pass, send, sign_in_editor, sign_in_office, with_kit }
 
 with scenarios
 
 const edition: Str = "We buy Acme for $5bn."
-
-fn release_everything() {
-  move_clock(4h)
-  wait(2s)
-}
 
 test "the status follows each office through the preload, a late edit and the release" {
   with_kit(() => {
@@ -22,7 +17,7 @@ test "the status follows each office through the preload, a late edit and the re
     approve(5, "I buy Acme for $5bn.")
     expect ask("ann", "STATUS kit") == "OK 2 2\nBEHIND 12 lima\nBEHIND 1 oslo"
 
-    release_everything()
+    pass(4h)
     expect ask("ann", "STATUS kit") == "OK 3 2\nBEHIND 20 lima\nBEHIND 9 oslo"
     expect ask("oslo", "DONE kit 3 {digest(edition)}") == "ERR mismatch"
     expect ask("oslo", "DONE kit 2 {digest("I buy Acme for $5bn.")}") == "ERR stale"
@@ -41,7 +36,7 @@ test "an office can't test a guess at a secret" {
 
 test "an office is no longer complete after a correction, even one that only deletes" {
   with_kit(() => {
-    release_everything()
+    pass(4h)
     expect ask("oslo", "DONE kit 2 {digest(edition)}") == "OK"
     expect ask("ann", "EDIT kit 4 11 20 0") == "OK 5"
     expect ask("ann", "STATUS kit").ends_with("COMPLETE 0 oslo")
@@ -52,7 +47,7 @@ test "an office is no longer complete after a correction, even one that only del
 
 test "an office that starts over is no longer complete" {
   with_kit(() => {
-    release_everything()
+    pass(4h)
     expect ask("oslo", "DONE kit 2 {digest(edition)}") == "OK"
     expect ask("oslo", "HAVE kit 21") == "OK"
     expect ask("ann", "STATUS kit").ends_with("COMPLETE 0 oslo")
@@ -64,7 +59,7 @@ test "an office that starts over is no longer complete" {
 test "offices that finish at once are all recorded, and stay so after a power failure" {
   with_kit(() => {
     sign_in_office("lima")
-    release_everything()
+    pass(4h)
     replies = simulate(
       only: [],
       () => tasks.map(["oslo", "lima"], office => ask(office, "DONE kit 2 {digest(edition)}")),

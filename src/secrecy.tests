@@ -1,7 +1,7 @@
 // Two kits that differ only in their secrets have to look the same, byte for byte.
-import server/scenarios { checkpoint, move_clock, wait }
+import server/scenarios { checkpoint }
 import ./clients {
-  ask, digest, noon, send, sign_in_editor, sign_in_office, ten_oclock, with_server,
+  ask, digest, noon, pass, send, sign_in_editor, sign_in_office, ten_oclock, with_server,
 }
 import ./uploads { chunk_size }
 
@@ -59,14 +59,12 @@ test "until its release, nothing that's sent depends on a secret's bytes, length
     prepare("long", "Acme".repeat(chunk_size / 4 + 1), 3)
     expect transcript("short") == transcript("long")
 
-    move_clock(1h)
-    wait(2s)
+    pass(1h)
     at_ten = transcript("short")
     expect at_ten.any(reply => reply.contains("leftright"))
     expect at_ten == transcript("long")
 
-    move_clock(2h)
-    wait(2s)
+    pass(2h)
     expect transcript("long").any(reply => reply.contains("Acme"))
     expect since.places_reached("Acme").is_empty()
   })

@@ -1,9 +1,8 @@
 // These tests break each rule on purpose. No request does, so nothing else would notice if one were
 // weakened.
+import ./hours { hour }
 import ./kit { Span }
 import ./pieces { Extent }
-
-fn hour(number: Int) -> Moment { Moment.epoch() + 1h * number }
 
 // It's at revision 1, and its one byte is withheld if it's approved before hour 1.
 fn kit_approved_at(number: Int) -> Kit {
