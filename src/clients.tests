@@ -1,8 +1,6 @@
 // Helpers for the scenes, which run the real main on a simulated network, disk and clock.
 import codec
-import net
 import sha256
-import tasks
 import server/scenarios { host, HostProcess, move_clock, wait, write_bytes }
 import ./main
 import ./office/main as office
@@ -16,37 +14,12 @@ const settings: List<Str> = [
   "data",
 ]
 
-pub fn with_server(scene: fn()) {
+// `run_program` is given the name of each program that the scene starts beside the server.
+pub fn with_programs(run_program: concurrent fn(Str) -> u8, scene: fn()) {
   scenarios.run(main.main, settings: settings, other_programs: run_program, scene)
 }
 
-fn run_program(name: Str) -> u8 {
-  if name == "link" { run_link() } else { office.main() }
-}
-
-pub const link_rate = 400_000  // Bytes a second.
-
-// Passes one connection at a time to the server, slowly. It prints how many of each chunk's bytes
-// are `~`, since `traffic_during` cuts large frames short.
-fn run_link() -> u8 {
-  listener = net.listen("0.0.0.0", 8090) catch _ { return 1 }
-  while listener.next_client() is :ok(client) {
-    server = net.connect("server", 8090) catch _ { return 1 }
-    tasks.cancel_when(() => relay(server, client), () => relay(client, server))
-  }
-
-  0
-}
-
-fn relay(from: net.Conn, to: net.Conn) {
-  {
-    while from.next() is some(bytes) {
-      _ = tasks.sleep(1s * bytes.size / link_rate)
-      Console.print("{bytes.count(byte => byte == '~')}")
-      to.add(bytes)
-    }
-  } catch _ {}
-}
+pub fn with_server(scene: fn()) { with_programs(_ => office.main(), scene) }
 
 // Sends text on the named connection, which stays open, and returns what arrives within a second.
 pub fn send(connection: Str, text: Str) -> Text {
@@ -175,15 +148,18 @@ pub fn add_file(path: Str, text: Str) {
   change(["ADD kit/{path} #", "EDIT kit/{path} # 0 0 {text.size}\n{text}"])
 }
 
-// Runs a scene in which "kit" is an unapproved folder kit at version 5, with "Acme" marked until
-// ten.
+// Leaves "kit" as an unapproved folder kit at version 5, with "Acme" marked until ten.
+fn make_folder_draft() {
+  sign_in_editor("ann")
+  expect ask("ann", "FOLDER kit") == "OK 0"
+  add_file("news.txt", "We buy Acme now")
+  change(["MARK kit/news.txt # 7 11 {ten_oclock}"])
+  add_file("img/logo.svg", "LOGO")
+}
+
 pub fn with_folder_draft(scene: fn()) {
   with_server(() => {
-    sign_in_editor("ann")
-    expect ask("ann", "FOLDER kit") == "OK 0"
-    add_file("news.txt", "We buy Acme now")
-    change(["MARK kit/news.txt # 7 11 {ten_oclock}"])
-    add_file("img/logo.svg", "LOGO")
+    make_folder_draft()
     scene()
   })
 }
@@ -192,15 +168,21 @@ pub const logo: (Text, Text) = ("img/logo.svg", "LOGO")
 pub const news: (Text, Text) = ("news.txt", "We buy Acme now")
 pub const acme: (Text, Text) = ("acme.txt", "Price $5m")
 
-// The same kit, approved with these files too, which are hidden until noon. "oslo" has signed in.
-pub fn with_folder(hidden: [(Text, Text)], scene: fn()) {
-  with_folder_draft(() => {
-    for (path, text) in hidden {
-      add_file(path, text)
-      change(["HIDE kit/{path} # {noon}"])
-    }
+// The same kit, approved with these files too, which are hidden until noon.
+pub fn make_folder(hidden: [(Text, Text)]) {
+  make_folder_draft()
+  for (path, text) in hidden {
+    add_file(path, text)
+    change(["HIDE kit/{path} # {noon}"])
+  }
 
-    change(["APPROVE kit # {folder_digest(copy hidden + [logo, news])}"])
+  change(["APPROVE kit # {folder_digest(copy hidden + [logo, news])}"])
+}
+
+// Runs a scene with that kit, in which the office "oslo" has signed in.
+pub fn with_folder(hidden: [(Text, Text)], scene: fn()) {
+  with_server(() => {
+    make_folder(hidden)
     sign_in_office("oslo")
     scene()
   })

@@ -1,22 +1,56 @@
 // The office's program on a slow link, when some files take long to download.
+import net
+import tasks
 import server/scenarios { host, HostProcess, move_clock, wait }
 import ./clients {
-  add_file, approve, change, delivered, downloaded_during, folder_digest, link_rate, logo, news,
-  number_at, run_office, standing, start_office, ten_oclock, with_draft, with_folder,
+  add_file, approve, change, delivered, downloaded_during, folder_digest, logo, make_draft,
+  make_folder, news, number_at, run_office, standing, start_office, ten_oclock, with_programs,
 }
+import ./office/main as office_program
 import ./office_paths { befall, Mishap }
 
 with scenarios
 
-fn start_link() -> HostProcess {
-  link = host("link").start_command("", program: "link")
-  wait(1s)
-  link
+const link_rate = 400_000  // Bytes a second.
+
+// Passes one connection at a time to the server, slowly. It prints how many of each chunk's bytes
+// are `~`, since `traffic_during` cuts large frames short.
+fn run_link() -> u8 {
+  listener = net.listen("0.0.0.0", 8090) catch _ { return 1 }
+  while listener.next_client() is :ok(client) {
+    server = net.connect("server", 8090) catch _ { return 1 }
+    tasks.cancel_when(() => relay(server, client), () => relay(client, server))
+  }
+
+  0
+}
+
+fn relay(from: net.Conn, to: net.Conn) {
+  {
+    while from.next() is some(bytes) {
+      _ = tasks.sleep(1s * bytes.size / link_rate)
+      Console.print("{bytes.count(byte => byte == '~')}")
+      to.add(bytes)
+    }
+  } catch _ {}
+}
+
+fn run_program(name: Str) -> u8 {
+  if name == "link" { run_link() } else { office_program.main() }
+}
+
+// Runs a scene in which an office can also reach the server through the machine "link".
+fn with_link(scene: fn(HostProcess)) {
+  with_programs(run_program, () => {
+    link = host("link").start_command("", program: "link")
+    wait(1s)
+    scene(link)
+  })
 }
 
 fn with_slow_office(scene: fn(HostProcess, HostProcess)) {
-  with_folder([], () => {
-    link = start_link()
+  with_link(link => {
+    make_folder([])
     office = start_office("oslo", out: "out", server: "link")
     wait(2s)
     scene(office, link)
@@ -114,9 +148,9 @@ test "the news doesn't wait for a video that has to be fetched again" {
 }
 
 test "a plain kit isn't written if it was pulled back while it downloaded" {
-  with_draft("Acme{video()}", () => {
+  with_link(link => {
+    make_draft("Acme{video()}")
     approve(1, "Acme{video()}")
-    link = start_link()
     _ = start_office("oslo", server: "link")
     wait(2s)
     change(["EDIT kit # 0 4 4\nAcme", "MARK kit # 0 4 {ten_oclock}"])
