@@ -128,14 +128,6 @@ proof fn around(pieces: [Piece], at: Int) {
   claim edition_bytes(pieces[at..]) == pieces[at].edition_bytes() + edition_bytes(pieces[at + 1..])
 }
 
-pub proof fn withheld_or_published(pieces: [Piece]) {
-  claim every byte in edition_bytes(pieces) {
-    (byte.address is none) != (byte.withheld_until is none)
-  }
-
-  if pieces.size > 0 { withheld_or_published(pieces[..pieces.size - 1]) }
-}
-
 pub proof fn same_edition(a: [Piece], b: [Piece]) {
   require a.size == b.size
   require every i in 0..a.size { a[i].extent == b[i].extent and a[i].status == b[i].status }

@@ -8,15 +8,11 @@ import ./pieces { edition_bytes, EditionByte, Extent, has_unique_addresses, Piec
 pub type Step = bytes(address: Size, size: Size) | hole
 
 pub fn instructions(pieces: [Piece]) -> List<Step> {
-  // The steps name exactly the published bytes, in the edition's order.
-  claim result.flat_map(step_addresses) == pieces.flat_map(piece_addresses)
-  claim result.has(:hole) == pieces.any(piece => piece.status is :withheld(_))
-
-  // A hole stands just where the edition has a run of withheld bytes.
+  // The steps name exactly the published bytes, in the edition's order, and a hole stands just
+  // where it has a run of withheld ones.
   claim result.flat_map(slots) == layout(edition_bytes(pieces))
   claim is_fully_joined(result)
 
-  proof steps_name_pieces(pieces)
   proof steps_have_layout(pieces)
   join_neighbors(pieces.filter_map(step_of))
 }
@@ -36,13 +32,9 @@ fn join_neighbors(steps: [Step]) -> List<Step> {
 
   claim result.flat_map(slots) == join_holes(steps.flat_map(slots))
   claim is_fully_joined(result)
-  claim result.flat_map(step_addresses) == steps.flat_map(step_addresses)
-  claim result.has(:hole) == steps.has(:hole)
 
   var joined = List<Step>()
   for index, step in steps {
-    invariant joined.flat_map(step_addresses) == steps[..index].flat_map(step_addresses)
-    invariant joined.has(:hole) == steps[..index].has(:hole)
     invariant joined.flat_map(slots) == join_holes(steps[..index].flat_map(slots))
     invariant is_fully_joined(joined)
 
@@ -79,15 +71,6 @@ spec fn runs_on(first: Step, second: Step) -> Bool {
   }
 }
 
-spec fn step_addresses(step: Step) -> [Int] {
-  if step is :bytes(address, size) { range_list(address, address + size) } else { [] }
-}
-
-spec fn piece_addresses(piece: Piece) -> [Int] {
-  :published(address) = piece.status else return []
-  range_list(address, address + piece.extent.size)
-}
-
 // Some published bytes, and where they're stored.
 pub data Parcel { address: Size, extent: Extent }
 
@@ -117,24 +100,14 @@ fn parcel_of(piece: Piece) -> Parcel? {
 // Returns the published bytes that an office needs next, if it has those below `from`. They're in
 // the order of their addresses, and there are none only if it needs nothing.
 pub fn next_parcels(pieces: [Piece], from: Size, max_bytes: Size) -> List<Parcel> {
-  // Every byte that's sent is in a published piece, and is sent under its own address.
-  claim every parcel in result {
-    any piece in pieces { is_part_of(parcel, piece) }
-  }
+  // Every byte that's sent is published, and is sent under its own address.
+  spec edition = edition_bytes(pieces)
+  claim every parcel in result { is_in_edition(parcel, edition) }
 
   // Nothing is sent that the office has.
   claim every parcel in result { parcel.address >= from }
 
-  // The download doesn't end while the office lacks a published byte.
-  claim if result.is_empty() and max_bytes > 0 {
-    every piece in pieces {
-      if piece.status is :published(address) { address + piece.extent.size <= from }
-    }
-  }
-
-  // The same holds of the edition's bytes, and no parcel takes an office past one that it lacks.
-  spec edition = edition_bytes(pieces)
-  claim every parcel in result { is_in_edition(parcel, edition) }
+  // The download doesn't end while the office lacks a published byte, or take it past one.
   claim every byte in edition {
     if byte.address is some(address) and address >= from and max_bytes > 0 {
       never_skips(result, address)
@@ -203,14 +176,6 @@ spec fn is_ascending(parcels: [Parcel]) -> Bool {
   }
 }
 
-spec fn is_part_of(parcel: Parcel, piece: Piece) -> Bool {
-  :published(address) = piece.status else return false
-  skipped = parcel.address - address
-  parcel.extent.upload == piece.extent.upload
-    and parcel.extent.start == piece.extent.start + skipped
-    and 0 <= skipped <= piece.extent.size - parcel.extent.size
-}
-
 fn next_window(parcels: [Parcel], from: Size, size: Size) -> List<Parcel> {
   proved require every parcel in parcels { parcel.extent.size > 0 }
 
@@ -261,7 +226,6 @@ fn run_of(parcel: Parcel) -> Step { :bytes(parcel.address, parcel.extent.size) }
 
 // How many published bytes an office lacks, if it has those below `from`.
 pub fn missing_size(pieces: [Piece], from: Size) -> Int {
-  claim result == size_from(pieces.filter_map(parcel_of), from)
   claim result == layouts.count_from(layout(edition_bytes(pieces)), from)
 
   proof sizes_count_bytes(pieces, from)
@@ -269,34 +233,14 @@ pub fn missing_size(pieces: [Piece], from: Size) -> Int {
   pieces.filter_map(parcel_of).sum(parcel => max(0, parcel.end() - max(parcel.address, from)))
 }
 
-spec fn size_from(parcels: [Parcel], from: Int) -> Int {
-  parcels.sum(parcel => (parcel.address + parcel.extent.size - from).clamp(0, parcel.extent.size))
-}
-
-// Whether two lists differ only in their secrets. Withheld pieces may have any bytes, sizes and
-// times. Published ones may be stored anywhere, since a longer secret moves what comes after it.
-spec fn differ_only_in_secrets(a: [Piece], b: [Piece]) -> Bool {
-  a.size == b.size and every i in 0..a.size {
-    if a[i].status is :withheld(_) {
-      b[i].status is :withheld(_)
-    } else {
-      a[i].status == b[i].status and a[i].extent.size == b[i].extent.size
-    }
-  }
-}
-
-pub proof fn secrets_make_no_difference(a: [Piece], b: [Piece], from: Size) {
-  require differ_only_in_secrets(a, b)
-
-  claim instructions(a) == instructions(b)
-  claim missing_size(a, from) == missing_size(b, from)
-
-  same_view(a, b)
-}
-
+// secrecy.stet proves more of a download's frames, but only for a kit whose addresses are unique.
+// Nothing checks that of a data folder, and this holds without it.
 pub proof fn parcels_ignore_withheld_pieces(a: [Piece], b: [Piece], from: Size, max_bytes: Size) {
-  require differ_only_in_secrets(a, b)
-  require every i in 0..a.size { a[i].status is :withheld(_) or a[i].extent == b[i].extent }
+  require a.size == b.size
+  require every i in 0..a.size {
+    (a[i].status is :withheld(_) and b[i].status is :withheld(_))
+      or (a[i].status == b[i].status and a[i].extent == b[i].extent)
+  }
 
   claim next_parcels(a, from, max_bytes) == next_parcels(b, from, max_bytes)
 

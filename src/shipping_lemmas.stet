@@ -1,21 +1,6 @@
 // The lemmas for shipping.stet's proofs.
 part of shipping
 
-spec fn same_addresses(a: [Parcel], b: [Parcel]) -> Bool {
-  a.size == b.size and every i in 0..a.size {
-    a[i].address == b[i].address and a[i].extent.size == b[i].extent.size
-  }
-}
-
-proof fn same_view(a: [Piece], b: [Piece]) {
-  require differ_only_in_secrets(a, b)
-
-  claim same_addresses(a.filter_map(parcel_of), b.filter_map(parcel_of))
-  claim a.filter_map(step_of) == b.filter_map(step_of)
-
-  if a.size > 0 { same_view(a[..a.size - 1], b[..b.size - 1]) }
-}
-
 proof fn same_parcels(a: [Piece], b: [Piece]) {
   require a.size == b.size, every i in 0..a.size { parcel_of(a[i]) == parcel_of(b[i]) }
 
@@ -24,10 +9,12 @@ proof fn same_parcels(a: [Piece], b: [Piece]) {
   if a.size > 0 { same_parcels(a[..a.size - 1], b[..b.size - 1]) }
 }
 
-proof fn steps_name_pieces(pieces: [Piece]) {
-  claim pieces.filter_map(step_of).flat_map(step_addresses) == pieces.flat_map(piece_addresses)
-
-  if pieces.size > 0 { steps_name_pieces(pieces[..pieces.size - 1]) }
+spec fn is_part_of(parcel: Parcel, piece: Piece) -> Bool {
+  :published(address) = piece.status else return false
+  skipped = parcel.address - address
+  parcel.extent.upload == piece.extent.upload
+    and parcel.extent.start == piece.extent.start + skipped
+    and 0 <= skipped <= piece.extent.size - parcel.extent.size
 }
 
 proof fn part_is_in_edition(parcel: Parcel, pieces: [Piece]) {
@@ -130,6 +117,10 @@ proof fn steps_have_layout(pieces: [Piece]) {
   }
 }
 
+spec fn size_from(parcels: [Parcel], from: Int) -> Int {
+  parcels.sum(parcel => (parcel.address + parcel.extent.size - from).clamp(0, parcel.extent.size))
+}
+
 proof fn sizes_count_bytes(pieces: [Piece], from: Int) {
   claim size_from(pieces.filter_map(parcel_of), from)
     == layouts.count_from(edition_bytes(pieces).map(byte => byte.address), from)
@@ -150,6 +141,7 @@ proof fn run_counted(run: [Int?], first: Int, from: Int) {
   if run.size > 0 { run_counted(run[..run.size - 1], first, from) }
 }
 
+// No step names this, but the prover needs it for secrecy.stet.
 pub proof fn layout_decides_steps(a: [Step], b: [Step]) {
   require is_fully_joined(a), is_fully_joined(b), a.flat_map(slots) == b.flat_map(slots)
 
