@@ -141,25 +141,25 @@ pub spec fn Document.stretches(self) -> [outlines.Stretch] {
 pub spec fn Document.is_listed_as(self, file: ListedFile, now: Moment) -> Bool {
   file.path == @name.path
     and if file.extents is some(extents) {
-      not @drafts_secret(now) and @is_stored_in(extents)
+      not @has_draft_secret(now) and @is_stored_in(extents)
     } else {
-      @drafts_secret(now)
+      @has_draft_secret(now)
     }
 }
 
 // Its name or a byte of its draft is withheld from the edition, or has a time that's yet to come.
-pub spec fn Document.drafts_secret(self, now: Moment) -> Bool {
-  @hides_name(now) or pieces.has_secret(@draft(), now)
+pub spec fn Document.has_draft_secret(self, now: Moment) -> Bool {
+  @has_hidden_or_withheld_name(now) or pieces.has_marked_or_withheld(@draft(), now)
 }
 
 // The same, counting the text that's been deleted.
-pub spec fn Document.keeps_secret(self, now: Moment) -> Bool {
-  @hides_name(now) or any piece in @pieces {
+pub spec fn Document.has_draft_or_deleted_secret_spec(self, now: Moment) -> Bool {
+  @has_hidden_or_withheld_name(now) or any piece in @pieces {
     piece.status is :withheld(_) or not pieces.outlasts(now, piece.marked_until)
   }
 }
 
-spec fn Document.hides_name(self, now: Moment) -> Bool {
+spec fn Document.has_hidden_or_withheld_name(self, now: Moment) -> Bool {
   @name.status is :withheld(_) or not pieces.outlasts(now, @name.hidden_until)
 }
 

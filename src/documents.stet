@@ -356,17 +356,16 @@ pub data ListedFile { path: Text, extents: List<Extent>? }
 pub fn Document.listed(self, now: Moment) -> ListedFile {
   claim @is_listed_as(result, now)
 
-  proof pieces.any_secret(@pieces, now)
-  is_secret =
-    @name.is_secret(now) or @pieces.any(piece => not piece.is_deleted and piece.is_secret(now))
-  ListedFile { path: @name.path, extents: if is_secret { none } else { @draft_extents() } }
+  proof pieces.any_marked_or_withheld(@pieces, now)
+  has_draft_secret = @name.is_hidden_or_withheld(now)
+    or @pieces.any(piece => not piece.is_deleted and piece.is_marked_or_withheld(now))
+  ListedFile { path: @name.path, extents: if has_draft_secret { none } else { @draft_extents() } }
 }
 
-// This counts deleted secrets too.
-pub fn Document.has_any_secret(self, now: Moment) -> Bool {
-  claim result == @keeps_secret(now)
+pub fn Document.has_draft_or_deleted_secret(self, now: Moment) -> Bool {
+  claim result == @has_draft_or_deleted_secret_spec(now)
 
-  @name.is_secret(now) or @pieces.any(piece => piece.is_secret(now))
+  @name.is_hidden_or_withheld(now) or @pieces.any(piece => piece.is_marked_or_withheld(now))
 }
 
 // ## The approved edition

@@ -15,7 +15,7 @@ type Twin {
   last_marking: Text = "",
 }
 
-fn is_secret(word: Str) -> Bool { word != word.lower_ascii() }
+fn is_secret_word(word: Str) -> Bool { word != word.lower_ascii() }
 
 const tomorrow: Str = "2027-03-02T09:00:00Z"
 
@@ -71,7 +71,7 @@ fn Twin.apply(edit self, editor: Str, change: Edit) {
       @hide(editor, word)
     }
     :reword_secret(which, deletes_first) => {
-      secrets = List.filled_by(@words.size, i => i).filter(i => is_secret(@words[i]))
+      secrets = List.filled_by(@words.size, i => i).filter(i => is_secret_word(@words[i]))
       if secrets.is_empty() { return }
 
       // The new wording is never marked by hand.
@@ -92,7 +92,7 @@ fn Twin.apply(edit self, editor: Str, change: Edit) {
       (from, to) = @span(at, length)
       @confirm(ask(editor, "UNMARK {@name} {@version} {@offset(from)} {@offset(to)}"))
       for word in from..to {
-        if is_secret(@words[word]) { @hide(editor, word) }
+        if is_secret_word(@words[word]) { @hide(editor, word) }
       }
     }
     :approve => @confirm(ask(editor, "APPROVE {@name} {@version} {digest(@words.join(""))}"))

@@ -386,16 +386,16 @@ pub fn Kit.withhold_new_secrets(self, listed: [ListedFile], now: Moment) -> List
 
   // The harm: it's given a size and a checksum, when its bytes may have become a secret.
   claim every file in result {
-    if @keeps_secret_at(file.path, now) and file.extents is not none {
+    if @has_draft_or_deleted_secret_at(file.path, now) and file.extents is not none {
       any document in @documents { document.is_listed_as(file, now) }
     }
   }
 
   claim every i, file in listed {
-    if not @keeps_secret_at(file.path, now) { result[i] == file }
+    if not @has_draft_or_deleted_secret_at(file.path, now) { result[i] == file }
   }
 
-  guarded = @documents.filter(document => document.has_any_secret(now))
+  guarded = @documents.filter(document => document.has_draft_or_deleted_secret(now))
   guarded_paths = Set.of(guarded.map(document => copy document.name.path))
   current = Set.of(guarded.map(document => document.listed(now)))
   listed.map(file => {
@@ -404,8 +404,10 @@ pub fn Kit.withhold_new_secrets(self, listed: [ListedFile], now: Moment) -> List
   })
 }
 
-spec fn Kit.keeps_secret_at(self, path: Str, now: Moment) -> Bool {
-  any document in @documents { document.name.path == path and document.keeps_secret(now) }
+spec fn Kit.has_draft_or_deleted_secret_at(self, path: Str, now: Moment) -> Bool {
+  any document in @documents {
+    document.name.path == path and document.has_draft_or_deleted_secret_spec(now)
+  }
 }
 
 pub fn Kit.draft_documents(self) -> List<Document> {

@@ -116,12 +116,12 @@ fn Model.at_office(self) -> List<Byte?> {
 
 // The bytes that a listing may measure and hash, unless one is marked or yet to be released.
 fn Model.listed(self) -> List<Byte>? {
-  has_secret = @draft().any(byte => {
+  has_draft_secret = @draft().any(byte => {
     (@marks.get(byte) else []).any(until => until > @hour)
       or (@edition.has(byte) and not @public.has(byte))
   })
 
-  if has_secret { none } else { @draft() }
+  if has_draft_secret { none } else { @draft() }
 }
 
 fn listed(kit: Kit, at_hour: Int) -> List<(Text, List<Byte>?)> {

@@ -58,7 +58,7 @@ pub fn Name.approve(self, now: Moment) -> Name {
   Name { ..self, is_removed: false, was_removed: false, status }
 }
 
-pub fn Name.is_secret(self, now: Moment) -> Bool {
+pub fn Name.is_hidden_or_withheld(self, now: Moment) -> Bool {
   @status is :withheld(_) or (@hidden_until is some(time) and now < time)
 }
 

@@ -72,7 +72,7 @@ spec fn are_alike(a: DraftByte, b: DraftByte) -> Bool {
 }
 
 // A span that's marked in the draft, or withheld from the approved edition.
-pub spec fn is_secret(bytes: [DraftByte], marking: Moment?) -> Bool {
+pub spec fn is_marked_or_withheld_span(bytes: [DraftByte], marking: Moment?) -> Bool {
   bytes.size > 0 and every byte in bytes {
     byte.marked_until == marking and (marking is not none or byte.is_withheld)
   }

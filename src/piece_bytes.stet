@@ -57,7 +57,7 @@ pub spec fn has_edits(pieces: [Piece]) -> Bool {
 
 pub spec fn has_public(bytes: [DraftByte]) -> Bool { bytes.any(byte => byte.is_public) }
 
-pub spec fn has_secret(bytes: [DraftByte], now: Moment) -> Bool {
+pub spec fn has_marked_or_withheld(bytes: [DraftByte], now: Moment) -> Bool {
   any byte in bytes { byte.is_withheld or not outlasts(now, byte.marked_until) }
 }
 
@@ -225,9 +225,9 @@ proof fn all_outlasted(marking: Moment?, pieces: [Piece]) {
   if pieces.size > 0 { all_outlasted(marking, pieces[..pieces.size - 1]) }
 }
 
-pub proof fn any_secret(pieces: [Piece], now: Moment) {
-  claim has_secret(draft_bytes(pieces), now)
-    == pieces.any(piece => not piece.is_deleted and piece.is_secret(now))
+pub proof fn any_marked_or_withheld(pieces: [Piece], now: Moment) {
+  claim has_marked_or_withheld(draft_bytes(pieces), now)
+    == pieces.any(piece => not piece.is_deleted and piece.is_marked_or_withheld(now))
 
-  if pieces.size > 0 { any_secret(pieces[..pieces.size - 1], now) }
+  if pieces.size > 0 { any_marked_or_withheld(pieces[..pieces.size - 1], now) }
 }

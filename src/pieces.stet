@@ -89,7 +89,7 @@ pub fn Piece.held_until(self) -> Moment? {
 
 // A marking that was never approved just runs out. An approved one lasts until its release is
 // saved.
-pub fn Piece.is_secret(self, now: Moment) -> Bool {
+pub fn Piece.is_marked_or_withheld(self, now: Moment) -> Bool {
   @status is :withheld(_) or (@marked_until is some(time) and now < time)
 }
 

@@ -61,7 +61,7 @@ pub fn Progress.report_assembled(edit self, kit: Kit, revision: Int, digest: Dig
   claim succeeds
     == (revision == kit.revision
       and revision != 0
-      and not kit.has_secrets()
+      and not kit.has_edition_secret()
       and kit.approved_digest() == digest)
   claim if succeeds and kit.is_valid() { @is_complete(kit) }
   claim if fails { self == old self }

@@ -123,12 +123,13 @@ pub spec fn Kit.has_holes(self) -> Bool { @edition().any(byte => byte.address is
 
 pub spec fn Kit.approved_digest(self) -> Digest? { @digest }
 
-pub spec fn Kit.has_secrets(self) -> Bool {
+// The approved edition has a hole or a hidden file. Markings that aren't approved don't count.
+pub spec fn Kit.has_edition_secret(self) -> Bool {
   @has_holes() or any document in @documents { document.name.status is :withheld(_) }
 }
 
 pub proof fn Kit.digest_is_public_when_whole(self) {
-  claim @public_digest() == if @has_secrets() { none } else { @approved_digest() }
+  claim @public_digest() == if @has_edition_secret() { none } else { @approved_digest() }
 
   holes_are_pieces(@documents)
 }

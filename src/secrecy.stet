@@ -3,7 +3,7 @@ import ./documents { Document }
 import ./kit { Addresses, Kit }
 import ./layouts { layout }
 import ./listings { Checksums }
-import ./outlines { is_secret, same_markings }
+import ./outlines { is_marked_or_withheld_span, same_markings }
 import ./pieces { DraftByte }
 import ./progress { Progress }
 import ./protocol { OfficeCommand }
@@ -19,8 +19,8 @@ spec fn look_alike(a: Kit, b: Kit) -> Bool {
   a.is_folder == b.is_folder
     and a.revision == b.revision
     and a.published_size == b.published_size
-    and a.has_secrets()
-    and b.has_secrets()
+    and a.has_edition_secret()
+    and b.has_edition_secret()
     and if a.is_folder {
       files_look_alike(a.public_documents(), b.public_documents())
     } else {
@@ -146,8 +146,10 @@ pub proof fn stretches_keep_secrets(
   marking: Moment?,
 ) {
   require a.name.hidden_until == b.name.hidden_until
-  require a.draft() == in_a.front + in_a.secret + in_a.back, is_secret(in_a.secret, marking)
-  require b.draft() == in_b.front + in_b.secret + in_b.back, is_secret(in_b.secret, marking)
+  require a.draft() == in_a.front + in_a.secret + in_a.back,
+    is_marked_or_withheld_span(in_a.secret, marking)
+  require b.draft() == in_b.front + in_b.secret + in_b.back,
+    is_marked_or_withheld_span(in_b.secret, marking)
   require same_markings(in_a.front, in_b.front), same_markings(in_a.back, in_b.back)
 
   claim a.stretches() == b.stretches()
@@ -169,7 +171,7 @@ pub proof fn listings_keep_secrets(
   in_a: Checksums,
   in_b: Checksums,
 ) {
-  require a.name.path == b.name.path, a.drafts_secret(now), b.drafts_secret(now)
+  require a.name.path == b.name.path, a.has_draft_secret(now), b.has_draft_secret(now)
 
   claim replies.file_line(a.listed(now), in_a) == replies.file_line(b.listed(now), in_b)
 }
