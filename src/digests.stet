@@ -12,7 +12,7 @@ pub fn parse_digest(word: Str) -> Digest? {
   digest
 }
 
-// A folder kit's checksum, from those of its files in order. The listing is what sha256sum prints.
-pub fn listing_digest(file_digests: Map<Text, Digest>) -> Digest {
+// A folder kit's checksum, from those of its files in order. It hashes what sha256sum would print.
+pub fn folder_digest(file_digests: Map<Text, Digest>) -> Digest {
   sha256.sha256(file_digests.map((path, digest) => "{codec.hex(digest)}  {path}\n").join(""))
 }

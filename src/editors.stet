@@ -3,7 +3,7 @@ import error
 import io
 import server/listener
 import server/rules
-import ./digests { Digest, listing_digest }
+import ./digests { Digest, folder_digest }
 import ./kit { Kit, Span }
 import ./listings
 import ./pieces { Extent }
@@ -138,7 +138,7 @@ spec fn is_file(draft: Kit, path: Str, extents: [Extent]) -> Bool {
 }
 
 fn kit_digest(kit: Kit, file_digests: Map<Text, Digest>) -> Digest? {
-  if kit.is_folder { listing_digest(file_digests) } else { file_digests.get("") }
+  if kit.is_folder { folder_digest(file_digests) } else { file_digests.get("") }
 }
 
 // Lists every office, including those that have never connected.
@@ -148,5 +148,5 @@ fn status(state: State, name: KitName, offices: [Text]) -> Text {
   lines = offices.map(
     office => replies.status_line(office, state.progress_of(name, office).standing(kit))
   )
-  replies.listing("OK {kit.revision}", lines)
+  replies.multiline("OK {kit.revision}", lines)
 }

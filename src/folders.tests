@@ -101,7 +101,7 @@ test "a marking doesn't spread to a neighboring file" {
   })
 }
 
-test "an approval needs the checksum of the folder's listing" {
+test "an approval needs the checksum of what sha256sum prints for the folder" {
   with_folder_draft(() => {
     change(["ADD kit/empty #", "ADD kit/gone #", "REMOVE kit/gone #"])
     for wrong in [digest("LOGOWe buy Acme now"), folder_digest([logo, news])] {

@@ -18,7 +18,7 @@ pub fn send_listing(edit connection: Connection, files: Uploads, name: KitName) 
   claim saved_state.Database<State>.change never called
   claim never uses files except [Uploads.digest, saved_state.Store]
   claim before Connection.send(_, bytes) {
-    last replies.file_list returned reply and bytes == reply.bytes + ['\n']
+    last replies.listing returned reply and bytes == reply.bytes + ['\n']
   }
 
   connection.flush()
@@ -32,7 +32,7 @@ pub fn send_listing(edit connection: Connection, files: Uploads, name: KitName) 
 // Lists the version that's current at the start, since following each edit might never end.
 pub fn make_listing(files: Uploads, name: KitName) -> Text {
   // The reply is for one version's files, without those that the last saved kit keeps secret.
-  claim before replies.file_list(version, shown, _) {
+  claim before replies.listing(version, shown, _) {
     last Kit.listed_files(draft, now) returned listed
       and last Clock.now returned time
       and time == now
@@ -46,7 +46,7 @@ pub fn make_listing(files: Uploads, name: KitName) -> Text {
   }
 
   // Each checksum was found for the very extents that it's given for.
-  claim before replies.file_list(_, _, checksums) {
+  claim before replies.listing(_, _, checksums) {
     every extents, digest in checksums {
       any Uploads.digest(_, hashed, _) returned actual { hashed == extents and actual == digest }
     }
@@ -62,7 +62,7 @@ pub fn make_listing(files: Uploads, name: KitName) -> Text {
     // has changed, it starts again, and only reads the files that are different.
     latest = database.state().kit(name)
     if latest.revision == draft.revision {
-      return replies.file_list(draft.version, latest.withhold_new_secrets(listed, now), checksums)
+      return replies.listing(draft.version, latest.withhold_new_secrets(listed, now), checksums)
     }
   }
 }

@@ -41,7 +41,7 @@ pub fn plan(kit: Kit) -> Text {
 
 fn plan_text(revision: Int, take lines: List<Text>, checksum: Digest?) -> Text {
   if checksum is some(digest) { lines.push("SHA256 {codec.hex(digest)}") }
-  listing("PLAN {revision}", lines)
+  multiline("PLAN {revision}", lines)
 }
 
 fn folder_lines(plans: [FilePlan]) -> List<Text> {
@@ -70,7 +70,7 @@ pub fn kind(kit: Kit) -> Text {
 pub fn outline(kit: Kit) -> Text { outline_text(kit.version, kit.outline()) }
 
 fn outline_text(version: Int, outlined: [FileOutline]) -> Text {
-  listing("OK {version}", outlined.flat_map(outline_lines))
+  multiline("OK {version}", outlined.flat_map(outline_lines))
 }
 
 fn outline_lines(file: FileOutline) -> List<Text> {
@@ -87,11 +87,12 @@ fn section_line(section: Section) -> Text {
   }
 }
 
-pub fn file_list(version: Int, listed: [ListedFile], checksums: Checksums) -> Text {
-  listing("OK {version}", listed.map(file => file_line(file, checksums)))
+// The reply to LIST.
+pub fn listing(version: Int, listed: [ListedFile], checksums: Checksums) -> Text {
+  multiline("OK {version}", listed.map(file => listing_line(file, checksums)))
 }
 
-pub fn file_line(file: ListedFile, checksums: Checksums) -> Text {
+pub fn listing_line(file: ListedFile, checksums: Checksums) -> Text {
   ending = if file.path.is_empty() { "" } else { " {file.path}" }
   extents = file.extents else return "- -{ending}"
   checksum = checksums.get(extents).map(digest => codec.hex(digest)) else "-"
@@ -107,7 +108,7 @@ pub fn status_line(office: Str, standing: Standing) -> Text {
 }
 
 // A reply of several lines, whose first ends with the number of lines that follow it.
-pub fn listing(heading: Str, lines: [Text]) -> Text {
+pub fn multiline(heading: Str, lines: [Text]) -> Text {
   var reply = "{heading} {lines.size}"
   for line in lines { reply.add("\n{line}") }
   reply

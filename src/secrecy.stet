@@ -173,7 +173,7 @@ pub proof fn listings_keep_secrets(
 ) {
   require a.name.path == b.name.path, a.has_draft_secret(now), b.has_draft_secret(now)
 
-  claim replies.file_line(a.listed(now), in_a) == replies.file_line(b.listed(now), in_b)
+  claim replies.listing_line(a.listed(now), in_a) == replies.listing_line(b.listed(now), in_b)
 }
 
 // ## Lemmas

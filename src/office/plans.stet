@@ -1,6 +1,6 @@
 // The server's assembly instructions, as an office holds them.
 import io
-import ../digests { Digest, listing_digest }
+import ../digests { Digest, folder_digest }
 import ../paths { FilePath }
 import ./addresses { AddressSet, Run }
 
@@ -59,5 +59,5 @@ pub fn is_sound_folder(files: [PlannedFile], kit_digest: Digest?) -> Bool {
   }
 
   expected = kit_digest else return true
-  digests.size == files.size and listing_digest(digests) == expected
+  digests.size == files.size and folder_digest(digests) == expected
 }
