@@ -251,7 +251,7 @@ pub fn Document.hide(self, release: Moment, now: Moment) -> Document {
     result.name.hidden_until == max(@name.hidden_until else release, release)
   }
 
-  // The harm: the approved name or text comes out before this time.
+  // Neither the approved name nor the approved text comes out before this time.
   claim if succeeds {
     every time: Moment {
       if result.withholds_until(time) { time >= release }

@@ -209,7 +209,7 @@ pub fn Kit.mark(edit self, span: Span, release: Moment, now: Moment) {
   proof redraft_keeps_embargoes(old @documents, @documents, now)
 }
 
-// The harm: a secret that the editor can no longer see or mark comes out before this time.
+// No secret that the editor can no longer see or mark comes out before this time.
 spec fn Kit.counts_marking(self, earlier: Kit, release: Moment) -> Bool {
   @latest_marking == max(earlier.latest_marking else release, release)
     and every document in @documents { document.holds_deleted(release) }
@@ -384,7 +384,7 @@ pub fn Kit.withhold_new_secrets(self, listed: [ListedFile], now: Moment) -> List
     file.path == listed[i].path and (file.extents is none or file.extents == listed[i].extents)
   }
 
-  // The harm: it's given a size and a checksum, when its bytes may have become a secret.
+  // No file is given a size and a checksum if its listed bytes may have become a secret.
   claim every file in result {
     if @has_draft_or_deleted_secret_at(file.path, now) and file.extents is not none {
       any document in @documents { document.is_listed_as(file, now) }
@@ -469,7 +469,7 @@ spec fn Kit.withholds_until(self, time: Moment) -> Bool {
 pub fn Kit.release(edit self, now: Moment) {
   claim are_released(old @documents, @documents, now)
 
-  // The harm: it never takes the marking off a piece, or publishes it, before the marked time.
+  // It never takes the marking off a piece, or publishes it, before the marked time.
   claim every i, document in @documents {
     every j, piece in (old @documents)[i].pieces {
       if piece.marked_until is some(time) and now < time {
@@ -486,7 +486,7 @@ pub fn Kit.release(edit self, now: Moment) {
     identical(self, old self)
   }
 
-  // The harm: the revision goes up for something inside a file that stays hidden.
+  // The revision never goes up for something inside a file that stays hidden.
   claim if @revision != old @revision {
     any i in 0..@documents.size {
       @documents[i].name.status is :published and @documents[i] != (old @documents)[i]

@@ -37,7 +37,7 @@ pub fn Name.unhide(self) -> Name { Name { ..self, hidden_until: none } }
 
 // Delays the approved edition's release of this name, if it's withheld.
 pub fn Name.postpone(self, time: Moment?) -> Name {
-  // The harm: it's held for longer than anybody asked.
+  // It's never withheld for longer than anybody asked.
   claim result == self or (time is some(release) and result.status == :withheld(release))
 
   if @status is :withheld(until) and time is some(release) {

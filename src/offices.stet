@@ -142,8 +142,9 @@ fn send_news(
   }
 }
 
-// Sends frames for the published bytes in a range. It gives up as soon as the revision changes, so
-// that the office can turn to the release.
+// Sends frames for the published bytes in a range. If that names a revision, this gives up as soon
+// as there's a newer one, so that the office can turn to the news. With the revision `-`, each
+// chunk comes from whichever is current, and any bytes that it has dropped are skipped.
 fn send_range(
   edit connection: Connection,
   files: Uploads,
