@@ -67,14 +67,16 @@ pub fn Document.replace(self, span: Span, added: Extent, latest_marking: Moment?
   }
 
   claim if succeeds { result.grows_by_at_most(self, 3, added.size) }
-  claim if succeeds and @holds_deleted(latest_marking) { result.holds_deleted(latest_marking) }
+  claim if succeeds and @has_postponed_deleted(latest_marking) {
+    result.has_postponed_deleted(latest_marking)
+  }
 
   selection = @select(span)
   deleted = selection.inside.map(piece => piece.delete())
   proof pieces.same_edition(selection.inside, deleted)
   proof pieces.all_deleted(deleted)
   proof pieces.tracked_deleted(selection.inside, deleted)
-  var replacement = pieces.hold_deleted(deleted, latest_marking)
+  var replacement = pieces.postpone_deleted(deleted, latest_marking)
   proof pieces.deleted_secrets_kept(tracked_bytes(deleted), tracked_bytes(replacement))
   marking = selection.nearby_marking()
   if added.size > 0 {
@@ -111,7 +113,7 @@ spec fn is_tracked_edit(
   start <= end
     and after
       == before[..start]
-        + before[start..end].map(byte => byte.deleted().held_if_deleted(latest_marking))
+        + before[start..end].map(byte => byte.deleted().postponed_if_deleted(latest_marking))
         + range_list(0, size).map(_ => new)
         + before[end..]
     and (size == 0
@@ -140,7 +142,7 @@ pub fn Document.mark(self, span: Span, release: Moment, now: Moment) -> Document
   claim if succeeds { result.grows_by_at_most(self, 2, 0) }
   claim if succeeds {
     every time: Moment? {
-      if @holds_deleted(time) { result.holds_deleted(time) }
+      if @has_postponed_deleted(time) { result.has_postponed_deleted(time) }
     }
   }
 
@@ -207,7 +209,7 @@ pub fn Document.unmark(self, span: Span) -> Document {
   claim if succeeds { result.grows_by_at_most(self, 2, 0) }
   claim if succeeds {
     every time: Moment? {
-      if @holds_deleted(time) { result.holds_deleted(time) }
+      if @has_postponed_deleted(time) { result.has_postponed_deleted(time) }
     }
   }
 
@@ -276,42 +278,42 @@ pub fn Document.unhide(self) -> Document {
 // Delays the approved edition's release of all that it withholds of this file.
 fn Document.postpone(self, time: Moment?) -> Document {
   claim result.name == @name.postpone(time) and result.draft() == @draft()
-  claim tracked_bytes(result.pieces) == tracked_bytes(@pieces).map(byte => byte.held(time))
+  claim tracked_bytes(result.pieces) == tracked_bytes(@pieces).map(byte => byte.postponed(time))
   claim result.is_redraft_of(self) and result.grows_by_at_most(self, 0, 0)
 
-  held = pieces.postpone(@pieces, time)
-  proof pieces.deleted_secrets_kept(tracked_bytes(@pieces), tracked_bytes(held))
-  Document { ..self, name: @name.postpone(time), pieces: held }
+  postponed = pieces.postpone(@pieces, time)
+  proof pieces.deleted_secrets_kept(tracked_bytes(@pieces), tracked_bytes(postponed))
+  Document { ..self, name: @name.postpone(time), pieces: postponed }
 }
 
 // Delays the approved edition's release of the secrets that the draft has deleted.
-pub fn Document.hold_deleted(self, time: Moment?) -> Document {
+pub fn Document.postpone_deleted(self, time: Moment?) -> Document {
   claim if @name.was_removed {
     result.name == @name.postpone(time)
-      and tracked_bytes(result.pieces) == tracked_bytes(@pieces).map(byte => byte.held(time))
+      and tracked_bytes(result.pieces) == tracked_bytes(@pieces).map(byte => byte.postponed(time))
   } else {
     result.name == @name
       and tracked_bytes(result.pieces)
-        == tracked_bytes(@pieces).map(byte => byte.held_if_deleted(time))
+        == tracked_bytes(@pieces).map(byte => byte.postponed_if_deleted(time))
   }
 
   claim every other: Moment? {
-    if @holds_deleted(other) { result.holds_deleted(other) }
+    if @has_postponed_deleted(other) { result.has_postponed_deleted(other) }
   }
 
-  claim result.holds_deleted(time) and result.draft() == @draft()
+  claim result.has_postponed_deleted(time) and result.draft() == @draft()
   claim result.is_redraft_of(self) and result.grows_by_at_most(self, 0, 0)
 
   if @name.was_removed { return @postpone(time) }
-  held = pieces.hold_deleted(@pieces, time)
-  proof pieces.deleted_secrets_kept(tracked_bytes(@pieces), tracked_bytes(held))
-  @with_pieces(held)
+  postponed = pieces.postpone_deleted(@pieces, time)
+  proof pieces.deleted_secrets_kept(tracked_bytes(@pieces), tracked_bytes(postponed))
+  @with_pieces(postponed)
 }
 
 // Whether no deleted secret falls due before that time.
-pub fn Document.holds_deleted(self, time: Moment?) -> Bool {
+pub fn Document.has_postponed_deleted(self, time: Moment?) -> Bool {
   release = time else return true
-  pieces.holds_deleted(@pieces, release)
+  pieces.has_postponed_deleted(@pieces, release)
     and not (@name.was_removed and @name.status is :withheld(until) and until < release)
 }
 
@@ -385,9 +387,9 @@ pub fn Document.approve(self, digest: Digest?, now: Moment) -> Document {
   proof all_approved(@pieces, now)
   proof approval_keeps_addresses(@pieces, now)
   proof bytes_wait(@pieces, @name.status)
-  held = pieces.postpone(kept, @name.hidden_until else now)
-  proof delays_keep_addresses(edition_bytes(kept), held)
-  Document { name: @name.approve(now), pieces: held, digest }
+  postponed = pieces.postpone(kept, @name.hidden_until else now)
+  proof delays_keep_addresses(edition_bytes(kept), postponed)
+  Document { name: @name.approve(now), pieces: postponed, digest }
 }
 
 pub fn Document.join_pieces(self) -> Document {

@@ -31,7 +31,7 @@ pub type Kit {
   claim @is_folder or is_plain(@documents)
   claim every pub method { @is_folder == old @is_folder }
   // A deleted secret may have been moved anywhere, so any marking may be meant for it.
-  claim every document in @documents { document.holds_deleted(@latest_marking) }
+  claim every document in @documents { document.has_postponed_deleted(@latest_marking) }
   claim every pub method except [mark, hide, approve] { @latest_marking == old @latest_marking }
   // A rejected request changes nothing.
   claim every pub method except [release] {
@@ -80,7 +80,7 @@ type KitV2 {
   digest: Digest? = none,
   latest_marking: Moment? = none,
 }
-  claim pieces.holds_deleted(@pieces, @latest_marking)
+  claim pieces.has_postponed_deleted(@pieces, @latest_marking)
 
 pub KitV2 is store.Row {
   version = 2
@@ -89,7 +89,7 @@ pub KitV2 is store.Row {
   fn upgrade(take old: KitV1) -> KitV2 {
     is_edited = old.pieces.any(piece => piece.is_deleted or piece.status is :unapproved)
     latest_marking = if is_edited {
-      old.pieces.filter_map(piece => piece.held_until()).max()
+      old.pieces.filter_map(piece => piece.latest_time()).max()
     } else {
       none
     }
@@ -98,7 +98,7 @@ pub KitV2 is store.Row {
       version: old.version,
       revision: old.revision,
       published_size: old.published_size,
-      pieces: pieces.hold_deleted(old.pieces, latest_marking),
+      pieces: pieces.postpone_deleted(old.pieces, latest_marking),
       digest: old.digest,
       latest_marking,
     }
@@ -164,14 +164,14 @@ pub fn Kit.remove(edit self, version: Int, path: FilePath) {
     (old self).find(version, path) returns at
       and @documents == (old @documents).with_item_at(
         at,
-        (old @documents)[at].remove().hold_deleted(@latest_marking),
+        (old @documents)[at].remove().postpone_deleted(@latest_marking),
       )
   }
 
   claim if (old self).find(version, path) returns _ and (old self).has_room(0, 0) { succeeds }
 
   at = @find(version, path)
-  @set_draft(@with_document(at, @documents[at].remove().hold_deleted(@latest_marking)))
+  @set_draft(@with_document(at, @documents[at].remove().postpone_deleted(@latest_marking)))
 }
 
 pub fn Kit.replace(edit self, span: Span, added: Extent) {
@@ -196,7 +196,7 @@ pub fn Kit.mark(edit self, span: Span, release: Moment, now: Moment) {
   claim if succeeds {
     (old self).find(span.version, span.path) returns at
       and (old @documents)[at].mark(span, release, now) returns marked
-      and are_held((old @documents).with_item_at(at, marked), @documents, release)
+      and only_postpones_deleted((old @documents).with_item_at(at, marked), @documents, release)
   }
 
   spec is_valid = (old self).find(span.version, span.path) returns at
@@ -212,13 +212,13 @@ pub fn Kit.mark(edit self, span: Span, release: Moment, now: Moment) {
 // No secret that the editor can no longer see or mark comes out before this time.
 spec fn Kit.counts_marking(self, earlier: Kit, release: Moment) -> Bool {
   @latest_marking == max(earlier.latest_marking else release, release)
-    and every document in @documents { document.holds_deleted(release) }
+    and every document in @documents { document.has_postponed_deleted(release) }
 }
 
-// Every document's deleted secrets are held back, and nothing else changes.
-spec fn are_held(before: [Document], after: [Document], release: Moment) -> Bool {
+// Every document's deleted secrets are postponed, and nothing else changes.
+spec fn only_postpones_deleted(before: [Document], after: [Document], release: Moment) -> Bool {
   after.size == before.size and every i in 0..before.size {
-    if before[i].hold_deleted(release) returns held { after[i] == held }
+    if before[i].postpone_deleted(release) returns postponed { after[i] == postponed }
   }
 }
 
@@ -243,7 +243,7 @@ pub fn Kit.hide(edit self, version: Int, path: FilePath, release: Moment, now: M
   claim if succeeds {
     (old self).find(version, path) returns at
       and (old @documents)[at].hide(release, now) returns hidden
-      and are_held((old @documents).with_item_at(at, hidden), @documents, release)
+      and only_postpones_deleted((old @documents).with_item_at(at, hidden), @documents, release)
   }
 
   spec is_valid = (old self).find(version, path) returns at
@@ -329,25 +329,25 @@ fn Kit.with_document(self, at: Size, take changed: Document) -> List<Document> {
 
 fn Kit.set_marked_draft(edit self, changed: [Document], release: Moment) {
   proved require is_redraft(@documents, changed) and (@is_folder or is_plain(changed))
-  proved require every document in changed { document.holds_deleted(@latest_marking) }
+  proved require every document in changed { document.has_postponed_deleted(@latest_marking) }
 
   claim if succeeds {
-    are_held(changed, @documents, release) and @counts_marking(old self, release)
+    only_postpones_deleted(changed, @documents, release) and @counts_marking(old self, release)
   }
 
   claim if succeeds { is_redraft(old @documents, @documents) }
   claim if piece_total(changed) <= max_pieces and byte_total(changed) <= max_kit_bytes { succeeds }
 
-  held = changed.map(document => document.hold_deleted(release))
-  proof all_redrafted(changed, held)
-  proof no_growth(changed, held)
-  @set_draft(held)
+  postponed = changed.map(document => document.postpone_deleted(release))
+  proof all_redrafted(changed, postponed)
+  proof no_growth(changed, postponed)
+  @set_draft(postponed)
   @latest_marking = max(@latest_marking else release, release)
 }
 
 fn Kit.set_draft(edit self, take changed: List<Document>) {
   proved require is_redraft(@documents, changed) and (@is_folder or is_plain(changed))
-  proved require every document in changed { document.holds_deleted(@latest_marking) }
+  proved require every document in changed { document.has_postponed_deleted(@latest_marking) }
 
   claim succeeds == (piece_total(changed) <= max_pieces and byte_total(changed) <= max_kit_bytes)
   claim @keeps_addresses(old self)

@@ -66,7 +66,7 @@ pub spec fn with_later(byte: DraftByte, release: Moment) -> DraftByte {
   DraftByte { ..byte, marked_until: release }
 }
 
-pub spec fn EditionByte.held(self, time: Moment?) -> EditionByte {
+pub spec fn EditionByte.postponed(self, time: Moment?) -> EditionByte {
   if @withheld_until is some(until) and time is some(release) and until < release {
     EditionByte { ..self, withheld_until: release }
   } else {

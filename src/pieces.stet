@@ -51,16 +51,6 @@ pub fn Piece.mark(self, release: Moment) -> Piece {
   }
 }
 
-// Delays the approved edition's release of a deleted secret. Its marking stays as it is, since
-// that passes to whatever is typed in its place.
-fn Piece.hold_if_deleted(self, time: Moment?) -> Piece {
-  if @is_deleted and @status is :withheld(until) and time is some(release) {
-    Piece { ..self, status: :withheld(max(until, release)) }
-  } else {
-    self
-  }
-}
-
 // Delays the approved edition's release of this piece, if it's withheld, and doesn't mark it.
 pub fn Piece.postpone(self, time: Moment?) -> Piece {
   if @status is :withheld(until) and time is some(release) {
@@ -68,6 +58,11 @@ pub fn Piece.postpone(self, time: Moment?) -> Piece {
   } else {
     self
   }
+}
+
+// A deleted secret's marking stays as it is, since that passes to whatever is typed in its place.
+fn Piece.postpone_if_deleted(self, time: Moment?) -> Piece {
+  if @is_deleted { @postpone(time) } else { self }
 }
 
 pub fn Piece.unmark(self) -> Piece {
@@ -83,7 +78,7 @@ pub fn Piece.approve(self, now: Moment) -> Piece {
 }
 
 // The latest time that it has, in the draft or the edition.
-pub fn Piece.held_until(self) -> Moment? {
+pub fn Piece.latest_time(self) -> Moment? {
   if @status is :withheld(until) { until } else { @marked_until }
 }
 
@@ -175,10 +170,10 @@ pub fn select(pieces: [Piece], from: Size, to: Size) -> Selection {
   claim total_size(result.before) + total_size(result.inside) + total_size(result.after)
     == total_size(pieces)
   claim every time: Moment? {
-    if holds_deleted(pieces, time) {
-      holds_deleted(result.before, time)
-        and holds_deleted(result.inside, time)
-        and holds_deleted(result.after, time)
+    if has_postponed_deleted(pieces, time) {
+      has_postponed_deleted(result.before, time)
+        and has_postponed_deleted(result.inside, time)
+        and has_postponed_deleted(result.after, time)
     }
   }
 
@@ -210,10 +205,10 @@ pub fn Selection.with_inside(self, inside: List<Piece>) -> List<Piece> {
   claim result.size == @before.size + inside.size + @after.size
   claim total_size(result) == total_size(@before) + total_size(inside) + total_size(@after)
   claim every time: Moment? {
-    if holds_deleted(@before, time)
-        and holds_deleted(inside, time)
-        and holds_deleted(@after, time) {
-      holds_deleted(result, time)
+    if has_postponed_deleted(@before, time)
+        and has_postponed_deleted(inside, time)
+        and has_postponed_deleted(@after, time) {
+      has_postponed_deleted(result, time)
     }
   }
 
@@ -243,35 +238,35 @@ pub fn Selection.nearby_marking(self) -> Moment? {
   latest
 }
 
-pub fn hold_deleted(pieces: [Piece], time: Moment?) -> List<Piece> {
-  claim tracked_bytes(result) == tracked_bytes(pieces).map(byte => byte.held_if_deleted(time))
-  claim holds_deleted(result, time)
+pub fn postpone_deleted(pieces: [Piece], time: Moment?) -> List<Piece> {
+  claim tracked_bytes(result) == tracked_bytes(pieces).map(byte => byte.postponed_if_deleted(time))
+  claim has_postponed_deleted(result, time)
   claim if time is none { result == pieces }
   claim result.size == pieces.size and total_size(result) == total_size(pieces)
   claim draft_bytes(result) == draft_bytes(pieces)
   claim only_delays(edition_bytes(pieces), edition_bytes(result))
 
-  held = pieces.map(piece => piece.hold_if_deleted(time))
-  proof tracked_held(pieces, held, time)
-  proof all_delayed(pieces, held)
-  held
+  postponed = pieces.map(piece => piece.postpone_if_deleted(time))
+  proof tracked_held(pieces, postponed, time)
+  proof all_delayed(pieces, postponed)
+  postponed
 }
 
 pub fn postpone(pieces: [Piece], time: Moment?) -> List<Piece> {
   claim result.size == pieces.size
     and every i in 0..pieces.size { result[i] == pieces[i].postpone(time) }
   claim total_size(result) == total_size(pieces) and draft_bytes(result) == draft_bytes(pieces)
-  claim edition_bytes(result) == edition_bytes(pieces).map(byte => byte.held(time))
-  claim tracked_bytes(result) == tracked_bytes(pieces).map(byte => byte.held(time))
+  claim edition_bytes(result) == edition_bytes(pieces).map(byte => byte.postponed(time))
+  claim tracked_bytes(result) == tracked_bytes(pieces).map(byte => byte.postponed(time))
   claim only_delays(edition_bytes(pieces), edition_bytes(result))
 
-  held = pieces.map(piece => piece.postpone(time))
-  proof all_postponed(pieces, held, time)
-  held
+  postponed = pieces.map(piece => piece.postpone(time))
+  proof all_postponed(pieces, postponed, time)
+  postponed
 }
 
 // Whether no deleted secret falls due before that time.
-pub fn holds_deleted(pieces: [Piece], time: Moment?) -> Bool {
+pub fn has_postponed_deleted(pieces: [Piece], time: Moment?) -> Bool {
   release = time else return true
   not pieces.any(piece => piece.is_deleted and piece.status is :withheld(until) and until < release)
 }
@@ -295,8 +290,8 @@ fn split(pieces: [Piece], at: Size, deleted_side: Side = :left) -> (List<Piece>,
   claim result.0.size + result.1.size <= pieces.size + 1
   claim total_size(result.0) + total_size(result.1) == total_size(pieces)
   claim every time: Moment? {
-    if holds_deleted(pieces, time) {
-      holds_deleted(result.0, time) and holds_deleted(result.1, time)
+    if has_postponed_deleted(pieces, time) {
+      has_postponed_deleted(result.0, time) and has_postponed_deleted(result.1, time)
     }
   }
 

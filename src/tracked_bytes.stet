@@ -23,7 +23,8 @@ pub spec fn TrackedByte.unmarked(self) -> TrackedByte {
   if @is_deleted { self } else { TrackedByte { ..self, marked_until: none } }
 }
 
-pub spec fn TrackedByte.postponed(self, release: Moment) -> TrackedByte {
+pub spec fn TrackedByte.postponed(self, time: Moment?) -> TrackedByte {
+  release = time else return self
   if @in_edition is some(byte) and byte.withheld_until is some(until) and until < release {
     TrackedByte { ..self, in_edition: EditionByte { ..byte, withheld_until: release } }
   } else {
@@ -31,12 +32,8 @@ pub spec fn TrackedByte.postponed(self, release: Moment) -> TrackedByte {
   }
 }
 
-pub spec fn TrackedByte.held(self, time: Moment?) -> TrackedByte {
-  if time is some(release) { @postponed(release) } else { self }
-}
-
-pub spec fn TrackedByte.held_if_deleted(self, time: Moment?) -> TrackedByte {
-  if @is_deleted and time is some(release) { @postponed(release) } else { self }
+pub spec fn TrackedByte.postponed_if_deleted(self, time: Moment?) -> TrackedByte {
+  if @is_deleted { @postponed(time) } else { self }
 }
 
 pub spec fn TrackedByte.marked(self, release: Moment) -> TrackedByte {
@@ -157,9 +154,9 @@ pub proof fn tracked_marked(before: [Piece], after: [Piece], release: Moment) {
 
 proof fn tracked_held(before: [Piece], after: [Piece], time: Moment?) {
   require before.size == after.size
-  require every i in 0..before.size { after[i] == before[i].hold_if_deleted(time) }
+  require every i in 0..before.size { after[i] == before[i].postpone_if_deleted(time) }
 
-  claim tracked_bytes(after) == tracked_bytes(before).map(byte => byte.held_if_deleted(time))
+  claim tracked_bytes(after) == tracked_bytes(before).map(byte => byte.postponed_if_deleted(time))
 
   if before.size > 0 {
     tracked_held(before[..before.size - 1], after[..after.size - 1], time)
@@ -170,8 +167,8 @@ proof fn all_postponed(before: [Piece], after: [Piece], time: Moment?) {
   require before.size == after.size
   require every i in 0..before.size { after[i] == before[i].postpone(time) }
 
-  claim edition_bytes(after) == edition_bytes(before).map(byte => byte.held(time))
-  claim tracked_bytes(after) == tracked_bytes(before).map(byte => byte.held(time))
+  claim edition_bytes(after) == edition_bytes(before).map(byte => byte.postponed(time))
+  claim tracked_bytes(after) == tracked_bytes(before).map(byte => byte.postponed(time))
 
   if before.size > 0 {
     all_postponed(before[..before.size - 1], after[..after.size - 1], time)
