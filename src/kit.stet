@@ -1,7 +1,6 @@
 // One press kit, and the rules for changing it.
-part publishing
+part kit_storage, publishing
 
-import server/store
 import ./digests { Digest }
 import ./documents { Document, Entry, is_release, ListedFile, only_delays_files }
 import ./layouts
@@ -56,64 +55,6 @@ pub type Kit {
   }
 
 fn is_plain(list: [Document]) -> Bool { list.size == 1 and list[0].name == names.plain }
-
-pub Kit is store.Row {
-  version = 3
-
-  fn upgrade(take old: KitV2) -> Kit {
-    Kit {
-      version: old.version,
-      revision: old.revision,
-      published_size: old.published_size,
-      documents: [Document.plain(old.pieces)],
-      digest: old.digest,
-      latest_marking: old.latest_marking,
-    }
-  }
-}
-
-type KitV2 {
-  version: Int = 0,
-  revision: Int = 0,
-  published_size: Size = 0,
-  pieces: List<Piece> = [],
-  digest: Digest? = none,
-  latest_marking: Moment? = none,
-}
-  claim pieces.has_postponed_deleted(@pieces, @latest_marking)
-
-pub KitV2 is store.Row {
-  version = 2
-
-  // Version 1 doesn't say when a marking was made. In a draft with edits, any of them may be new.
-  fn upgrade(take old: KitV1) -> KitV2 {
-    is_edited = old.pieces.any(piece => piece.is_deleted or piece.status is :unapproved)
-    latest_marking = if is_edited {
-      old.pieces.filter_map(piece => piece.latest_time()).max()
-    } else {
-      none
-    }
-
-    KitV2 {
-      version: old.version,
-      revision: old.revision,
-      published_size: old.published_size,
-      pieces: pieces.postpone_deleted(old.pieces, latest_marking),
-      digest: old.digest,
-      latest_marking,
-    }
-  }
-}
-
-type KitV1 {
-  version: Int = 0,
-  revision: Int = 0,
-  published_size: Size = 0,
-  pieces: List<Piece> = [],
-  digest: Digest? = none,
-}
-
-pub KitV1 is store.Row
 
 pub fn Kit.new(is_folder: Bool = false) -> Kit {
   claim result.is_valid()
@@ -650,16 +591,4 @@ pub fn Kit.missing_size(self, from: Size) -> Int {
   claim result == layouts.count_from(layouts.layout(@edition()), from)
 
   @read_pieces(list => shipping.missing_size(list, from))
-}
-
-// ## Storage
-
-pub fn Kit.uploads(self) -> Set<pieces.UploadId> {
-  @read_pieces(list => Set.of(list.map(piece => piece.extent.upload)))
-}
-
-// How many names and pieces a marking or a hiding could give a new time.
-pub fn Kit.unpublished_count(self) -> Int {
-  @documents.count(document => document.name.status is not :published)
-    + @read_pieces(list => list.count(piece => piece.status is not :published(_)))
 }

@@ -1,3 +1,4 @@
+import bytes
 import sha256
 import ./hours { hour }
 import ./pieces { UploadId }
@@ -369,4 +370,39 @@ test "a kit isn't full once its markings are taken off and that's approved" {
   expect (desk.kit.version, desk.kit.revision) == (5004, 2)
   expect desk.read(desk.kit.next_parcels(20_000, 100).map(parcel => parcel.extent)) == "y"
   expect desk.kit.instructions() == [:bytes(0, 15_000), :bytes(20_000, 1), :bytes(15_001, 4999)]
+}
+
+fn saved_size(kit: Kit) -> Int {
+  var row = List<u8>()
+  bytes.write_row(kit, edit row)
+  row.size
+}
+
+// The store takes more room for larger numbers, so these times, ids and sizes are large.
+test "a postponed kit takes no more room than a released one and its padding" {
+  (now, release, later) = (hour(0), hour(70_000_000), hour(70_000_001))
+  (file_count, piece_count) = each((1, 1), (1, 300), (300, 1))
+  var kit = Kit(is_folder: true)
+  for number in 0..file_count {
+    kit.add(kit.version, "{number}")
+    kit.hide(kit.version, "{number}", release, now)
+  }
+
+  size = max_kit_bytes / piece_count
+  added = Extent { upload: UploadId(Int.max_value()), start: max_kit_bytes, size }
+  for _ in 0..piece_count {
+    kit.replace(Span { version: kit.version, path: "0", from: 0, to: 0 }, added)
+  }
+
+  kit.approve(kit.version, [0; 32], now)
+  var released = copy kit, postponed = copy kit
+  released.release(release)
+  if each(true, false) {
+    span = Span { version: kit.version, path: "0", from: size / 3, to: max_kit_bytes - size / 3 }
+    postponed.mark(span, later, now)
+  } else {
+    postponed.hide(kit.version, "0", later, now)
+  }
+
+  expect saved_size(postponed) <= saved_size(released) + kit.room_to_postpone()
 }

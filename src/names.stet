@@ -2,6 +2,7 @@
 
 pub type Visibility = unapproved | withheld(until: Moment) | published
 
+// A new field has to fit in `Kit.room_to_postpone`.
 pub data Name {
   path: Text,
   is_removed: Bool = false,      // Like a deleted piece, it stays until that's approved.

@@ -13,6 +13,7 @@ pub data Extent { upload: UploadId, start: Size, size: Size }
 // edition or in an upload would give away the lengths of the holes in front of it.
 pub type Status = unapproved | withheld(until: Moment) | published(address: Size)
 
+// A new field has to fit in `Kit.room_to_postpone`.
 pub data Piece {
   extent: Extent,
   is_deleted: Bool = false,  // As with tracked changes, it stays in the list until that's approved.

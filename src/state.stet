@@ -138,8 +138,7 @@ pub fn State.release_next(edit self, now: Moment) {
   _ = @kits.update(name, kit => kit.release(now))
 }
 
-// Beyond what a release saves, a postponement has up to two times for each secret, and two pieces.
-fn padding_for(kit: Kit) -> List<u8> { List.filled(24 * kit.unpublished_count() + 256, u8(0)) }
+fn padding_for(kit: Kit) -> List<u8> { List.filled(kit.room_to_postpone(), u8(0)) }
 
 // ## Offices
 
