@@ -28,56 +28,60 @@
 15. An office whose cache or output goes missing makes it again and completes, without being run again.
 
 ## Other rules that a user would notice
+
+### Markings and edits
 - A marking needs at least one byte and a time in the future. If its time passes before the draft is
   approved, the approval releases it.
-- A byte keeps only its latest release time, so unmarking a span takes all of its markings off.
-- Text that's typed where a secret was deleted gets the secret's marking, until the next approval.
-  A copy of a secret that's put somewhere else has to be marked by hand.
+- A marking also covers deleted text that's in its span or touches it. Text that's typed where a secret was
+  deleted gets the secret's marking, until the next approval.
 - Replacing a whole draft marks all of the new one, if any of the old was marked. Offices download
-  whatever was uploaded again, even if it's the same, so make late edits with small spans.
-- A marking also covers deleted text that's in its span or touches it.
+  whatever was uploaded again, even if it's the same.
 - Bytes that are already available can't be marked. To pull them back, replace them, mark the replacement
-  and approve. An office that has downloaded them keeps what it has.
-- A release that can't be saved is late. The server logs that, and tries again every second.
-- In a data folder from before rule 5, all of a kit's markings count as made since its last approval if
-  its draft has edits. Otherwise none does.
+  and approve. To hide a file whose name is public, remove it and approve, and then add it again. Either
+  way, an office's cache keeps what it has downloaded.
+- Text that's deleted from a hidden file is a deleted secret too, so the file may come out with a hole.
+- A hidden file that's removed and added again is still a deleted secret. Its name and old text wait for
+  the latest marking, until the next approval.
+- A hidden file's markings count as pieces until they're taken off or released, even if they end no later
+  than the hiding.
+- Removed files don't count toward the limit of 1,000.
+- A kit can't be removed. To free its space, delete all of its bytes and approve that.
+
+### Replies
+- A request for the other kind of kit is `ERR missing` at any version. Otherwise `ERR stale` comes
+  before any complaint about a file.
 - Holes that touch are shown to offices as one, with no release time. Offices can tell that an
   edition was approved, even if only a secret changed.
-- After any approval, each office has to report again before it counts as complete.
-- An office's progress is what it last reported, so it doesn't move during a download. If its program
-  finds a wrong byte, it reports only what comes before that, until it has fetched the right one.
-- Damage to a cache while its program stays connected is only found, and mended, when it next
-  assembles a file from those bytes. A cache that's deleted or replaced during the wait is noticed within
-  30 seconds. A missing output or file is noticed at the next plan.
-- A file that's in place counts as missing if it's no longer a file of the right size.
-- Files with the least left to download go first, even if they still have holes.
-- The dotted name that lets a cache be inside `--out` may be at any depth, but can't be a link's. If the two
-  come to overlap while the program runs, it exits at the next plan.
-- The office's program exits at its start if it can't write its output. It doesn't check for space,
-  and needs room for both the cache and the kit.
-- An output that only suits the other kind of kit is refused at the first plan, before any report.
+- A file that's unhidden but still withheld is outlined as `FILE`, with `UNMARKED` for its approved text.
+- For `LIST`, a marking or hiding that was never approved stops counting at its time. An approved one
+  counts until its release is saved.
+- An approval or a release during a listing moves that on to the newest version. An edit doesn't.
+- `STATUS` goes by the bytes that an office last reported, so it doesn't move during a download. An office
+  stays `READY` through a revision that has no new bytes, such as the release of an empty file.
+
+### The server
 - Every editor may change every kit, and every office may fetch every approved one. A token that's
   in both lists stops the server from starting.
 - Editors are trusted, and may find a draft's size by trying offsets.
-- A kit can't be removed. To free its space, delete all of its bytes and approve that.
-- A request for the other kind of kit is `ERR missing` at any version. Otherwise `ERR stale` comes
-  before any complaint about a file.
-- `READY` goes by bytes. An office stays ready through a revision that has no new ones, such as the
-  release of an empty file.
-- Removed files don't count toward the 1,000, though their bytes and pieces count until an approval.
-- A hidden file's markings count as pieces until they're taken off or released, even if they end no later
-  than the hiding.
-- A hidden file that's removed and added again is still a deleted secret. Its name and old text wait for
-  the latest marking, until the next approval.
-- Text that's deleted from a hidden file is a deleted secret too, so the file may come out with a hole.
-- A file that's unhidden but still withheld is outlined as `FILE`, with `UNMARKED` for its approved text.
-- For `LIST`, a marking or hiding that was never approved stops counting at its time. An approved one
-  counts until its release is saved. A secret that the draft has deleted doesn't count.
-- If a file changes while it's being listed, and then has a secret, even a deleted one, it gets `- -`.
-- An approval or a release during a listing moves that on to the newest version. An edit doesn't.
-- To hide a file whose name is public, remove it and approve, and then add it again.
-- The office's program lists the files that it wrote in its cache, under the folder's full path. If the
-  cache is deleted between runs, or the folder is moved, files that the edition has dropped by then stay.
+- A release that can't be saved is late. The server logs that, and tries again every second.
+- In a data folder from before rule 5, all of a kit's markings count as made since its last approval if
+  its draft has edits. Otherwise none does.
+
+### The office's program
+- It exits at its start if it can't write its output. It refuses one that only suits the other kind of kit
+  at the first plan, before any report. It doesn't check for space, and needs room for both the cache and
+  the kit.
+- The dotted name that lets a cache be inside `--out` may be at any depth, but can't be a link's. If the two
+  come to overlap while the program runs, it exits at the next plan.
+- A file that still has holes takes its turn to download like any other.
+- If it finds a wrong byte, it reports only what comes before that, until it has fetched the right one.
+- Damage to a cache while its program stays connected is only found, and mended, when it next
+  assembles a file from those bytes. A cache that's deleted or replaced during the wait is noticed within
+  30 seconds.
+- A missing output or file is noticed at the next plan. A file that's in place counts as missing if it's no
+  longer a file of the right size.
+- It records the files that it wrote in its cache, under the folder's full path. If the cache is deleted
+  between runs, or the folder is moved, files that the edition has dropped by then stay.
 - It replaces or removes any file or link at a path that the plan names, and removes the folders that
   this leaves empty. It follows no link in its folder. It exits if a link or a stranger's file is where
   the kit needs a folder, or a folder with something in it is where the kit needs a file.
