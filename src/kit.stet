@@ -578,6 +578,12 @@ pub fn Kit.parcels_in(self, range: Addresses, max_bytes: Size) -> List<shipping.
   }
 
   first = @next_parcels(range.from, 1).first() else return []
+
+  // The layout's window starts at the same address.
+  prove if @is_valid() {
+    layouts.window(layouts.layout(@edition()), range.from, 1).first() == first.address
+  }
+
   if first.address >= range.to { return [] }
   @next_parcels(range.from, min(max_bytes, range.to - first.address))
 }
